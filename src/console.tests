@@ -1,0 +1,23 @@
+// Helpers for the tests that run the real main on a simulated network, disk and clock.
+import server/scenarios { write_bytes_until }
+
+pub const settings: List<Str> = ["--listen", "127.0.0.1:8090"]
+
+// Sends a command on the named connection, which stays open. Returns the whole answer, or "" if
+// there was none.
+pub fn ask(connection: Str, command: Str) -> Text {
+  reply = write_bytes_until(connection, "{command}\n", 10s, so_far => is_whole(so_far.bytes()))
+  reply.bytes().utf8_lossy().trim_end()
+}
+
+fn is_whole(answer: [u8]) -> Bool {
+  answer.ends_with("\n") and answer.split('\n').any(line => line.size > 0 and line[0] != ' ')
+}
+
+// Sends commands that all have to succeed.
+pub fn run_all(connection: Str, commands: [Str]) {
+  for command in commands {
+    answer = ask(connection, command)
+    expect (command, answer.lines().last()?.first_bytes(3) else "") == (command, "ok ")
+  }
+}

@@ -1,0 +1,35 @@
+// Carries out one manager's commands. A change is only acknowledged once it's on disk.
+import error
+import server/rules
+import ./map_edits
+import ./protocol { Command }
+import ./reply { Refusal, Reply, ok, refusal }
+import ./state { database, State }
+
+pub fn run(command: Command) -> Reply {
+  match command {
+    :edit_map(map_edit) => change(state => {
+      map_edits.apply(edit state, map_edit)
+      ok("the map is updated")
+    })
+    :territories => {
+      var workloads = Map<Text, Int>()
+      for district in database.state().districts.all().values() {
+        workloads.get_or_insert(district.rep, 0) += district.workload
+      }
+
+      lines = workloads.map((rep, workload) => "{rep} {workload}")
+      ok(lines.size.with_noun("territory", "territories"), lines.sorted())
+    }
+  }
+}
+
+// Runs `apply` on a copy of the State, and waits until its edits are on disk. If it fails, they're
+// discarded.
+fn change<T: Copy + Owned>(apply: pure fn(edit State) -> T fails Refusal uses nothing) -> T {
+  database.change(rules.no_caller(), (state, _) => apply(edit state)) catch error.Error(failure) {
+    Log.line("can't save a change: {failure}")
+    if failure.had_no_effect() { fail refusal(:down, "the change couldn't be saved") }
+    fail refusal(:unsure, "the change may or may not have been saved, so look before you repeat it")
+  }
+}

@@ -1,0 +1,17 @@
+// Names and amounts. Each one's range is part of its type, so it's checked once, where it's read
+// from a command or from the disk.
+
+pub const max_name_size = 64
+pub const max_workload = 100_000
+pub const max_districts = 10_000
+
+// One word, which is safe to show on another manager's terminal.
+pub type Name = Text where is_name(it)
+
+// In any unit that the whole map shares, such as hours a year.
+pub type Workload = Int where 0 <= it <= max_workload
+
+fn is_name(text: Str) -> Bool {
+  1 <= text.size <= max_name_size
+    and text.char_list().all(c => not c.is_space() and not c.is_unsafe_to_print())
+}
