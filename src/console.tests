@@ -1,7 +1,9 @@
 // Helpers for the tests that run the real main on a simulated network, disk and clock.
 import server/scenarios { write_bytes_until }
 
-pub const settings: List<Str> = ["--listen", "127.0.0.1:8090"]
+pub const settings: List<Str> = [
+  "--listen", "127.0.0.1:8090", "MANAGERS=max:token-for-max-0123,sue:token-for-sue-0123",
+]
 
 // Sends a command on the named connection, which stays open. Returns the whole answer, or "" if
 // there was none.
@@ -20,4 +22,8 @@ pub fn run_all(connection: Str, commands: [Str]) {
     answer = ask(connection, command)
     expect (command, answer.lines().last()?.first_bytes(3) else "") == (command, "ok ")
   }
+}
+
+pub fn sign_in(connection: Str, manager: Str) {
+  expect ask(connection, "login token-for-{manager}-0123") == "ok signed in as {manager}"
 }

@@ -1,16 +1,46 @@
 // Tests of the server as a whole: its connections, its disk and its shutdown.
 import server/scenarios { checkpoint, power_loss, send_sigterm, set_disk_fault, start, write_bytes }
-import ./console { ask, run_all }
+import ./console { ask, run_all, sign_in }
 
 with scenarios
 
-fn with_server(scenario: fn()) { scenarios.run(main, settings: console.settings, scenario) }
+// Starts the server, and signs in on a connection called "max".
+fn with_server(scenario: fn()) {
+  scenarios.run(main, settings: console.settings, () => {
+    sign_in("max", "max")
+    scenario()
+  })
+}
+
+test "a stranger is turned away at the first line, and the lines after it aren't run" {
+  with_server(() => {
+    (line, why) = each(
+      ("territories", "begin with: login TOKEN"),
+      ("login", "begin with: login TOKEN"),
+      ("login token-for-eve-0123", "that token isn't known"),
+    )
+    reply = write_bytes("eve", "{line}\ndistrict a eve 1\n", 10s)
+    expect reply.bytes() == "error denied: {why}\n"
+    expect reply.is_closed()
+    expect ask("max", "territories") == "ok 0 territories"
+  })
+}
+
+test "a manager's typo leaves the connection open, and quit closes it" {
+  with_server(() => {
+    expect ask("max", "terrytories").starts_with("error syntax: ")
+    reply = write_bytes("max", "quit\r\n", 10s)
+    expect reply.bytes() == "ok bye\n"
+    expect reply.is_closed()
+  })
+}
 
 test "an acknowledged change survives a power failure" {
   with_server(() => {
-    run_all("before", ["district a ann 5", "district b bo 7", "district a ann 6"])
+    run_all("max", ["district a ann 5", "district b bo 7", "district a ann 6"])
     power_loss()
     start([])
+    sign_in("after", "sue")
     expect ask("after", "territories") == "  ann 6\n  bo 7\nok 2 territories"
   })
 }
@@ -33,7 +63,6 @@ test "a line that's too long closes the connection" {
 
 test "a shutdown doesn't wait for an idle client" {
   with_server(() => {
-    run_all("max", ["territories"])
     since = checkpoint()
     send_sigterm()
     expect since.exit_codes() == [0]
