@@ -1,9 +1,15 @@
 // Helpers for the tests that run the real main on a simulated network, disk and clock.
 import server/scenarios { write_bytes_until }
+import ./main
 
-pub const settings: List<Str> = [
-  "--listen", "127.0.0.1:8090", "MANAGERS=max:token-for-max-0123,sue:token-for-sue-0123",
-]
+// Starts the server, and signs in on a connection called "max".
+pub fn with_server(scenario: fn()) {
+  managers = "MANAGERS=max:token-for-max-0123,sue:token-for-sue-0123"
+  scenarios.run(main.main, settings: ["--listen", "127.0.0.1:8090", managers], () => {
+    sign_in("max", "max")
+    scenario()
+  })
+}
 
 // Sends a command on the named connection, which stays open. Returns the whole answer, or "" if
 // there was none.

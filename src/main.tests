@@ -1,16 +1,8 @@
 // Tests of the server as a whole: its connections, its disk and its shutdown.
 import server/scenarios { checkpoint, power_loss, send_sigterm, set_disk_fault, start, write_bytes }
-import ./console { ask, run_all, sign_in }
+import ./console { ask, run_all, sign_in, with_server }
 
 with scenarios
-
-// Starts the server, and signs in on a connection called "max".
-fn with_server(scenario: fn()) {
-  scenarios.run(main, settings: console.settings, () => {
-    sign_in("max", "max")
-    scenario()
-  })
-}
 
 test "a stranger is turned away at the first line, and the lines after it aren't run" {
   with_server(() => {

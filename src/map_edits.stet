@@ -1,14 +1,34 @@
 // The commands that record the facts of the map. They run inside a change to the store, which is
 // discarded if they fail.
+import ./problems
 import ./protocol { MapEdit }
 import ./reply { refusal }
 import ./state { DistrictRow, State }
 import ./values { Name, Workload }
 
+// Makes one edit. A map may pass through bad states, so call `check` after the last.
 pub fn apply(edit state: State, map_edit: MapEdit) {
   match map_edit {
-    :put_district(name, rep, workload) => put_district(edit state, name, rep, workload)
+    :put_district(name, rep, workload, neighbors) => {
+      put_district(edit state, name, rep, workload)
+      for neighbor in neighbors { add_border(edit state, name, neighbor) }
+    }
+    :remove_district(name) => {
+      for neighbor in state.district(name).neighbors { remove_border(edit state, name, neighbor) }
+      state.districts.remove(name)
+    }
+    :border(a, b) => add_border(edit state, a, b)
+    :remove_border(a, b) => remove_border(edit state, a, b)
   }
+}
+
+pub fn check(state: State) {
+  plan = state.plan()
+  if plan.team.size > values.max_reps {
+    fail refusal(:full, "a map has at most {values.max_reps} territories")
+  }
+
+  problems.require_none(plan, "the map is unchanged")
 }
 
 fn put_district(edit state: State, name: Name, rep: Name, workload: Workload) {
@@ -26,4 +46,26 @@ fn put_district(edit state: State, name: Name, rep: Name, workload: Workload) {
   }
 
   state.districts.insert(name, DistrictRow { rep, workload })
+}
+
+fn add_border(edit state: State, a: Name, b: Name) {
+  if a == b { fail refusal(:conflict, "{a} can't border itself") }
+  for (name, neighbor) in [(a, b), (b, a)] {
+    var district = state.district(name)
+    district.neighbors.push_unique(neighbor)
+    if district.neighbors.size > values.max_neighbors {
+      fail refusal(:full, "{name} can't have more than {values.max_neighbors} neighbors")
+    }
+
+    state.districts.put(name, district)
+  }
+}
+
+fn remove_border(edit state: State, a: Name, b: Name) {
+  for (name, neighbor) in [(a, b), (b, a)] {
+    var district = state.district(name)
+    at = district.neighbors.find(neighbor) else fail refusal(:missing, "{a} doesn't border {b}")
+    _ = district.neighbors.remove(at)
+    state.districts.put(name, district)
+  }
 }

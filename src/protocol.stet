@@ -4,7 +4,11 @@ import ./values { Name, Workload }
 
 pub type Command = edit_map(MapEdit) | territories
 
-pub type MapEdit = | put_district(name: Name, rep: Name, workload: Workload)
+pub type MapEdit =
+  | put_district(name: Name, rep: Name, workload: Workload, neighbors: List<Name>)
+  | remove_district(name: Name)
+  | border(a: Name, b: Name)
+  | remove_border(a: Name, b: Name)
 
 pub fn parse(line: Str) -> Command {
   words = line.words().list()
@@ -16,8 +20,15 @@ pub fn parse(line: Str) -> Command {
 
 fn parse_edit(words: [Str]) -> MapEdit {
   match words {
-    ["district", name, rep, workload] =>
-      :put_district(parse_name(name), parse_name(rep), parse_workload(workload))
+    ["district", name, rep, workload, ..] => :put_district(
+      parse_name(name),
+      parse_name(rep),
+      parse_workload(workload),
+      words[4..].map(word => parse_name(word)),
+    )
+    ["remove", "district", name] => :remove_district(parse_name(name))
+    ["border", a, b] => :border(parse_name(a), parse_name(b))
+    ["remove", "border", a, b] => :remove_border(parse_name(a), parse_name(b))
     else => fail refusal(:syntax, "that isn't a command")
   }
 }

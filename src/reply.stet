@@ -9,6 +9,8 @@ pub data Refusal { reason: Reason, summary: Text, lines: List<Text> = [] }
 pub type Reason =
   | syntax    // The line isn't a command, or a value in it is out of range.
   | denied    // The client hasn't signed in.
+  | missing   // Something that the command names doesn't exist.
+  | broken    // The result would break a rule of the map. The lines say how.
   | conflict  // The command doesn't fit the map or the draft as they are.
   | full      // A quota has been reached.
   | down      // The server can't do it for now.

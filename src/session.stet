@@ -10,6 +10,7 @@ pub fn run(command: Command) -> Reply {
   match command {
     :edit_map(map_edit) => change(state => {
       map_edits.apply(edit state, map_edit)
+      map_edits.check(state)
       ok("the map is updated")
     })
     :territories => {

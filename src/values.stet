@@ -4,6 +4,8 @@
 pub const max_name_size = 64
 pub const max_workload = 100_000
 pub const max_districts = 10_000
+pub const max_neighbors = 50
+pub const max_reps = 1_000
 
 // One word, which is safe to show on another manager's terminal.
 pub type Name = Text where is_name(it)

@@ -1,0 +1,53 @@
+import server/scenarios
+import ./console { ask, run_all, with_server }
+
+with scenarios
+
+const unchanged = "error broken: 1 problem, so the map is unchanged"
+
+test "no edit can leave a territory in pieces" {
+  with_server(() => {
+    run_all("max", [
+      "district a ann 1",
+      "district b ann 1 a",
+      "district c ann 1 b",
+      "district x bo 1 a c",
+    ])
+    split = "  problem: ann's territory is split, with no way from a to"
+    expect ask("max", "district d ann 1") == "{split} d\n{unchanged}"
+    expect ask("max", "district d ann 1 x") == "{split} d\n{unchanged}"
+    expect ask("max", "remove border c b") == "{split} c\n{unchanged}"
+    expect ask("max", "remove district b") == "{split} c\n{unchanged}"
+
+    run_all("max", ["border a c", "border c a", "remove district b"])
+    expect ask("max", "remove border a c") == "{split} c\n{unchanged}"
+  })
+}
+
+test "a bad edit of a district or a border is told why" {
+  with_server(() => {
+    run_all("max", ["district a ann 1", "district b bo 100000"])
+    for (command, answer) in [
+      ("district a bo 1", "conflict: a belongs to ann, and only a draft can move it"),
+      ("district c cy 1 z", "missing: there's no district called z"),
+      ("remove district c", "missing: there's no district called c"),
+      ("border a a", "conflict: a can't border itself"),
+      ("remove border a b", "missing: a doesn't border b"),
+      ("district a ann 100001", "syntax: a workload is a whole number from 0 to 100000"),
+      ("district a ann -1", "syntax: a workload is a whole number from 0 to 100000"),
+      ("district a\u{1b}[2J ann 1", "syntax: a name is one printable word of up to 64 bytes"),
+    ] {
+      expect ask("max", command) == "error {answer}"
+    }
+  })
+}
+
+test "a district has at most 50 neighbors" {
+  var state = State {}
+  apply(edit state, :put_district("hub", "ann", 1, []))
+  for i in 0..50 { apply(edit state, :put_district("d{i}", "ann", 1, ["hub"])) }
+  expect apply(edit state, :put_district("more", "ann", 1, ["hub"])) fails reply.Refusal {
+    reason: :full,
+    ..,
+  }
+}

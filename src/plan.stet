@@ -1,0 +1,27 @@
+// One way to divide the map into territories: the confirmed one, or a draft's.
+import ./atlas { Atlas, DistrictId, RepId }
+import ./values { Name }
+
+pub data Member { name: Name }
+
+pub type Plan {
+  pub readonly atlas: Frozen<Atlas>,
+  pub readonly team: List<Member>,
+  pub readonly owners: List<RepId>,  // each district's representative
+}
+  // **One territory.** Every district belongs to exactly one member of the team.
+  claim @owners.size == @atlas.districts.size
+  claim every owner in @owners { owner < @team.size }
+
+// The territories as they're confirmed.
+pub fn Plan.new(take atlas: Atlas) -> Plan {
+  claim every id, district in result.atlas.districts { result.owners[id] == district.rep }
+
+  team = atlas.reps.map(name => Member { name })
+  owners = atlas.districts.map(district => district.rep)
+  Plan { atlas: Frozen.of(atlas), team, owners }
+}
+
+pub fn Plan.district_name(self, district: DistrictId) -> Str { @atlas.districts[district].name }
+
+pub fn Plan.rep_name(self, rep: RepId) -> Str { @team[rep].name }
