@@ -2,12 +2,39 @@
 // discarded if they fail.
 import ./problems
 import ./protocol { MapEdit }
-import ./reply { refusal }
+import ./reply { Reply, ok, refusal }
 import ./state { DistrictRow, State }
 import ./values { Name, Workload }
 
-// Makes one edit. A map may pass through bad states, so call `check` after the last.
-pub fn apply(edit state: State, map_edit: MapEdit) {
+pub fn run_one(edit state: State, map_edit: MapEdit) -> Reply {
+  apply(edit state, map_edit)
+  check(state)
+  ok("the map is updated")
+}
+
+// Makes the edit on each line. Only the map that they end with has to be sound.
+pub fn load(edit state: State, lines: [u8]) -> Reply {
+  var count = 0
+  for index, line in lines.split('\n') {
+    if protocol.is_ignored(line) { continue }
+    apply_line(edit state, line) catch why {
+      fail refusal(why.reason, "line {index + 1}: {why.summary}, so nothing is loaded")
+    }
+
+    count += 1
+  }
+
+  check(state)
+  ok("loaded {count.with_noun("edit")}")
+}
+
+fn apply_line(edit state: State, line: [u8]) {
+  map_edit = protocol.parse_edit(protocol.words_of(line))
+    else fail refusal(:syntax, "that isn't an edit of the map")
+  apply(edit state, map_edit)
+}
+
+fn apply(edit state: State, map_edit: MapEdit) {
   match map_edit {
     :put_district(name, rep, workload, neighbors) => {
       put_district(edit state, name, rep, workload)
@@ -22,7 +49,7 @@ pub fn apply(edit state: State, map_edit: MapEdit) {
   }
 }
 
-pub fn check(state: State) {
+fn check(state: State) {
   plan = state.plan()
   if plan.team.size > values.max_reps {
     fail refusal(:full, "a map has at most {values.max_reps} territories")

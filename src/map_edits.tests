@@ -1,4 +1,4 @@
-import server/scenarios
+import server/scenarios { close, wait, write_bytes }
 import ./console { ask, run_all, with_server }
 
 with scenarios
@@ -50,4 +50,37 @@ test "a district has at most 50 neighbors" {
     reason: :full,
     ..,
   }
+}
+
+test "a load is only checked at its end" {
+  with_server(() => {
+    edits = "# two islands, and then a bridge\ndistrict a ann 1\n\ndistrict b ann 2\r\nborder a b"
+    expect ask("max", "load\n{edits}\nend") == "ok loaded 3 edits"
+  })
+}
+
+test "a load with a fault changes nothing, and none of its lines is run as a command" {
+  with_server(() => {
+    (line, answer) = each(
+      ("territories", "syntax: line 2: that isn't an edit of the map, so nothing is loaded"),
+      ("border a z", "missing: line 2: there's no district called z, so nothing is loaded"),
+      ("district b ann 1", "broken: 1 problem, so the map is unchanged"),
+    )
+    expect ask("max", "load\ndistrict a ann 1\n{line}\ndistrict c cy 1\nend")
+      .ends_with("error {answer}")
+    expect ask("max", "territories") == "ok 0 territories"
+  })
+}
+
+test "a load may be typed slowly, and one that never ends changes nothing" {
+  with_server(() => {
+    expect write_bytes("max", "load\ndistrict a ann 1\n", 1s).bytes() == ""
+    wait(2m)
+    expect ask("max", "end") == "ok loaded 1 edit"
+
+    expect write_bytes("max", "load\nremove district a\n", 1s).bytes() == ""
+    close("max")
+    console.sign_in("sue", "sue")
+    expect ask("sue", "territories").ends_with("ok 1 territory")
+  })
 }

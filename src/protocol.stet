@@ -2,7 +2,10 @@
 import ./reply { refusal }
 import ./values { Name, Workload }
 
-pub type Command = edit_map(MapEdit) | territories
+pub type Command =
+  | edit_map(MapEdit)
+  | load(lines: List<u8>)  // the lines between "load" and "end"
+  | territories
 
 pub type MapEdit =
   | put_district(name: Name, rep: Name, workload: Workload, neighbors: List<Name>)
@@ -10,15 +13,23 @@ pub type MapEdit =
   | border(a: Name, b: Name)
   | remove_border(a: Name, b: Name)
 
-pub fn parse(line: Str) -> Command {
-  words = line.words().list()
-  match words[..] {
+// A blank line or a comment gets no answer.
+pub fn is_ignored(line: [u8]) -> Bool { line.trim().is_empty() or line.trim().starts_with("#") }
+
+pub fn words_of(line: [u8]) -> List<Str> {
+  text = line.utf8() else fail refusal(:syntax, "the line isn't UTF-8")
+  text.words().list()
+}
+
+pub fn parse(words: [Str]) -> Command {
+  match words {
     ["territories"] => :territories
-    else => :edit_map(parse_edit(words))
+    else => :edit_map(parse_edit(words) else fail refusal(:syntax, "that isn't a command"))
   }
 }
 
-fn parse_edit(words: [Str]) -> MapEdit {
+// Returns none if the words aren't shaped like an edit of the map.
+pub fn parse_edit(words: [Str]) -> MapEdit? {
   match words {
     ["district", name, rep, workload, ..] => :put_district(
       parse_name(name),
@@ -29,7 +40,7 @@ fn parse_edit(words: [Str]) -> MapEdit {
     ["remove", "district", name] => :remove_district(parse_name(name))
     ["border", a, b] => :border(parse_name(a), parse_name(b))
     ["remove", "border", a, b] => :remove_border(parse_name(a), parse_name(b))
-    else => fail refusal(:syntax, "that isn't a command")
+    else => none
   }
 }
 

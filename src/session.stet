@@ -8,11 +8,8 @@ import ./state { database, State }
 
 pub fn run(command: Command) -> Reply {
   match command {
-    :edit_map(map_edit) => change(state => {
-      map_edits.apply(edit state, map_edit)
-      map_edits.check(state)
-      ok("the map is updated")
-    })
+    :edit_map(map_edit) => change(state => map_edits.run_one(edit state, map_edit))
+    :load(lines) => change(state => map_edits.load(edit state, lines))
     :territories => {
       var workloads = Map<Text, Int>()
       for district in database.state().districts.all().values() {

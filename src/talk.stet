@@ -3,11 +3,12 @@ import net
 import server/auth_throttle
 import server/config
 import server/listener
-import ./protocol
+import ./protocol { Command }
 import ./reply { Refusal, ok, refusal }
 import ./session
 
 const max_line_size = 8_192
+const max_load_size = 32 << 20
 
 pub const options: listener.Options = listener.Options {
   idle_timeout: 60s,  // until the manager has signed in
@@ -19,8 +20,6 @@ pub const options: listener.Options = listener.Options {
 pub fn handle_connection(edit connection: listener.Connection, managers: config.Tokens) {
   claim before session.run(_) { sign_in returned _ }
 
-  connection.mark_idle()  // A shutdown doesn't wait for a connection that is between requests.
-
   // A stranger may be speaking some other protocol, so one wrong line closes the connection.
   manager = sign_in(edit connection, managers) catch Refusal(why) {
     return connection.send(why.encode())
@@ -29,30 +28,57 @@ pub fn handle_connection(edit connection: listener.Connection, managers: config.
   connection.idle_timeout = 30m
   connection.send(ok("signed in as {manager}").encode())
   loop {
-    connection.mark_idle()
-    line = connection.read_line(max_line_size)
+    line = next_line(edit connection)
+    if protocol.is_ignored(line) { continue }
     if line.trim() == "quit" { return connection.send(ok("bye").encode()) }
-    answer = session.run(protocol.parse(decode(line))).encode() catch Refusal(why) { why.encode() }
+    answer = session.run(read_command(edit connection, line)).encode() catch Refusal(why) {
+      why.encode()
+    }
+
     connection.send(answer)
   }
+}
+
+fn next_line(edit connection: listener.Connection) -> List<u8> {
+  connection.mark_idle()  // A shutdown doesn't wait for a connection that is between lines.
+  connection.read_line(max_line_size)
+}
+
+// Reads the rest of the command that begins with this line.
+fn read_command(edit connection: listener.Connection, line: [u8]) -> Command {
+  if line.trim() != "load" { return protocol.parse(protocol.words_of(line)) }
+
+  // Even a load that's too large is read to its end, or its later lines would run as commands.
+  var lines = List<u8>(), size = 0
+  loop {
+    next = next_line(edit connection)
+    if next.trim() == "end" { break }
+    size += next.size + 1
+    if size <= max_load_size {
+      lines.extend(next)
+      lines.push('\n')
+    }
+  }
+
+  if size > max_load_size {
+    fail refusal(:full, "a load has at most {max_load_size} bytes")
+  }
+
+  :load(lines)
 }
 
 // Returns the manager's name.
 fn sign_in(edit connection: listener.Connection, managers: config.Tokens) -> Text {
   claim if succeeds { auth_throttle.verify_token_text returned :valid(_) }
 
-  line = connection.read_line(max_line_size)
+  line = next_line(edit connection)
   ["login", token] =
-    decode(line).words().list()[..] else fail refusal(:denied, "begin with: login TOKEN")
+    protocol.words_of(line)[..] else fail refusal(:denied, "begin with: login TOKEN")
   match auth_throttle.verify_token_text(connection.socket, token, managers) {
     :valid(manager) => manager
     :invalid => fail refusal(:denied, "that token isn't known")
     :try_later => fail refusal(:denied, "too many wrong tokens, so try again later")
   }
-}
-
-fn decode(line: [u8]) -> Str {
-  line.utf8() else fail refusal(:syntax, "the line isn't UTF-8")
 }
 
 // The listener calls this whenever a connection ends, unless handle_connection returned normally.
