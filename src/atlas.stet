@@ -1,14 +1,25 @@
 // The confirmed map at one moment, with its names turned into positions in lists.
-import ./values { Name, Workload }
+import ./values { Cents, Name, Workload }
 
 pub type DistrictId = Size  // a position in Atlas.districts
+pub type CustomerId = Size  // a position in Atlas.customers
 pub type RepId = Size       // a position in Atlas.reps, or in a Plan's team
 
 pub data District { name: Name, rep: RepId, workload: Workload, neighbors: List<DistrictId> }
 
+pub data Customer {
+  name: Name,
+  district: DistrictId,
+  revenue: Cents,
+  chain: Name?,
+  is_pinned: Bool,
+}
+
 // Each list is in order of name.
-pub data Atlas { reps: List<Name>, districts: List<District> }
+pub data Atlas { reps: List<Name>, districts: List<District>, customers: List<Customer> }
   where districts.size <= values.max_districts,
+    customers.size <= values.max_customers,
+    every customer in customers { customer.district < districts.size },
     every district in districts { district.rep < reps.size },
     every id, district in districts {
       every neighbor in district.neighbors {

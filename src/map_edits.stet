@@ -3,7 +3,7 @@
 import ./problems
 import ./protocol { MapEdit }
 import ./reply { Reply, ok, refusal }
-import ./state { DistrictRow, State }
+import ./state { CustomerRow, DistrictRow, State }
 import ./values { Name, Workload }
 
 pub fn run_one(edit state: State, map_edit: MapEdit) -> Reply {
@@ -40,12 +40,19 @@ fn apply(edit state: State, map_edit: MapEdit) {
       put_district(edit state, name, rep, workload)
       for neighbor in neighbors { add_border(edit state, name, neighbor) }
     }
-    :remove_district(name) => {
-      for neighbor in state.district(name).neighbors { remove_border(edit state, name, neighbor) }
-      state.districts.remove(name)
-    }
+    :remove_district(name) => remove_district(edit state, name)
     :border(a, b) => add_border(edit state, a, b)
     :remove_border(a, b) => remove_border(edit state, a, b)
+    :put_customer(name, district, revenue, chain) => {
+      is_pinned = state.customers.get(name)?.is_pinned else false
+      put_customer(edit state, name, CustomerRow { district, revenue, chain, is_pinned })
+    }
+    :remove_customer(name) => {
+      _ = state.customer(name)
+      state.customers.remove(name)
+    }
+    :set_pin(name, is_pinned) =>
+      state.customers.put(name, CustomerRow { ..state.customer(name), is_pinned })
   }
 }
 
@@ -75,6 +82,15 @@ fn put_district(edit state: State, name: Name, rep: Name, workload: Workload) {
   state.districts.insert(name, DistrictRow { rep, workload })
 }
 
+fn remove_district(edit state: State, name: Name) {
+  if state.customers.count_by(it => it.district, name) > 0 {
+    fail refusal(:conflict, "{name} still has customers")
+  }
+
+  for neighbor in state.district(name).neighbors { remove_border(edit state, name, neighbor) }
+  state.districts.remove(name)
+}
+
 fn add_border(edit state: State, a: Name, b: Name) {
   if a == b { fail refusal(:conflict, "{a} can't border itself") }
   for (name, neighbor) in [(a, b), (b, a)] {
@@ -95,4 +111,20 @@ fn remove_border(edit state: State, a: Name, b: Name) {
     _ = district.neighbors.remove(at)
     state.districts.put(name, district)
   }
+}
+
+fn put_customer(edit state: State, name: Name, take customer: CustomerRow) {
+  rep = state.district(customer.district).rep
+  if state.customers.get(name) is some(known) {
+    if state.contact(known) != rep {
+      fail refusal(
+        :conflict,
+        "{name} can't leave {state.contact(known)}'s territory without a draft",
+      )
+    }
+  } else if state.customers.size() >= values.max_customers {
+    fail refusal(:full, "a map has at most {values.max_customers} customers")
+  }
+
+  state.customers.put(name, customer)
 }

@@ -84,3 +84,62 @@ test "a load may be typed slowly, and one that never ends changes nothing" {
     expect ask("sue", "territories").ends_with("ok 1 territory")
   })
 }
+
+const two_territories: List<Str> = [
+  "district a ann 1",
+  "district b ann 1 a",
+  "district x bo 1 b",
+  "customer shop a 10.50 mart",
+]
+
+test "no edit can give a chain two contacts" {
+  with_server(() => {
+    run_all("max", two_territories)
+    run_all("max", ["customer kiosk b 0 mart", "customer stall x 3"])
+    expect ask("max", "customer stall x 3 mart")
+      == "  problem: the chain mart has two contacts, ann for kiosk and bo for stall\n{unchanged}"
+  })
+}
+
+test "no edit can give a customer or a district to someone else" {
+  with_server(() => {
+    run_all("max", two_territories)
+    run_all("max", ["pin shop", "customer shop b 11"])
+    expect ask("max", "customer shop x 11")
+      == "error conflict: shop can't leave ann's territory without a draft"
+
+    trick = each("remove customer shop\ncustomer shop x 11", "remove district a\ndistrict a cy 1")
+    expect ask("max", "load\n{trick}\nend")
+      == "error conflict: only a draft can give a district or a customer to another representative"
+  })
+}
+
+test "new facts about a customer leave its pin alone" {
+  var state = State {}
+  _ = load(edit state, "district a ann 1\ncustomer shop a 1\npin shop\ncustomer shop a 2.5 mart")
+  expect state.customer("shop")
+    == CustomerRow { district: "a", revenue: 250, chain: "mart", is_pinned: true }
+  _ = load(edit state, "unpin shop")
+  expect not state.customer("shop").is_pinned
+}
+
+test "a bad edit of a customer is told why" {
+  with_server(() => {
+    run_all("max", two_territories)
+    for (command, answer) in [
+      ("customer kiosk z 1", "missing: there's no district called z"),
+      ("pin kiosk", "missing: there's no customer called kiosk"),
+      ("remove customer kiosk", "missing: there's no customer called kiosk"),
+      ("remove district a", "conflict: a still has customers"),
+    ] {
+      expect ask("max", command) == "error {answer}"
+    }
+
+    for revenue in ["-1", "1.234", "10000000000.01", "1,000", "lots"] {
+      expect ask("max", "customer kiosk a {revenue}")
+        == "error syntax: a revenue is a number from 0 to 10000000000.00, with at most two decimals"
+    }
+
+    run_all("max", ["customer kiosk b 10000000000", "remove customer shop", "remove district a"])
+  })
+}

@@ -1,5 +1,5 @@
 // One way to divide the map into territories: the confirmed one, or a draft's.
-import ./atlas { Atlas, DistrictId, RepId }
+import ./atlas { Atlas, Customer, DistrictId, RepId }
 import ./values { Name }
 
 pub data Member { name: Name }
@@ -25,3 +25,10 @@ pub fn Plan.new(take atlas: Atlas) -> Plan {
 pub fn Plan.district_name(self, district: DistrictId) -> Str { @atlas.districts[district].name }
 
 pub fn Plan.rep_name(self, rep: RepId) -> Str { @team[rep].name }
+
+// A customer's contact is whoever has the customer's district.
+pub fn Plan.contact(self, customer: Customer) -> RepId { @owners[customer.district] }
+
+pub fn Plan.confirmed_contact(self, customer: Customer) -> RepId {
+  @atlas.districts[customer.district].rep
+}

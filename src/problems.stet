@@ -1,23 +1,96 @@
 // The rules that a plan has to meet before it can be the confirmed map.
-import ./atlas { RepId }
+import ./atlas { CustomerId, RepId }
 import ./plan { Plan }
 import ./reply { refusal }
 import ./routes { Gap }
 
 const max_listed = 20
 
-pub type Problem = split_territory(rep: RepId, gap: Gap)
+pub type Problem =
+  | split_territory(rep: RepId, gap: Gap)
+  | split_chain(chain: Text, first: CustomerId, other: CustomerId)
+  | pinned_customer_moved(customer: CustomerId)
 
 pub spec fn is_sound(plan: Plan) -> Bool {
+  territories_are_connected(plan) and chains_have_one_contact(plan) and pins_are_kept(plan)
+}
+
+spec fn territories_are_connected(plan: Plan) -> Bool {
   every rep in 0..plan.team.size { routes.is_connected(plan, rep) }
+}
+
+spec fn chains_have_one_contact(plan: Plan) -> Bool {
+  every a in plan.atlas.customers {
+    every b in plan.atlas.customers {
+      if a.chain is not none and a.chain == b.chain {
+        plan.owners[a.district] == plan.owners[b.district]
+      }
+    }
+  }
+}
+
+spec fn pins_are_kept(plan: Plan) -> Bool {
+  every customer in plan.atlas.customers {
+    if customer.is_pinned {
+      plan.owners[customer.district] == plan.atlas.districts[customer.district].rep
+    }
+  }
 }
 
 pub fn find(plan: Plan) -> List<Problem> {
   claim result.is_empty() == is_sound(plan)
 
+  split_territories(plan) + split_chains(plan) + moved_pins(plan)
+}
+
+fn split_territories(plan: Plan) -> List<Problem> {
+  claim result.is_empty() == territories_are_connected(plan)
+
   var found = List<Problem>()
   for rep in 0..plan.team.size {
     if routes.find_gap(plan, rep) is some(gap) { found.push(:split_territory(rep, gap)) }
+  }
+
+  found
+}
+
+// Compares each customer of a chain with the chain's first.
+fn split_chains(plan: Plan) -> List<Problem> {
+  claim result.is_empty() == chains_have_one_contact(plan)
+
+  customers = plan.atlas.customers
+  var found = List<Problem>(), firsts = Map<Text, CustomerId>()
+  for id, customer in customers {
+    invariant every chain, first in firsts { first < id and customers[first].chain == chain }
+    invariant if found.is_empty() {
+      every done in 0..id {
+        if customers[done].chain is some(chain) {
+          firsts.get(chain) is some(first)
+            and plan.owners[customers[first].district] == plan.owners[customers[done].district]
+        }
+      }
+    } else {
+      not chains_have_one_contact(plan)
+    }
+
+    chain = customer.chain else continue
+    first = firsts.get_or_insert(chain, id)
+    if plan.contact(customers[first]) != plan.contact(customer) {
+      found.push(:split_chain(chain, first, id))
+    }
+  }
+
+  found
+}
+
+fn moved_pins(plan: Plan) -> List<Problem> {
+  claim result.is_empty() == pins_are_kept(plan)
+
+  var found = List<Problem>()
+  for id, customer in plan.atlas.customers {
+    if customer.is_pinned and plan.contact(customer) != plan.confirmed_contact(customer) {
+      found.push(:pinned_customer_moved(id))
+    }
   }
 
   found
@@ -44,6 +117,16 @@ fn explain(plan: Plan, problem: Problem) -> Text {
     :split_territory(rep, gap) => {
       (from, to) = (plan.district_name(gap.from), plan.district_name(gap.to))
       "{plan.rep_name(rep)}'s territory is split, with no way from {from} to {to}"
+    }
+    :split_chain(chain, first, other) => {
+      (a, b) = (plan.atlas.customers[first], plan.atlas.customers[other])
+      (a_rep, b_rep) = (plan.rep_name(plan.contact(a)), plan.rep_name(plan.contact(b)))
+      "the chain {chain} has two contacts, {a_rep} for {a.name} and {b_rep} for {b.name}"
+    }
+    :pinned_customer_moved(id) => {
+      customer = plan.atlas.customers[id]
+      rep = plan.rep_name(plan.confirmed_contact(customer))
+      "{customer.name} in {plan.district_name(customer.district)} is pinned to {rep}"
     }
   }
 }

@@ -1,6 +1,6 @@
 // Parses a line into a command.
 import ./reply { refusal }
-import ./values { Name, Workload }
+import ./values { Cents, Money, Name, Workload }
 
 pub type Command =
   | edit_map(MapEdit)
@@ -12,6 +12,9 @@ pub type MapEdit =
   | remove_district(name: Name)
   | border(a: Name, b: Name)
   | remove_border(a: Name, b: Name)
+  | put_customer(name: Name, district: Name, revenue: Cents, chain: Name?)
+  | remove_customer(name: Name)
+  | set_pin(customer: Name, is_pinned: Bool)
 
 // A blank line or a comment gets no answer.
 pub fn is_ignored(line: [u8]) -> Bool { line.trim().is_empty() or line.trim().starts_with("#") }
@@ -40,6 +43,17 @@ pub fn parse_edit(words: [Str]) -> MapEdit? {
     ["remove", "district", name] => :remove_district(parse_name(name))
     ["border", a, b] => :border(parse_name(a), parse_name(b))
     ["remove", "border", a, b] => :remove_border(parse_name(a), parse_name(b))
+    ["customer", name, district, revenue] =>
+      :put_customer(parse_name(name), parse_name(district), parse_revenue(revenue), none)
+    ["customer", name, district, revenue, chain] => :put_customer(
+      parse_name(name),
+      parse_name(district),
+      parse_revenue(revenue),
+      parse_name(chain),
+    )
+    ["remove", "customer", name] => :remove_customer(parse_name(name))
+    ["pin", customer] => :set_pin(parse_name(customer), true)
+    ["unpin", customer] => :set_pin(parse_name(customer), false)
     else => none
   }
 }
@@ -55,4 +69,11 @@ fn parse_workload(word: Str) -> Workload {
   }
 
   fail refusal(:syntax, "a workload is a whole number from 0 to {values.max_workload}")
+}
+
+fn parse_revenue(word: Str) -> Cents {
+  if Money.read(word) is some(amount) and Cents.of(amount.units) is some(cents) { return cents }
+
+  most = Money.units(values.max_cents)
+  fail refusal(:syntax, "a revenue is a number from 0 to {most}, with at most two decimals")
 }

@@ -26,6 +26,7 @@ pub fn run(command: Command) -> Reply {
 // discarded.
 fn change<T: Copy + Owned>(apply: pure fn(edit State) -> T fails Refusal uses nothing) -> T {
   database.change(rules.no_caller(), (state, _) => apply(edit state)) catch error.Error(failure) {
+    if failure.status == 409 { fail refusal(:conflict, failure.public_message()) }
     Log.line("can't save a change: {failure}")
     if failure.had_no_effect() { fail refusal(:down, "the change couldn't be saved") }
     fail refusal(:unsure, "the change may or may not have been saved, so look before you repeat it")

@@ -1,17 +1,28 @@
 // The stored data, and the rules that every change to it has to follow.
 import server/saved_state
 import server/store
-import ./atlas { Atlas, District }
+import ./atlas { Atlas, Customer, District }
 import ./plan { Plan }
 import ./problems
 import ./reply { refusal }
-import ./values { Name, Workload }
+import ./values { Cents, Name, Workload }
 
 // A territory is the districts of one representative, and is known by that person's name. So a
 // district can't be in two territories, or in none.
 pub data DistrictRow { rep: Name, workload: Workload, neighbors: List<Name> = [] }
 
-pub type State { pub districts: store.Table<Name, DistrictRow> = store.Table() }
+pub data CustomerRow { district: Name, revenue: Cents, chain: Name?, is_pinned: Bool }
+
+pub data CustomerIndexes { district: store.Index<Name> }
+
+pub CustomerIndexes is store.Indexes<Name, CustomerRow> {
+  fn add_keys(edit self, _name: Name, customer: CustomerRow) { @district.add(customer.district) }
+}
+
+pub type State {
+  pub districts: store.Table<Name, DistrictRow> = store.Table(),
+  pub customers: store.Table<Name, CustomerRow, store.InMemory, CustomerIndexes> = store.Table(),
+}
 
 pub State is store.Tables
 
@@ -20,9 +31,37 @@ pub const database = saved_state.Database<State>.new()
 pub State is saved_state.Stored {
   // This runs after every change, and nothing is saved if a rule is broken.
   fn rules(before: State, after: State, edit tx: saved_state.Tx) {
-    if after.districts.all_changes(before.districts, (_, _, _) => false) { return }
+    same_districts = after.districts.all_changes(before.districts, (_, _, _) => false)
+    same_customers = after.customers.all_changes(before.customers, (_, _, _) => false)
+    if same_districts and same_customers { return }
+
     tx.guard_rule("the confirmed map has no problems", problems.find(after.plan()).is_empty())
+    tx.guard_rule(
+      "nothing changes hands outside a redraw",
+      nothing_changes_hands(before, after),
+      message: "only a draft can give a district or a customer to another representative",
+    )
   }
+}
+
+fn nothing_changes_hands(before: State, after: State) -> Bool {
+  after.districts.all_changes(before.districts, (_, was, now) => match (was, now) {
+    (some(first), some(second)) => first.rep == second.rep
+    else => true
+  })
+    and after.customers.all_changes(before.customers, (_, was, now) => match (was, now) {
+      (some(first), some(second)) => before.contact(first) == after.contact(second)
+      else => true
+    })
+}
+
+pub fn State.contact(self, customer: CustomerRow) -> Name {
+  district = @districts.get(customer.district) else panic("a customer's district is never removed")
+  district.rep
+}
+
+pub fn State.customer(self, name: Name) -> CustomerRow {
+  @customers.get(name) else fail refusal(:missing, "there's no customer called {name}")
 }
 
 pub fn State.district(self, name: Name) -> DistrictRow {
@@ -44,7 +83,18 @@ pub fn State.plan(self) -> Plan {
     }
   })
 
-  Plan(Atlas { reps, districts })
+  customers = @customers.all().map(row => {
+    customer = row.value()
+    Customer {
+      name: row.key(),
+      district: district_ids[customer.district],
+      revenue: customer.revenue,
+      chain: customer.chain,
+      is_pinned: customer.is_pinned,
+    }
+  })
+
+  Plan(Atlas { reps, districts, customers })
 }
 
 fn positions(names: [Name]) -> Map<Text, Size> {
