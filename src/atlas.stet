@@ -19,6 +19,7 @@ pub data Customer {
 pub data Atlas { reps: List<Name>, districts: List<District>, customers: List<Customer> }
   where districts.size <= values.max_districts,
     customers.size <= values.max_customers,
+    every id in 1..districts.size { districts[id - 1].name < districts[id].name },
     every customer in customers { customer.district < districts.size },
     every district in districts { district.rep < reps.size },
     every id, district in districts {
@@ -26,3 +27,14 @@ pub data Atlas { reps: List<Name>, districts: List<District>, customers: List<Cu
         neighbor < districts.size and districts[neighbor].neighbors.has(id)
       }
     }
+
+pub fn Atlas.district_id(self, name: Str) -> DistrictId? {
+  id = @districts.partition_point(district => district.name < name)
+  if id < @districts.size and @districts[id].name == name { id } else { none }
+}
+
+pub fn Atlas.customers_by_district(self) -> List<List<CustomerId>> {
+  var lists = List.filled(@districts.size, List<CustomerId>())
+  for id, customer in @customers { lists[customer.district].push(id) }
+  lists
+}

@@ -11,6 +11,16 @@ pub fn with_server(scenario: fn()) {
   })
 }
 
+// The same, with the demo's region loaded. Its file has a picture of the map.
+pub fn with_region(scenario: fn()) {
+  with_server(() => {
+    expect ask("max", region.utf8_lossy()) == "ok loaded 27 edits"
+    scenario()
+  })
+}
+
+const region: [u8] = embed "../demo/region.txt"
+
 // Sends a command on the named connection, which stays open. Returns the whole answer, or "" if
 // there was none.
 pub fn ask(connection: Str, command: Str) -> Text {

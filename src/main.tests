@@ -14,7 +14,7 @@ test "a stranger is turned away at the first line, and the lines after it aren't
     reply = write_bytes("eve", "{line}\ndistrict a eve 1\n", 10s)
     expect reply.bytes() == "error denied: {why}\n"
     expect reply.is_closed()
-    expect ask("max", "territories") == "ok 0 territories"
+    expect ask("max", "territories") == "ok 0 territories, fair share 0, imbalance 0"
   })
 }
 
@@ -33,7 +33,12 @@ test "an acknowledged change survives a power failure" {
     power_loss()
     start([])
     sign_in("after", "sue")
-    expect ask("after", "territories") == "  ann 6\n  bo 7\nok 2 territories"
+    expect ask("after", "territories") == """
+        territory  districts  revenue  workload  gap
+        ann                1     0.00         6    0
+        bo                 1     0.00         7   +1
+      ok 2 territories, fair share 6, imbalance 1
+      """
   })
 }
 
@@ -41,7 +46,7 @@ test "a change that can't be saved is refused, and isn't seen" {
   with_server(() => {
     set_disk_fault(:full)
     expect ask("max", "district a ann 5") == "error down: the change couldn't be saved"
-    expect ask("max", "territories") == "ok 0 territories"
+    expect ask("max", "territories") == "ok 0 territories, fair share 0, imbalance 0"
   })
 }
 

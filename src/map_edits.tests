@@ -68,7 +68,7 @@ test "a load with a fault changes nothing, and none of its lines is run as a com
     )
     expect ask("max", "load\ndistrict a ann 1\n{line}\ndistrict c cy 1\nend")
       .ends_with("error {answer}")
-    expect ask("max", "territories") == "ok 0 territories"
+    expect ask("max", "territories") == "ok 0 territories, fair share 0, imbalance 0"
   })
 }
 
@@ -81,7 +81,7 @@ test "a load may be typed slowly, and one that never ends changes nothing" {
     expect write_bytes("max", "load\nremove district a\n", 1s).bytes() == ""
     close("max")
     console.sign_in("sue", "sue")
-    expect ask("sue", "territories").ends_with("ok 1 territory")
+    expect ask("sue", "territories").ends_with("ok 1 territory, fair share 1, imbalance 0")
   })
 }
 

@@ -1,5 +1,6 @@
 // One way to divide the map into territories: the confirmed one, or a draft's.
 import ./atlas { Atlas, Customer, DistrictId, RepId }
+import ./reply { refusal }
 import ./values { Name }
 
 pub data Member { name: Name }
@@ -20,6 +21,15 @@ pub fn Plan.new(take atlas: Atlas) -> Plan {
   team = atlas.reps.map(name => Member { name })
   owners = atlas.districts.map(district => district.rep)
   Plan { atlas: Frozen.of(atlas), team, owners }
+}
+
+pub fn Plan.find_district(self, name: Str) -> DistrictId {
+  @atlas.district_id(name) else fail refusal(:missing, "there's no district called {name}")
+}
+
+pub fn Plan.find_rep(self, name: Str) -> RepId {
+  @team.find_where(member => member.name == name)
+    else fail refusal(:missing, "there's no territory called {name}")
 }
 
 pub fn Plan.district_name(self, district: DistrictId) -> Str { @atlas.districts[district].name }

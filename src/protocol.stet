@@ -5,7 +5,9 @@ import ./values { Cents, Money, Name, Workload }
 pub type Command =
   | edit_map(MapEdit)
   | load(lines: List<u8>)  // the lines between "load" and "end"
-  | territories
+  | show(View)
+
+pub type View = territories | territory(Name) | district(Name) | customer(Name) | chain(Name)
 
 pub type MapEdit =
   | put_district(name: Name, rep: Name, workload: Workload, neighbors: List<Name>)
@@ -26,7 +28,11 @@ pub fn words_of(line: [u8]) -> List<Str> {
 
 pub fn parse(words: [Str]) -> Command {
   match words {
-    ["territories"] => :territories
+    ["territories"] => :show(:territories)
+    ["show", "territory", name] => :show(:territory(parse_name(name)))
+    ["show", "district", name] => :show(:district(parse_name(name)))
+    ["show", "customer", name] => :show(:customer(parse_name(name)))
+    ["show", "chain", name] => :show(:chain(parse_name(name)))
     else => :edit_map(parse_edit(words) else fail refusal(:syntax, "that isn't a command"))
   }
 }

@@ -1,5 +1,6 @@
 // What the console answers. An answer is any number of indented lines, and then one that isn't
 // indented, which begins with "ok" or "error". So a program can tell where each answer ends.
+import unicode { Align }
 
 pub data Reply { summary: Text, lines: List<Text> = [] }
 
@@ -31,4 +32,14 @@ fn encode(lines: [Text], last: Str) -> Text {
   for line in lines { text.add("  {line}\n") }
   text.add("{last}\n")
   text
+}
+
+// Lines up rows under their headings, which are words. One that begins with > is for a column
+// that's aligned to the right.
+pub fn tabulate(headings: Str, take rows: List<List<Text>>) -> List<Text> {
+  if rows.is_empty() { return [] }
+  words = headings.words().list()
+  rows.insert(0, words.map(word => copy word.trim_prefix(">")))
+  alignments = words.map(word => if word.starts_with(">") { Align.right } else { Align.left })
+  unicode.format_table(rows, alignments).lines().map(line => copy line)
 }

@@ -3,22 +3,15 @@ import error
 import server/rules
 import ./map_edits
 import ./protocol { Command }
-import ./reply { Refusal, Reply, ok, refusal }
+import ./reply { Refusal, Reply, refusal }
 import ./state { database, State }
+import ./views
 
 pub fn run(command: Command) -> Reply {
   match command {
     :edit_map(map_edit) => change(state => map_edits.run_one(edit state, map_edit))
     :load(lines) => change(state => map_edits.load(edit state, lines))
-    :territories => {
-      var workloads = Map<Text, Int>()
-      for district in database.state().districts.all().values() {
-        workloads.get_or_insert(district.rep, 0) += district.workload
-      }
-
-      lines = workloads.map((rep, workload) => "{rep} {workload}")
-      ok(lines.size.with_noun("territory", "territories"), lines.sorted())
-    }
+    :show(view) => views.show(database.state().plan(), view)
   }
 }
 

@@ -1,0 +1,71 @@
+// What each territory adds up to, and how far a plan is from balance.
+import ./plan { Plan }
+
+pub spec fn workload_of(plan: Plan, rep: Int) -> Int {
+  range_list(0, plan.owners.size)
+    .sum(id => if plan.owners[id] == rep { plan.atlas.districts[id].workload } else { 0 })
+}
+
+pub spec fn revenue_of(plan: Plan, rep: Int) -> Int {
+  plan.atlas.customers.sum(customer => if plan.owners[customer.district] == rep {
+    customer.revenue
+  } else {
+    0
+  })
+}
+
+// The workload of each member of the team.
+pub fn workloads(plan: Plan) -> List<Int> {
+  claim result.size == plan.team.size
+  claim every rep, workload in result { workload == workload_of(plan, rep) }
+
+  var totals = List.filled(plan.team.size, 0)
+  for id, owner in plan.owners {
+    invariant every rep, total in totals {
+      total == range_list(0, id)
+        .sum(done => if plan.owners[done] == rep { plan.atlas.districts[done].workload } else { 0 })
+    }
+
+    totals[owner] += plan.atlas.districts[id].workload
+  }
+
+  totals
+}
+
+// The revenue of each member of the team, in cents.
+pub fn revenues(plan: Plan) -> List<Int> {
+  claim result.size == plan.team.size
+  claim every rep, revenue in result { revenue == revenue_of(plan, rep) }
+
+  // **Revenue.** However the map is divided, the territories add up to the same total.
+  claim result.sum() == plan.atlas.customers.sum(customer => customer.revenue)
+
+  var totals = List.filled(plan.team.size, 0)
+  for at, customer in plan.atlas.customers {
+    invariant totals.sum() == plan.atlas.customers[..at].sum(done => done.revenue)
+    invariant every rep, total in totals {
+      total == plan.atlas.customers[..at].sum(done => if plan.owners[done.district] == rep {
+        done.revenue
+      } else {
+        0
+      })
+    }
+
+    totals[plan.contact(customer)] += customer.revenue
+  }
+
+  totals
+}
+
+// The average workload of a territory, rounded down.
+pub fn fair_share(plan: Plan) -> Int {
+  if plan.team.is_empty() { return 0 }
+  plan.atlas.districts.sum(district => district.workload) / plan.team.size
+}
+
+// The measure of balance: the sum of the squared gaps between each territory's workload and the
+// fair share. Squaring makes one large gap count for more than several small ones.
+pub fn imbalance(plan: Plan) -> Int {
+  fair = fair_share(plan)
+  workloads(plan).sum(workload => (workload - fair) * (workload - fair))
+}

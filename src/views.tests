@@ -1,0 +1,52 @@
+import server/scenarios
+import ./console { ask, with_region, with_server }
+
+with scenarios
+
+test "the territories are listed with the measure of balance" {
+  with_region(() => {
+    // 15² + 25² + 40² = 2450
+    expect ask("max", "territories") == """
+        territory  districts     revenue  workload  gap
+        ann                4  107,000.50       115  +15
+        bo                 4  199,250.25       125  +25
+        cy                 4   79,000.00        60  -40
+      ok 3 territories, fair share 100, imbalance 2450
+      """
+  })
+}
+
+test "an empty map has no territories" {
+  with_server(() => {
+    expect ask("max", "territories") == "ok 0 territories, fair share 0, imbalance 0"
+  })
+}
+
+test "a territory, a district, a customer and a chain can each be shown" {
+  with_region(() => {
+    expect ask("max", "show territory ann") == """
+        district  workload  customers    revenue  neighbors
+        farms           15          1   9,000.00  hills lakes(cy) market
+        hills           30          1  52,000.00  farms mill
+        market          45          2  27,500.00  bridge(bo) campus(cy) farms mill
+        mill            25          1  18,500.50  harbor(bo) hills market
+      ok ann has 4 districts
+      """
+    expect ask("max", "show district harbor") == """
+        neighbors: bridge docks mill(ann)
+        customer   district  contact    revenue  chain  pinned
+        ferries    harbor    bo       64,000.00  -      no
+        mart-quay  harbor    bo       21,000.00  mart   no
+      ok harbor belongs to bo, and has workload 40
+      """
+    expect ask("max", "show customer winery") == """
+        customer  district  contact    revenue  chain  pinned
+        winery    hills     ann      52,000.00  -      yes
+      ok 1 customer, revenue 52,000.00
+      """
+    expect ask("max", "show chain mart").ends_with("\nok 2 customers, revenue 40,000.00")
+    for kind in ["territory", "district", "customer", "chain"] {
+      expect ask("max", "show {kind} zed") == "error missing: there's no {kind} called zed"
+    }
+  })
+}
