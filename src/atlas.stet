@@ -1,4 +1,5 @@
 // The confirmed map at one moment, with its names turned into positions in lists.
+import graph { UnionFind }
 import ./values { Cents, Name, Workload }
 
 pub type DistrictId = Size  // a position in Atlas.districts
@@ -37,4 +38,16 @@ pub fn Atlas.customers_by_district(self) -> List<List<CustomerId>> {
   var lists = List.filled(@districts.size, List<CustomerId>())
   for id, customer in @customers { lists[customer.district].push(id) }
   lists
+}
+
+// A block is a set of districts that chains tie together, which have to share a territory. Returns
+// each district's block, which is known by one of its districts.
+pub fn Atlas.blocks(self) -> List<DistrictId> {
+  var ties = UnionFind.new(), first_districts = Map<Text, DistrictId>()
+  for customer in @customers {
+    chain = customer.chain else continue
+    _ = ties.union(first_districts.get_or_insert(chain, customer.district), customer.district)
+  }
+
+  List.filled_by(@districts.size, district => ties.find(district))
 }

@@ -43,7 +43,7 @@ test "a bad edit of a district or a border is told why" {
 }
 
 test "a district has at most 50 neighbors" {
-  var state = State {}
+  var state = State.new()
   apply(edit state, :put_district("hub", "ann", 1, []))
   for i in 0..50 { apply(edit state, :put_district("d{i}", "ann", 1, ["hub"])) }
   expect apply(edit state, :put_district("more", "ann", 1, ["hub"])) fails reply.Refusal {
@@ -115,7 +115,7 @@ test "no edit can give a customer or a district to someone else" {
 }
 
 test "new facts about a customer leave its pin alone" {
-  var state = State {}
+  var state = State.new()
   _ = load(edit state, "district a ann 1\ncustomer shop a 1\npin shop\ncustomer shop a 2.5 mart")
   expect state.customer("shop")
     == CustomerRow { district: "a", revenue: 250, chain: "mart", is_pinned: true }

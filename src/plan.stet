@@ -23,13 +23,20 @@ pub fn Plan.new(take atlas: Atlas) -> Plan {
   Plan { atlas: Frozen.of(atlas), team, owners }
 }
 
+pub fn Plan.assign(edit self, district: DistrictId, rep: RepId) {
+  require district < @owners.size, rep < @team.size
+
+  @owners[district] = rep
+}
+
+pub fn Plan.rep_id(self, name: Str) -> RepId? { @team.find_where(member => member.name == name) }
+
 pub fn Plan.find_district(self, name: Str) -> DistrictId {
   @atlas.district_id(name) else fail refusal(:missing, "there's no district called {name}")
 }
 
 pub fn Plan.find_rep(self, name: Str) -> RepId {
-  @team.find_where(member => member.name == name)
-    else fail refusal(:missing, "there's no territory called {name}")
+  @rep_id(name) else fail refusal(:missing, "there's no territory called {name}")
 }
 
 pub fn Plan.district_name(self, district: DistrictId) -> Str { @atlas.districts[district].name }
@@ -41,4 +48,8 @@ pub fn Plan.contact(self, customer: Customer) -> RepId { @owners[customer.distri
 
 pub fn Plan.confirmed_contact(self, customer: Customer) -> RepId {
   @atlas.districts[customer.district].rep
+}
+
+pub fn Plan.changes_contact(self, customer: Customer) -> Bool {
+  @contact(customer) != @confirmed_contact(customer)
 }

@@ -88,7 +88,7 @@ fn moved_pins(plan: Plan) -> List<Problem> {
 
   var found = List<Problem>()
   for id, customer in plan.atlas.customers {
-    if customer.is_pinned and plan.contact(customer) != plan.confirmed_contact(customer) {
+    if customer.is_pinned and plan.changes_contact(customer) {
       found.push(:pinned_customer_moved(id))
     }
   }
@@ -100,7 +100,10 @@ fn moved_pins(plan: Plan) -> List<Problem> {
 pub fn require_none(plan: Plan, outcome: Str) {
   claim succeeds == is_sound(plan)
 
-  found = find(plan)
+  refuse(plan, find(plan), outcome)
+}
+
+pub fn refuse(plan: Plan, found: [Problem], outcome: Str) {
   if not found.is_empty() {
     fail refusal(:broken, "{found.size.with_noun("problem")}, so {outcome}", describe(plan, found))
   }

@@ -6,6 +6,13 @@ pub type Command =
   | edit_map(MapEdit)
   | load(lines: List<u8>)  // the lines between "load" and "end"
   | show(View)
+  | list_drafts
+  | open_draft(Name)
+  | close_draft
+  | discard_draft
+  | edit_draft(DraftEdit)
+
+pub type DraftEdit = move(districts: List<Name>, to: Name) | undo
 
 pub type View = territories | territory(Name) | district(Name) | customer(Name) | chain(Name)
 
@@ -33,6 +40,13 @@ pub fn parse(words: [Str]) -> Command {
     ["show", "district", name] => :show(:district(parse_name(name)))
     ["show", "customer", name] => :show(:customer(parse_name(name)))
     ["show", "chain", name] => :show(:chain(parse_name(name)))
+    ["drafts"] => :list_drafts
+    ["draft", name] => :open_draft(parse_name(name))
+    ["close"] => :close_draft
+    ["discard"] => :discard_draft
+    ["move", _, .., "to", rep] =>
+      :edit_draft(:move(words[1..words.size - 2].map(word => parse_name(word)), parse_name(rep)))
+    ["undo"] => :edit_draft(:undo)
     else => :edit_map(parse_edit(words) else fail refusal(:syntax, "that isn't a command"))
   }
 }

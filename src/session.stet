@@ -1,18 +1,67 @@
 // Carries out one manager's commands. A change is only acknowledged once it's on disk.
 import error
 import server/rules
+import ./drafting
 import ./map_edits
-import ./protocol { Command }
-import ./reply { Refusal, Reply, refusal }
-import ./state { database, State }
+import ./protocol { Command, View }
+import ./reply { Refusal, Reply, ok, refusal }
+import ./state { database, DraftKey, State }
+import ./values { Name }
 import ./views
 
-pub fn run(command: Command) -> Reply {
+// What one connection remembers.
+pub type Session { manager: Text, mode: Mode = :browsing }
+
+type Mode = browsing | drafting(draft: Name)
+
+pub fn Session.new(manager: Str) -> Session { Session { manager } }
+
+pub fn Session.run(edit self, command: Command) -> Reply {
   match command {
     :edit_map(map_edit) => change(state => map_edits.run_one(edit state, map_edit))
     :load(lines) => change(state => map_edits.load(edit state, lines))
-    :show(view) => views.show(database.state().plan(), view)
+    :show(view) => @show(view)
+    :list_drafts => drafting.list(database.state(), @manager)
+    :open_draft(name) => {
+      key: DraftKey = (@manager, name)
+      answer = change(state => drafting.open(edit state, key))
+      @mode = :drafting(name)
+      answer
+    }
+    :close_draft => {
+      (_, name) = @open_draft()
+      @mode = :browsing
+      ok("closed the draft {name}")
+    }
+    :discard_draft => {
+      key = @open_draft()
+      answer = change(state => drafting.discard(edit state, key))
+      @mode = :browsing
+      answer
+    }
+    :edit_draft(draft_edit) => {
+      key = @open_draft()
+      change(state => drafting.run(edit state, key, draft_edit))
+    }
   }
+}
+
+fn Session.open_draft(self) -> DraftKey {
+  match @mode {
+    :browsing => fail refusal(:conflict, "no draft is open, so begin with: draft NAME")
+    :drafting(name) => (@manager, name)
+  }
+}
+
+fn Session.show(self, view: View) -> Reply {
+  if @mode is :browsing { return views.show(database.state().plan(), view) }
+
+  key = @open_draft()
+  replay = database.state().replay(key)
+  var answer = views.show(replay.plan, view)
+  answer.summary.add(", in the draft {key.1}")
+  if view is :territories { answer.lines.append(drafting.concerns(replay)) }
+  answer
 }
 
 // Runs `apply` on a copy of the State, and waits until its edits are on disk. If it fails, they're

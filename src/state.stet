@@ -2,6 +2,7 @@
 import server/saved_state
 import server/store
 import ./atlas { Atlas, Customer, District }
+import ./drafts { Draft, Replay, Step }
 import ./plan { Plan }
 import ./problems
 import ./reply { refusal }
@@ -19,14 +20,20 @@ pub CustomerIndexes is store.Indexes<Name, CustomerRow> {
   fn add_keys(edit self, _name: Name, customer: CustomerRow) { @district.add(customer.district) }
 }
 
+pub type DraftKey = (Text, Name)  // the manager, and the draft's name
+
 pub type State {
   pub districts: store.Table<Name, DistrictRow> = store.Table(),
   pub customers: store.Table<Name, CustomerRow, store.InMemory, CustomerIndexes> = store.Table(),
+  pub drafts: store.Table<DraftKey, Draft> = store.Table(),
+  last_revision: Int = 0,
 }
 
 pub State is store.Tables
 
 pub const database = saved_state.Database<State>.new()
+
+pub fn State.new() -> State { State {} }
 
 pub State is saved_state.Stored {
   // This runs after every change, and nothing is saved if a rule is broken.
@@ -54,6 +61,8 @@ fn nothing_changes_hands(before: State, after: State) -> Bool {
       else => true
     })
 }
+
+// ## The map
 
 pub fn State.contact(self, customer: CustomerRow) -> Name {
   district = @districts.get(customer.district) else panic("a customer's district is never removed")
@@ -102,3 +111,16 @@ fn positions(names: [Name]) -> Map<Text, Size> {
   for position, name in names { found[name] = position }
   found
 }
+
+// ## Drafts
+
+pub fn State.draft(self, key: DraftKey) -> Draft {
+  @drafts.get(key) else fail refusal(:missing, "the draft {key.1} has been confirmed or discarded")
+}
+
+pub fn State.save_draft(edit self, key: DraftKey, take steps: List<Step>) {
+  @last_revision += 1
+  @drafts.put(key, Draft { revision: @last_revision, steps })
+}
+
+pub fn State.replay(self, key: DraftKey) -> Replay { @draft(key).replay(@plan()) }

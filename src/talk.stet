@@ -5,7 +5,7 @@ import server/config
 import server/listener
 import ./protocol { Command }
 import ./reply { Refusal, ok, refusal }
-import ./session
+import ./session { Session }
 
 const max_line_size = 8_192
 const max_load_size = 32 << 20
@@ -18,7 +18,7 @@ pub const options: listener.Options = listener.Options {
 }
 
 pub fn handle_connection(edit connection: listener.Connection, managers: config.Tokens) {
-  claim before session.run(_) { sign_in returned _ }
+  claim before Session.run(_, _) { sign_in returned _ }
 
   // A stranger may be speaking some other protocol, so one wrong line closes the connection.
   manager = sign_in(edit connection, managers) catch Refusal(why) {
@@ -27,11 +27,12 @@ pub fn handle_connection(edit connection: listener.Connection, managers: config.
 
   connection.idle_timeout = 30m
   connection.send(ok("signed in as {manager}").encode())
+  var current = Session(manager)
   loop {
     line = next_line(edit connection)
     if protocol.is_ignored(line) { continue }
     if line.trim() == "quit" { return connection.send(ok("bye").encode()) }
-    answer = session.run(read_command(edit connection, line)).encode() catch Refusal(why) {
+    answer = current.run(read_command(edit connection, line)).encode() catch Refusal(why) {
       why.encode()
     }
 

@@ -69,3 +69,8 @@ pub fn imbalance(plan: Plan) -> Int {
   fair = fair_share(plan)
   workloads(plan).sum(workload => (workload - fair) * (workload - fair))
 }
+
+// What balance costs: the number of customers who would get another representative.
+pub fn customers_changing(plan: Plan) -> Int {
+  plan.atlas.customers.count(customer => plan.changes_contact(customer))
+}

@@ -1,0 +1,105 @@
+// The commands that open and change a draft. They run inside a change to the store.
+import ./atlas { Customer }
+import ./drafts { Move, Replay, Step }
+import ./plan { Plan }
+import ./problems
+import ./protocol { DraftEdit }
+import ./reply { Refusal, Reply, ok, refusal }
+import ./state { DraftKey, State }
+import ./totals
+import ./values { Name }
+
+const max_drafts_per_manager = 20
+const max_draft_size = 50_000  // in steps and moves
+
+// Starts the draft if it's new.
+pub fn open(edit state: State, key: DraftKey) -> Reply {
+  (manager, name) = key
+  if state.drafts.has(key) { return status(state.replay(key), "opened the draft {name}") }
+  if state.drafts.count_under(manager) >= max_drafts_per_manager {
+    fail refusal(:full, "a manager has at most {max_drafts_per_manager} drafts")
+  }
+
+  state.save_draft(key, [])
+  status(state.replay(key), "started the draft {name}")
+}
+
+pub fn list(state: State, manager: Str) -> Reply {
+  rows: List<List<Text>> =
+    state.drafts.all().under(manager).map(row => [row.key().1, "{row.value().steps.size}"])
+  ok(rows.size.with_noun("draft"), reply.tabulate("draft >steps", rows))
+}
+
+pub fn discard(edit state: State, key: DraftKey) -> Reply {
+  _ = state.draft(key)
+  state.drafts.remove(key)
+  ok("discarded the draft {key.1}")
+}
+
+pub fn run(edit state: State, key: DraftKey, draft_edit: DraftEdit) -> Reply {
+  match draft_edit {
+    :move(districts, to) => add_step(edit state, key, plan => move(plan, districts, to))
+    :undo => {
+      var steps = state.draft(key).steps
+      if steps.pop() is none { fail refusal(:conflict, "there's nothing to undo") }
+      state.save_draft(key, steps)
+      status(state.replay(key), "undid one step")
+    }
+  }
+}
+
+fn add_step(edit state: State, key: DraftKey, make_step: fn(Plan) -> Step fails Refusal) -> Reply {
+  draft = state.draft(key)
+  var replay = draft.replay(state.plan())
+  step = make_step(replay.plan)
+  if draft.size() + 1 + step.moves.size > max_draft_size {
+    fail refusal(:full, "a draft has at most {max_draft_size} steps and moves")
+  }
+
+  state.save_draft(key, draft.steps + [step])
+  replay.apply(step)
+  moved = step.moves.map(move => "moved: {move.text()}")
+  status(replay, "moved {moved.size.with_noun("district")}", moved)
+}
+
+// Says what was done, and where the draft now stands.
+fn status(replay: Replay, done: Str, lines: [Text] = []) -> Reply {
+  ok("{done}; {standing(replay.plan)}", lines + concerns(replay))
+}
+
+pub fn standing(plan: Plan) -> Text {
+  "imbalance {totals.imbalance(plan)}, customers changing {totals.customers_changing(plan)}"
+}
+
+pub fn concerns(replay: Replay) -> List<Text> {
+  replay.warnings() + problems.describe(replay.plan, problems.find(replay.plan))
+}
+
+// Moves the districts, along with any that a chain ties to them. It may split a territory, since a
+// later move can join it up again.
+fn move(plan: Plan, names: [Name], rep: Name) -> Step {
+  to = plan.find_rep(rep)
+  blocks = plan.atlas.blocks()
+  wanted = Set.of(names.map(name => blocks[plan.find_district(name)]))
+  var moves = List<Move>()
+  for district, block in blocks {
+    if wanted.has(block) and plan.owners[district] != to { moves.push(Move.of(plan, district, to)) }
+  }
+
+  if moves.is_empty() { fail refusal(:conflict, "{rep} has that already") }
+  refuse_pins(plan, customer => {
+    wanted.has(blocks[customer.district]) and plan.confirmed_contact(customer) != to
+  })
+
+  Step { moves }
+}
+
+// Fails if a pinned customer would lose their representative.
+fn refuse_pins(plan: Plan, would_change: fn(Customer) -> Bool) {
+  var found = List<problems.Problem>()
+  for id, customer in plan.atlas.customers {
+    if customer.is_pinned and would_change(customer) { found.push(:pinned_customer_moved(id)) }
+  }
+
+  problems.refuse(plan, found, "nothing is moved")
+}

@@ -1,0 +1,58 @@
+// A draft is a list of steps, which are replayed on the confirmed map whenever it's used. So it
+// always has the latest facts, and any number of drafts can be open at once.
+import ./atlas { DistrictId, RepId }
+import ./plan { Plan }
+import ./values { Name }
+
+pub data Move { district: Name, from: Name, to: Name }
+
+// What one command did, and so what `undo` takes back.
+pub data Step { moves: List<Move> = [] }
+
+// No two versions of any drafts have the same revision.
+pub data Draft { revision: Int, steps: List<Step> = [] }
+
+pub fn Draft.size(self) -> Int { @steps.sum(step => 1 + step.moves.size) }
+
+// A move is skipped if the map has changed so that it no longer fits. A district that another
+// manager's redraw has moved is therefore never taken from its new owner by accident.
+pub data Replay { plan: Plan, skipped: Map<Text, Move> = Map() }
+
+pub fn Draft.replay(self, take confirmed: Plan) -> Replay {
+  var replay = Replay { plan: confirmed }
+  for step in @steps { replay.apply(step) }
+  replay
+}
+
+pub fn Replay.apply(edit self, step: Step) {
+  for move in step.moves {
+    if resolve(@plan, move) is some((district, to)) {
+      @plan.assign(district, to)
+      _ = @skipped.swap_remove(move.district)
+    } else {
+      @skipped[move.district] = move
+    }
+  }
+}
+
+// Returns none if the move no longer fits the plan.
+fn resolve(plan: Plan, move: Move) -> (DistrictId, RepId)? {
+  district = try plan.atlas.district_id(move.district)
+  to = try plan.rep_id(move.to)
+  owner = plan.rep_name(plan.owners[district])
+  if owner == move.from or owner == move.to { (district, to) } else { none }
+}
+
+pub fn Replay.warnings(self) -> List<Text> {
+  @skipped.map((_, move) => "skipped: {move.text()}, since the map has changed").sorted()
+}
+
+pub fn Move.of(plan: Plan, district: DistrictId, to: RepId) -> Move {
+  Move {
+    district: plan.atlas.districts[district].name,
+    from: plan.team[plan.owners[district]].name,
+    to: plan.team[to].name,
+  }
+}
+
+pub fn Move.text(self) -> Text { "{@district} from {@from} to {@to}" }
