@@ -15,13 +15,15 @@ pub type Plan {
   claim every owner in @owners { owner < @team.size }
 
 // The territories as they're confirmed.
-pub fn Plan.new(take atlas: Atlas) -> Plan {
+pub fn Plan.new(take atlas: Frozen<Atlas>) -> Plan {
   claim every id, district in result.atlas.districts { result.owners[id] == district.rep }
 
   team = atlas.reps.map(name => Member { name })
   owners = atlas.districts.map(district => district.rep)
-  Plan { atlas: Frozen.of(atlas), team, owners }
+  Plan { atlas, team, owners }
 }
+
+pub fn Plan.confirmed(self) -> Plan { Plan(@atlas) }
 
 pub fn Plan.assign(edit self, district: DistrictId, rep: RepId) {
   require district < @owners.size, rep < @team.size

@@ -11,6 +11,9 @@ pub type Command =
   | close_draft
   | discard_draft
   | edit_draft(DraftEdit)
+  | preview_handovers
+  | review
+  | resume
 
 pub type DraftEdit = move(districts: List<Name>, to: Name) | undo
 
@@ -47,6 +50,9 @@ pub fn parse(words: [Str]) -> Command {
     ["move", _, .., "to", rep] =>
       :edit_draft(:move(words[1..words.size - 2].map(word => parse_name(word)), parse_name(rep)))
     ["undo"] => :edit_draft(:undo)
+    ["handovers"] => :preview_handovers
+    ["review"] => :review
+    ["resume"] => :resume
     else => :edit_map(parse_edit(words) else fail refusal(:syntax, "that isn't a command"))
   }
 }

@@ -2,9 +2,11 @@
 import error
 import server/rules
 import ./drafting
+import ./handovers
 import ./map_edits
 import ./protocol { Command, View }
 import ./reply { Refusal, Reply, ok, refusal }
+import ./review
 import ./state { database, DraftKey, State }
 import ./values { Name }
 import ./views
@@ -12,7 +14,7 @@ import ./views
 // What one connection remembers.
 pub type Session { manager: Text, mode: Mode = :browsing }
 
-type Mode = browsing | drafting(draft: Name)
+type Mode = browsing | drafting(draft: Name) | reviewing(draft: Name)
 
 pub fn Session.new(manager: Str) -> Session { Session { manager } }
 
@@ -40,8 +42,23 @@ pub fn Session.run(edit self, command: Command) -> Reply {
       answer
     }
     :edit_draft(draft_edit) => {
-      key = @open_draft()
+      key = @draft_to_edit()
       change(state => drafting.run(edit state, key, draft_edit))
+    }
+    :preview_handovers => {
+      lists = handovers.of(database.state().replay(@open_draft()).plan)
+      ok("{lists.size.with_noun("handover list")}, not yet confirmed", handovers.describe(lists))
+    }
+    :review => {
+      key = @open_draft()
+      answer = review.report(database.state(), key)
+      @mode = :reviewing(key.1)
+      answer
+    }
+    :resume => {
+      (_, name) = @open_draft()
+      @mode = :drafting(name)
+      ok("the draft {name} can be changed")
     }
   }
 }
@@ -49,8 +66,16 @@ pub fn Session.run(edit self, command: Command) -> Reply {
 fn Session.open_draft(self) -> DraftKey {
   match @mode {
     :browsing => fail refusal(:conflict, "no draft is open, so begin with: draft NAME")
-    :drafting(name) => (@manager, name)
+    :drafting(name) | :reviewing(name) => (@manager, name)
   }
+}
+
+fn Session.draft_to_edit(self) -> DraftKey {
+  if @mode is :reviewing(_) {
+    fail refusal(:conflict, "the draft is in review, so resume it first")
+  }
+
+  @open_draft()
 }
 
 fn Session.show(self, view: View) -> Reply {

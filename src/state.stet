@@ -103,7 +103,7 @@ pub fn State.plan(self) -> Plan {
     }
   })
 
-  Plan(Atlas { reps, districts, customers })
+  Plan(Frozen.of(Atlas { reps, districts, customers }))
 }
 
 fn positions(names: [Name]) -> Map<Text, Size> {

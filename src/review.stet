@@ -1,0 +1,64 @@
+// The review of a draft, which shows the revenue that would change hands.
+import ./handovers { Handover }
+import ./plan { Plan }
+import ./problems
+import ./reply { Reply, ok, refusal }
+import ./state { DraftKey, State }
+import ./totals
+import ./values { money }
+
+// Fails unless the draft could be confirmed.
+pub fn report(state: State, key: DraftKey) -> Reply {
+  replay = state.replay(key)
+  (before, after) = (replay.plan.confirmed(), replay.plan)
+  problems.require_none(after, "the draft isn't ready for review")
+  lists = handovers.of(after)
+  if lists.is_empty() { fail refusal(:conflict, "the draft changes nothing") }
+
+  revenue = money(lists.sum(handover => handover.revenue()))
+  customers = totals.customers_changing(after).with_noun("customer")
+  balance = "imbalance {totals.imbalance(before)} -> {totals.imbalance(after)}"
+  ok(
+    "revenue {revenue} changes hands with {customers}; {balance}; now confirm or resume",
+    by_territory(before, after, lists) + by_pair(lists) + replay.warnings(),
+  )
+}
+
+// A row for each territory that the draft touches, and one for the whole region.
+fn by_territory(before: Plan, after: Plan, lists: [Handover]) -> List<Text> {
+  (old_workloads, new_workloads) = (totals.workloads(before), totals.workloads(after))
+  (old_revenues, new_revenues) = (totals.revenues(before), totals.revenues(after))
+  var rows = List<List<Text>>()
+  for rep, member in after.team {
+    if not lists.any(list => list.from == member.name or list.to == member.name) { continue }
+    rows.push([
+      member.name,
+      "{old_workloads[rep]} -> {new_workloads[rep]}",
+      money(old_revenues[rep]),
+      money(lists.sum(list => if list.from == member.name { list.revenue() } else { 0 })),
+      money(lists.sum(list => if list.to == member.name { list.revenue() } else { 0 })),
+      money(new_revenues[rep]),
+    ])
+  }
+
+  moved = money(lists.sum(list => list.revenue()))
+  rows.push([
+    "whole region",
+    "{old_workloads.sum()} -> {new_workloads.sum()}",
+    money(old_revenues.sum()),
+    moved,
+    moved,
+    money(new_revenues.sum()),
+  ])
+  reply.tabulate("territory >workload >before >gives >gets >after", rows)
+}
+
+fn by_pair(lists: [Handover]) -> List<Text> {
+  reply.tabulate("from to >districts >customers >revenue", lists.map(list => [
+    list.from,
+    list.to,
+    "{list.districts.size}",
+    "{list.accounts.size}",
+    money(list.revenue()),
+  ]))
+}
