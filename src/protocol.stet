@@ -14,6 +14,9 @@ pub type Command =
   | preview_handovers
   | review
   | resume
+  | confirm
+  | list_redraws
+  | show_handovers(redraw: Int, rep: Name?)
 
 pub type DraftEdit = move(districts: List<Name>, to: Name) | undo
 
@@ -53,6 +56,10 @@ pub fn parse(words: [Str]) -> Command {
     ["handovers"] => :preview_handovers
     ["review"] => :review
     ["resume"] => :resume
+    ["confirm"] => :confirm
+    ["redraws"] => :list_redraws
+    ["handovers", redraw] => :show_handovers(parse_number(redraw), none)
+    ["handovers", redraw, rep] => :show_handovers(parse_number(redraw), parse_name(rep))
     else => :edit_map(parse_edit(words) else fail refusal(:syntax, "that isn't a command"))
   }
 }
@@ -87,6 +94,10 @@ pub fn parse_edit(words: [Str]) -> MapEdit? {
 fn parse_name(word: Str) -> Name {
   Name.of(word)
     else fail refusal(:syntax, "a name is one printable word of up to {values.max_name_size} bytes")
+}
+
+fn parse_number(word: Str) -> Int {
+  word.parse_digits(10) else fail refusal(:syntax, "that isn't a whole number, or is too large")
 }
 
 fn parse_workload(word: Str) -> Workload {

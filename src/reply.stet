@@ -13,6 +13,7 @@ pub type Reason =
   | missing   // Something that the command names doesn't exist.
   | broken    // The result would break a rule of the map. The lines say how.
   | conflict  // The command doesn't fit the map or the draft as they are.
+  | stale     // The map or the draft has changed since the manager last saw it.
   | full      // A quota has been reached.
   | down      // The server can't do it for now.
   | unsure    // The disk failed, and the change may or may not have been saved.

@@ -5,16 +5,17 @@ import ./drafting
 import ./handovers
 import ./map_edits
 import ./protocol { Command, View }
+import ./redraws
 import ./reply { Refusal, Reply, ok, refusal }
 import ./review
-import ./state { database, DraftKey, State }
+import ./state { database, DraftKey, Stamp, State }
 import ./values { Name }
 import ./views
 
 // What one connection remembers.
 pub type Session { manager: Text, mode: Mode = :browsing }
 
-type Mode = browsing | drafting(draft: Name) | reviewing(draft: Name)
+type Mode = browsing | drafting(draft: Name) | reviewing(draft: Name, seen: Stamp)
 
 pub fn Session.new(manager: Str) -> Session { Session { manager } }
 
@@ -51,8 +52,9 @@ pub fn Session.run(edit self, command: Command) -> Reply {
     }
     :review => {
       key = @open_draft()
-      answer = review.report(database.state(), key)
-      @mode = :reviewing(key.1)
+      snapshot = database.state()
+      answer = review.report(snapshot, key)
+      @mode = :reviewing(key.1, snapshot.stamp(key))
       answer
     }
     :resume => {
@@ -60,18 +62,28 @@ pub fn Session.run(edit self, command: Command) -> Reply {
       @mode = :drafting(name)
       ok("the draft {name} can be changed")
     }
+    :confirm => {
+      key = @open_draft()
+      :reviewing(_, seen) = @mode else fail refusal(:conflict, "review the draft first")
+      now = Clock.now()
+      answer = change(state => redraws.confirm(edit state, key, seen, now))
+      @mode = :browsing
+      answer
+    }
+    :list_redraws => redraws.list(database.state())
+    :show_handovers(redraw, rep) => redraws.show_handovers(database.state(), redraw, rep)
   }
 }
 
 fn Session.open_draft(self) -> DraftKey {
   match @mode {
     :browsing => fail refusal(:conflict, "no draft is open, so begin with: draft NAME")
-    :drafting(name) | :reviewing(name) => (@manager, name)
+    :drafting(name) | :reviewing(name, _) => (@manager, name)
   }
 }
 
 fn Session.draft_to_edit(self) -> DraftKey {
-  if @mode is :reviewing(_) {
+  if @mode is :reviewing(_, _) {
     fail refusal(:conflict, "the draft is in review, so resume it first")
   }
 

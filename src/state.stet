@@ -3,6 +3,7 @@ import server/saved_state
 import server/store
 import ./atlas { Atlas, Customer, District }
 import ./drafts { Draft, Replay, Step }
+import ./handovers { Handover }
 import ./plan { Plan }
 import ./problems
 import ./reply { refusal }
@@ -22,11 +23,18 @@ pub CustomerIndexes is store.Indexes<Name, CustomerRow> {
 
 pub type DraftKey = (Text, Name)  // the manager, and the draft's name
 
+// A confirmed draft, with the customers and the cents that changed hands.
+pub data Redraw { manager: Text, draft: Name, at: Moment, customers: Int, revenue: Int }
+
 pub type State {
   pub districts: store.Table<Name, DistrictRow> = store.Table(),
   pub customers: store.Table<Name, CustomerRow, store.InMemory, CustomerIndexes> = store.Table(),
   pub drafts: store.Table<DraftKey, Draft> = store.Table(),
+  pub redraws: store.Table<Int, Redraw> = store.Table(),  // numbered from 1
+  // by redraw, from and to
+  pub handovers: store.Table<(Int, Name, Name), Handover> = store.Table(),
   last_revision: Int = 0,
+  map_version: Int = 0,
 }
 
 pub State is store.Tables
@@ -36,19 +44,45 @@ pub const database = saved_state.Database<State>.new()
 pub fn State.new() -> State { State {} }
 
 pub State is saved_state.Stored {
+  // The version is counted here, so that no command can forget to.
+  fn add_to_change(before: State, edit after: State, edit _tx: saved_state.Tx) {
+    if changes_map(before, after) { after.map_version += 1 }
+  }
+
   // This runs after every change, and nothing is saved if a rule is broken.
   fn rules(before: State, after: State, edit tx: saved_state.Tx) {
-    same_districts = after.districts.all_changes(before.districts, (_, _, _) => false)
-    same_customers = after.customers.all_changes(before.customers, (_, _, _) => false)
-    if same_districts and same_customers { return }
+    if not changes_map(before, after) { return }
 
     tx.guard_rule("the confirmed map has no problems", problems.find(after.plan()).is_empty())
-    tx.guard_rule(
-      "nothing changes hands outside a redraw",
-      nothing_changes_hands(before, after),
-      message: "only a draft can give a district or a customer to another representative",
-    )
+    if after.redraws.size() == before.redraws.size() {
+      tx.guard_rule(
+        "nothing changes hands outside a redraw",
+        nothing_changes_hands(before, after),
+        message: "only a draft can give a district or a customer to another representative",
+      )
+    } else {
+      tx.guard_rule("a redraw leaves customers and revenue alone", same_customers(before, after))
+      tx.guard_rule("a redraw moves no pinned customer", keeps_pins(before, after))
+    }
   }
+}
+
+fn changes_map(before: State, after: State) -> Bool {
+  same_districts = after.districts.all_changes(before.districts, (_, _, _) => false)
+  not (same_districts and same_customers(before, after))
+}
+
+fn same_customers(before: State, after: State) -> Bool {
+  after.customers.all_changes(before.customers, (_, _, _) => false)
+}
+
+fn keeps_pins(before: State, after: State) -> Bool {
+  for row in before.customers.all() {
+    customer = row.value()
+    if customer.is_pinned and before.contact(customer) != after.contact(customer) { return false }
+  }
+
+  true
 }
 
 fn nothing_changes_hands(before: State, after: State) -> Bool {
@@ -124,3 +158,10 @@ pub fn State.save_draft(edit self, key: DraftKey, take steps: List<Step>) {
 }
 
 pub fn State.replay(self, key: DraftKey) -> Replay { @draft(key).replay(@plan()) }
+
+// The versions of the map and of a draft. While a stamp stays the same, so does the draft's plan.
+pub data Stamp { map_version: Int, draft_revision: Int }
+
+pub fn State.stamp(self, key: DraftKey) -> Stamp {
+  Stamp { map_version: @map_version, draft_revision: @draft(key).revision }
+}

@@ -1,0 +1,131 @@
+import tasks
+import server/scenarios
+import ./console { ask, run_all, sign_in, with_region }
+
+with scenarios
+
+const stale = "error stale: the map or the draft has changed since your review, so review it again"
+
+const bridge_list = """
+    bo to cy: 1 customer, revenue 7,250.25
+      districts: bridge
+      customer  district   revenue  chain
+      garage    bridge    7,250.25  -
+  """
+
+fn owner_of(district: Str) -> Text {
+  summary = ask("max", "show district {district}").lines().last() else ""
+  summary.words().list()[4].trim_suffix(",")
+}
+
+test "confirming redraws the map, and its handover lists are kept as they were" {
+  with_region(() => {
+    run_all("max", ["draft spring", "move bridge to cy", "review"])
+    expect ask("max", "confirm") == "{bridge_list}\nok confirmed as redraw 1, with 1 handover list"
+    expect owner_of("bridge") == "cy"
+    expect ask("max", "drafts") == "ok 0 drafts"
+    expect ask("max", "redraws").contains("Z  max      spring          1  7,250.25\n")
+
+    run_all("max", ["remove customer garage"])
+    for filter in ["", "bo", "cy"] {
+      expect ask("max", "handovers 1 {filter}") == "{bridge_list}\nok 1 handover list from redraw 1"
+    }
+
+    expect ask("max", "handovers 1 ann") == "ok 0 handover lists from redraw 1"
+    expect ask("max", "handovers 2") == "error missing: there's no redraw 2"
+  })
+}
+
+test "only a draft that's in review can be confirmed" {
+  with_region(() => {
+    run_all("max", ["draft d", "move bridge to cy"])
+    expect ask("max", "confirm") == "error conflict: review the draft first"
+    run_all("max", ["review", "resume"])
+    expect ask("max", "confirm") == "error conflict: review the draft first"
+  })
+}
+
+test "any change to the map or the draft calls for a new review" {
+  with_region(() => {
+    run_all("max", ["draft d", "move bridge to cy", "review"])
+    sign_in("other", "max")
+    meanwhile = each(
+      "customer garage bridge 1",
+      "district beach cy 6",
+      "pin garage",
+      "draft d;move lakes to ann;review",
+      "draft d;discard;draft d;move lakes to ann",
+      "draft e;move lakes to ann;review;confirm",
+    )
+    run_all("other", meanwhile.split(';').list())
+    expect ask("max", "confirm") == stale
+    run_all("max", ["close"])
+    expect owner_of("bridge") == "bo"
+  })
+}
+
+test "work on another draft, or an edit that changes nothing, leaves a review good" {
+  with_region(() => {
+    run_all("max", ["draft d", "move bridge to cy", "review"])
+    sign_in("sue", "sue")
+    run_all("sue", ["draft d", "move lakes to ann", "pin winery"])
+    run_all("max", ["confirm"])
+  })
+}
+
+test "a draft doesn't take a district from the owner that another redraw gave it" {
+  with_region(() => {
+    run_all("max", ["draft d", "move bridge to cy", "move lakes to ann"])
+    sign_in("sue", "sue")
+    run_all("sue", ["draft e", "move bridge to ann", "review", "confirm"])
+    expect ask("max", "review").contains("skipped: bridge from bo to cy, since the map has changed")
+    run_all("max", ["confirm"])
+    expect owner_of("bridge") == "ann" and owner_of("lakes") == "ann"
+  })
+}
+
+test "of two drafts that together would split a territory, only one is confirmed" {
+  with_region(() => {
+    sign_in("sue", "sue")
+    run_all("max", ["draft d", "move mill to bo", "review"])
+    run_all("sue", ["draft d", "move farms to cy", "review"])
+    answers = simulate(only: [], () => tasks.map(["max", "sue"], who => ask(who, "confirm")))
+    expect answers.count(answer => answer.contains("ok confirmed as redraw 1")) == 1
+    loser = ["max", "sue"][answers.find(stale) else panic("the other one is stale")]
+    expect ask(loser, "review").contains("problem: ann's territory is split")
+  })
+}
+
+test "a draft that's confirmed from two connections at once is one redraw" {
+  with_region(() => {
+    sign_in("other", "max")
+    run_all("max", ["draft d", "move bridge to cy", "review"])
+    run_all("other", ["draft d", "review"])
+    answers = simulate(only: [], () => tasks.map(["max", "other"], who => ask(who, "confirm")))
+    expect answers.has("error missing: the draft d has been confirmed or discarded")
+    expect ask("max", "redraws").ends_with("ok 1 redraw")
+  })
+}
+
+// This runs many times, each with a different fault: a crash, a power loss, a full disk or a failed
+// sync.
+test "whatever fails, a redraw is saved whole or not at all, and an acknowledged one is kept" {
+  with_region(() => {
+    sign_in("writer", "max")
+    run_all("writer", ["draft d", "move bridge to cy", "move lakes to ann", "review"])
+    answer = simulate(() => ask("writer", "confirm"))
+
+    scenarios.close("max")
+    sign_in("max", "max")
+    found = (
+      owner_of("bridge"),
+      owner_of("lakes"),
+      ask("max", "drafts").ends_with("ok 1 draft"),
+      ask("max", "handovers 1").ends_with("ok 2 handover lists from redraw 1"),
+    )
+    was_saved = found == ("cy", "ann", false, true)
+    expect was_saved or found == ("bo", "cy", true, false)
+    if answer.contains("ok confirmed") { expect was_saved }
+    if answer.starts_with("error down: the change") { expect not was_saved }
+  })
+}

@@ -1,0 +1,47 @@
+// These tests break each rule in `State.rules` on purpose, which the commands never do.
+import ./map_edits
+import ./reply
+
+// Whether the rules allow this edit of a row of four districts, a to d. Ann has the first three.
+fn is_allowed(is_redraw: Bool, make_edit: fn(edit State) fails reply.Refusal) -> Bool {
+  var before = State.new()
+  _ = map_edits.load(edit before, """
+    district a ann 1
+    district b ann 1 a
+    district c ann 1 b
+    district d bo 1 c
+    customer shop a 5
+    pin shop
+    """)
+
+  var after = copy before, tx = saved_state.fake_tx("", Moment.epoch())
+  make_edit(edit after)
+  if is_redraw {
+    redraw = Redraw { manager: "max", draft: "d", at: Moment.epoch(), customers: 0, revenue: 0 }
+    after.redraws.insert(1, redraw)
+  }
+
+  saved_state.run_rules(before, after, edit tx)
+  tx.broken_rule is none
+}
+
+fn give(edit state: State, name: Name, rep: Name) {
+  state.districts.put(name, DistrictRow { ..state.district(name), rep })
+}
+
+test "a district changes hands only in a redraw" {
+  expect is_allowed(true, state => give(edit state, "c", "bo"))
+  expect not is_allowed(false, state => give(edit state, "c", "bo"))
+}
+
+test "a redraw can't split a territory or move a pinned customer" {
+  expect not is_allowed(true, state => give(edit state, "b", "cy"))
+  expect not is_allowed(true, state => give(edit state, "a", "cy"))
+}
+
+test "a redraw can't change revenue" {
+  is_redraw = each(true, false)
+  expect is_redraw != is_allowed(is_redraw, state => {
+    state.customers.put("shop", CustomerRow { ..state.customer("shop"), revenue: 1 })
+  })
+}
