@@ -1,10 +1,11 @@
 // The commands that open and change a draft. They run inside a change to the store.
-import ./atlas { Customer }
+import ./atlas { RepId }
 import ./drafts { Move, Replay, Step }
 import ./plan { Plan }
 import ./problems
 import ./protocol { DraftEdit }
 import ./reply { Refusal, Reply, ok, refusal }
+import ./sharing
 import ./state { DraftKey, State }
 import ./totals
 import ./values { Name }
@@ -39,6 +40,8 @@ pub fn discard(edit state: State, key: DraftKey) -> Reply {
 pub fn run(edit state: State, key: DraftKey, draft_edit: DraftEdit) -> Reply {
   match draft_edit {
     :move(districts, to) => add_step(edit state, key, plan => move(plan, districts, to))
+    :hire(rep) => add_step(edit state, key, plan => hire(plan, rep))
+    :retire(rep, successor) => add_step(edit state, key, plan => retire(plan, rep, successor))
     :undo => {
       var steps = state.draft(key).steps
       if steps.pop() is none { fail refusal(:conflict, "there's nothing to undo") }
@@ -56,10 +59,24 @@ fn add_step(edit state: State, key: DraftKey, make_step: fn(Plan) -> Step fails 
     fail refusal(:full, "a draft has at most {max_draft_size} steps and moves")
   }
 
-  state.save_draft(key, draft.steps + [step])
   replay.apply(step)
-  moved = step.moves.map(move => "moved: {move.text()}")
-  status(replay, "moved {moved.size.with_noun("district")}", moved)
+  if step.hired is not none { replay.plan.check_headcount() }
+  refuse_pins(replay.plan, step)
+  state.save_draft(key, draft.steps + [step])
+  status(replay, step.summary(), step.moves.map(move => "moved: {move.text()}"))
+}
+
+// Fails if the step that led to this plan took a pinned customer from their representative.
+fn refuse_pins(plan: Plan, step: Step) {
+  moved = Set.of(step.moves.map(move => plan.find_district(move.district)))
+  var found = List<problems.Problem>()
+  for id, customer in plan.atlas.customers {
+    if customer.is_pinned and plan.changes_contact(customer) and moved.has(customer.district) {
+      found.push(:pinned_customer_moved(id))
+    }
+  }
+
+  problems.refuse(plan, found, "nothing is moved")
 }
 
 // Says what was done, and where the draft now stands.
@@ -78,7 +95,7 @@ pub fn concerns(replay: Replay) -> List<Text> {
 // Moves the districts, along with any that a chain ties to them. It may split a territory, since a
 // later move can join it up again.
 fn move(plan: Plan, names: [Name], rep: Name) -> Step {
-  to = plan.find_rep(rep)
+  to = find_recipient(plan, rep)
   blocks = plan.atlas.blocks()
   wanted = Set.of(names.map(name => blocks[plan.find_district(name)]))
   var moves = List<Move>()
@@ -87,19 +104,52 @@ fn move(plan: Plan, names: [Name], rep: Name) -> Step {
   }
 
   if moves.is_empty() { fail refusal(:conflict, "{rep} has that already") }
-  refuse_pins(plan, customer => {
-    wanted.has(blocks[customer.district]) and plan.confirmed_contact(customer) != to
-  })
-
   Step { moves }
 }
 
-// Fails if a pinned customer would lose their representative.
-fn refuse_pins(plan: Plan, would_change: fn(Customer) -> Bool) {
-  var found = List<problems.Problem>()
-  for id, customer in plan.atlas.customers {
-    if customer.is_pinned and would_change(customer) { found.push(:pinned_customer_moved(id)) }
+fn find_recipient(plan: Plan, name: Name) -> RepId {
+  rep = plan.find_rep(name)
+  if plan.team[rep].is_leaving { fail refusal(:conflict, "{name} is leaving") }
+  rep
+}
+
+fn hire(plan: Plan, name: Name) -> Step {
+  if plan.rep_id(name) is some(rep) and not plan.team[rep].is_leaving {
+    fail refusal(:conflict, "{name} is on the team already")
   }
 
-  problems.refuse(plan, found, "nothing is moved")
+  Step { hired: name }
+}
+
+// Gives all of the leaver's districts to the successor, or else shares them among the neighbors.
+fn retire(plan: Plan, name: Name, successor: Name?) -> Step {
+  leaver = plan.find_rep(name)
+  if successor == name {
+    fail refusal(:conflict, "{name} can't be their own successor")
+  }
+
+  if plan.team[leaver].is_leaving and not plan.owners.has(leaver) {
+    fail refusal(:conflict, "{name} is leaving already")
+  }
+
+  owners = if successor is some(heir_name) {
+    heir = find_recipient(plan, heir_name)
+    plan.owners.map(owner => if owner == leaver { heir } else { owner })
+  } else {
+    sharing.share_out(plan, leaver)
+  }
+
+  if owners.find(leaver) is some(district) {
+    fail refusal(
+      :conflict,
+      "no other territory can reach {plan.district_name(district)}, so name a successor",
+    )
+  }
+
+  var moves = List<Move>()
+  for district, owner in owners {
+    if owner != plan.owners[district] { moves.push(Move.of(plan, district, owner)) }
+  }
+
+  Step { moves, retired: name }
 }

@@ -7,7 +7,13 @@ import ./values { Name }
 pub data Move { district: Name, from: Name, to: Name }
 
 // What one command did, and so what `undo` takes back.
-pub data Step { moves: List<Move> = [] }
+pub data Step { moves: List<Move> = [], hired: Name? = none, retired: Name? = none }
+
+pub fn Step.summary(self) -> Text {
+  if @hired is some(name) { return "hired {name}" }
+  moved = "moved {@moves.size.with_noun("district")}"
+  if @retired is some(name) { "retired {name} and {moved}" } else { moved }
+}
 
 // No two versions of any drafts have the same revision.
 pub data Draft { revision: Int, steps: List<Step> = [] }
@@ -25,6 +31,8 @@ pub fn Draft.replay(self, take confirmed: Plan) -> Replay {
 }
 
 pub fn Replay.apply(edit self, step: Step) {
+  if step.hired is some(name) { @plan.hire(name) }
+  if step.retired is some(name) and @plan.rep_id(name) is some(rep) { @plan.retire(rep) }
   for move in step.moves {
     if resolve(@plan, move) is some((district, to)) {
       @plan.assign(district, to)

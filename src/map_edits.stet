@@ -58,10 +58,7 @@ fn apply(edit state: State, map_edit: MapEdit) {
 
 fn check(state: State) {
   plan = state.plan()
-  if plan.team.size > values.max_reps {
-    fail refusal(:full, "a map has at most {values.max_reps} territories")
-  }
-
+  plan.check_headcount()
   problems.require_none(plan, "the map is unchanged")
 }
 

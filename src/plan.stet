@@ -3,7 +3,8 @@ import ./atlas { Atlas, Customer, DistrictId, RepId }
 import ./reply { refusal }
 import ./values { Name }
 
-pub data Member { name: Name }
+// Someone who's leaving stays on a draft's team, so that a RepId means the same before and after.
+pub data Member { name: Name, is_leaving: Bool = false }
 
 pub type Plan {
   pub readonly atlas: Frozen<Atlas>,
@@ -29,6 +30,26 @@ pub fn Plan.assign(edit self, district: DistrictId, rep: RepId) {
   require district < @owners.size, rep < @team.size
 
   @owners[district] = rep
+}
+
+// Adds a member with no districts, or keeps on one who was leaving.
+pub fn Plan.hire(edit self, name: Name) {
+  if @rep_id(name) is some(rep) {
+    @team[rep].is_leaving = false
+  } else {
+    @team.push(Member { name })
+  }
+}
+
+pub fn Plan.retire(edit self, rep: RepId) { @team[rep].is_leaving = true }
+
+// The number of territories, which leaves out those who are leaving.
+pub fn Plan.headcount(self) -> Int { @team.count(member => not member.is_leaving) }
+
+pub fn Plan.check_headcount(self) {
+  if @headcount() > values.max_reps {
+    fail refusal(:full, "a map has at most {values.max_reps} territories")
+  }
 }
 
 pub fn Plan.rep_id(self, name: Str) -> RepId? { @team.find_where(member => member.name == name) }

@@ -7,12 +7,22 @@ import ./routes { Gap }
 const max_listed = 20
 
 pub type Problem =
+  | no_districts(rep: RepId)
+  | leaver_has_districts(rep: RepId)
   | split_territory(rep: RepId, gap: Gap)
   | split_chain(chain: Text, first: CustomerId, other: CustomerId)
   | pinned_customer_moved(customer: CustomerId)
 
 pub spec fn is_sound(plan: Plan) -> Bool {
-  territories_are_connected(plan) and chains_have_one_contact(plan) and pins_are_kept(plan)
+  team_fits(plan)
+    and territories_are_connected(plan)
+    and chains_have_one_contact(plan)
+    and pins_are_kept(plan)
+}
+
+// Everyone who stays has a district, and nobody who leaves does.
+spec fn team_fits(plan: Plan) -> Bool {
+  every rep, member in plan.team { plan.owners.has(rep) != member.is_leaving }
 }
 
 spec fn territories_are_connected(plan: Plan) -> Bool {
@@ -40,7 +50,20 @@ spec fn pins_are_kept(plan: Plan) -> Bool {
 pub fn find(plan: Plan) -> List<Problem> {
   claim result.is_empty() == is_sound(plan)
 
-  split_territories(plan) + split_chains(plan) + moved_pins(plan)
+  team_problems(plan) + split_territories(plan) + split_chains(plan) + moved_pins(plan)
+}
+
+fn team_problems(plan: Plan) -> List<Problem> {
+  claim result.is_empty() == team_fits(plan)
+
+  var found = List<Problem>()
+  for rep, member in plan.team {
+    has_districts = plan.owners.has(rep)
+    if member.is_leaving and has_districts { found.push(:leaver_has_districts(rep)) }
+    if not member.is_leaving and not has_districts { found.push(:no_districts(rep)) }
+  }
+
+  found
 }
 
 fn split_territories(plan: Plan) -> List<Problem> {
@@ -117,6 +140,8 @@ pub fn describe(plan: Plan, found: [Problem]) -> List<Text> {
 
 fn explain(plan: Plan, problem: Problem) -> Text {
   match problem {
+    :no_districts(rep) => "{plan.rep_name(rep)} has no districts, and needs one or has to retire"
+    :leaver_has_districts(rep) => "{plan.rep_name(rep)} is leaving, but still has districts"
     :split_territory(rep, gap) => {
       (from, to) = (plan.district_name(gap.from), plan.district_name(gap.to))
       "{plan.rep_name(rep)}'s territory is split, with no way from {from} to {to}"

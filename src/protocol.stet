@@ -18,7 +18,11 @@ pub type Command =
   | list_redraws
   | show_handovers(redraw: Int, rep: Name?)
 
-pub type DraftEdit = move(districts: List<Name>, to: Name) | undo
+pub type DraftEdit =
+  | move(districts: List<Name>, to: Name)
+  | hire(Name)
+  | retire(rep: Name, successor: Name?)
+  | undo
 
 pub type View = territories | territory(Name) | district(Name) | customer(Name) | chain(Name)
 
@@ -52,6 +56,9 @@ pub fn parse(words: [Str]) -> Command {
     ["discard"] => :discard_draft
     ["move", _, .., "to", rep] =>
       :edit_draft(:move(words[1..words.size - 2].map(word => parse_name(word)), parse_name(rep)))
+    ["hire", rep] => :edit_draft(:hire(parse_name(rep)))
+    ["retire", rep] => :edit_draft(:retire(parse_name(rep), none))
+    ["retire", rep, "to", successor] => :edit_draft(:retire(parse_name(rep), parse_name(successor)))
     ["undo"] => :edit_draft(:undo)
     ["handovers"] => :preview_handovers
     ["review"] => :review

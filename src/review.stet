@@ -12,6 +12,7 @@ pub fn report(state: State, key: DraftKey) -> Reply {
   replay = state.replay(key)
   (before, after) = (replay.plan.confirmed(), replay.plan)
   problems.require_none(after, "the draft isn't ready for review")
+  after.check_headcount()
   lists = handovers.of(after)
   if lists.is_empty() { fail refusal(:conflict, "the draft changes nothing") }
 
@@ -31,10 +32,18 @@ fn by_territory(before: Plan, after: Plan, lists: [Handover]) -> List<Text> {
   var rows = List<List<Text>>()
   for rep, member in after.team {
     if not lists.any(list => list.from == member.name or list.to == member.name) { continue }
+    is_new = rep >= before.team.size
+    (old_workload, old_revenue) = if is_new {
+      (0, 0)
+    } else {
+      (old_workloads[rep], old_revenues[rep])
+    }
+
+    note = if is_new { " (joins)" } else if member.is_leaving { " (leaves)" } else { "" }
     rows.push([
-      member.name,
-      "{old_workloads[rep]} -> {new_workloads[rep]}",
-      money(old_revenues[rep]),
+      "{member.name}{note}",
+      "{old_workload} -> {new_workloads[rep]}",
+      money(old_revenue),
       money(lists.sum(list => if list.from == member.name { list.revenue() } else { 0 })),
       money(lists.sum(list => if list.to == member.name { list.revenue() } else { 0 })),
       money(new_revenues[rep]),

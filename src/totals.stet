@@ -59,15 +59,20 @@ pub fn revenues(plan: Plan) -> List<Int> {
 
 // The average workload of a territory, rounded down.
 pub fn fair_share(plan: Plan) -> Int {
-  if plan.team.is_empty() { return 0 }
-  plan.atlas.districts.sum(district => district.workload) / plan.team.size
+  if plan.headcount() == 0 { return 0 }
+  plan.atlas.districts.sum(district => district.workload) / plan.headcount()
 }
 
 // The measure of balance: the sum of the squared gaps between each territory's workload and the
 // fair share. Squaring makes one large gap count for more than several small ones.
 pub fn imbalance(plan: Plan) -> Int {
   fair = fair_share(plan)
-  workloads(plan).sum(workload => (workload - fair) * (workload - fair))
+  var total = 0
+  for rep, workload in workloads(plan) {
+    if not plan.team[rep].is_leaving { total += (workload - fair) * (workload - fair) }
+  }
+
+  total
 }
 
 // What balance costs: the number of customers who would get another representative.

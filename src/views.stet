@@ -21,6 +21,7 @@ fn territories(plan: Plan) -> Reply {
   fair = totals.fair_share(plan)
   var rows = List<List<Text>>()
   for rep, member in plan.team {
+    if member.is_leaving { continue }
     rows.push([
       member.name,
       "{plan.owners.count(owner => owner == rep)}",

@@ -1,0 +1,71 @@
+// Shares a leaving representative's districts among the territories around them.
+import graph { Graph, UnionFind }
+import ./atlas { DistrictId, RepId }
+import ./plan { Plan }
+import ./totals
+
+// Returns each district's new owner. The neighbors grow inward from their borders, and the one
+// with the least work always goes next. A district that none of them can reach stays as it is.
+pub fn share_out(plan: Plan, leaver: RepId) -> List<RepId> {
+  lots = lots_of(plan, leaver)
+  members = List.filled_by(lots.size, id => id).group_by(id => lots[id])
+  var owners = copy plan.owners, workloads = totals.workloads(plan)
+
+  // For each neighbor, the districts that it has come to border, oldest first.
+  var frontiers = Map<RepId, Deque<DistrictId>>()
+  for id, district in plan.atlas.districts {
+    if owners[id] != leaver { continue }
+    for neighbor in district.neighbors {
+      heir = owners[neighbor]
+      if heir != leaver and not plan.team[heir].is_leaving {
+        frontiers.get_or_insert(heir, Deque()).push_back(id)
+      }
+    }
+  }
+
+  while frontiers.keys().min_by(heir => (workloads[heir], heir)) is some(heir) {
+    next = pop_unshared(edit frontiers[heir], owners, leaver) else {
+      _ = frontiers.swap_remove(heir)
+      continue
+    }
+
+    for id in members[lots[next]] {
+      owners[id] = heir
+      workloads[heir] += plan.atlas.districts[id].workload
+      for neighbor in plan.atlas.districts[id].neighbors { frontiers[heir].push_back(neighbor) }
+    }
+  }
+
+  owners
+}
+
+fn pop_unshared(edit frontier: Deque<DistrictId>, owners: [RepId], leaver: RepId) -> DistrictId? {
+  while frontier.pop_front() is some(id) {
+    if owners[id] == leaver { return id }
+  }
+
+  none
+}
+
+// Returns each district's lot. A lot is handed over whole: it has the districts that chains tie
+// together, and a shortest way between them, so that whoever gets it stays connected.
+fn lots_of(plan: Plan, leaver: RepId) -> List<DistrictId> {
+  inside = Graph.of(plan.atlas.districts, (edges, district) => {
+    for neighbor in district.neighbors {
+      if plan.owners[neighbor] == leaver { edges.add(neighbor) }
+    }
+  })
+
+  var lots = UnionFind.new(), firsts = Map<DistrictId, DistrictId>()
+  for id, block in plan.atlas.blocks() {
+    if plan.owners[id] != leaver { continue }
+    first = firsts.get_or_insert(block, id)
+    if lots.find(first) == lots.find(id) { continue }
+
+    // There's no way if the draft has split the leaver's territory. The chain still stays whole.
+    way = inside.shortest_path(id, other => other == first) else [first]
+    for stop in way { _ = lots.union(id, stop) }
+  }
+
+  List.filled_by(plan.owners.size, id => lots.find(id))
+}

@@ -1,0 +1,82 @@
+// Tests of hiring and retiring.
+import server/scenarios
+import ./console { ask, run_all, with_region, with_server }
+
+with scenarios
+
+test "a leaver's districts go to the neighbors, the least busy first" {
+  with_region(() => {
+    run_all("max", ["draft d"])
+    expect ask("max", "retire bo") == """
+        moved: airport from bo to cy
+        moved: bridge from bo to cy
+        moved: docks from bo to cy
+        moved: harbor from bo to cy
+      ok retired bo and moved 4 districts; imbalance 2450, customers changing 5
+      """
+    expect ask("max", "move mill to bo") == "error conflict: bo is leaving"
+    expect ask("max", "retire bo") == "error conflict: bo is leaving already"
+    expect ask("max", "review").contains("\n  bo (leaves) ")
+    run_all("max", ["confirm"])
+    expect ask("max", "show territory bo") == "error missing: there's no territory called bo"
+  })
+}
+
+test "whoever gets a scattered chain gets the districts in between" {
+  with_server(() => {
+    run_all("max", ["district west ann 1", "district a bo 1 west", "district b bo 1 a"])
+    run_all("max", ["district c bo 1 b", "district d bo 1 c", "district east cy 2 d"])
+    run_all("max", ["customer one a 1 mart", "customer two c 1 mart", "draft d"])
+    expect ask("max", "retire bo") == """
+        moved: a from bo to ann
+        moved: b from bo to ann
+        moved: c from bo to ann
+        moved: d from bo to cy
+      ok retired bo and moved 4 districts; imbalance 1, customers changing 2
+      """
+  })
+}
+
+test "someone with a pinned customer can't retire until the pin is lifted" {
+  with_region(() => {
+    run_all("max", ["draft d"])
+    command = each("retire ann", "retire ann to cy")
+    expect ask("max", command) == """
+        problem: winery in hills is pinned to ann
+      error broken: 1 problem, so nothing is moved
+      """
+    run_all("max", ["unpin winery", command, "review"])
+  })
+}
+
+test "a territory with no neighbors needs a successor" {
+  with_server(() => {
+    run_all("max", ["district isle ann 4", "draft d"])
+    expect ask("max", "retire ann")
+      == "error conflict: no other territory can reach isle, so name a successor"
+    expect ask("max", "retire ann to ann") == "error conflict: ann can't be their own successor"
+    expect ask("max", "hire ann") == "error conflict: ann is on the team already"
+    expect ask("max", "hire dee") == """
+        problem: dee has no districts, and needs one or has to retire
+      ok hired dee; imbalance 8, customers changing 0
+      """
+    run_all("max", ["retire ann to dee"])
+    expect ask("max", "review").contains("\n  dee (joins) ")
+    run_all("max", ["confirm", "show territory dee"])
+  })
+}
+
+test "a district that a leaver gains later has to be shared out too" {
+  with_region(() => {
+    run_all("max", ["draft d", "retire cy", "district dunes cy 5 beach"])
+    expect ask("max", "review").contains("problem: cy is leaving, but still has districts")
+    run_all("max", ["retire cy", "review", "confirm"])
+  })
+}
+
+test "a move to someone whom another redraw has retired is skipped" {
+  with_region(() => {
+    run_all("max", ["draft d", "move bridge to cy", "draft e", "retire cy", "review", "confirm"])
+    expect ask("max", "draft d").starts_with("  skipped: bridge from bo to cy")
+  })
+}
