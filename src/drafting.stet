@@ -6,7 +6,7 @@ import ./problems
 import ./protocol { DraftEdit }
 import ./reply { Refusal, Reply, ok, refusal }
 import ./sharing
-import ./state { DraftKey, State }
+import ./state { DraftKey, Stamp, State }
 import ./totals
 import ./values { Name }
 
@@ -51,6 +51,17 @@ pub fn run(edit state: State, key: DraftKey, draft_edit: DraftEdit) -> Reply {
   }
 }
 
+// Adds suggested moves to the draft, as long as they're still the moves for it.
+pub fn accept(edit state: State, key: DraftKey, seen: Stamp, moves: [Move]) -> Reply {
+  claim if succeeds { (old state).stamp(key) == seen }
+
+  if state.stamp(key) != seen {
+    fail refusal(:stale, "the map or the draft has changed since those suggestions, so ask again")
+  }
+
+  add_step(edit state, key, _ => Step { moves })
+}
+
 fn add_step(edit state: State, key: DraftKey, make_step: fn(Plan) -> Step fails Refusal) -> Reply {
   draft = state.draft(key)
   var replay = draft.replay(state.plan())
@@ -84,7 +95,7 @@ fn status(replay: Replay, done: Str, lines: [Text] = []) -> Reply {
   ok("{done}; {standing(replay.plan)}", lines + concerns(replay))
 }
 
-pub fn standing(plan: Plan) -> Text {
+fn standing(plan: Plan) -> Text {
   "imbalance {totals.imbalance(plan)}, customers changing {totals.customers_changing(plan)}"
 }
 
@@ -98,11 +109,9 @@ fn move(plan: Plan, names: [Name], rep: Name) -> Step {
   to = find_recipient(plan, rep)
   blocks = plan.atlas.blocks()
   wanted = Set.of(names.map(name => blocks[plan.find_district(name)]))
-  var moves = List<Move>()
-  for district, block in blocks {
-    if wanted.has(block) and plan.owners[district] != to { moves.push(Move.of(plan, district, to)) }
-  }
-
+  owners =
+    List.filled_by(blocks.size, id => if wanted.has(blocks[id]) { to } else { plan.owners[id] })
+  moves = drafts.moves_between(plan, owners)
   if moves.is_empty() { fail refusal(:conflict, "{rep} has that already") }
   Step { moves }
 }
@@ -146,10 +155,5 @@ fn retire(plan: Plan, name: Name, successor: Name?) -> Step {
     )
   }
 
-  var moves = List<Move>()
-  for district, owner in owners {
-    if owner != plan.owners[district] { moves.push(Move.of(plan, district, owner)) }
-  }
-
-  Step { moves, retired: name }
+  Step { moves: drafts.moves_between(plan, owners), retired: name }
 }

@@ -55,12 +55,17 @@ pub fn Replay.warnings(self) -> List<Text> {
   @skipped.map((_, move) => "skipped: {move.text()}, since the map has changed").sorted()
 }
 
-pub fn Move.of(plan: Plan, district: DistrictId, to: RepId) -> Move {
-  Move {
-    district: plan.atlas.districts[district].name,
-    from: plan.team[plan.owners[district]].name,
-    to: plan.team[to].name,
+// The moves that would give the plan these owners.
+pub fn moves_between(plan: Plan, owners: [RepId]) -> List<Move> {
+  var moves = List<Move>()
+  for id, to in owners {
+    from = plan.owners[id]
+    if from == to { continue }
+    district = plan.atlas.districts[id].name
+    moves.push(Move { district, from: plan.team[from].name, to: plan.team[to].name })
   }
+
+  moves
 }
 
 pub fn Move.text(self) -> Text { "{@district} from {@from} to {@to}" }

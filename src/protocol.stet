@@ -11,6 +11,8 @@ pub type Command =
   | close_draft
   | discard_draft
   | edit_draft(DraftEdit)
+  | suggest(max_customers: Int?)
+  | accept(count: Int)
   | preview_handovers
   | review
   | resume
@@ -60,6 +62,9 @@ pub fn parse(words: [Str]) -> Command {
     ["retire", rep] => :edit_draft(:retire(parse_name(rep), none))
     ["retire", rep, "to", successor] => :edit_draft(:retire(parse_name(rep), parse_name(successor)))
     ["undo"] => :edit_draft(:undo)
+    ["suggest"] => :suggest(none)
+    ["suggest", limit] => :suggest(parse_number(limit))
+    ["accept", count] => :accept(parse_number(count))
     ["handovers"] => :preview_handovers
     ["review"] => :review
     ["resume"] => :resume

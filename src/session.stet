@@ -1,4 +1,5 @@
 // Carries out one manager's commands. A change is only acknowledged once it's on disk.
+import cores
 import error
 import server/rules
 import ./drafting
@@ -9,11 +10,14 @@ import ./redraws
 import ./reply { Refusal, Reply, ok, refusal }
 import ./review
 import ./state { database, DraftKey, Stamp, State }
+import ./suggestions { Suggestion }
 import ./values { Name }
 import ./views
 
 // What one connection remembers.
-pub type Session { manager: Text, mode: Mode = :browsing }
+pub type Session { manager: Text, mode: Mode = :browsing, suggested: Suggested? = none }
+
+data Suggested { seen: Stamp, list: List<Suggestion> }
 
 type Mode = browsing | drafting(draft: Name) | reviewing(draft: Name, seen: Stamp)
 
@@ -46,6 +50,8 @@ pub fn Session.run(edit self, command: Command) -> Reply {
       key = @draft_to_edit()
       change(state => drafting.run(edit state, key, draft_edit))
     }
+    :suggest(limit) => @suggest(limit)
+    :accept(count) => @accept(count)
     :preview_handovers => {
       lists = handovers.of(database.state().replay(@open_draft()).plan)
       ok("{lists.size.with_noun("handover list")}, not yet confirmed", handovers.describe(lists))
@@ -99,6 +105,29 @@ fn Session.show(self, view: View) -> Reply {
   answer.summary.add(", in the draft {key.1}")
   if view is :territories { answer.lines.append(drafting.concerns(replay)) }
   answer
+}
+
+// The search runs on a snapshot and on another thread, so that it holds up nobody else.
+fn Session.suggest(edit self, limit: Int?) -> Reply {
+  key = @draft_to_edit()
+  @suggested = none
+  snapshot = database.state()
+  (plan, seen) = (snapshot.replay(key).plan, snapshot.stamp(key))
+  list = cores.compute(() => suggestions.suggest(plan, limit))
+    else fail refusal(:down, "the search was stopped")
+  @suggested = Suggested { seen, list }
+  suggestions.describe(plan, list)
+}
+
+fn Session.accept(self, count: Int) -> Reply {
+  key = @draft_to_edit()
+  suggested = @suggested else fail refusal(:conflict, "ask for suggestions first, with: suggest")
+  if not 1 <= count <= suggested.list.size {
+    fail refusal(:missing, "there's no suggestion {count}")
+  }
+
+  moves = suggested.list[..count].flat_map(suggestion => suggestion.moves)
+  change(state => drafting.accept(edit state, key, suggested.seen, moves))
 }
 
 // Runs `apply` on a copy of the State, and waits until its edits are on disk. If it fails, they're

@@ -14,6 +14,33 @@ pub spec fn revenue_of(plan: Plan, rep: Int) -> Int {
   })
 }
 
+// The measure of balance: the sum of the squared gaps between each territory's workload and the
+// fair share. Squaring makes one large gap count for more than several small ones.
+pub spec fn imbalance_of(plan: Plan) -> Int {
+  range_list(0, plan.team.size).sum(rep => squared_gap(plan, rep))
+}
+
+spec fn squared_gap(plan: Plan, rep: Int) -> Int {
+  if not 0 <= rep < plan.team.size or plan.team[rep].is_leaving { return 0 }
+  gap = workload_of(plan, rep) - fair_share_of(plan)
+  gap * gap
+}
+
+spec fn fair_share_of(plan: Plan) -> Int {
+  staying = plan.team.count(member => not member.is_leaving)
+  if staying == 0 {
+    0
+  } else {
+    plan.atlas.districts.sum(district => district.workload) / staying
+  }
+}
+
+pub spec fn changing_in(plan: Plan) -> Int {
+  plan.atlas.customers.count(
+    customer => plan.owners[customer.district] != plan.atlas.districts[customer.district].rep
+  )
+}
+
 // The workload of each member of the team.
 pub fn workloads(plan: Plan) -> List<Int> {
   claim result.size == plan.team.size
@@ -59,16 +86,20 @@ pub fn revenues(plan: Plan) -> List<Int> {
 
 // The average workload of a territory, rounded down.
 pub fn fair_share(plan: Plan) -> Int {
+  claim result == fair_share_of(plan)
+
   if plan.headcount() == 0 { return 0 }
   plan.atlas.districts.sum(district => district.workload) / plan.headcount()
 }
 
-// The measure of balance: the sum of the squared gaps between each territory's workload and the
-// fair share. Squaring makes one large gap count for more than several small ones.
 pub fn imbalance(plan: Plan) -> Int {
+  claim result == imbalance_of(plan)
+
   fair = fair_share(plan)
   var total = 0
   for rep, workload in workloads(plan) {
+    invariant total == range_list(0, rep).sum(done => squared_gap(plan, done))
+
     if not plan.team[rep].is_leaving { total += (workload - fair) * (workload - fair) }
   }
 
@@ -77,5 +108,7 @@ pub fn imbalance(plan: Plan) -> Int {
 
 // What balance costs: the number of customers who would get another representative.
 pub fn customers_changing(plan: Plan) -> Int {
+  claim result == changing_in(plan)
+
   plan.atlas.customers.count(customer => plan.changes_contact(customer))
 }

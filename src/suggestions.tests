@@ -1,0 +1,63 @@
+import server/scenarios
+import ./console { ask, run_all, sign_in, with_region }
+
+with scenarios
+
+test "suggestions show what each trade gains and costs, and the first few can be taken" {
+  with_region(() => {
+    run_all("max", ["draft d"])
+    expect ask("max", "suggest") == """
+        after  imbalance  customers  moves
+          now       2450          0
+            1        350          1  airport from bo to cy
+            2         50          2  farms from ann to cy
+      ok 2 suggestions; accept N takes the first N
+      """
+    expect ask("max", "accept 1") == """
+        moved: airport from bo to cy
+      ok moved 1 district; imbalance 350, customers changing 1
+      """
+    run_all("max", ["undo", "suggest"])
+    expect ask("max", "accept 2").ends_with("imbalance 50, customers changing 2")
+    expect ask("max", "suggest") == "ok found no move or swap that helps"
+  })
+}
+
+test "a limit on customers holds the suggestions back" {
+  with_region(() => {
+    run_all("max", ["draft d"])
+    expect ask("max", "suggest 0") == "ok found no move or swap that helps"
+    expect ask("max", "suggest 1").contains("\nok 1 suggestion;")
+  })
+}
+
+test "suggestions can't be taken once the map or the draft has changed" {
+  with_region(() => {
+    sign_in("sue", "sue")
+    run_all("max", ["draft d", "suggest"])
+    (who, command) = each(
+      ("sue", "pin airline"),
+      ("max", "move lakes to ann"),
+      ("max", "accept 1"),
+      ("max", "draft e"),
+    )
+    run_all(who, [command])
+    expect ask("max", "accept 1")
+      == "error stale: the map or the draft has changed since those suggestions, so ask again"
+  })
+}
+
+test "a bad request about suggestions is told why" {
+  with_region(() => {
+    run_all("max", ["draft d"])
+    expect ask("max", "accept 1") == "error conflict: ask for suggestions first, with: suggest"
+    run_all("max", ["suggest"])
+    for n in [0, 21] {
+      expect ask("max", "accept {n}") == "error missing: there's no suggestion {n}"
+    }
+
+    run_all("max", ["move campus to bo"])
+    expect ask("max", "suggest")
+      .ends_with("error broken: 2 problems, so nothing can be suggested yet")
+  })
+}
