@@ -82,7 +82,7 @@ test "a bad command for a draft is told why" {
     expect ask("max", "move mill moon to bo") == "error missing: there's no district called moon"
     expect ask("max", "move mill to zed") == "error missing: there's no territory called zed"
     expect ask("max", "move mill to ann") == "error conflict: ann has that already"
-    expect ask("max", "move to ann").starts_with("error syntax: ")
+    expect ask("max", "move to ann").ends_with("\nerror syntax: that isn't how move is written")
   })
 }
 

@@ -1,4 +1,5 @@
 // Parses a line into a command.
+import ./help
 import ./reply { refusal }
 import ./values { Cents, Money, Name, Workload }
 
@@ -19,6 +20,7 @@ pub type Command =
   | confirm
   | list_redraws
   | show_handovers(redraw: Int, rep: Name?)
+  | help
 
 pub type DraftEdit =
   | move(districts: List<Name>, to: Name)
@@ -72,7 +74,8 @@ pub fn parse(words: [Str]) -> Command {
     ["redraws"] => :list_redraws
     ["handovers", redraw] => :show_handovers(parse_number(redraw), none)
     ["handovers", redraw, rep] => :show_handovers(parse_number(redraw), parse_name(rep))
-    else => :edit_map(parse_edit(words) else fail refusal(:syntax, "that isn't a command"))
+    ["help"] => :help
+    else => :edit_map(parse_edit(words) else fail help.usage(words.first() else ""))
   }
 }
 

@@ -4,6 +4,7 @@ import error
 import server/rules
 import ./drafting
 import ./handovers
+import ./help
 import ./map_edits
 import ./protocol { Command, View }
 import ./redraws
@@ -78,6 +79,7 @@ pub fn Session.run(edit self, command: Command) -> Reply {
     }
     :list_redraws => redraws.list(database.state())
     :show_handovers(redraw, rep) => redraws.show_handovers(database.state(), redraw, rep)
+    :help => help.all()
   }
 }
 
