@@ -14,6 +14,7 @@ test "each command in the help can be written as it's shown" {
     })
 
     // A connection handles these two by itself.
-    if words[0] is not "load" | "quit" { _ = protocol.parse(words) }
+    if words[0] is "load" | "quit" { continue }
+    expect (protocol.parse(words) == :help) == (words[0] == "help")
   }
 }
