@@ -1,0 +1,267 @@
+// Plays random sessions on random maps, and checks each answer against a slow model of the rules.
+// The model is written from the spec's words, and only talks to the server as a manager does.
+import random
+import server/scenarios
+import ./console { ask, run_all, with_server }
+
+with scenarios
+
+// The map is a grid, on which district n is called "dn" and customer n is called "cn".
+const width = 4
+const district_count = 3 * width
+const reps: List<Str> = ["ann", "bo", "cy", "dee"]
+
+data Shop { district: Int, revenue: Int, chain: Int?, is_pinned: Bool }
+data Division { owners: List<Text>, team: Set<Text> }
+
+// `history` has the confirmed map, and then the draft after each of its steps.
+type Model { workloads: List<Int>, shops: List<Shop>, history: List<Division> }
+
+fn Model.draft(self) -> Division { @history[@history.size - 1] }
+
+fn are_neighbors(a: Int, b: Int) -> Bool {
+  (a % width - b % width).abs() + (a / width - b / width).abs() == 1
+}
+
+fn is_connected(owners: [Text], rep: Str) -> Bool {
+  var reached: List<Int> = [owners.find_where(owner => owner == rep) else return false]
+  for _ in owners {
+    for id, owner in owners {
+      if owner == rep and reached.any(other => are_neighbors(id, other)) { reached.push_unique(id) }
+    }
+  }
+
+  reached.size == owners.count(owner => owner == rep)
+}
+
+fn Model.changes(self, division: Division, shop: Shop) -> Bool {
+  division.owners[shop.district] != @history[0].owners[shop.district]
+}
+
+fn Model.changing(self, division: Division) -> Int {
+  @shops.count(shop => @changes(division, shop))
+}
+
+fn Model.keeps_pins(self, division: Division) -> Bool {
+  not @shops.any(shop => shop.is_pinned and @changes(division, shop))
+}
+
+fn Model.is_sound(self, division: Division) -> Bool {
+  Division { owners, team } = division
+  owners.all(owner => team.has(owner))
+    and team.all(rep => is_connected(owners, rep))
+    and @keeps_pins(division)
+    and @shops.all(a => @shops.all(b => {
+      a.chain is none or a.chain != b.chain or owners[a.district] == owners[b.district]
+    }))
+}
+
+fn Model.imbalance(self, division: Division) -> Int {
+  var total = 0
+  for rep in division.team {
+    var gap = -(@workloads.sum() / division.team.size)
+    for id, owner in division.owners {
+      if owner == rep { gap += @workloads[id] }
+    }
+
+    total += gap * gap
+  }
+
+  total
+}
+
+// Moves a district, and then whatever else it takes to keep each chain with one contact.
+fn Model.with_move(self, take division: Division, district: Int, rep: Str) -> Division {
+  var moving: List<Int> = [district]
+  for _ in @shops {
+    for a in @shops {
+      for b in @shops {
+        if a.chain is not none and a.chain == b.chain and moving.has(a.district) {
+          moving.push_unique(b.district)
+        }
+      }
+    }
+  }
+
+  for id in moving { division.owners[id] = rep }
+  division
+}
+
+fn number_in(word: Str) -> Int {
+  word.trim_chars(ascii_set("cd,;")).replace(",", "").replace(".", "").to_int()
+    else panic("that isn't a number")
+}
+
+// Makes each move that the text mentions, as in "d3 from ann to bo".
+fn with_moves_in(take division: Division, text: Str) -> Division {
+  words = text.words().list()
+  for at, word in words {
+    if word != "from" { continue }
+    expect division.owners[number_in(words[at - 1])] == words[at + 1]
+    division.owners[number_in(words[at - 1])] = words[at + 3].trim_suffix(",")
+  }
+
+  division
+}
+
+// Each of three representatives begins with a row.
+fn load_random_map(edit rng: random.Rng) -> Model {
+  owners: List<Text> = List.filled_by(district_count, id => reps[id / width])
+  workloads = owners.map(_ => rng.below(4) * rng.below(20))
+  shops = List.filled_by(14, _ => {
+    district = rng.below(district_count)
+    chain: Int? = if rng.below(3) == 0 { district / width } else { none }
+    Shop { district, revenue: rng.below(2_000), chain, is_pinned: rng.below(12) == 0 }
+  })
+
+  var text = "load\n"
+  for id, owner in owners {
+    text.add("district d{id} {owner} {workloads[id]}\n")
+    for other in 0..id {
+      if are_neighbors(id, other) { text.add("border d{id} d{other}\n") }
+    }
+  }
+
+  for id, shop in shops {
+    chain = if shop.chain is some(number) { "chain{number}" } else { "" }
+    text.add("customer c{id} d{shop.district} {shop.revenue} {chain}\n")
+    if shop.is_pinned { text.add("pin c{id}\n") }
+  }
+
+  run_all("max", ["{text}end", "draft d"])
+  Model { workloads, shops, history: [Division { owners, team: Set.of(owners) }] }
+}
+
+// Checks the answer to a command that adds a step to the draft.
+fn Model.step_to(edit self, take next: Division, answer: Str) {
+  expect with_moves_in(@draft(), moved_lines(answer)).owners == next.owners
+  expect answer.ends_with("; imbalance {@imbalance(next)}, customers changing {@changing(next)}")
+  expect answer.contains("problem: ") == not @is_sound(next)
+  @history.push(next)
+}
+
+fn moved_lines(answer: Str) -> Text {
+  answer.lines().filter(line => line.starts_with("  moved: ")).join("\n")
+}
+
+fn Model.try_move(edit self, district: Int, rep: Str) {
+  answer = ask("max", "move d{district} to {rep}")
+  next = @with_move(@draft(), district, rep)
+  if next.team.has(rep) and next != @draft() and @keeps_pins(next) {
+    @step_to(next, answer)
+  } else {
+    expect answer.contains("error ")
+  }
+}
+
+fn Model.try_hire_or_retire(edit self, rep: Str) {
+  var next = @draft()
+  if next.team.add(rep) { return @step_to(next, ask("max", "hire {rep}")) }
+  if not @is_sound(@draft()) { return }
+
+  answer = ask("max", "retire {rep}")
+  if next.team.size == 1
+      or @shops.any(shop => shop.is_pinned and next.owners[shop.district] == rep) {
+    expect answer.contains("error ")
+    return
+  }
+
+  _ = next.team.swap_remove(rep)
+  next = with_moves_in(next, moved_lines(answer))
+  expect @is_sound(next)
+  for id, owner in @draft().owners { expect owner == rep or next.owners[id] == owner }
+  @step_to(next, answer)
+}
+
+fn Model.try_suggestions(edit self, limit: Int) {
+  answer = ask("max", "suggest {limit}")
+  expect answer.contains("error broken") == not @is_sound(@draft())
+  if answer.contains("error broken") { return }
+
+  allowed = max(limit, @changing(@draft()))
+  rows = answer.lines().filter(line => line.contains(" from "))
+  var last = @draft()
+  for row in rows {
+    next = with_moves_in(last, row)
+    expect @is_sound(next) and @imbalance(next) < @imbalance(last) and @changing(next) <= allowed
+    expect row.words().list()[1..3].map(word => number_in(word))
+      == [@imbalance(next), @changing(next)]
+    last = next
+  }
+
+  // A list that isn't full only ends when no move would help.
+  expect rows.size < 20
+  for district in 0..district_count {
+    for rep in last.team {
+      other = @with_move(last, district, rep)
+      if @imbalance(other) < @imbalance(last) and @changing(other) <= allowed {
+        expect not @is_sound(other)
+      }
+    }
+  }
+
+  if rows.size > 0 { @step_to(last, ask("max", "accept {rows.size}")) }
+}
+
+fn Model.try_confirming(edit self) {
+  (before, after) = (@history[0], @draft())
+  answer = ask("max", "review")
+  expect answer.contains("\nok ") == (@is_sound(after) and after.owners != before.owners)
+  if not answer.contains("\nok ") { return }
+
+  total = 100 * @shops.sum(shop => shop.revenue)
+  moved = 100 * @shops.sum(shop => if @changes(after, shop) { shop.revenue } else { 0 })
+  for line in answer.lines().filter(line => line.starts_with("  ") and line.contains("->")) {
+    words = line.words().list()
+    amounts = words.last_items(4).map(word => number_in(word))
+    expect amounts[0] - amounts[1] + amounts[2] == amounts[3]
+    if words[0] == "whole" { expect amounts == [total, moved, moved, total] }
+  }
+
+  @check_handovers(ask("max", "confirm"))
+  for id, owner in after.owners {
+    expect ask("max", "show district d{id}").contains("belongs to {owner},")
+  }
+
+  @history = [after]
+  run_all("max", ["draft d"])
+}
+
+fn Model.check_handovers(self, answer: Str) {
+  var listed = List<Text>(), expected = List<Text>(), pair = ""
+  for line in answer.lines() {
+    words = line.words().list()
+    if words[1] == "to" { pair = "{words[0]} {words[2].trim_suffix(":")}" }
+    if words[0].trim_prefix("c").to_int() is some(id) {
+      listed.push("{id} {pair} {number_in(words[2])}")
+    }
+  }
+
+  for id, shop in @shops {
+    (from, to) = (@history[0].owners[shop.district], @draft().owners[shop.district])
+    if from != to { expected.push("{id} {from} {to} {100 * shop.revenue}") }
+  }
+
+  expect listed.sorted() == expected.sorted()
+}
+
+test "random sessions agree with a plain model" {
+  set_time_limit(120s)
+  var rng = random.new(each(0..60))
+  with_server(() => {
+    var model = load_random_map(edit rng)
+    for _ in 0..50 {
+      rep = reps[rng.below(reps.size)]
+      match rng.below(10) {
+        0..=2 => model.try_move(rng.below(district_count), rep)
+        3 => model.try_hire_or_retire(rep)
+        4 | 5 => model.try_suggestions(rng.below(10))
+        6 | 7 => model.try_confirming()
+        else => {
+          expect ask("max", "undo").contains("ok undid") == (model.history.size > 1)
+          if model.history.size > 1 { _ = model.history.pop() }
+        }
+      }
+    }
+  })
+}
