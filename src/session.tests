@@ -7,7 +7,7 @@ import ./console { ask, run_all, with_server }
 with scenarios
 
 // The map is a grid, on which district n is called "dn" and customer n is called "cn".
-const width = 4
+const width = 6
 const district_count = 3 * width
 const reps: List<Str> = ["ann", "bo", "cy", "dee"]
 
@@ -104,14 +104,14 @@ fn with_moves_in(take division: Division, text: Str) -> Division {
   division
 }
 
-// Each of three representatives begins with a row.
+// Each of three representatives begins with two columns.
 fn load_random_map(edit rng: random.Rng) -> Model {
-  owners: List<Text> = List.filled_by(district_count, id => reps[id / width])
+  owners: List<Text> = List.filled_by(district_count, id => reps[id % width / 2])
   workloads = owners.map(_ => rng.below(4) * rng.below(20))
-  shops = List.filled_by(14, _ => {
+  shops = List.filled_by(18, _ => {
     district = rng.below(district_count)
-    chain: Int? = if rng.below(3) == 0 { district / width } else { none }
-    Shop { district, revenue: rng.below(2_000), chain, is_pinned: rng.below(12) == 0 }
+    chain: Int? = if rng.below(3) == 0 { district % width / 2 } else { none }
+    Shop { district, revenue: rng.below(2_000), chain, is_pinned: rng.below(25) == 0 }
   })
 
   var text = "load\n"
@@ -247,12 +247,14 @@ fn Model.check_handovers(self, answer: Str) {
 
 test "random sessions agree with a plain model" {
   set_time_limit(120s)
-  var rng = random.new(each(0..60))
+  var rng = random.new(each(0..600))
   with_server(() => {
     var model = load_random_map(edit rng)
     for _ in 0..50 {
       rep = reps[rng.below(reps.size)]
-      match rng.below(10) {
+
+      // A draft with a problem is more often undone, so that sessions get as far as confirming.
+      match rng.below(if model.is_sound(model.draft()) { 9 } else { 16 }) {
         0..=2 => model.try_move(rng.below(district_count), rep)
         3 => model.try_hire_or_retire(rep)
         4 | 5 => model.try_suggestions(rng.below(10))
