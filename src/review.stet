@@ -25,6 +25,11 @@ pub fn report(state: State, key: DraftKey) -> Reply {
   )
 }
 
+pub fn preview_handovers(state: State, key: DraftKey) -> Reply {
+  lists = handovers.of(state.replay(key).plan)
+  ok("{lists.size.with_noun("handover list")}, not yet confirmed", handovers.describe(lists))
+}
+
 // A row for each territory that the draft touches, and one for the whole region.
 fn by_territory(before: Plan, after: Plan, lists: [Handover]) -> List<Text> {
   (old_workloads, new_workloads) = (totals.workloads(before), totals.workloads(after))

@@ -1,9 +1,9 @@
 // Carries out one manager's commands. A change is only acknowledged once it's on disk.
 import cores
 import error
+import tasks
 import server/rules
 import ./drafting
-import ./handovers
 import ./help
 import ./map_edits
 import ./protocol { Command, View }
@@ -14,6 +14,9 @@ import ./state { database, DraftKey, Stamp, State }
 import ./suggestions { Suggestion }
 import ./values { Name }
 import ./views
+
+// A search takes about 5 s on the hardest maps that have been tried.
+const max_read_time = 30s
 
 // What one connection remembers.
 pub type Session { manager: Text, mode: Mode = :browsing, suggested: Suggested? = none }
@@ -29,7 +32,7 @@ pub fn Session.run(edit self, command: Command) -> Reply {
     :edit_map(map_edit) => change(state => map_edits.run_one(edit state, map_edit))
     :load(lines) => change(state => map_edits.load(edit state, lines))
     :show(view) => @show(view)
-    :list_drafts => drafting.list(database.state(), @manager)
+    :list_drafts => look(state => drafting.list(state, @manager))
     :open_draft(name) => {
       key: DraftKey = (@manager, name)
       answer = change(state => drafting.open(edit state, key))
@@ -54,14 +57,13 @@ pub fn Session.run(edit self, command: Command) -> Reply {
     :suggest(limit) => @suggest(limit)
     :accept(count) => @accept(count)
     :preview_handovers => {
-      lists = handovers.of(database.state().replay(@open_draft()).plan)
-      ok("{lists.size.with_noun("handover list")}, not yet confirmed", handovers.describe(lists))
+      key = @open_draft()
+      look(state => review.preview_handovers(state, key))
     }
     :review => {
       key = @open_draft()
-      snapshot = database.state()
-      answer = review.report(snapshot, key)
-      @mode = :reviewing(key.1, snapshot.stamp(key))
+      (answer, seen) = look(state => (review.report(state, key), state.stamp(key)))
+      @mode = :reviewing(key.1, seen)
       answer
     }
     :resume => {
@@ -77,8 +79,8 @@ pub fn Session.run(edit self, command: Command) -> Reply {
       @mode = :browsing
       answer
     }
-    :list_redraws => redraws.list(database.state())
-    :show_handovers(redraw, rep) => redraws.show_handovers(database.state(), redraw, rep)
+    :list_redraws => look(state => redraws.list(state))
+    :show_handovers(redraw, rep) => look(state => redraws.show_handovers(state, redraw, rep))
     :help => help.all()
   }
 }
@@ -99,26 +101,29 @@ fn Session.draft_to_edit(self) -> DraftKey {
 }
 
 fn Session.show(self, view: View) -> Reply {
-  if @mode is :browsing { return views.show(database.state().plan(), view) }
+  if @mode is :browsing { return look(state => views.show(state.plan(), view)) }
 
   key = @open_draft()
-  replay = database.state().replay(key)
-  var answer = views.show(replay.plan, view)
-  answer.summary.add(", in the draft {key.1}")
-  if view is :territories { answer.lines.append(drafting.concerns(replay)) }
-  answer
+  look(state => {
+    replay = state.replay(key)
+    var answer = views.show(replay.plan, view)
+    answer.summary.add(", in the draft {key.1}")
+    if view is :territories { answer.lines.append(drafting.concerns(replay)) }
+    answer
+  })
 }
 
-// The search runs on a snapshot and on another thread, so that it holds up nobody else.
 fn Session.suggest(edit self, limit: Int?) -> Reply {
   key = @draft_to_edit()
   @suggested = none
-  snapshot = database.state()
-  (plan, seen) = (snapshot.replay(key).plan, snapshot.stamp(key))
-  list = cores.compute(() => suggestions.suggest(plan, limit))
-    else fail refusal(:down, "the search was stopped")
-  @suggested = Suggested { seen, list }
-  suggestions.describe(plan, list)
+  (answer, suggested) = look(state => {
+    plan = state.replay(key).plan
+    list = suggestions.suggest(plan, limit)
+    (suggestions.describe(plan, list), Suggested { seen: state.stamp(key), list })
+  })
+
+  @suggested = suggested
+  answer
 }
 
 fn Session.accept(self, count: Int) -> Reply {
@@ -130,6 +135,13 @@ fn Session.accept(self, count: Int) -> Reply {
 
   moves = suggested.list[..count].flat_map(suggestion => suggestion.moves)
   change(state => drafting.accept(edit state, key, suggested.seen, moves))
+}
+
+// Runs `work` on a snapshot of the State. Other connections are served meanwhile.
+fn look<T: Copy + Owned>(work: pure fn(State) -> T fails Refusal uses nothing) -> T {
+  snapshot = database.state()
+  tasks.limit_waits(max_read_time, () => cores.compute(() => work(snapshot)))
+    else fail refusal(:down, "that took too long")
 }
 
 // Runs `apply` on a copy of the State, and waits until its edits are on disk. If it fails, they're

@@ -1,5 +1,6 @@
 // Handles one connection: it signs the manager in, and then reads each line and sends its answer.
 import net
+import tasks
 import server/auth_throttle
 import server/config
 import server/listener
@@ -15,6 +16,7 @@ pub const options: listener.Options = listener.Options {
   request_read_timeout: 60s,
   shutdown_timeout: 4s,
   files_per_connection: 0,
+  limits: tasks.Limits { cpu: :per_slice(60s) },  // so that a long search meets its own limit first
 }
 
 pub fn handle_connection(edit connection: listener.Connection, managers: config.Tokens) {
@@ -37,6 +39,7 @@ pub fn handle_connection(edit connection: listener.Connection, managers: config.
     }
 
     connection.send(answer)
+    connection.flush()  // The next command may be slow, and this answer shouldn't wait for it.
   }
 }
 

@@ -1,0 +1,156 @@
+#!/usr/bin/env python3
+# Runs each command of the built server on maps of the largest size, and prints how long it took.
+# The test runner sets PROGRAM and PORT.
+import os
+import random
+import socket
+import subprocess
+import time
+
+DISTRICTS, CUSTOMERS = 10_000, 100_000
+PORT = int(os.environ["PORT"])
+TOKEN = "a-token-for-this-test"
+
+
+class Server:
+    def __init__(self, folder):
+        self.command = [os.environ["PROGRAM"], "--listen", f"127.0.0.1:{PORT}", "--data", folder]
+
+    def __enter__(self):
+        settings = {**os.environ, "MANAGERS": f"max:{TOKEN}"}
+        self.process = subprocess.Popen(self.command, env=settings, stdout=subprocess.PIPE)
+        assert self.process.stdout.readline().startswith(b"listening on")
+        self.connect()
+        return self
+
+    def connect(self):
+        self.stream = socket.create_connection(("127.0.0.1", PORT), timeout=120).makefile("rw")
+        self.ask(f"login {TOKEN}")
+
+    def __exit__(self, *_):
+        self.process.kill()
+        self.process.wait()
+
+    def ask(self, command, expected="ok"):
+        """Returns the lines of the answer, whose last has to begin with `expected`."""
+        start = time.monotonic()
+        self.stream.write(command + "\n")
+        self.stream.flush()
+        lines = [self.stream.readline()]
+        while lines[-1].startswith(" "):
+            lines.append(self.stream.readline())
+        print(f"{time.monotonic() - start:6.2f}s {command.split()[0]:12} {lines[-1].strip()[:100]}")
+        assert lines[-1].startswith(expected), lines[-3:]
+        return lines
+
+    def load(self, edits, expected="ok"):
+        self.ask("\n".join(["load", *edits, "end"]), expected)
+
+
+def long(name):
+    return name.ljust(64, "_")
+
+
+def every_command():
+    """1,000 territories on a grid, with the longest names and the largest amounts."""
+    rng = random.Random(1)
+    district = [long(f"d{i}") for i in range(DISTRICTS)]
+    rep = [long(f"r{i}") for i in range(1_000)]
+    edits = []
+    for i in range(DISTRICTS):
+        (y, x) = divmod(i, 100)
+        neighbors = [district[i - 1]] * (x > 0) + [district[i - 100]] * (y > 0)
+        owner = rep[y // 2 * 20 + x // 5]
+        edits.append(f"district {district[i]} {owner} {rng.randrange(100_001)} {' '.join(neighbors)}")
+    for i in range(CUSTOMERS):
+        home = i % DISTRICTS
+        edits.append(f"customer {long(f'c{i}')} {district[home]} 10000000000 {long(f'k{home}')}")
+
+    with Server("grid") as server:
+        server.load(edits)
+        server.load(["#" + "x" * 8_000] * 4_200 + ["territories"], "error full")
+        server.ask(f"district extra {rep[0]} 1 {district[0]}", "error full")
+        server.ask(f"customer extra {district[0]} 1", "error full")
+        for command in [f"pin {long('c0')}", f"unpin {long('c0')}", "territories", "draft all"]:
+            server.ask(command)
+        server.ask("hire heir", "error full")
+        server.ask(f"retire {rep[500]}")
+        server.ask("suggest", "ok 20 suggestions")
+        for command in ["accept 20", "review", "confirm", "draft all", "hire heir"]:
+            server.ask(command)
+
+        # Every customer changes hands.
+        for at in range(0, DISTRICTS, 100):
+            server.ask(f"move {' '.join(district[at:at + 100])} to heir")
+        for kind, name in [("territory", "heir"), ("district", district[0]), ("chain", long("k0"))]:
+            server.ask(f"show {kind} {name}")
+        server.ask("review", "error broken: 999 problems")
+        server.ask("handovers", "ok 999 handover lists")
+
+
+def one_handover_of_everything():
+    """The largest redraw is saved, and is there after a kill."""
+    edits = [f"district {long('d0')} ann 100000"]
+    edits += [f"district {long(f'd{i}')} ann 100000 {long(f'd{i - 1}')}" for i in range(1, DISTRICTS)]
+    edits += [
+        f"customer {long(f'c{i}')} {long(f'd{i % DISTRICTS}')} 10000000000 {long('k')}"
+        for i in range(CUSTOMERS)
+    ]
+    with Server("row") as server:
+        server.load(edits)
+        for command in [f"show chain {long('k')}", "draft d", "hire bo", "retire ann to bo"]:
+            server.ask(command)
+        server.ask("review", "ok revenue 1,000,000,000,000,000.00 changes hands with 100,000")
+        lists = server.ask("confirm")[:-1]
+    with Server("row") as server:
+        assert server.ask("handovers 1")[:-1] == lists and len(lists) == 3 + CUSTOMERS
+
+
+def longest_border():
+    """Two long rows, side by side. Most trades would cut one in two, and chains span the other."""
+    rng = random.Random(2)
+    half = DISTRICTS // 2
+    edits = []
+    for i in range(half):
+        edits.append(f"district a{i} ann {rng.randrange(100_001)} " + f"a{i - 1}" * (i > 0))
+        edits.append(f"district b{i} bo {rng.randrange(90_001)} a{i} " + f"b{i - 1}" * (i > 0))
+    with Server("ladder") as server:
+        server.load(edits)
+        server.ask("draft d")
+
+        # Another connection is served while the search runs.
+        searching = server.stream
+        searching.write("suggest\n")
+        searching.flush()
+        server.connect()
+        server.ask("draft d")
+        server.ask("territories")
+        server.ask("hire cy")
+        server.stream = searching
+        server.ask("# The answer to suggest is still to come.", "ok 20 suggestions")
+        server.ask("accept 1", "error stale")
+        server.ask("undo")
+
+        server.load(f"customer c{i} b{i} 1 k{min(i, half - 1 - i)}" for i in range(half))
+        server.ask("retire bo")
+
+
+def most_neighbors():
+    """Each district has 50 neighbors, about half of them across the border."""
+    rng = random.Random(3)
+    edits = [
+        f"district d{i} r{i % 2} {rng.randrange(100_001 - i % 2 * 10_000)} "
+        + " ".join(f"d{other}" for other in range(max(i - 25, 0), i))
+        for i in range(DISTRICTS)
+    ]
+    with Server("dense") as server:
+        server.load(edits)
+        server.ask("draft d")
+        server.ask("suggest", "ok 20 suggestions")
+        server.ask("retire r0")
+
+
+every_command()
+one_handover_of_everything()
+longest_border()
+most_neighbors()
