@@ -48,7 +48,7 @@ pub fn list(state: State) -> Reply {
     redraw = row.value()
     [
       "{row.key()}",
-      time.format(redraw.at),
+      time.format(Moment.from_seconds(redraw.at.seconds())),
       redraw.manager,
       redraw.draft,
       "{redraw.customers}",
