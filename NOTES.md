@@ -14,3 +14,19 @@
 5. Total revenue is the same before and after a redraw.
 6. What I confirm is what I reviewed, and it's saved whole or not at all.
 7. A customer who changes representative is on exactly one handover list, and nobody else is on any.
+
+## Other rules
+- Names are case-sensitive.
+- An edit of the map takes effect at once, even while a draft is open, and every draft sees it.
+- An edit of the map can't give a district or a customer to another representative. A customer who really relocates is removed, and then added again in a later command.
+- Replacing a customer's facts keeps its pin. Leaving out the chain takes it out of its chain.
+- A representative is on the map as long as they have a district. `district` may name a new one.
+- Only its manager can see a draft. It outlives connections and restarts, but review mode and suggestions belong to one connection.
+- A draft may break a rule for a while, and lists its problems (the first 20). It can't be reviewed or get suggestions until they're gone. But a step that would move a pinned customer is refused at once.
+- Any change to the map, or to the draft, calls for a new review before `confirm`, and for new suggestions before `accept`.
+- If another redraw has moved a district, or its new owner has left, a draft's earlier move of it is skipped. The draft says so, and so does its review.
+- `undo` takes back one command, even if that was `accept 5`.
+- If a draft already changes more customers than `suggest`'s limit, the suggestions don't add to them.
+- A swap is only suggested if each half would also keep both territories connected by itself. So "no move or swap helps" doesn't mean that no better map exists.
+- Two representatives have a handover list for each direction in which a district passes, even if it has no customers. The lists are kept for good, with the facts as they were on the day.
+- A wrong first line closes the connection. So does a minute of silence before signing in, or half an hour after.
