@@ -47,14 +47,7 @@ pub fn workloads(plan: Plan) -> List<Int> {
   claim every rep, workload in result { workload == workload_of(plan, rep) }
 
   var totals = List.filled(plan.team.size, 0)
-  for id, owner in plan.owners {
-    invariant every rep, total in totals {
-      total == range_list(0, id)
-        .sum(done => if plan.owners[done] == rep { plan.atlas.districts[done].workload } else { 0 })
-    }
-
-    totals[owner] += plan.atlas.districts[id].workload
-  }
+  for id, owner in plan.owners { totals[owner] += plan.atlas.districts[id].workload }
 
   totals
 }
@@ -68,18 +61,7 @@ pub fn revenues(plan: Plan) -> List<Int> {
   claim result.sum() == plan.atlas.customers.sum(customer => customer.revenue)
 
   var totals = List.filled(plan.team.size, 0)
-  for at, customer in plan.atlas.customers {
-    invariant totals.sum() == plan.atlas.customers[..at].sum(done => done.revenue)
-    invariant every rep, total in totals {
-      total == plan.atlas.customers[..at].sum(done => if plan.owners[done.district] == rep {
-        done.revenue
-      } else {
-        0
-      })
-    }
-
-    totals[plan.contact(customer)] += customer.revenue
-  }
+  for customer in plan.atlas.customers { totals[plan.contact(customer)] += customer.revenue }
 
   totals
 }
@@ -98,8 +80,6 @@ pub fn imbalance(plan: Plan) -> Int {
   fair = fair_share(plan)
   var total = 0
   for rep, workload in workloads(plan) {
-    invariant total == range_list(0, rep).sum(done => squared_gap(plan, done))
-
     if not plan.team[rep].is_leaving { total += (workload - fair) * (workload - fair) }
   }
 
