@@ -105,6 +105,12 @@ def one_handover_of_everything():
     with Server("row") as server:
         assert server.ask("handovers 1")[:-1] == lists and len(lists) == 3 + CUSTOMERS
 
+        # A draft has room for four such steps, and not for a fifth.
+        server.ask("draft e")
+        for step, (leaver, heir) in enumerate([("bo", "ann"), ("ann", "bo")] * 2 + [("bo", "ann")]):
+            server.ask(f"hire {heir}")
+            server.ask(f"retire {leaver} to {heir}", "ok" if step < 4 else "error full")
+
 
 def longest_border():
     """Two long rows, side by side. Most trades would cut one in two, and chains span the other."""
