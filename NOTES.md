@@ -24,7 +24,7 @@
 - Only its manager can see a draft. It outlives connections and restarts, but review mode and suggestions belong to one connection.
 - A draft may break a rule for a while, and lists its problems (the first 20). It can't be reviewed or get suggestions until they're gone. But a step that would move a pinned customer is refused at once.
 - Any change to the map, or to the draft, calls for a new review before `confirm`, and for new suggestions before `accept`.
-- If another redraw has moved a district, or its new owner has left, a draft's earlier move of it is skipped. The draft says so, and so does its review.
+- If another redraw has moved a district, or its new owner has left, a draft's earlier move of it is skipped. The draft says so, and so does its review. A move to whoever has the district already is just left with nothing to do, and a skipped move applies again if the map changes back.
 - `undo` takes back one command, even if that was `accept 5`.
 - If a draft already changes more customers than `suggest`'s limit, the suggestions don't add to them.
 - A swap is only suggested if each half would also keep both territories connected by itself. So "no move or swap helps" doesn't mean that no better map exists.

@@ -34,6 +34,8 @@ pub fn Atlas.district_id(self, name: Str) -> DistrictId? {
   if id < @districts.size and @districts[id].name == name { id } else { none }
 }
 
+pub fn Atlas.rep_of(self, district: DistrictId) -> read Name { @reps[@districts[district].rep] }
+
 pub fn Atlas.customers_by_district(self) -> List<List<CustomerId>> {
   var lists = List.filled(@districts.size, List<CustomerId>())
   for id, customer in @customers { lists[customer.district].push(id) }

@@ -1,5 +1,6 @@
 import server/scenarios { power_loss, start }
 import ./console { ask, run_all, sign_in, with_region }
+import ./map_edits
 
 with scenarios
 
@@ -107,4 +108,11 @@ test "a manager has at most 20 drafts" {
   expect open(edit state, ("max", "more")) fails Refusal { reason: :full, .. }
   expect open(edit state, ("max", "d0")).summary.starts_with("opened")
   expect open(edit state, ("maxine", "d0")).summary.starts_with("started")
+}
+
+test "a move that was saved without its district's confirmed owner is still made" {
+  var state = State.new()
+  _ = map_edits.load(edit state, "district a ann 1\ndistrict b ann 1 a\ndistrict c bo 1 b")
+  state.save_draft(("max", "d"), [Step { moves: [Move { district: "b", from: "ann", to: "bo" }] }])
+  expect state.replay(("max", "d")).plan.owners == [0, 1, 1]
 }

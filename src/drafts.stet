@@ -4,7 +4,9 @@ import ./atlas { DistrictId, RepId }
 import ./plan { Plan }
 import ./values { Name }
 
-pub data Move { district: Name, from: Name, to: Name }
+// `home` is who had the district on the confirmed map when the move was made. It's none in a move
+// that was saved before that was recorded.
+pub data Move { district: Name, from: Name, to: Name, home: Name? = none }
 
 // What one command did, and so what `undo` takes back.
 pub data Step { moves: List<Move> = [], hired: Name? = none, retired: Name? = none }
@@ -48,7 +50,10 @@ fn resolve(plan: Plan, move: Move) -> (DistrictId, RepId)? {
   district = try plan.atlas.district_id(move.district)
   to = try plan.rep_id(move.to)
   owner = plan.rep_name(plan.owners[district])
-  if owner == move.from or owner == move.to { (district, to) } else { none }
+
+  // `from` isn't enough, since the new owner may be someone whom the draft passed the district to.
+  is_redrawn = move.home is some(home) and home != plan.atlas.rep_of(district)
+  if owner == move.to or (owner == move.from and not is_redrawn) { (district, to) } else { none }
 }
 
 pub fn Replay.warnings(self) -> List<Text> {
@@ -61,8 +66,12 @@ pub fn moves_between(plan: Plan, owners: [RepId]) -> List<Move> {
   for id, to in owners {
     from = plan.owners[id]
     if from == to { continue }
-    district = plan.atlas.districts[id].name
-    moves.push(Move { district, from: plan.team[from].name, to: plan.team[to].name })
+    moves.push(Move {
+      district: plan.atlas.districts[id].name,
+      from: plan.team[from].name,
+      to: plan.team[to].name,
+      home: plan.atlas.rep_of(id),
+    })
   }
 
   moves

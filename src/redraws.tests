@@ -84,6 +84,21 @@ test "a draft doesn't take a district from the owner that another redraw gave it
   })
 }
 
+test "nor does a draft that once passed the district through that owner's hands" {
+  with_region(() => {
+    last = each("bo", "cy")
+    run_all("max", ["draft d", "move bridge to ann", "move bridge to {last}"])
+    sign_in("sue", "sue")
+    run_all("sue", ["draft e", "move bridge to ann", "review", "confirm"])
+    expect owner_of("bridge") == "ann"
+    expect ask("max", "draft d").starts_with("  skipped: bridge from ann to {last}, since")
+
+    // A move that's made after the redraw is meant.
+    expect not ask("max", "move bridge to {last}").contains("skipped")
+    expect owner_of("bridge") == last
+  })
+}
+
 test "of two drafts that together would split a territory, only one is confirmed" {
   with_region(() => {
     sign_in("sue", "sue")
