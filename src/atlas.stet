@@ -20,6 +20,7 @@ pub data Customer {
 pub data Atlas { reps: List<Name>, districts: List<District>, customers: List<Customer> }
   where districts.size <= values.max_districts,
     customers.size <= values.max_customers,
+    every id in 1..reps.size { reps[id - 1] < reps[id] },
     every id in 1..districts.size { districts[id - 1].name < districts[id].name },
     every customer in customers { customer.district < districts.size },
     every district in districts { district.rep < reps.size },
@@ -30,6 +31,10 @@ pub data Atlas { reps: List<Name>, districts: List<District>, customers: List<Cu
     }
 
 pub fn Atlas.district_id(self, name: Str) -> DistrictId? {
+  claim if result is some(id) { id < @districts.size }
+  claim every id, district in @districts { (result == id) == (district.name == name) }
+
+  proof names_are_in_order(self)
   id = @districts.partition_point(district => district.name < name)
   if id < @districts.size and @districts[id].name == name { id } else { none }
 }
@@ -52,4 +57,15 @@ pub fn Atlas.blocks(self) -> List<DistrictId> {
   }
 
   List.filled_by(@districts.size, district => ties.find(district))
+}
+
+// So no two have the same name.
+pub proof fn names_are_in_order(atlas: Atlas) {
+  claim every b in 0..atlas.reps.size {
+    every a in 0..b { atlas.reps[a] < atlas.reps[b] }
+  }
+
+  claim every b in 0..atlas.districts.size {
+    every a in 0..b { atlas.districts[a].name < atlas.districts[b].name }
+  }
 }

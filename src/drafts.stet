@@ -1,7 +1,7 @@
 // A draft is a list of steps, which are replayed on the confirmed map whenever it's used. So it
 // always has the latest facts, and any number of drafts can be open at once.
-import ./atlas { DistrictId, RepId }
-import ./plan { Plan }
+import ./atlas { Atlas, DistrictId, RepId }
+import ./plan { Member, Plan }
 import ./values { Name }
 
 // `home` is who had the district on the confirmed map when the move was made. It's none in a move
@@ -27,15 +27,48 @@ pub fn Draft.size(self) -> Int { @steps.sum(step => 1 + step.moves.size) }
 pub data Replay { plan: Plan, skipped: Map<Text, Move> = Map() }
 
 pub fn Draft.replay(self, take confirmed: Plan) -> Replay {
+  claim steps_lead_to(old confirmed, @steps, result.plan)
+
+  // **Other redraws.** A district stays with its owner, unless the draft has a move of it that was
+  // made while they had it.
+  claim every id in 0..result.plan.owners.size {
+    result.plan.owners[id] == (old confirmed).owners[id] or any step in @steps {
+      any move in step.moves { is_meant_for(move, result.plan.atlas, id) }
+    }
+  }
+
   var replay = Replay { plan: confirmed }
-  for step in @steps { replay.apply(step) }
+  for at, step in @steps {
+    invariant steps_lead_to(old confirmed, @steps[..at], replay.plan)
+    invariant every id in 0..replay.plan.owners.size {
+      replay.plan.owners[id] == (old confirmed).owners[id] or any done in @steps {
+        any move in done.moves { is_meant_for(move, replay.plan.atlas, id) }
+      }
+    }
+
+    replay.apply(step)
+  }
+
   replay
 }
 
 pub fn Replay.apply(edit self, step: Step) {
+  claim step_leads_to(old @plan, step, @plan)
+  claim every id, owner in @plan.owners {
+    owner == (old @plan).owners[id]
+      or any move in step.moves { is_meant_for(move, @plan.atlas, id) }
+  }
+
   if step.hired is some(name) { @plan.hire(name) }
   if step.retired is some(name) and @plan.rep_id(name) is some(rep) { @plan.retire(rep) }
-  for move in step.moves {
+  spec start = @plan
+  prove start.team == team_after((old @plan).team, step)
+  for at, move in step.moves {
+    invariant identical(@plan.atlas, start.atlas) and @plan.team == start.team
+    invariant every id, owner in @plan.owners {
+      owner == owner_after(start.atlas, start.team, id, start.owners[id], step.moves[..at])
+    }
+
     if resolve(@plan, move) is some((district, to)) {
       @plan.assign(district, to)
       _ = @skipped.swap_remove(move.district)
@@ -47,6 +80,12 @@ pub fn Replay.apply(edit self, step: Step) {
 
 // Returns none if the move no longer fits the plan.
 fn resolve(plan: Plan, move: Move) -> (DistrictId, RepId)? {
+  claim if result is some((district, to)) { district < plan.owners.size and to < plan.team.size }
+  claim every id, owner in plan.owners {
+    owner_after_move(plan.atlas, plan.team, id, owner, move)
+      == if result is some((district, to)) and district == id { to } else { owner }
+  }
+
   district = try plan.atlas.district_id(move.district)
   to = try plan.rep_id(move.to)
   owner = plan.rep_name(plan.owners[district])
@@ -78,3 +117,69 @@ pub fn moves_between(plan: Plan, owners: [RepId]) -> List<Move> {
 }
 
 pub fn Move.text(self) -> Text { "{@district} from {@from} to {@to}" }
+
+// ## What a replay has to give
+
+pub spec fn steps_lead_to(start: Plan, steps: [Step], end: Plan) -> Bool {
+  identical(end.atlas, start.atlas)
+    and end.team == team_after_steps(start, steps)
+    and every id, owner in end.owners { owner == owner_after_steps(start, id, steps) }
+}
+
+pub spec fn step_leads_to(start: Plan, step: Step, end: Plan) -> Bool {
+  identical(end.atlas, start.atlas)
+    and end.team == team_after(start.team, step)
+    and every id, owner in end.owners {
+      owner == owner_after(start.atlas, end.team, id, start.owners[id], step.moves)
+    }
+}
+
+// The move is of this district, and no redraw has given the district to someone else since.
+pub spec fn is_meant_for(move: Move, atlas: Atlas, id: Int) -> Bool {
+  atlas.districts.get(id) is some(district)
+    and move.district == district.name
+    and (move.home is none or move.home == atlas.reps[district.rep])
+}
+
+// A move only takes a district from the owner that it names, and to someone who's on the team.
+spec fn owner_after_move(atlas: Atlas, team: [Member], id: Int, owner: Int, move: Move) -> Int {
+  is_from_owner = team.get(owner) is some(member) and member.name == move.from
+  if not is_meant_for(move, atlas, id) or not is_from_owner { return owner }
+  team.find_where(member => member.name == move.to) else owner
+}
+
+pub spec fn owner_after(atlas: Atlas, team: [Member], id: Int, owner: Int, moves: [Move]) -> Int {
+  claim result == owner or any move in moves { is_meant_for(move, atlas, id) }
+
+  last = moves.last() else return owner
+  so_far = owner_after(atlas, team, id, owner, moves[..moves.size - 1])
+  owner_after_move(atlas, team, id, so_far, last)
+}
+
+spec fn owner_after_steps(start: Plan, id: Int, steps: [Step]) -> Int {
+  last = steps.last() else return start.owners.get(id) else 0
+  so_far = owner_after_steps(start, id, steps[..steps.size - 1])
+  owner_after(start.atlas, team_after_steps(start, steps), id, so_far, last.moves)
+}
+
+spec fn team_after(team: [Member], step: Step) -> [Member] {
+  var after = team
+  if step.hired is some(name) {
+    after = if team.find_where(member => member.name == name) is some(rep) {
+      team.with_item_at(rep, Member { name })
+    } else {
+      team + [Member { name }]
+    }
+  }
+
+  if step.retired is some(name) and after.find_where(member => member.name == name) is some(rep) {
+    after = after.with_item_at(rep, Member { name, is_leaving: true })
+  }
+
+  after
+}
+
+spec fn team_after_steps(start: Plan, steps: [Step]) -> [Member] {
+  last = steps.last() else return start.team
+  team_after(team_after_steps(start, steps[..steps.size - 1]), last)
+}

@@ -15,13 +15,22 @@ pub type Plan {
   claim @owners.size == @atlas.districts.size
   claim every owner in @owners { owner < @team.size }
 
+  // The team begins with the confirmed representatives, and no name is on it twice.
+  claim @atlas.reps.size <= @team.size
+  claim every rep, name in @atlas.reps { @team[rep].name == name }
+  claim every b in 0..@team.size {
+    every a in 0..b { @team[a].name != @team[b].name }
+  }
+
 // The territories as they're confirmed.
-pub fn Plan.new(take atlas: Frozen<Atlas>) -> Plan {
+pub fn Plan.new(take confirmed: Frozen<Atlas>) -> Plan {
+  claim identical(result.atlas, old confirmed)
   claim every id, district in result.atlas.districts { result.owners[id] == district.rep }
 
-  team = atlas.reps.map(name => Member { name })
-  owners = atlas.districts.map(district => district.rep)
-  Plan { atlas, team, owners }
+  proof atlas.names_are_in_order(confirmed)
+  team = confirmed.reps.map(name => Member { name })
+  owners = confirmed.districts.map(district => district.rep)
+  Plan { atlas: confirmed, team, owners }
 }
 
 pub fn Plan.confirmed(self) -> Plan { Plan(@atlas) }
