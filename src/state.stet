@@ -1,7 +1,9 @@
 // The stored data, and the rules that every change to it has to follow.
+part reading
+
 import server/saved_state
 import server/store
-import ./atlas { Atlas, Customer, District }
+import ./atlas { Atlas, Customer, District, DistrictId }
 import ./drafts { Draft, Replay, Step }
 import ./handovers { Handover }
 import ./plan { Plan }
@@ -26,9 +28,12 @@ pub type DraftKey = (Text, Name)  // the manager, and the draft's name
 // A confirmed draft, with the customers and the cents that changed hands.
 pub data Redraw { manager: Text, draft: Name, at: Moment, customers: Int, revenue: Int }
 
+pub type Districts = store.Table<Name, DistrictRow>
+pub type Customers = store.Table<Name, CustomerRow, store.InMemory, CustomerIndexes>
+
 pub type State {
-  pub districts: store.Table<Name, DistrictRow> = store.Table(),
-  pub customers: store.Table<Name, CustomerRow, store.InMemory, CustomerIndexes> = store.Table(),
+  pub districts: Districts = store.Table(),
+  pub customers: Customers = store.Table(),
   pub drafts: store.Table<DraftKey, Draft> = store.Table(),
   pub redraws: store.Table<Int, Redraw> = store.Table(),  // numbered from 1
   // by redraw, from and to
@@ -113,37 +118,10 @@ pub fn State.district(self, name: Name) -> DistrictRow {
 
 // The confirmed territories. This reads the whole map, so call it once for each command.
 pub fn State.plan(self) -> Plan {
-  reps = Set.of(@districts.all().map(row => row.value().rep)).keys().sorted()
-  rep_ids = positions(reps)
-  district_ids = positions(@districts.all().keys())
-  districts = @districts.all().map(row => {
-    district = row.value()
-    District {
-      name: row.key(),
-      rep: rep_ids[district.rep],
-      workload: district.workload,
-      neighbors: district.neighbors.map(name => district_ids[name]).sorted(),
-    }
-  })
+  claim @has_facts_of(result.atlas) and @has_owners_of(result)
+  claim every id, district in result.atlas.districts { result.owners[id] == district.rep }
 
-  customers = @customers.all().map(row => {
-    customer = row.value()
-    Customer {
-      name: row.key(),
-      district: district_ids[customer.district],
-      revenue: customer.revenue,
-      chain: customer.chain,
-      is_pinned: customer.is_pinned,
-    }
-  })
-
-  Plan(Frozen.of(Atlas { reps, districts, customers }))
-}
-
-fn positions(names: [Name]) -> Map<Text, Size> {
-  var found = Map<Text, Size>()
-  for position, name in names { found[name] = position }
-  found
+  Plan(Frozen.of(read_atlas(@districts, @customers)))
 }
 
 // ## Drafts

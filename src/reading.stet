@@ -1,0 +1,117 @@
+// Reads the stored map into an Atlas, and says what it means for the two to agree.
+part of state
+
+// The atlas has each stored district and customer, and no others, with the same facts.
+pub spec fn State.has_facts_of(self, atlas: Atlas) -> Bool {
+  same_districts(@districts, atlas) and lists_customers(@customers, atlas)
+}
+
+// Each district is stored under the representative that the plan gives it to.
+pub spec fn State.has_owners_of(self, plan: Plan) -> Bool {
+  every id, district in plan.atlas.districts {
+    @districts.row(district.name) is some(row) and row.rep == plan.team[plan.owners[id]].name
+  }
+}
+
+spec fn same_districts(table: Districts, atlas: Atlas) -> Bool {
+  every name: Name {
+    table.row(name) is none or any district in atlas.districts { district.name == name }
+  }
+    and every district in atlas.districts {
+      table.row(district.name) is some(row) and is_district(row, district, atlas.districts)
+    }
+}
+
+spec fn is_district(row: DistrictRow, district: District, districts: [District]) -> Bool {
+  district.workload == row.workload and every id, other in districts {
+    district.neighbors.any(each => each == id) == row.neighbors.has(other.name)
+  }
+}
+
+spec fn lists_customers(table: Customers, atlas: Atlas) -> Bool {
+  atlas.customers.size == table.entries().size and every id, (name, row) in table.entries() {
+    spec customer = atlas.customers[id]
+    customer.name == name
+      and atlas.districts[customer.district].name == row.district
+      and customer.revenue == row.revenue
+      and customer.chain == row.chain
+      and customer.is_pinned == row.is_pinned
+  }
+}
+
+fn read_atlas(district_table: Districts, customer_table: Customers) -> Atlas {
+  claim same_districts(district_table, result)
+  claim lists_customers(customer_table, result)
+  claim every district in result.districts {
+    district_table.row(district.name)?.rep == result.reps[district.rep]
+  }
+
+  reps = Set.of(district_table.all().map(row => row.value().rep)).keys().sorted()
+  names = district_table.all().keys()
+  (rep_ids, district_ids) = (positions(reps), positions(names))
+  var districts = List<District>()
+  for at, name in names {
+    invariant districts.size == at
+    invariant every id, done in districts {
+      done.name == names[id]
+        and done.rep < reps.size
+        and district_table.row(done.name) is some(row)
+        and row.rep == reps[done.rep]
+        and row.workload == done.workload
+        and lists_neighbors(done.neighbors, row, names)
+    }
+
+    row = district_table.get(name) else panic("it has just been listed")
+    neighbors = neighbor_ids(row, district_ids, proof_only(names))
+    districts.push(District { name, rep: rep_ids[row.rep], workload: row.workload, neighbors })
+  }
+
+  customers = read_customers(customer_table, district_ids)
+  Atlas { reps, districts, customers }
+}
+
+spec fn lists_neighbors(ids: [DistrictId], row: DistrictRow, names: [Name]) -> Bool {
+  every id, name in names { ids.any(each => each == id) == row.neighbors.has(name) }
+}
+
+fn neighbor_ids(
+  row: DistrictRow,
+  ids: Map<Text, Size>,
+  names: ProofOnly<[Name]>,
+) -> List<DistrictId> {
+  proved require every name, id in ids { id < names.size and names[id] == name }
+  proved require every b in 0..names.size {
+    every a in 0..b { names[a] != names[b] }
+  }
+
+  claim lists_neighbors(result, row, names)
+
+  row.neighbors.map(name => ids[name]).sorted()
+}
+
+fn read_customers(table: Customers, district_ids: Map<Text, Size>) -> List<Customer> {
+  claim result.size == table.entries().size
+  claim every id, (name, row) in table.entries() {
+    result[id].name == name
+      and district_ids.get(row.district) == result[id].district
+      and result[id].revenue == row.revenue
+      and result[id].chain == row.chain
+      and result[id].is_pinned == row.is_pinned
+  }
+
+  var customers = List<Customer>()
+  for (name, row) in take table.all().to_list() {
+    CustomerRow { district, revenue, chain, is_pinned } = take row
+    customers.push(Customer { name, district: district_ids[district], revenue, chain, is_pinned })
+  }
+
+  customers
+}
+
+fn positions(names: [Name]) -> Map<Text, Size> {
+  claim every name, position in result { position < names.size and names[position] == name }
+
+  var found = Map<Text, Size>()
+  for position, name in names { found[name] = position }
+  found
+}
