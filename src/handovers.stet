@@ -12,29 +12,126 @@ pub data Handover { from: Name, to: Name, districts: List<Name>, accounts: List<
 
 pub fn Handover.revenue(self) -> Int { @accounts.sum(account => account.revenue) }
 
+// **Handovers.** Each district that changes hands is on exactly one list, with all of its
+// customers, and no other district or customer is on any.
+pub spec fn are_lists_of(plan: Plan, lists: [Handover]) -> Bool {
+  lists.all_distinct(list => (list.from, list.to))
+    and every list in lists { is_list_of(plan, list) }
+    and every id, district in plan.atlas.districts {
+      plan.owners[id] == district.rep or any list in lists { passes(plan, id, list) }
+    }
+}
+
+pub spec fn is_list_of(plan: Plan, list: Handover) -> Bool {
+  list.from != list.to
+    and not list.districts.is_empty()
+    and every name in list.districts {
+      any id, district in plan.atlas.districts { district.name == name and passes(plan, id, list) }
+    }
+    and every id, district in plan.atlas.districts {
+      if passes(plan, id, list) { list.districts.has(district.name) }
+    }
+    and are_accounts_of(
+      plan,
+      plan.atlas.customers.filter(customer => passes(plan, customer.district, list)),
+      list.accounts,
+    )
+}
+
+// Whether the plan passes this district between the list's two representatives.
+pub spec fn passes(plan: Plan, id: Int, list: Handover) -> Bool {
+  plan.atlas.districts.get(id) is some(district)
+    and plan.team[district.rep].name == list.from
+    and plan.team[plan.owners[id]].name == list.to
+}
+
+spec fn are_accounts_of(plan: Plan, customers: [Customer], accounts: [Account]) -> Bool {
+  accounts.size == customers.size and every at, customer in customers {
+    accounts[at].name == customer.name
+      and plan.atlas.districts.get(customer.district)?.name == accounts[at].district
+      and accounts[at].revenue == customer.revenue
+      and accounts[at].chain == customer.chain
+  }
+}
+
 // A handover for each pair of representatives that a district passes between, in order of name.
 pub fn of(plan: Plan) -> List<Handover> {
-  var districts = Map<(RepId, RepId), List<Name>>()
+  claim are_lists_of(plan, result)
+
+  (districts, customers) = (districts_by_pair(plan), customers_by_pair(plan))
+  var lists = List<Handover>()
+  for at, pair in districts.keys() {
+    invariant lists.size == at
+    invariant every i, list in lists {
+      spec (from, to) = districts.keys()[i]
+      is_list_of(plan, list) and list.from == plan.team[from].name and list.to == plan.team[to].name
+    }
+
+    group = if customers.get(pair) is some(found) { found[..] } else { [] }
+    list = Handover {
+      from: plan.team[pair.0].name,
+      to: plan.team[pair.1].name,
+      districts: districts[pair],
+      accounts: accounts(plan, group),
+    }
+
+    prove every id, district in plan.atlas.districts {
+      passes(plan, id, list) == ((district.rep, plan.owners[id]) == pair)
+    }
+
+    proof filter_same(
+      plan.atlas.customers,
+      customer => passes(plan, customer.district, list),
+      customer => pair_of(plan, customer) == pair,
+    )
+    prove identical(group, plan.atlas.customers.filter(customer => pair_of(plan, customer) == pair))
+    prove is_list_of(plan, list)
+    lists.push(list)
+  }
+
+  prove are_lists_of(plan, lists)
+  lists.sort_by(list => (list.from[..], list.to[..]))
+  lists
+}
+
+// Groups the names of the districts that change hands, by their old owner and their new one.
+fn districts_by_pair(plan: Plan) -> Map<(RepId, RepId), List<Name>> {
+  claim groups_districts(plan, plan.owners.size, result)
+
+  var groups = Map<(RepId, RepId), List<Name>>()
   for id, district in plan.atlas.districts {
+    invariant groups_districts(plan, id, groups)
+
     if plan.owners[id] != district.rep {
-      districts.get_or_insert((district.rep, plan.owners[id]), []).push(district.name)
+      groups.get_or_insert((district.rep, plan.owners[id]), []).push(district.name)
     }
   }
 
-  customers = customers_by_pair(plan)
-  districts
-    .map((pair, names) => Handover {
-      from: plan.team[pair.0].name,
-      to: plan.team[pair.1].name,
-      districts: names,
-      accounts: if customers.get(pair) is some(group) { accounts(plan, group) } else { [] },
-    })
-    .sorted_by(handover => (handover.from[..], handover.to[..]))
+  groups
+}
+
+spec fn groups_districts(plan: Plan, count: Int, groups: Map<(RepId, RepId), List<Name>>) -> Bool {
+  every id, district in plan.atlas.districts {
+    if id < count and plan.owners[id] != district.rep {
+      groups.get((district.rep, plan.owners[id])) is some(names) and names.has(district.name)
+    }
+  }
+    and every pair, names in groups {
+      pair.0 != pair.1
+        and pair.0 < plan.team.size
+        and pair.1 < plan.team.size
+        and not names.is_empty()
+        and every name in names {
+          any id, district in plan.atlas.districts {
+            district.name == name and (district.rep, plan.owners[id]) == pair
+          }
+        }
+    }
 }
 
 // Groups the customers who change representative, by their old one and their new one.
 fn customers_by_pair(plan: Plan) -> Map<(RepId, RepId), List<Customer>> {
-  // **Handovers.** Nobody who changes representative is left out.
+  // Nobody who changes representative is left out.
   claim every customer in plan.atlas.customers {
     if pair_of(plan, customer).0 != pair_of(plan, customer).1 {
       result.has(pair_of(plan, customer))
@@ -74,12 +171,36 @@ spec fn pair_of(plan: Plan, customer: Customer) -> (RepId, RepId) {
 }
 
 fn accounts(plan: Plan, customers: [Customer]) -> List<Account> {
+  claim are_accounts_of(plan, customers, result)
+
   customers.map(customer => Account {
     name: customer.name,
     district: plan.atlas.districts[customer.district].name,
     revenue: customer.revenue,
     chain: customer.chain,
   })
+}
+
+pub spec fn revenue_changing_in(plan: Plan) -> Int {
+  plan.atlas.customers.sum(customer => if changes_hands(plan, customer) {
+    customer.revenue
+  } else {
+    0
+  })
+}
+
+spec fn changes_hands(plan: Plan, customer: Customer) -> Bool {
+  plan.atlas.districts.get(customer.district) is some(district)
+    and district.rep != plan.owners[customer.district]
+}
+
+// The revenue that changes hands, in cents.
+pub fn total_revenue(plan: Plan, lists: [Handover]) -> Int {
+  proved require are_lists_of(plan, lists)
+  claim result == revenue_changing_in(plan)
+
+  proof lists_add_up(plan, lists)
+  lists.sum(list => list.revenue())
 }
 
 // The lists, as they're shown to a manager.
@@ -99,4 +220,60 @@ pub fn describe(handovers: [Handover]) -> List<Text> {
   }
 
   lines
+}
+
+// ## Proofs
+
+// No revenue is lost from the lists, or counted twice.
+proof fn lists_add_up(plan: Plan, lists: [Handover]) {
+  require are_lists_of(plan, lists)
+  claim lists.sum(list => list.accounts.sum(account => account.revenue))
+    == revenue_changing_in(plan)
+
+  customers = plan.atlas.customers
+  prove every list in lists {
+    list.accounts.sum(account => account.revenue)
+      == customers.sum(customer => share(plan, list, customer))
+  } by {
+    list_adds_up(plan, list)
+  }
+
+  prove every customer in customers {
+    lists.sum(list => share(plan, list, customer))
+      == if changes_hands(plan, customer) { customer.revenue } else { 0 }
+  } by {
+    counted_once(plan, lists, customer)
+  }
+
+  sum_by_rows_or_columns(
+    lists,
+    customers,
+    (list, customer) => share(plan, list, customer),
+    list => list.accounts.sum(account => account.revenue),
+    customer => if changes_hands(plan, customer) { customer.revenue } else { 0 },
+  )
+}
+
+spec fn share(plan: Plan, list: Handover, customer: Customer) -> Int {
+  if passes(plan, customer.district, list) { customer.revenue } else { 0 }
+}
+
+proof fn list_adds_up(plan: Plan, list: Handover) {
+  require is_list_of(plan, list)
+  claim list.accounts.sum(account => account.revenue)
+    == plan.atlas.customers.sum(customer => share(plan, list, customer))
+
+  group = plan.atlas.customers.filter(customer => passes(plan, customer.district, list))
+  prove every n in 0..=group.size {
+    list.accounts[..n].sum(account => account.revenue)
+      == group[..n].sum(customer => customer.revenue)
+  }
+}
+
+proof fn counted_once(plan: Plan, lists: [Handover], customer: Customer) {
+  require lists.all_distinct(list => (list.from, list.to))
+  claim lists.sum(list => share(plan, list, customer))
+    == if lists.any(list => passes(plan, customer.district, list)) { customer.revenue } else { 0 }
+
+  if lists.size > 0 { counted_once(plan, lists[..lists.size - 1], customer) }
 }

@@ -33,7 +33,7 @@ pub fn confirm(edit state: State, key: DraftKey, reviewed: Stamp, now: Moment) -
     draft: key.1,
     at: now,
     customers: totals.customers_changing(plan),
-    revenue: lists.sum(list => list.revenue()),
+    revenue: handovers.total_revenue(plan, lists),
   })
 
   state.drafts.remove(key)

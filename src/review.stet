@@ -16,7 +16,7 @@ pub fn report(state: State, key: DraftKey) -> Reply {
   lists = handovers.of(after)
   if lists.is_empty() { fail refusal(:conflict, "the draft changes nothing") }
 
-  revenue = money(lists.sum(handover => handover.revenue()))
+  revenue = money(handovers.total_revenue(after, lists))
   customers = totals.customers_changing(after).with_noun("customer")
   balance = "imbalance {totals.imbalance(before)} -> {totals.imbalance(after)}"
   ok(
