@@ -1,6 +1,8 @@
 // Confirms a draft, and keeps the record of each one that has been confirmed.
 import time
-import ./handovers
+import ./atlas
+import ./handovers { Handover }
+import ./plan { Plan }
 import ./problems
 import ./reply { Reply, ok, refusal }
 import ./state { DistrictRow, DraftKey, Redraw, Stamp, State }
@@ -12,6 +14,28 @@ import ./values { Name, money }
 pub fn confirm(edit state: State, key: DraftKey, reviewed: Stamp, now: Moment) -> Reply {
   claim if succeeds { (old state).stamp(key) == reviewed }
 
+  // **Confirming.** The draft's plan is sound, and becomes the stored map. Its lists and its totals
+  // are recorded under the next number.
+  claim if succeeds {
+    spec plan = (old state).replay(key).plan
+    spec number = (old state).redraws.size() + 1
+    problems.is_sound(plan)
+      and state.has_facts_of(plan.atlas)
+      and state.has_owners_of(plan)
+      and adds_lists(old state, state, number, handovers.of(plan))
+      and state.redraws.row(number) is some(redraw)
+      and redraw.customers == totals.changing_in(plan)
+      and redraw.revenue == handovers.revenue_changing_in(plan)
+      and state.drafts.row(key) is none
+  }
+
+  claim identical(state.customers, old state.customers)
+
+  // A sound draft that's still as it was reviewed is never refused.
+  claim if (old state).stamp(key) returns stamp and stamp == reviewed {
+    succeeds == problems.is_sound((old state).replay(key).plan)
+  }
+
   if state.stamp(key) != reviewed {
     fail refusal(:stale, "the map or the draft has changed since your review, so review it again")
   }
@@ -20,14 +44,8 @@ pub fn confirm(edit state: State, key: DraftKey, reviewed: Stamp, now: Moment) -
   problems.require_none(plan, "the draft isn't confirmed")
   lists = handovers.of(plan)
   number = state.redraws.size() + 1
-  for list in lists {
-    for name in list.districts {
-      state.districts.put(name, DistrictRow { ..state.district(name), rep: list.to })
-    }
-
-    state.handovers.insert((number, list.from, list.to), list)
-  }
-
+  save_owners(edit state, plan)
+  save_lists(edit state, number, lists)
   state.redraws.insert(number, Redraw {
     manager: key.0,
     draft: key.1,
@@ -41,6 +59,44 @@ pub fn confirm(edit state: State, key: DraftKey, reviewed: Stamp, now: Moment) -
     "confirmed as redraw {number}, with {lists.size.with_noun("handover list")}",
     handovers.describe(lists),
   )
+}
+
+fn save_owners(edit state: State, plan: Plan) {
+  proved require state.has_facts_of(plan.atlas) and state.has_owners_of(plan.confirmed())
+  claim state.has_facts_of(plan.atlas) and state.has_owners_of(plan)
+
+  proof atlas.names_are_in_order(plan.atlas)
+  for id, district in plan.atlas.districts {
+    invariant state.has_facts_of(plan.atlas)
+    invariant every other, each in plan.atlas.districts {
+      state.districts.row(each.name)?.rep
+        == plan.team[if other < id { plan.owners[other] } else { each.rep }].name
+    }
+
+    if plan.owners[id] == district.rep { continue }
+    row = state.districts.get(district.name) else panic("the plan was read from this table")
+    state.districts.put(district.name, DistrictRow { ..row, rep: plan.team[plan.owners[id]].name })
+  }
+}
+
+fn save_lists(edit state: State, number: Size, lists: [Handover]) {
+  claim adds_lists(old state, state, number, lists)
+
+  for at, list in lists {
+    invariant adds_lists(old state, state, number, lists[..at])
+
+    state.handovers.insert((number, list.from, list.to), list)
+  }
+}
+
+// These lists are stored under the redraw's number, and no other list is added, edited or removed.
+spec fn adds_lists(before: State, after: State, number: Size, lists: [Handover]) -> Bool {
+  every list in lists { after.handovers.row((number, list.from, list.to)) == list }
+    and every key: (Int, Name, Name) {
+      after.handovers.row(key) == before.handovers.row(key)
+        or (before.handovers.row(key) is none
+          and any list in lists { key == (number, list.from, list.to) })
+    }
 }
 
 pub fn list(state: State) -> Reply {
