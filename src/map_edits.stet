@@ -3,7 +3,7 @@
 import ./problems
 import ./protocol { MapEdit }
 import ./reply { Reply, ok, refusal }
-import ./state { CustomerRow, DistrictRow, State }
+import ./state { CustomerRow, DistrictRow, State, is_same_change, stores_sound_plan }
 import ./values { Name, Workload }
 
 pub fn run_one(edit state: State, map_edit: MapEdit) -> Reply {
@@ -14,6 +14,9 @@ pub fn run_one(edit state: State, map_edit: MapEdit) -> Reply {
 
 // Makes the edit on each line. Only the map that they end with has to be sound.
 pub fn load(edit state: State, lines: [u8]) -> Reply {
+  claim if succeeds { state.is_sound() }
+  claim is_same_change(old state, state)
+
   var count = 0
   for index, line in lines.split('\n') {
     if protocol.is_ignored(line) { continue }
@@ -35,6 +38,8 @@ fn apply_line(edit state: State, line: [u8]) {
 }
 
 fn apply(edit state: State, map_edit: MapEdit) {
+  claim is_same_change(old state, state)
+
   match map_edit {
     :put_district(name, rep, workload, neighbors) => {
       put_district(edit state, name, rep, workload)
@@ -57,9 +62,12 @@ fn apply(edit state: State, map_edit: MapEdit) {
 }
 
 fn check(state: State) {
+  claim if succeeds { state.is_sound() }
+
   plan = state.plan()
   plan.check_headcount()
   problems.require_none(plan, "the map is unchanged")
+  proof stores_sound_plan(state, plan)
 }
 
 fn put_district(edit state: State, name: Name, rep: Name, workload: Workload) {

@@ -5,7 +5,9 @@ import ./handovers { Handover }
 import ./plan { Plan }
 import ./problems
 import ./reply { Reply, ok, refusal }
-import ./state { DistrictRow, DraftKey, Redraw, Stamp, State }
+import ./state {
+  DistrictRow, DraftKey, Redraw, Stamp, State, pinned_keep_contacts, stores_sound_plan,
+}
 import ./totals
 import ./values { Name, money }
 
@@ -30,6 +32,7 @@ pub fn confirm(edit state: State, key: DraftKey, reviewed: Stamp, now: Moment) -
   }
 
   claim identical(state.customers, old state.customers)
+  claim if succeeds { state.is_sound() and pinned_keep_contacts(old state, state) }
 
   // A sound draft that's still as it was reviewed is never refused.
   claim if (old state).stamp(key) returns stamp and stamp == reviewed {
@@ -45,6 +48,7 @@ pub fn confirm(edit state: State, key: DraftKey, reviewed: Stamp, now: Moment) -
   lists = handovers.of(plan)
   number = state.redraws.size() + 1
   save_owners(edit state, plan)
+  proof stores_sound_plan(state, plan)
   save_lists(edit state, number, lists)
   state.redraws.insert(number, Redraw {
     manager: key.0,

@@ -10,16 +10,16 @@ spec fn is_step(plan: Plan, from: Int, to: Int) -> Bool {
     and plan.owners[from] == plan.owners[to]
 }
 
-spec fn is_route(plan: Plan, route: [Int], from: Int, to: Int) -> Bool {
+pub spec fn is_route(plan: Plan, route: [Int], from: Int, to: Int) -> Bool {
   route.size > 0
     and route[0] == from
     and route[route.size - 1] == to
     and every i in 1..route.size { is_step(plan, route[i - 1], route[i]) }
 }
 
-spec data Route { stops: List<Int> }
+pub spec data Route { stops: List<Int> }
 
-spec fn can_travel(plan: Plan, from: Int, to: Int) -> Bool {
+pub spec fn can_travel(plan: Plan, from: Int, to: Int) -> Bool {
   any route: Route { is_route(plan, route.stops, from, to) }
 }
 

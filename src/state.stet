@@ -1,5 +1,5 @@
 // The stored data, and the rules that every change to it has to follow.
-part reading
+part map_rules, reading
 
 import server/saved_state
 import server/store
@@ -9,6 +9,7 @@ import ./handovers { Handover }
 import ./plan { Plan }
 import ./problems
 import ./reply { refusal }
+import ./routes
 import ./values { Cents, Name, Workload }
 
 // A territory is the districts of one representative, and is known by that person's name. So a
@@ -56,18 +57,33 @@ pub State is saved_state.Stored {
 
   // This runs after every change, and nothing is saved if a rule is broken.
   fn rules(before: State, after: State, edit tx: saved_state.Tx) {
-    if not changes_map(before, after) { return }
+    is_redraw = after.redraws.size() != before.redraws.size()
+    if changes_map(before, after) {
+      tx.guard_rule("the confirmed map has no problems", problems.find(after.plan()).is_empty())
+    }
 
-    tx.guard_rule("the confirmed map has no problems", problems.find(after.plan()).is_empty())
-    if after.redraws.size() == before.redraws.size() {
-      tx.guard_rule(
-        "nothing changes hands outside a redraw",
-        nothing_changes_hands(before, after),
-        message: "only a draft can give a district or a customer to another representative",
-      )
-    } else {
-      tx.guard_rule("a redraw leaves customers and revenue alone", same_customers(before, after))
+    // A manager can break this one, with a load that removes something and adds it again.
+    stays_put = is_redraw or nothing_changes_hands(before, after)
+    tx.guard_rule(
+      "nothing changes hands outside a redraw",
+      stays_put,
+      message: "only a draft can give a district or a customer to another representative",
+    )
+
+    if is_redraw {
+      kept_customers =
+        tx.keeps_rule("a redraw leaves customers and revenue alone", same_customers(before, after))
+      proved require kept_customers
       tx.guard_rule("a redraw moves no pinned customer", keeps_pins(before, after))
+    }
+
+    // Only the tests that break a rule on purpose skip these proofs.
+    if not tx.skips_proof {
+      proved require if before.is_sound() { after.is_sound() }
+      proved require if before.is_sound() and stays_put { pinned_keep_contacts(before, after) }
+      proved require if before.is_sound() and stays_put and not is_redraw {
+        every name: Name { keeps_contact(before, after, name) }
+      }
     }
   }
 }
@@ -91,14 +107,22 @@ fn keeps_pins(before: State, after: State) -> Bool {
 }
 
 fn nothing_changes_hands(before: State, after: State) -> Bool {
-  after.districts.all_changes(before.districts, (_, was, now) => match (was, now) {
+  claim if result and is_one_change(before, after) and before.is_sound() and after.is_sound() {
+    every name: Name { keeps_contact(before, after, name) }
+  }
+
+  same_owners = after.districts.all_changes(before.districts, (_, was, now) => match (was, now) {
     (some(first), some(second)) => first.rep == second.rep
     else => true
   })
-    and after.customers.all_changes(before.customers, (_, was, now) => match (was, now) {
-      (some(first), some(second)) => before.contact(first) == after.contact(second)
-      else => true
-    })
+
+  same_contacts = after.customers.all_changes(before.customers, (_, was, now) => match (was, now) {
+    (some(first), some(second)) =>
+      before.districts.get(first.district)?.rep == after.districts.get(second.district)?.rep
+    else => true
+  })
+
+  same_owners and same_contacts
 }
 
 // ## The map

@@ -1,0 +1,114 @@
+// The spec's rules, in terms of the stored rows. `State.rules` proves that every change keeps them.
+part of state
+
+pub spec fn State.is_sound(self) -> Bool {
+  territories_are_connected(@districts) and customers_have_contacts(@districts, @customers)
+}
+
+pub proof fn new_state_is_sound() { claim State {}.is_sound() }
+
+spec data Tour { stops: List<Name> }
+
+// Any two districts of one representative are joined by a tour that stays in that territory.
+spec fn territories_are_connected(table: Districts) -> Bool {
+  every from: Name {
+    every to: Name {
+      if table.row(from) is some(row) and table.row(to)?.rep == row.rep {
+        can_tour(table, from, to)
+      }
+    }
+  }
+}
+
+spec fn can_tour(table: Districts, from: Name, to: Name) -> Bool {
+  any tour: Tour { is_tour(table, tour.stops, from, to) }
+}
+
+spec fn is_tour(table: Districts, stops: [Name], from: Name, to: Name) -> Bool {
+  stops.size > 0 and stops[0] == from and stops[stops.size - 1] == to and every i in 1..stops.size {
+    table.row(stops[i - 1]) is some(row)
+      and row.neighbors.has(stops[i])
+      and table.row(stops[i])?.rep == row.rep
+  }
+}
+
+// Each customer is in a district, and the customers of a chain all have the same representative.
+spec fn customers_have_contacts(districts: Districts, customers: Customers) -> Bool {
+  every (_, a) in customers.entries() {
+    districts.row(a.district) is some(home) and every (_, b) in customers.entries() {
+      if a.chain is not none and a.chain == b.chain { districts.row(b.district)?.rep == home.rep }
+    }
+  }
+}
+
+// Whether this customer, if it's there both before and after, has the same representative.
+spec fn keeps_contact(before: State, after: State, name: Name) -> Bool {
+  was = before.customers.row(name) else return true
+  now = after.customers.row(name) else return true
+  before.districts.row(was.district)?.rep == after.districts.row(now.district)?.rep
+}
+
+pub spec fn pinned_keep_contacts(before: State, after: State) -> Bool {
+  every name: Name {
+    if before.customers.row(name)?.is_pinned == true { keeps_contact(before, after, name) }
+  }
+}
+
+// ## Proofs
+
+// `before` is the State as the change began, which is what `all_changes` compares with.
+spec fn is_one_change(before: State, after: State) -> Bool {
+  identical(before.districts.origin(), before.districts.contents())
+    and identical(before.customers.origin(), before.customers.contents())
+    and is_same_change(before, after)
+}
+
+// The map's tables have only been edited, and not replaced.
+pub spec fn is_same_change(before: State, after: State) -> Bool {
+  after.districts.has_same_origin(before.districts)
+    and after.customers.has_same_origin(before.customers)
+}
+
+// So checking a plan is enough to know that the rows which hold it are sound.
+pub proof fn stores_sound_plan(state: State, plan: Plan) {
+  require state.has_facts_of(plan.atlas), state.has_owners_of(plan), problems.is_sound(plan)
+  claim state.is_sound()
+
+  districts = plan.atlas.districts
+  prove every from, a in districts {
+    every to, b in districts {
+      if plan.owners[from] == plan.owners[to] { can_tour(state.districts, a.name, b.name) }
+    }
+  } by {
+    prove routes.is_connected(plan, plan.owners[from])
+    tour_between(state, plan, from, to)
+  }
+
+  prove territories_are_connected(state.districts)
+  prove customers_have_contacts(state.districts, state.customers)
+}
+
+proof fn tour_between(state: State, plan: Plan, from: Int, to: Int) {
+  require state.has_facts_of(plan.atlas), state.has_owners_of(plan)
+  require 0 <= from < plan.owners.size,
+    0 <= to < plan.owners.size,
+    routes.can_travel(plan, from, to)
+  claim can_tour(state.districts, plan.atlas.districts[from].name, plan.atlas.districts[to].name)
+
+  (first, last) = (plan.atlas.districts[from].name, plan.atlas.districts[to].name)
+  prove every route: routes.Route {
+    if routes.is_route(plan, route.stops, from, to) { can_tour(state.districts, first, last) }
+  } by {
+    tour_by(
+      state.districts,
+      route.stops.map(id => plan.atlas.districts.get(id)?.name else first),
+      first,
+      last,
+    )
+  }
+}
+
+proof fn tour_by(table: Districts, stops: [Name], from: Name, to: Name) {
+  require is_tour(table, stops, from, to)
+  claim can_tour(table, from, to)
+}
