@@ -54,6 +54,13 @@ pub spec fn pinned_keep_contacts(before: State, after: State) -> Bool {
   }
 }
 
+spec fn same_map(before: State, after: State) -> Bool {
+  every name: Name {
+    after.districts.row(name) == before.districts.row(name)
+      and after.customers.row(name) == before.customers.row(name)
+  }
+}
+
 // ## Proofs
 
 // `before` is the State as the change began, which is what `all_changes` compares with.

@@ -6,7 +6,8 @@ import ./plan { Plan }
 import ./problems
 import ./reply { Reply, ok, refusal }
 import ./state {
-  DistrictRow, DraftKey, Redraw, Stamp, State, pinned_keep_contacts, stores_sound_plan,
+  DistrictRow, DraftKey, Redraw, Stamp, State, is_same_change, pinned_keep_contacts,
+  stores_sound_plan,
 }
 import ./totals
 import ./values { Name, money }
@@ -31,7 +32,7 @@ pub fn confirm(edit state: State, key: DraftKey, reviewed: Stamp, now: Moment) -
       and state.drafts.row(key) is none
   }
 
-  claim identical(state.customers, old state.customers)
+  claim identical(state.customers, old state.customers) and is_same_change(old state, state)
   claim if succeeds { state.is_sound() and pinned_keep_contacts(old state, state) }
 
   // A sound draft that's still as it was reviewed is never refused.
@@ -68,6 +69,7 @@ pub fn confirm(edit state: State, key: DraftKey, reviewed: Stamp, now: Moment) -
 fn save_owners(edit state: State, plan: Plan) {
   proved require state.has_facts_of(plan.atlas) and state.has_owners_of(plan.confirmed())
   claim state.has_facts_of(plan.atlas) and state.has_owners_of(plan)
+  claim is_same_change(old state, state)
 
   proof atlas.names_are_in_order(plan.atlas)
   for id, district in plan.atlas.districts {

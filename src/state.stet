@@ -77,8 +77,17 @@ pub State is saved_state.Stored {
       tx.guard_rule("a redraw moves no pinned customer", keeps_pins(before, after))
     }
 
+    kept_history =
+      tx.keeps_rule("redraws and their lists are kept for good", keeps_history(before, after))
+    proved require kept_history
+
+    // So a stamp that has changed never comes back, even if a draft is discarded and begun again.
+    kept_versions = tx.keeps_rule("a change moves its version on", moves_versions_on(before, after))
+    proved require kept_versions
+
     // Only the tests that break a rule on purpose skip these proofs.
     if not tx.skips_proof {
+      proved require if after.map_version == before.map_version { same_map(before, after) }
       proved require if before.is_sound() { after.is_sound() }
       proved require if before.is_sound() and stays_put { pinned_keep_contacts(before, after) }
       proved require if before.is_sound() and stays_put and not is_redraw {
@@ -88,7 +97,23 @@ pub State is saved_state.Stored {
   }
 }
 
+fn keeps_history(before: State, after: State) -> Bool {
+  after.redraws.all_old_rows(before.redraws, _ => false)
+    and after.handovers.all_old_rows(before.handovers, _ => false)
+}
+
+fn moves_versions_on(before: State, after: State) -> Bool {
+  after.map_version >= before.map_version
+    and after.last_revision >= before.last_revision
+    and after.drafts.all_changes(before.drafts, (_, _, now) => {
+      draft = now else return true
+      before.last_revision < draft.revision <= after.last_revision
+    })
+}
+
 fn changes_map(before: State, after: State) -> Bool {
+  claim if not result and is_one_change(before, after) { same_map(before, after) }
+
   same_districts = after.districts.all_changes(before.districts, (_, _, _) => false)
   not (same_districts and same_customers(before, after))
 }

@@ -2,6 +2,9 @@
 import ./map_edits
 import ./reply
 
+const redraw = Redraw { manager: "max", draft: "d", at: Moment.epoch(), customers: 0, revenue: 0 }
+const handover = Handover { from: "bo", to: "ann", districts: ["c"], accounts: [] }
+
 // Whether the rules allow this edit of a row of four districts, a to d. Ann has the first three.
 fn is_allowed(is_redraw: Bool, make_edit: fn(edit State) fails reply.Refusal) -> Bool {
   var before = State.new()
@@ -13,14 +16,13 @@ fn is_allowed(is_redraw: Bool, make_edit: fn(edit State) fails reply.Refusal) ->
     customer shop a 5
     pin shop
     """)
+  before.save_draft(("max", "d"), [])
+  before.redraws.insert(1, redraw)
+  before.handovers.insert((1, "bo", "ann"), handover)
 
   var after = copy before, tx = saved_state.fake_tx("", Moment.epoch())
   make_edit(edit after)
-  if is_redraw {
-    redraw = Redraw { manager: "max", draft: "d", at: Moment.epoch(), customers: 0, revenue: 0 }
-    after.redraws.insert(1, redraw)
-  }
-
+  if is_redraw { after.redraws.insert(2, redraw) }
   saved_state.run_rules(before, after, edit tx)
   tx.broken_rule is none
 }
@@ -44,4 +46,17 @@ test "a redraw can't change revenue" {
   expect is_redraw != is_allowed(is_redraw, state => {
     state.customers.put("shop", CustomerRow { ..state.customer("shop"), revenue: 1 })
   })
+}
+
+test "a redraw and its lists can't be changed or removed" {
+  expect not is_allowed(false, state => state.redraws.put(1, Redraw { ..redraw, revenue: 1 }))
+  expect not is_allowed(true, state => state.redraws.remove(1))
+  expect not is_allowed(false, state => state.handovers.remove((1, "bo", "ann")))
+}
+
+test "a draft can't be changed without a new revision" {
+  steps: List<Step> = [Step { hired: "cy" }]
+  expect is_allowed(false, state => state.save_draft(("max", "d"), steps))
+  revision = each(0, 1, 2)
+  expect not is_allowed(false, state => state.drafts.put(("max", "d"), Draft { revision, steps }))
 }
