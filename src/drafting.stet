@@ -38,6 +38,10 @@ pub fn discard(edit state: State, key: DraftKey) -> Reply {
 }
 
 pub fn run(edit state: State, key: DraftKey, draft_edit: DraftEdit) -> Reply {
+  claim if succeeds and (old state).replay(key) returns before and state.replay(key) returns after {
+    draft_edit is :undo or takes_no_pinned(before.plan, after.plan)
+  }
+
   match draft_edit {
     :move(districts, to) => add_step(edit state, key, plan => move(plan, districts, to))
     :hire(rep) => add_step(edit state, key, plan => hire(plan, rep))
@@ -54,6 +58,10 @@ pub fn run(edit state: State, key: DraftKey, draft_edit: DraftEdit) -> Reply {
 // Adds suggested moves to the draft, as long as they're still the moves for it.
 pub fn accept(edit state: State, key: DraftKey, seen: Stamp, moves: [Move]) -> Reply {
   claim if succeeds { (old state).stamp(key) == seen }
+  claim if succeeds and (old state).replay(key) returns before and state.replay(key) returns after {
+    drafts.moves_lead_to(before.plan, moves, after.plan)
+      and takes_no_pinned(before.plan, after.plan)
+  }
 
   if state.stamp(key) != seen {
     fail refusal(:stale, "the map or the draft has changed since those suggestions, so ask again")
@@ -62,9 +70,28 @@ pub fn accept(edit state: State, key: DraftKey, seen: Stamp, moves: [Move]) -> R
   add_step(edit state, key, _ => Step { moves })
 }
 
+// **Pins.** A step leaves each pinned customer where they were in the draft, or else gives them
+// back to their confirmed representative.
+spec fn takes_no_pinned(before: Plan, after: Plan) -> Bool {
+  identical(after.atlas, before.atlas) and every customer in before.atlas.customers {
+    spec id = customer.district
+    if customer.is_pinned {
+      after.owners[id] == before.owners[id] or after.owners[id] == before.atlas.districts[id].rep
+    }
+  }
+}
+
 fn add_step(edit state: State, key: DraftKey, make_step: fn(Plan) -> Step fails Refusal) -> Reply {
+  claim if succeeds and (old state).replay(key) returns before and state.replay(key) returns after {
+    drafts.step_leads_to(before.plan, make_step(before.plan), after.plan)
+      and takes_no_pinned(before.plan, after.plan)
+  }
+
   draft = state.draft(key)
-  var replay = draft.replay(state.plan())
+  confirmed = state.plan()
+  spec start = confirmed
+  var replay = draft.replay(confirmed)
+  spec last = replay.plan
   step = make_step(replay.plan)
   if draft.size() + 1 + step.moves.size > max_draft_size {
     fail refusal(:full, "a draft has at most {max_draft_size} steps and moves")
@@ -73,12 +100,28 @@ fn add_step(edit state: State, key: DraftKey, make_step: fn(Plan) -> Step fails 
   replay.apply(step)
   if step.hired is not none { replay.plan.check_headcount() }
   refuse_pins(replay.plan, step)
+  prove takes_no_pinned(last, replay.plan)
+  proof drafts.one_more_step(start, draft.steps, last, step, replay.plan)
+  spec steps = draft.steps + [step]
   state.save_draft(key, draft.steps + [step])
+  prove state.drafts.row(key) is some(saved) and identical(saved.steps, steps)
+  prove identical(state.plan(), start)
+  prove if state.replay(key) returns again { identical(again.plan, replay.plan) }
+  prove if (old state).replay(key) returns first { identical(first.plan, last) }
   status(replay, step.summary(), step.moves.map(move => "moved: {move.text()}"))
 }
 
 // Fails if the step that led to this plan took a pinned customer from their representative.
 fn refuse_pins(plan: Plan, step: Step) {
+  claim if succeeds {
+    every customer in plan.atlas.customers {
+      spec district = plan.atlas.districts[customer.district]
+      if customer.is_pinned and step.moves.any(move => move.district == district.name) {
+        plan.owners[customer.district] == district.rep
+      }
+    }
+  }
+
   moved = Set.of(step.moves.map(move => plan.find_district(move.district)))
   var found = List<problems.Problem>()
   for id, customer in plan.atlas.customers {

@@ -134,6 +134,12 @@ pub spec fn step_leads_to(start: Plan, step: Step, end: Plan) -> Bool {
     }
 }
 
+pub spec fn moves_lead_to(start: Plan, moves: [Move], end: Plan) -> Bool {
+  identical(end.atlas, start.atlas) and end.team == start.team and every id, owner in end.owners {
+    owner == owner_after(start.atlas, start.team, id, start.owners[id], moves)
+  }
+}
+
 // The move is of this district, and no redraw has given the district to someone else since.
 pub spec fn is_meant_for(move: Move, atlas: Atlas, id: Int) -> Bool {
   atlas.districts.get(id) is some(district)
@@ -182,4 +188,14 @@ spec fn team_after(team: [Member], step: Step) -> [Member] {
 spec fn team_after_steps(start: Plan, steps: [Step]) -> [Member] {
   last = steps.last() else return start.team
   team_after(team_after_steps(start, steps[..steps.size - 1]), last)
+}
+
+// ## Proofs
+
+// Applying a step to a draft's plan gives the same as replaying the longer draft from its start.
+pub proof fn one_more_step(start: Plan, steps: [Step], before: Plan, step: Step, after: Plan) {
+  require steps_lead_to(start, steps, before), step_leads_to(before, step, after)
+  claim every end: Plan {
+    if steps_lead_to(start, steps + [step], end) { identical(end, after) }
+  }
 }

@@ -184,7 +184,14 @@ pub fn State.save_draft(edit self, key: DraftKey, take steps: List<Step>) {
   @drafts.put(key, Draft { revision: @last_revision, steps })
 }
 
-pub fn State.replay(self, key: DraftKey) -> Replay { @draft(key).replay(@plan()) }
+pub fn State.replay(self, key: DraftKey) -> Replay {
+  claim succeeds == (@drafts.row(key) is not none)
+  claim if succeeds and @drafts.row(key) is some(draft) {
+    drafts.steps_lead_to(@plan(), draft.steps, result.plan)
+  }
+
+  @draft(key).replay(@plan())
+}
 
 // The versions of the map and of a draft. While a stamp stays the same, so does the draft's plan.
 pub data Stamp { map_version: Int, draft_revision: Int }
