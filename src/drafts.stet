@@ -101,8 +101,19 @@ pub fn Replay.warnings(self) -> List<Text> {
 
 // The moves that would give the plan these owners.
 pub fn moves_between(plan: Plan, owners: [RepId]) -> List<Move> {
+  require owners.size == plan.owners.size
+  claim every id, to in owners {
+    owner_after(plan.atlas, plan.team, id, plan.owners[id], result) == to
+  }
+
+  proof atlas.names_are_in_order(plan.atlas)
   var moves = List<Move>()
   for id, to in owners {
+    invariant every other, owner in plan.owners {
+      owner_after(plan.atlas, plan.team, other, owner, moves)
+        == if other < id { owners[other] } else { owner }
+    }
+
     from = plan.owners[id]
     if from == to { continue }
     moves.push(Move {
@@ -197,5 +208,32 @@ pub proof fn one_more_step(start: Plan, steps: [Step], before: Plan, step: Step,
   require steps_lead_to(start, steps, before), step_leads_to(before, step, after)
   claim every end: Plan {
     if steps_lead_to(start, steps + [step], end) { identical(end, after) }
+  }
+}
+
+pub proof fn moves_follow_on(start: Plan, first: [Move], middle: Plan, second: [Move], end: Plan) {
+  require moves_lead_to(start, first, middle), moves_lead_to(middle, second, end)
+  claim moves_lead_to(start, first + second, end)
+
+  prove every id, owner in start.owners {
+    owner_after(start.atlas, start.team, id, owner, first + second) == end.owners[id]
+  } by {
+    owner_after_both(start.atlas, start.team, id, owner, first, second)
+  }
+}
+
+proof fn owner_after_both(
+  map: Atlas,
+  team: [Member],
+  id: Int,
+  owner: Int,
+  first: [Move],
+  second: [Move],
+) {
+  claim owner_after(map, team, id, owner, first + second)
+    == owner_after(map, team, id, owner_after(map, team, id, owner, first), second)
+
+  if second.size > 0 {
+    owner_after_both(map, team, id, owner, first, second[..second.size - 1])
   }
 }

@@ -11,7 +11,7 @@ import ./redraws
 import ./reply { Refusal, Reply, ok, refusal }
 import ./review
 import ./state { database, DraftKey, Stamp, State }
-import ./suggestions { Suggestion }
+import ./suggestions { Suggested }
 import ./values { Name }
 import ./views
 
@@ -20,8 +20,6 @@ const max_read_time = 30s
 
 // What one connection remembers.
 pub type Session { manager: Text, mode: Mode = :browsing, suggested: Suggested? = none }
-
-data Suggested { seen: Stamp, list: List<Suggestion> }
 
 type Mode = browsing | drafting(draft: Name) | reviewing(draft: Name, seen: Stamp)
 
@@ -116,12 +114,7 @@ fn Session.show(self, view: View) -> Reply {
 fn Session.suggest(edit self, limit: Int?) -> Reply {
   key = @draft_to_edit()
   @suggested = none
-  (answer, suggested) = look(state => {
-    plan = state.replay(key).plan
-    list = suggestions.suggest(plan, limit)
-    (suggestions.describe(plan, list), Suggested { seen: state.stamp(key), list })
-  })
-
+  (answer, suggested) = look(state => suggestions.for_draft(state, key, limit))
   @suggested = suggested
   answer
 }
@@ -129,12 +122,7 @@ fn Session.suggest(edit self, limit: Int?) -> Reply {
 fn Session.accept(self, count: Int) -> Reply {
   key = @draft_to_edit()
   suggested = @suggested else fail refusal(:conflict, "ask for suggestions first, with: suggest")
-  if not 1 <= count <= suggested.list.size {
-    fail refusal(:missing, "there's no suggestion {count}")
-  }
-
-  moves = suggested.list[..count].flat_map(suggestion => suggestion.moves)
-  change(state => drafting.accept(edit state, key, suggested.seen, moves))
+  change(state => suggested.accept(edit state, key, count))
 }
 
 // Runs `work` on a snapshot of the State. Other connections are served meanwhile.

@@ -1,34 +1,104 @@
 // Suggests a series of trades, each of which builds on the one before.
+import ./drafting
 import ./drafts { Move }
 import ./plan { Plan }
 import ./problems
-import ./reply { Reply, ok }
+import ./reply { Reply, ok, refusal }
+import ./state { DraftKey, Stamp, State }
 import ./totals
 import ./trades { Survey }
 
 const max_suggestions = 20
 
 // A trade, and where the draft would stand after it.
-pub data Suggestion { moves: List<Move>, imbalance: Int, customers_changing: Int }
+data Suggestion { moves: List<Move>, imbalance: Int, customers_changing: Int }
+
+// What a manager has been shown, and the versions of the map and the draft that it's for.
+pub type Suggested { seen: Stamp, list: List<Suggestion> }
+
+pub fn for_draft(state: State, key: DraftKey, limit: Int?) -> (Reply, Suggested) {
+  plan = state.replay(key).plan
+  list = suggest(plan, limit)
+  (describe(plan, list), Suggested { seen: state.stamp(key), list })
+}
+
+// Adds the first `count` suggestions to the draft, as one step.
+pub fn Suggested.accept(self, edit state: State, key: DraftKey, count: Int) -> Reply {
+  if not 1 <= count <= @list.size { fail refusal(:missing, "there's no suggestion {count}") }
+  drafting.accept(edit state, key, @seen, @list[..count].flat_map(each => each.moves))
+}
 
 // `limit` is the most customers that may change representative in the whole draft. If the draft is
 // over that already, the suggestions don't take it further over.
-pub fn suggest(plan: Plan, limit: Int?) -> List<Suggestion> {
+fn suggest(plan: Plan, limit: Int?) -> List<Suggestion> {
+  claim succeeds == problems.is_sound(plan)
+
+  // **Suggestions.** Each shows a lower imbalance than the one before, and keeps within the limit.
+  claim if succeeds {
+    every at, suggestion in result {
+      suggestion.imbalance
+          < (if at == 0 { totals.imbalance_of(plan) } else { result[at - 1].imbalance })
+        and (limit is none
+          or suggestion.customers_changing <= max(limit else 0, totals.changing_in(plan)))
+    }
+  }
+
+  // Making its moves, after those before it, gives a sound plan with the numbers that it shows.
+  claim if succeeds {
+    every at, suggestion in result {
+      every after: Plan {
+        if drafts.moves_lead_to(plan, result[..at + 1].flat_map(each => each.moves), after) {
+          is_as_shown(after, suggestion)
+        }
+      }
+    }
+  }
+
   problems.require_none(plan, "nothing can be suggested yet")
   allowed = max(limit else plan.atlas.customers.size, totals.customers_changing(plan))
   plans = better_plans(plan, allowed)
-  List.filled_by(plans.size - 1, i => Suggestion {
-    moves: drafts.moves_between(plans[i], plans[i + 1].owners),
-    imbalance: totals.imbalance(plans[i + 1]),
-    customers_changing: totals.customers_changing(plans[i + 1]),
-  })
+  var found = List<Suggestion>()
+  for at in 1..plans.size {
+    invariant found.size == at - 1
+    invariant every i, suggestion in found { is_as_shown(plans[i + 1], suggestion) }
+    invariant every i in 0..at {
+      drafts.moves_lead_to(plan, found[..i].flat_map(each => each.moves), plans[i])
+    }
+
+    (last, next) = (plans[at - 1], plans[at])
+    moves = drafts.moves_between(last, next.owners)
+    proof drafts.moves_follow_on(plan, found.flat_map(each => each.moves), last, moves, next)
+    found.push(Suggestion {
+      moves,
+      imbalance: totals.imbalance(next),
+      customers_changing: totals.customers_changing(next),
+    })
+  }
+
+  prove every at in 0..found.size {
+    every after: Plan {
+      if drafts.moves_lead_to(plan, found[..at + 1].flat_map(each => each.moves), after) {
+        identical(after, plans[at + 1])
+      }
+    }
+  }
+
+  found
+}
+
+spec fn is_as_shown(plan: Plan, suggestion: Suggestion) -> Bool {
+  problems.is_sound(plan)
+    and totals.imbalance_of(plan) == suggestion.imbalance
+    and totals.changing_in(plan) == suggestion.customers_changing
 }
 
 // Returns the plan, and then the plan after each trade.
 fn better_plans(plan: Plan, max_changing: Int) -> List<Plan> {
   claim result.size > 0 and identical(result[0], plan)
+  claim every each in result {
+    identical(each.atlas, plan.atlas) and identical(each.team, plan.team)
+  }
 
-  // **Suggestions.** Each one lowers the imbalance, breaks no rule and keeps within the limit.
   claim every i in 1..result.size {
     totals.imbalance_of(result[i]) < totals.imbalance_of(result[i - 1])
       and problems.is_sound(result[i])
@@ -51,7 +121,7 @@ fn better_plans(plan: Plan, max_changing: Int) -> List<Plan> {
 }
 
 // Shows what each trade gains and costs, so that the manager can choose where to stop.
-pub fn describe(plan: Plan, found: [Suggestion]) -> Reply {
+fn describe(plan: Plan, found: [Suggestion]) -> Reply {
   if found.is_empty() { return ok("found no move or swap that helps") }
 
   var rows: List<List<Text>> = [
@@ -69,5 +139,31 @@ pub fn describe(plan: Plan, found: [Suggestion]) -> Reply {
   ok(
     "{found.size.with_noun("suggestion")}; accept N takes the first N",
     reply.tabulate(">after >imbalance >customers moves", rows),
+  )
+}
+
+// ## Proofs
+
+// **Accepting.** Asks for suggestions, accepts the first few and reads the draft back. Its plan is
+// then as the last of those showed, and better balanced than it was. Only the prover runs this.
+pub fn accepting_gives_what_was_shown(
+  edit state: State,
+  key: DraftKey,
+  limit: Int?,
+  count: Int,
+) -> ProofOnly<Bool> {
+  claim if succeeds { result }
+
+  before = state.replay(key).plan
+  (_, suggested) = for_draft(state, key, limit)
+  _ = suggested.accept(edit state, key, count)
+  after = state.replay(key).plan
+  prove every at in 0..suggested.list.size {
+    suggested.list[at].imbalance < totals.imbalance_of(before)
+  }
+
+  proof_only(
+    is_as_shown(after, suggested.list[count - 1])
+      and totals.imbalance_of(after) < totals.imbalance_of(before)
   )
 }

@@ -46,6 +46,10 @@ fn gain_of(lead: Int, shift: Int) -> Int {
 // Returns the plan after the best trade that costs no more than `max_cost`, if any helps. The plan
 // has to be sound.
 pub fn after_best_trade(plan: Plan, survey: Survey, max_cost: Int) -> Plan? {
+  claim if result is some(after) {
+    identical(after.atlas, plan.atlas) and identical(after.team, plan.team)
+  }
+
   offers = offers_of(plan, survey)
   workloads = totals.workloads(plan)
   var search = Search {
