@@ -4,7 +4,7 @@ import ./main
 
 // Starts the server, and signs in on a connection called "max".
 pub fn with_server(scenario: fn()) {
-  managers = "MANAGERS=max:token-for-max-0123,sue:token-for-sue-0123"
+  managers = "MANAGERS=max:token-for-max-0123,sue:token-for-sue-0123,maxine:token-for-maxine-0123"
   scenarios.run(main.main, settings: ["--listen", "127.0.0.1:8090", managers], () => {
     sign_in("max", "max")
     scenario()

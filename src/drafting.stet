@@ -16,8 +16,8 @@ const max_draft_size = 50_000  // in steps and moves
 // Starts the draft if it's new.
 pub fn open(edit state: State, key: DraftKey) -> Reply {
   (manager, name) = key
-  if state.drafts.has(key) { return status(state.replay(key), "opened the draft {name}") }
-  if state.drafts.count_under(manager) >= max_drafts_per_manager {
+  if state.has_draft(key) { return status(state.replay(key), "opened the draft {name}") }
+  if state.drafts_of(manager).size >= max_drafts_per_manager {
     fail refusal(:full, "a manager has at most {max_drafts_per_manager} drafts")
   }
 
@@ -26,14 +26,13 @@ pub fn open(edit state: State, key: DraftKey) -> Reply {
 }
 
 pub fn list(state: State, manager: Str) -> Reply {
-  rows: List<List<Text>> =
-    state.drafts.all().under(manager).map(row => [row.key().1, "{row.value().steps.size}"])
+  rows: List<List<Text>> = state.drafts_of(manager).map(((name, steps)) => [name, "{steps}"])
   ok(rows.size.with_noun("draft"), reply.tabulate("draft >steps", rows))
 }
 
 pub fn discard(edit state: State, key: DraftKey) -> Reply {
   _ = state.draft(key)
-  state.drafts.remove(key)
+  state.remove_draft(key)
   ok("discarded the draft {key.1}")
 }
 
@@ -102,9 +101,7 @@ fn add_step(edit state: State, key: DraftKey, make_step: fn(Plan) -> Step fails 
   refuse_pins(replay.plan, step)
   prove takes_no_pinned(last, replay.plan)
   proof drafts.one_more_step(start, draft.steps, last, step, replay.plan)
-  spec steps = draft.steps + [step]
   state.save_draft(key, draft.steps + [step])
-  prove state.drafts.row(key) is some(saved) and identical(saved.steps, steps)
   prove identical(state.plan(), start)
   prove if state.replay(key) returns again { identical(again.plan, replay.plan) }
   prove if (old state).replay(key) returns first { identical(first.plan, last) }

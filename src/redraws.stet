@@ -29,7 +29,7 @@ pub fn confirm(edit state: State, key: DraftKey, reviewed: Stamp, now: Moment) -
       and state.redraws.row(number) is some(redraw)
       and redraw.customers == totals.changing_in(plan)
       and redraw.revenue == handovers.revenue_changing_in(plan)
-      and state.drafts.row(key) is none
+      and not state.has_draft(key)
   }
 
   claim identical(state.customers, old state.customers) and is_same_change(old state, state)
@@ -59,7 +59,7 @@ pub fn confirm(edit state: State, key: DraftKey, reviewed: Stamp, now: Moment) -
     revenue: handovers.total_revenue(plan, lists),
   })
 
-  state.drafts.remove(key)
+  state.remove_draft(key)
   ok(
     "confirmed as redraw {number}, with {lists.size.with_noun("handover list")}",
     handovers.describe(lists),

@@ -19,13 +19,25 @@ import ./views
 const max_read_time = 30s
 
 // What one connection remembers.
-pub type Session { manager: Text, mode: Mode = :browsing, suggested: Suggested? = none }
+pub type Session {
+  pub readonly manager: Text,
+  mode: Mode = :browsing,
+  suggested: Suggested? = none,
+}
 
 type Mode = browsing | drafting(draft: Name) | reviewing(draft: Name, seen: Stamp)
 
 pub fn Session.new(manager: Str) -> Session { Session { manager } }
 
 pub fn Session.run(edit self, command: Command) -> Reply {
+  // **Privacy.** No command reads or changes a draft of another manager's.
+  claim before State.has_draft(_, key) { key.0 == old @manager }
+  claim before State.drafts_of(_, manager) { manager == old @manager }
+  claim before State.draft(_, key) { key.0 == old @manager }
+  claim before State.save_draft(_, key, _) { key.0 == old @manager }
+  claim before State.remove_draft(_, key) { key.0 == old @manager }
+  claim @manager == old @manager
+
   match command {
     :edit_map(map_edit) => change(state => map_edits.run_one(edit state, map_edit))
     :load(lines) => change(state => map_edits.load(edit state, lines))

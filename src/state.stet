@@ -35,7 +35,7 @@ pub type Customers = store.Table<Name, CustomerRow, store.InMemory, CustomerInde
 pub type State {
   pub districts: Districts = store.Table(),
   pub customers: Customers = store.Table(),
-  pub drafts: store.Table<DraftKey, Draft> = store.Table(),
+  drafts: store.Table<DraftKey, Draft> = store.Table(),
   pub redraws: store.Table<Int, Redraw> = store.Table(),  // numbered from 1
   // by redraw, from and to
   pub handovers: store.Table<(Int, Name, Name), Handover> = store.Table(),
@@ -175,6 +175,25 @@ pub fn State.plan(self) -> Plan {
 
 // ## Drafts
 
+// The table is private, so other modules reach it only through these five functions. `Session.run`
+// proves that it gives each of them its own manager's name, so a new one needs a line there.
+
+pub fn State.has_draft(self, key: DraftKey) -> Bool {
+  claim result == (@drafts.row(key) is not none)
+
+  @drafts.has(key)
+}
+
+// Each of the manager's drafts, by name, with its number of steps.
+pub fn State.drafts_of(self, manager: Str) -> List<(Name, Size)> {
+  claim every (name, steps) in result { @drafts.row((manager, name))?.steps.size == steps }
+
+  @drafts.all().under(manager).keys().map(key => {
+    steps = @drafts.read(key, draft => draft.steps.size) else panic("it has just been listed")
+    (key.1, steps)
+  })
+}
+
 pub fn State.draft(self, key: DraftKey) -> Draft {
   @drafts.get(key) else fail refusal(:missing, "the draft {key.1} has been confirmed or discarded")
 }
@@ -183,6 +202,8 @@ pub fn State.save_draft(edit self, key: DraftKey, take steps: List<Step>) {
   @last_revision += 1
   @drafts.put(key, Draft { revision: @last_revision, steps })
 }
+
+pub fn State.remove_draft(edit self, key: DraftKey) { @drafts.remove(key) }
 
 pub fn State.replay(self, key: DraftKey) -> Replay {
   claim succeeds == (@drafts.row(key) is not none)

@@ -20,7 +20,7 @@ pub const options: listener.Options = listener.Options {
 }
 
 pub fn handle_connection(edit connection: listener.Connection, managers: config.Tokens) {
-  claim before Session.run(_, _) { sign_in returned _ }
+  claim before Session.run(running, _) { last sign_in returned name and running.manager == name }
 
   // A stranger may be speaking some other protocol, so one wrong line closes the connection.
   manager = sign_in(edit connection, managers) catch Refusal(why) {
@@ -73,7 +73,9 @@ fn read_command(edit connection: listener.Connection, line: [u8]) -> Command {
 
 // Returns the manager's name.
 fn sign_in(edit connection: listener.Connection, managers: config.Tokens) -> Text {
-  claim if succeeds { auth_throttle.verify_token_text returned :valid(_) }
+  claim if succeeds {
+    last auth_throttle.verify_token_text returned :valid(name) and result == name
+  }
 
   line = next_line(edit connection)
   ["login", token] =
