@@ -24,11 +24,13 @@ fn are_neighbors(a: Int, b: Int) -> Bool {
 }
 
 fn is_connected(owners: [Text], rep: Str) -> Bool {
-  var reached: List<Int> = [owners.find_where(owner => owner == rep) else return false]
-  for _ in owners {
+  var reached: List<Int> = [owners.find_where(owner => owner == rep) else return false], done = 0
+  while done < reached.size {
     for id, owner in owners {
-      if owner == rep and reached.any(other => are_neighbors(id, other)) { reached.push_unique(id) }
+      if are_neighbors(id, reached[done]) and owner == rep { reached.push_unique(id) }
     }
+
+    done += 1
   }
 
   reached.size == owners.count(owner => owner == rep)
@@ -70,21 +72,77 @@ fn Model.imbalance(self, division: Division) -> Int {
   total
 }
 
-// Moves a district, and then whatever else it takes to keep each chain with one contact.
-fn Model.with_move(self, take division: Division, district: Int, rep: Str) -> Division {
-  var moving: List<Int> = [district]
-  for _ in @shops {
+// The district, and whatever else has to move with it to keep each chain with one contact.
+fn Model.tied_to(self, district: Int) -> List<Int> {
+  var moving: List<Int> = [district], done = 0
+  while done < moving.size {
     for a in @shops {
+      if a.chain is none or a.district != moving[done] { continue }
       for b in @shops {
-        if a.chain is not none and a.chain == b.chain and moving.has(a.district) {
-          moving.push_unique(b.district)
-        }
+        if a.chain == b.chain { moving.push_unique(b.district) }
+      }
+    }
+
+    done += 1
+  }
+
+  moving
+}
+
+fn with_owner(take division: Division, districts: [Int], rep: Str) -> Division {
+  for id in districts { division.owners[id] = rep }
+  division
+}
+
+// Districts that could go to a neighbor, leaving both territories in one piece.
+data Half { districts: List<Int>, from: Text, to: Text }
+
+fn Model.halves(self, division: Division) -> List<Half> {
+  var halves = List<Half>()
+  for id, from in division.owners {
+    districts = @tied_to(id)
+    if districts.min() != id { continue }
+    for to in division.team {
+      if to == from { continue }
+      after = with_owner(division, districts, to)
+      if [to, from].all(rep => not after.owners.has(rep) or is_connected(after.owners, rep)) {
+        halves.push(Half { districts, from, to })
       }
     }
   }
 
-  for id in moving { division.owners[id] = rep }
-  division
+  halves
+}
+
+// Where each move or swap would lead. Some of them break a rule.
+fn Model.trades(self, division: Division) -> List<Division> {
+  halves = @halves(division)
+  var found = List<Division>()
+  for out in halves {
+    moved = with_owner(division, out.districts, out.to)
+    found.push(moved)
+    for back in halves {
+      if out.from < out.to and back.from == out.to and back.to == out.from {
+        found.push(with_owner(moved, back.districts, back.to))
+      }
+    }
+  }
+
+  found
+}
+
+// How far the imbalance falls, and one more than the further customers who change.
+fn Model.worth(self, before: Division, after: Division) -> (Int, Int) {
+  (@imbalance(before) - @imbalance(after), 1 + max(@changing(after) - @changing(before), 0))
+}
+
+// Whether some allowed trade is worth more than `gain` for `cost`.
+fn Model.can_beat(self, division: Division, worth: (Int, Int), allowed: Int) -> Bool {
+  (gain, cost) = worth
+  @trades(division).any(other => {
+    (other_gain, other_cost) = @worth(division, other)
+    other_gain * cost > gain * other_cost and @changing(other) <= allowed and @is_sound(other)
+  })
 }
 
 fn number_in(word: Str) -> Int {
@@ -146,7 +204,7 @@ fn moved_lines(answer: Str) -> Text {
 
 fn Model.try_move(edit self, district: Int, rep: Str) {
   answer = ask("max", "move d{district} to {rep}")
-  next = @with_move(@draft(), district, rep)
+  next = with_owner(@draft(), @tied_to(district), rep)
   if next.team.has(rep) and next != @draft() and @keeps_pins(next) {
     @step_to(next, answer)
   } else {
@@ -173,6 +231,18 @@ fn Model.try_hire_or_retire(edit self, rep: Str) {
   @step_to(next, answer)
 }
 
+fn Model.try_succession(edit self, rep: Str, heir: Str) {
+  answer = ask("max", "retire {rep} to {heir}")
+  districts = List.filled_by(district_count, id => id).filter(id => @draft().owners[id] == rep)
+  var next = with_owner(@draft(), districts, heir)
+  is_there = next.team.swap_remove(rep) or not districts.is_empty()
+  if is_there and next.team.has(heir) and @keeps_pins(next) {
+    @step_to(next, answer)
+  } else {
+    expect answer.contains("error ")
+  }
+}
+
 fn Model.try_suggestions(edit self, limit: Int) {
   answer = ask("max", "suggest {limit}")
   expect answer.contains("error broken") == not @is_sound(@draft())
@@ -186,20 +256,12 @@ fn Model.try_suggestions(edit self, limit: Int) {
     expect @is_sound(next) and @imbalance(next) < @imbalance(last) and @changing(next) <= allowed
     expect row.words().list()[1..3].map(word => number_in(word))
       == [@imbalance(next), @changing(next)]
+    expect @trades(last).has(next) and not @can_beat(last, @worth(last, next), allowed)
     last = next
   }
 
-  // A list that isn't full only ends when no move would help.
-  expect rows.size < 20
-  for district in 0..district_count {
-    for rep in last.team {
-      other = @with_move(last, district, rep)
-      if @imbalance(other) < @imbalance(last) and @changing(other) <= allowed {
-        expect not @is_sound(other)
-      }
-    }
-  }
-
+  // A list that isn't full only ends when no move or swap would help.
+  expect rows.size < 20 and not @can_beat(last, (0, 1), allowed)
   if rows.size > 0 { @step_to(last, ask("max", "accept {rows.size}")) }
 }
 
@@ -254,11 +316,12 @@ test "random sessions agree with a plain model" {
       rep = reps[rng.below(reps.size)]
 
       // A draft with a problem is more often undone, so that sessions get as far as confirming.
-      match rng.below(if model.is_sound(model.draft()) { 9 } else { 16 }) {
+      match rng.below(if model.is_sound(model.draft()) { 10 } else { 18 }) {
         0..=2 => model.try_move(rng.below(district_count), rep)
         3 => model.try_hire_or_retire(rep)
         4 | 5 => model.try_suggestions(rng.below(10))
         6 | 7 => model.try_confirming()
+        8 => model.try_succession(rep, reps[rng.below(reps.size)])
         else => {
           expect ask("max", "undo").contains("ok undid") == (model.history.size > 1)
           if model.history.size > 1 { _ = model.history.pop() }
