@@ -1,8 +1,9 @@
-// Plays random sessions on random maps, and checks each answer against a slow model of the rules.
-// The model is written from the spec's words, and only talks to the server as a manager does.
+// Plays random sessions of two managers on random maps, and checks each answer against a slow model
+// of the rules. The model is written from the spec's words, and only talks to the server as a
+// manager does.
 import random
 import server/scenarios
-import ./console { ask, run_all, with_server }
+import ./console { ask, run_all, sign_in, with_server }
 
 with scenarios
 
@@ -12,12 +13,61 @@ const district_count = 3 * width
 const reps: List<Str> = ["ann", "bo", "cy", "dee"]
 
 data Shop { district: Int, revenue: Int, chain: Int?, is_pinned: Bool }
-data Division { owners: List<Text>, team: Set<Text> }
 
-// `history` has the confirmed map, and then the draft after each of its steps.
-type Model { workloads: List<Int>, shops: List<Shop>, history: List<Division> }
+// `team` is those who stay. `skipped` is the districts whose last move no longer fits the map.
+data Division {
+  owners: List<Text>,
+  team: Set<Text>,
+  leavers: Set<Text> = Set(),
+  skipped: Set<Int> = Set(),
+}
+
+// `home` is who had the district on the confirmed map at the time.
+data Shift { district: Int, from: Text, to: Text, home: Text }
+data Action { shifts: List<Shift>, hired: Text?, retired: Text? }
+
+// One manager's view. `history` has the confirmed map, and then the draft after each action.
+type Model {
+  manager: Text,
+  workloads: List<Int>,
+  shops: List<Shop>,
+  history: List<Division>,
+  actions: List<Action> = [],
+}
 
 fn Model.draft(self) -> Division { @history[@history.size - 1] }
+
+fn confirmed_as(owners: [Text]) -> Division { Division { owners, team: Set.of(owners) } }
+
+fn Model.act(edit self, action: Action) {
+  var next = @draft()
+  if action.hired is some(rep) {
+    next.team.add(rep)
+    _ = next.leavers.swap_remove(rep)
+  }
+
+  if action.retired is some(rep) and next.team.swap_remove(rep) { next.leavers.add(rep) }
+  for shift in action.shifts {
+    owner = next.owners[shift.district]
+    is_there = next.team.has(shift.to) or next.leavers.has(shift.to)
+    is_as_it_was = owner == shift.from and @history[0].owners[shift.district] == shift.home
+    if owner == shift.to or (is_there and is_as_it_was) {
+      next.owners[shift.district] = shift.to
+      _ = next.skipped.swap_remove(shift.district)
+    } else {
+      next.skipped.add(shift.district)
+    }
+  }
+
+  @history.push(next)
+  @actions.push(action)
+}
+
+// Takes on the map as another model now has it, and does the draft's actions over again.
+fn Model.catch_up(edit self, other: Model) {
+  (@workloads, @shops, @history) = (other.workloads, other.shops, [other.history[0]])
+  for action in take replace(edit @actions, []) { @act(action) }
+}
 
 fn are_neighbors(a: Int, b: Int) -> Bool {
   (a % width - b % width).abs() + (a / width - b / width).abs() == 1
@@ -48,8 +98,16 @@ fn Model.keeps_pins(self, division: Division) -> Bool {
   not @shops.any(shop => shop.is_pinned and @changes(division, shop))
 }
 
+// A pin that came after a move doesn't stop the steps that leave its district alone.
+fn Model.takes_pinned(self, next: Division) -> Bool {
+  @shops.any(shop => {
+    is_moved = next.owners[shop.district] != @draft().owners[shop.district]
+    shop.is_pinned and is_moved and @changes(next, shop)
+  })
+}
+
 fn Model.is_sound(self, division: Division) -> Bool {
-  Division { owners, team } = division
+  Division { owners, team, .. } = division
   owners.all(owner => team.has(owner))
     and team.all(rep => is_connected(owners, rep))
     and @keeps_pins(division)
@@ -162,6 +220,11 @@ fn with_moves_in(take division: Division, text: Str) -> Division {
   division
 }
 
+fn customer_line(id: Int, shop: Shop) -> Text {
+  chain = if shop.chain is some(number) { "chain{number}" } else { "" }
+  "customer c{id} d{shop.district} {shop.revenue} {chain}"
+}
+
 // Each of three representatives begins with two columns.
 fn load_random_map(edit rng: random.Rng) -> Model {
   owners: List<Text> = List.filled_by(district_count, id => reps[id % width / 2])
@@ -181,21 +244,41 @@ fn load_random_map(edit rng: random.Rng) -> Model {
   }
 
   for id, shop in shops {
-    chain = if shop.chain is some(number) { "chain{number}" } else { "" }
-    text.add("customer c{id} d{shop.district} {shop.revenue} {chain}\n")
+    text.add("{customer_line(id, shop)}\n")
     if shop.is_pinned { text.add("pin c{id}\n") }
   }
 
-  run_all("max", ["{text}end", "draft d"])
-  Model { workloads, shops, history: [Division { owners, team: Set.of(owners) }] }
+  run_all("max", ["{text}end"])
+  Model { manager: "max", workloads, shops, history: [confirmed_as(owners)] }
 }
 
-// Checks the answer to a command that adds a step to the draft.
-fn Model.step_to(edit self, take next: Division, answer: Str) {
+// Checks the answer to a command that adds a step to the draft, which should lead to `next`.
+fn Model.step_to(
+  edit self,
+  next: Division,
+  answer: Str,
+  hired: Text? = none,
+  retired: Text? = none,
+) {
   expect with_moves_in(@draft(), moved_lines(answer)).owners == next.owners
-  expect answer.ends_with("; imbalance {@imbalance(next)}, customers changing {@changing(next)}")
-  expect answer.contains("problem: ") == not @is_sound(next)
-  @history.push(next)
+  shifts = moved_lines(answer).lines().map(line => {
+    words = line.words().list()
+    district = number_in(words[1])
+    Shift { district, from: words[3], to: words[5], home: @history[0].owners[district] }
+  })
+
+  @act(Action { shifts, hired, retired })
+  expect (@draft().owners, @draft().team) == (next.owners, next.team)
+  @check_standing(answer)
+}
+
+// Checks what an answer says of the draft as it now stands.
+fn Model.check_standing(self, answer: Str) {
+  draft = @draft()
+  expect answer.ends_with("; imbalance {@imbalance(draft)}, customers changing {@changing(draft)}")
+  expect answer.contains("problem: ") == not @is_sound(draft)
+  skipped = answer.lines().filter(line => line.starts_with("  skipped: "))
+  expect Set.of(skipped.map(line => number_in(line.words().list()[1]))) == draft.skipped
 }
 
 fn moved_lines(answer: Str) -> Text {
@@ -203,9 +286,9 @@ fn moved_lines(answer: Str) -> Text {
 }
 
 fn Model.try_move(edit self, district: Int, rep: Str) {
-  answer = ask("max", "move d{district} to {rep}")
+  answer = ask(@manager, "move d{district} to {rep}")
   next = with_owner(@draft(), @tied_to(district), rep)
-  if next.team.has(rep) and next != @draft() and @keeps_pins(next) {
+  if next.team.has(rep) and next != @draft() and not @takes_pinned(next) {
     @step_to(next, answer)
   } else {
     expect answer.contains("error ")
@@ -214,10 +297,13 @@ fn Model.try_move(edit self, district: Int, rep: Str) {
 
 fn Model.try_hire_or_retire(edit self, rep: Str) {
   var next = @draft()
-  if next.team.add(rep) { return @step_to(next, ask("max", "hire {rep}")) }
+  if next.team.add(rep) {
+    return @step_to(next, ask(@manager, "hire {rep}"), hired: rep)
+  }
+
   if not @is_sound(@draft()) { return }
 
-  answer = ask("max", "retire {rep}")
+  answer = ask(@manager, "retire {rep}")
   if next.team.size == 1
       or @shops.any(shop => shop.is_pinned and next.owners[shop.district] == rep) {
     expect answer.contains("error ")
@@ -228,25 +314,26 @@ fn Model.try_hire_or_retire(edit self, rep: Str) {
   next = with_moves_in(next, moved_lines(answer))
   expect @is_sound(next)
   for id, owner in @draft().owners { expect owner == rep or next.owners[id] == owner }
-  @step_to(next, answer)
+  @step_to(next, answer, retired: rep)
 }
 
 fn Model.try_succession(edit self, rep: Str, heir: Str) {
-  answer = ask("max", "retire {rep} to {heir}")
+  answer = ask(@manager, "retire {rep} to {heir}")
   districts = List.filled_by(district_count, id => id).filter(id => @draft().owners[id] == rep)
   var next = with_owner(@draft(), districts, heir)
   is_there = next.team.swap_remove(rep) or not districts.is_empty()
-  if is_there and next.team.has(heir) and @keeps_pins(next) {
-    @step_to(next, answer)
+  if is_there and next.team.has(heir) and not @takes_pinned(next) {
+    @step_to(next, answer, retired: rep)
   } else {
     expect answer.contains("error ")
   }
 }
 
-fn Model.try_suggestions(edit self, limit: Int) {
-  answer = ask("max", "suggest {limit}")
+// Returns how many there are, if any, and where they lead.
+fn Model.try_suggestions(self, limit: Int) -> (Int, Division)? {
+  answer = ask(@manager, "suggest {limit}")
   expect answer.contains("error broken") == not @is_sound(@draft())
-  if answer.contains("error broken") { return }
+  if answer.contains("error broken") { return none }
 
   allowed = max(limit, @changing(@draft()))
   rows = answer.lines().filter(line => line.contains(" from "))
@@ -262,14 +349,14 @@ fn Model.try_suggestions(edit self, limit: Int) {
 
   // A list that isn't full only ends when no move or swap would help.
   expect rows.size < 20 and not @can_beat(last, (0, 1), allowed)
-  if rows.size > 0 { @step_to(last, ask("max", "accept {rows.size}")) }
+  if rows.size > 0 { (rows.size, last) } else { none }
 }
 
-fn Model.try_confirming(edit self) {
+fn Model.try_reviewing(self) -> Bool {
   (before, after) = (@history[0], @draft())
-  answer = ask("max", "review")
+  answer = ask(@manager, "review")
   expect answer.contains("\nok ") == (@is_sound(after) and after.owners != before.owners)
-  if not answer.contains("\nok ") { return }
+  if not answer.contains("\nok ") { return false }
 
   total = 100 * @shops.sum(shop => shop.revenue)
   moved = 100 * @shops.sum(shop => if @changes(after, shop) { shop.revenue } else { 0 })
@@ -280,13 +367,29 @@ fn Model.try_confirming(edit self) {
     if words[0] == "whole" { expect amounts == [total, moved, moved, total] }
   }
 
-  @check_handovers(ask("max", "confirm"))
+  expect answer.contains("skipped: ") == not after.skipped.is_empty()
+  true
+}
+
+fn Model.confirm(edit self) {
+  after = @draft()
+  answer = ask(@manager, "confirm")
+  @check_handovers(answer)
+
+  // What's kept is what was shown.
+  (lists, summary) = answer.cut_last('\n')
+  number = number_in((summary else "").words().list()[4])
+  expect ask(@manager, "handovers {number}").cut_last('\n').0 == lists
+  moved = 100 * @shops.sum(shop => if @changes(after, shop) { shop.revenue } else { 0 })
+  row = ask(@manager, "redraws").lines()[number]
+  expect row.words().list()[2] == @manager
+  expect row.words().list()[4..].map(word => number_in(word)) == [@changing(after), moved]
   for id, owner in after.owners {
-    expect ask("max", "show district d{id}").contains("belongs to {owner},")
+    expect ask(@manager, "show district d{id}").contains("belongs to {owner},")
   }
 
-  @history = [after]
-  run_all("max", ["draft d"])
+  (@history, @actions) = ([confirmed_as(after.owners)], [])
+  run_all(@manager, ["draft d"])
 }
 
 fn Model.check_handovers(self, answer: Str) {
@@ -307,26 +410,105 @@ fn Model.check_handovers(self, answer: Str) {
   expect listed.sorted() == expected.sorted()
 }
 
+fn Model.try_undoing(edit self) {
+  answer = ask(@manager, "undo")
+  if @actions.pop() is none {
+    expect answer == "error conflict: there's nothing to undo"
+    return
+  }
+
+  _ = @history.pop()
+  @check_standing(answer)
+}
+
+// Changes a workload, a pin or a customer's facts.
+fn Model.try_editing_map(edit self, edit rng: random.Rng) {
+  (district, id) = (rng.below(district_count), rng.below(@shops.size))
+  (was, owners) = (@shops[id], @history[0].owners)
+  var edited = copy self
+  command = match rng.below(3) {
+    0 => {
+      edited.workloads[district] = rng.below(60)
+      "district d{district} {owners[district]} {edited.workloads[district]}"
+    }
+    1 => {
+      edited.shops[id].is_pinned = not was.is_pinned and rng.below(2) == 0
+      "{if edited.shops[id].is_pinned { "pin" } else { "unpin" }} c{id}"
+    }
+    else => {
+      chain: Int? = if rng.below(2) == 0 { rng.below(3) } else { none }
+      edited.shops[id] = Shop { ..was, district, revenue: rng.below(2_000), chain }
+      customer_line(id, edited.shops[id])
+    }
+  }
+
+  is_allowed =
+    owners[edited.shops[id].district] == owners[was.district] and edited.is_sound(@history[0])
+  expect (ask(@manager, command) == "ok the map is updated") == is_allowed
+  if is_allowed { self = edited }
+}
+
+fn Model.has_map_of(self, other: Model) -> Bool {
+  (@workloads, @shops, @history[0]) == (other.workloads, other.shops, other.history[0])
+}
+
+// One manager does something, and the other may then find the map changed under their draft.
+fn Model.take_turn(edit self, edit other: Model, edit rng: random.Rng) {
+  rep = reps[rng.below(reps.size)]
+
+  // A draft with a problem is more often undone, so that sessions get as far as confirming.
+  match rng.below(if @is_sound(@draft()) { 11 } else { 20 }) {
+    0..=2 => @try_move(rng.below(district_count), rep)
+    3 => @try_hire_or_retire(rep)
+    4 => @try_succession(rep, reps[rng.below(reps.size)])
+    5 | 6 => if @try_suggestions(rng.below(10)) is some((count, last)) {
+      is_stale = @is_overtaken(edit other, edit rng)
+      answer = ask(@manager, "accept {count}")
+      if is_stale { expect answer.starts_with("error stale") } else { @step_to(last, answer) }
+    }
+    7 | 8 => if @try_reviewing() {
+      if @is_overtaken(edit other, edit rng) {
+        expect ask(@manager, "confirm").starts_with("error stale")
+        run_all(@manager, ["resume"])
+      } else {
+        @confirm()
+      }
+    }
+    9 => @try_editing_map(edit rng)
+    else => @try_undoing()
+  }
+
+  if not other.has_map_of(self) {
+    other.catch_up(self)
+    other.check_standing(ask(other.manager, "draft d"))
+  }
+}
+
+// Now and then the other manager gets in between two commands. Returns whether the map changed.
+fn Model.is_overtaken(edit self, edit other: Model, edit rng: random.Rng) -> Bool {
+  match rng.below(8) {
+    0 => other.try_editing_map(edit rng)
+    1 => if other.try_reviewing() { other.confirm() }
+    2 => other.try_move(rng.below(district_count), reps[rng.below(reps.size)])
+    else => {}
+  }
+
+  if @has_map_of(other) { return false }
+  @catch_up(other)
+  true
+}
+
 test "random sessions agree with a plain model" {
   set_time_limit(120s)
   var rng = random.new(each(0..600))
   with_server(() => {
-    var model = load_random_map(edit rng)
-    for _ in 0..50 {
-      rep = reps[rng.below(reps.size)]
-
-      // A draft with a problem is more often undone, so that sessions get as far as confirming.
-      match rng.below(if model.is_sound(model.draft()) { 10 } else { 18 }) {
-        0..=2 => model.try_move(rng.below(district_count), rep)
-        3 => model.try_hire_or_retire(rep)
-        4 | 5 => model.try_suggestions(rng.below(10))
-        6 | 7 => model.try_confirming()
-        8 => model.try_succession(rep, reps[rng.below(reps.size)])
-        else => {
-          expect ask("max", "undo").contains("ok undid") == (model.history.size > 1)
-          if model.history.size > 1 { _ = model.history.pop() }
-        }
-      }
+    var first = load_random_map(edit rng)
+    var second = Model { ..first, manager: "sue" }
+    sign_in("sue", "sue")
+    for manager in ["max", "sue"] { run_all(manager, ["draft d"]) }
+    for _ in 0..70 {
+      if rng.below(3) == 0 { swap(edit first, edit second) }
+      first.take_turn(edit second, edit rng)
     }
   })
 }
