@@ -66,3 +66,11 @@ test "a shutdown doesn't wait for an idle client" {
     expect checkpoint().at - since.at < 1000
   })
 }
+
+test "a line that isn't UTF-8, or a number that's too large, is refused" {
+  with_server(() => {
+    expect write_bytes("max", [0xff, '\n'], 10s).bytes() == "error syntax: the line isn't UTF-8\n"
+    expect ask("max", "handovers 9223372036854775808")
+      == "error syntax: that isn't a whole number, or is too large"
+  })
+}

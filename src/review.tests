@@ -1,5 +1,7 @@
 import server/scenarios
 import ./console { ask, run_all, with_region }
+import ./drafting
+import ./map_edits
 
 with scenarios
 
@@ -57,5 +59,31 @@ test "a draft that has a problem, or changes nothing, can't be reviewed" {
         problem: the chain mart has two contacts, bo for mart-pier and cy for mart-span
       error broken: 1 problem, so the draft isn't ready for review
       """
+  })
+}
+
+test "a draft can't be reviewed if the map has since left no room for its hire" {
+  var state = State.new()
+  key: DraftKey = ("max", "d")
+  islands = List.filled_by(998, i => "district d{i} r{i} 1").join("\n")
+  _ = map_edits.load(edit state, "{islands}\ndistrict a ann 1\ndistrict b ann 1 a")
+  _ = drafting.open(edit state, key)
+  _ = drafting.run(edit state, key, :hire("bo"))
+  _ = drafting.run(edit state, key, :move(["b"], "bo"))
+  expect report(state, key) succeeds
+
+  _ = map_edits.load(edit state, "district c cy 1")
+  expect report(state, key) fails reply.Refusal { reason: :full, .. }
+}
+
+test "only the first 20 problems are listed" {
+  with_region(() => {
+    run_all("max", ["draft d"])
+    for i in 0..22 { run_all("max", ["hire r{i}"]) }
+    expect ask("max", "review").lines()[19..] == [
+      "  problem: r19 has no districts, and needs one or has to retire",
+      "  and 2 more",
+      "error broken: 22 problems, so the draft isn't ready for review",
+    ]
   })
 }

@@ -80,3 +80,17 @@ test "a move to someone whom another redraw has retired is skipped" {
     expect ask("max", "draft d").starts_with("  skipped: bridge from bo to cy")
   })
 }
+
+test "a chain stays whole, even if the draft has split its leaver's territory" {
+  with_server(() => {
+    run_all("max", ["district west ann 1", "district a bo 1 west", "district b bo 1 a"])
+    run_all("max", ["district c bo 1 b", "district east cy 9 b c", "customer one a 1 mart"])
+    run_all("max", ["customer two c 1 mart", "draft d", "move b to cy"])
+    expect ask("max", "retire bo").lines()[..3] == [
+      "  moved: a from bo to ann",
+      "  moved: c from bo to ann",
+      "  problem: ann's territory is split, with no way from a to c",
+    ]
+    expect ask("max", "review").ends_with("so the draft isn't ready for review")
+  })
+}
