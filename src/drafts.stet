@@ -102,6 +102,7 @@ pub fn Replay.warnings(self) -> List<Text> {
 // The moves that would give the plan these owners.
 pub fn moves_between(plan: Plan, owners: [RepId]) -> List<Move> {
   require owners.size == plan.owners.size
+  claim every move in result { move.home is not none }
   claim every id, to in owners {
     owner_after(plan.atlas, plan.team, id, plan.owners[id], result) == to
   }
