@@ -14,6 +14,8 @@
 5. Total revenue is the same before and after a redraw.
 6. What I confirm is what I reviewed, and it's saved whole or not at all.
 7. A customer who changes representative is on exactly one handover list, and nobody else is on any.
+8. A draft never takes a district from the owner that another redraw has given it, unless the move is made again.
+9. Only its manager can see or change a draft.
 
 ## Other rules
 - Names are case-sensitive.
@@ -21,7 +23,7 @@
 - An edit of the map can't give a district or a customer to another representative. A customer who really relocates is removed, and then added again in a later command.
 - Replacing a customer's facts keeps its pin. Leaving out the chain takes it out of its chain.
 - A representative is on the map as long as they have a district. `district` may name a new one.
-- Only its manager can see a draft. It outlives connections and restarts, but review mode and suggestions belong to one connection.
+- A draft outlives connections and restarts, but review mode and suggestions belong to one connection.
 - A draft may break a rule for a while, and lists its problems (the first 20). It can't be reviewed or get suggestions until they're gone. But a step that would move a pinned customer is refused at once.
 - Any change to the map, or to the draft, calls for a new review before `confirm`, and for new suggestions before `accept`.
 - If another redraw has moved a district, or its new owner has left, a draft's earlier move of it is skipped. The draft says so, and so does its review. A move to whoever has the district already is just left with nothing to do, and a skipped move applies again if the map changes back.

@@ -80,19 +80,37 @@ A territory is the districts of one representative, and goes by that person's na
 
 ## What's proved, and what isn't
 
-Proved, for every map:
-- In a draft or on the map, every district belongs to exactly one representative.
-- The check of a plan passes exactly when every territory is connected, every chain has one contact, every pinned customer keeps their representative, everyone who stays has a district and nobody who leaves does.
-- Each territory's workload and revenue, and the imbalance, are worked out as defined. However the map is divided, the territories' revenues add up to the same total.
-- Grouping customers for the handover lists puts each one who changes representative in the group for their old and new one, and nobody else in any.
-- `confirm` and `accept` only succeed if the versions of the map and the draft are those that they were given.
-- No command runs before a token has been accepted.
+The proofs take the store's word for how its tables behave. They're about commands that finish: one that panics saves nothing.
+
+Proved of the saved data, for every command, including those that are added later (src/state.stet):
+- Every district has exactly one representative, every territory is connected, every customer is in a district and every chain has one contact. That's so for a new server, and each change keeps it so.
+- A redraw moves no pinned customer, and changes no customer's facts, so total revenue is the same. No other change gives a customer to someone else, provided it passes the check of a `load` that's described below.
+- A redraw's record and its lists are never edited or removed.
+- A change to the map or to a draft moves its version on, and a version never goes back.
+
+Proved of the commands:
+- **The map that's worked on** has just the stored districts and customers, with their stored facts. The check of a plan passes exactly when every territory is connected, every chain has one contact, every pinned customer keeps their representative, everyone who stays has a district and nobody who leaves does.
+- **Totals.** Each territory's workload and revenue, and the imbalance, are worked out as defined. However the map is divided, the territories' revenues add up to the same total.
+- **Drafts.** A move only takes a district from the owner that it names, and not while a redraw has given the district to someone else. (A move that was saved before moves recorded their district's confirmed owner only has the first guarantee.) `move`, `hire`, `retire` and `accept` never take a pinned customer from their representative. `undo` can bring back a move from before the pin, and the draft then can't be confirmed.
+- **Suggestions.** Accepting the first N gives a draft that passes the check, and has the imbalance and the number of customers that were worked out for row N. Each row's imbalance is lower than the one before, and its customers are within the limit. This rests on a check, as below.
+- **Handovers.** Each district that changes hands is on exactly one list, the one for its old and new representative, with all of its customers and their facts. Nothing else is on any list, and the lists' revenue adds up to what changes hands.
+- **Confirming** saves just the draft's plan as the map, with just those lists, and the right totals of customers and revenue. Unless the disk fails, it succeeds exactly when the plan passes the check, and the map and the draft have the versions that it's given. `accept` only succeeds with the versions that it's given, too.
+- **Privacy.** No command runs before a token has been accepted, and a command only reads or changes the drafts of the manager whose token that was.
 
 Checked every time, as the server runs:
-- No change to the map is saved unless it passes that check. A redraw isn't saved if it changes a customer's facts or moves a pinned one, and nothing else is saved if it gives a district or a customer to someone else.
-- No trade is suggested unless it lowers the imbalance, passes that check and keeps within the limit on customers.
+- The search for trades isn't proved. Each trade that it finds is checked to lower the imbalance, break no rule and keep within the limit, and the command would panic if one didn't.
+- A `load` could give a district or a customer to someone else by removing it and adding it again. Every change that isn't a redraw is checked for that, and refused.
+- The rules on the saved map and on pins are checked too, although they're proved, in case the data folder didn't keep them to begin with.
 
-Only tested: reading the stored tables into a plan, replaying a draft, that every change moves a version on and a connection remembers the right one, the search for trades, sharing out a leaver's districts, saving a redraw and its lists, and all of the parsing and printing. The tests play random sessions against a plain model, race managers against each other, and crash the server as it confirms.
+Only tested:
+- That `move` and `retire` choose the right districts, that an edit of the map records what was typed, and that either is accepted when it should be.
+- That the search finds each move or swap that helps, with the best for its cost first, and gives up after 30 s.
+- That a connection passes on the versions from its own last `review` or `suggest`, and that a skipped move is reported.
+- That no answer gives away another manager's draft in some other way, such as by a count. How long an answer takes isn't tested.
+- That a redraw is saved whole or not at all when the server crashes or the disk fails.
+- All of the parsing and printing, including the review's table and reading back old lists.
+
+The tests play random sessions of two managers against a plain model, on a map that changes under their drafts. They also race managers against each other, and crash the server as it confirms.
 
 ## Sizes
 
