@@ -34,7 +34,6 @@ pub fn Atlas.district_id(self, name: Str) -> DistrictId? {
   claim if result is some(id) { id < @districts.size }
   claim every id, district in @districts { (result == id) == (district.name == name) }
 
-  proof names_are_in_order(self)
   id = @districts.partition_point(district => district.name < name)
   if id < @districts.size and @districts[id].name == name { id } else { none }
 }

@@ -39,12 +39,8 @@ pub fn Draft.replay(self, take confirmed: Plan) -> Replay {
 
   var replay = Replay { plan: confirmed }
   for at, step in @steps {
+    // At each point, the plan is that of a draft which ends there.
     invariant steps_lead_to(old confirmed, @steps[..at], replay.plan)
-    invariant every id in 0..replay.plan.owners.size {
-      replay.plan.owners[id] == (old confirmed).owners[id] or any done in @steps {
-        any move in done.moves { is_meant_for(move, replay.plan.atlas, id) }
-      }
-    }
 
     replay.apply(step)
   }
@@ -62,9 +58,7 @@ pub fn Replay.apply(edit self, step: Step) {
   if step.hired is some(name) { @plan.hire(name) }
   if step.retired is some(name) and @plan.rep_id(name) is some(rep) { @plan.retire(rep) }
   spec start = @plan
-  prove start.team == team_after((old @plan).team, step)
   for at, move in step.moves {
-    invariant identical(@plan.atlas, start.atlas) and @plan.team == start.team
     invariant every id, owner in @plan.owners {
       owner == owner_after(start.atlas, start.team, id, start.owners[id], step.moves[..at])
     }
@@ -218,23 +212,5 @@ pub proof fn moves_follow_on(start: Plan, first: [Move], middle: Plan, second: [
 
   prove every id, owner in start.owners {
     owner_after(start.atlas, start.team, id, owner, first + second) == end.owners[id]
-  } by {
-    owner_after_both(start.atlas, start.team, id, owner, first, second)
-  }
-}
-
-proof fn owner_after_both(
-  map: Atlas,
-  team: [Member],
-  id: Int,
-  owner: Int,
-  first: [Move],
-  second: [Move],
-) {
-  claim owner_after(map, team, id, owner, first + second)
-    == owner_after(map, team, id, owner_after(map, team, id, owner, first), second)
-
-  if second.size > 0 {
-    owner_after_both(map, team, id, owner, first, second[..second.size - 1])
   }
 }

@@ -238,13 +238,6 @@ proof fn lists_add_up(plan: Plan, lists: [Handover]) {
     list_adds_up(plan, list)
   }
 
-  prove every customer in customers {
-    lists.sum(list => share(plan, list, customer))
-      == if changes_hands(plan, customer) { customer.revenue } else { 0 }
-  } by {
-    counted_once(plan, lists, customer)
-  }
-
   sum_by_rows_or_columns(
     lists,
     customers,
@@ -268,12 +261,4 @@ proof fn list_adds_up(plan: Plan, list: Handover) {
     list.accounts[..n].sum(account => account.revenue)
       == group[..n].sum(customer => customer.revenue)
   }
-}
-
-proof fn counted_once(plan: Plan, lists: [Handover], customer: Customer) {
-  require lists.all_distinct(list => (list.from, list.to))
-  claim lists.sum(list => share(plan, list, customer))
-    == if lists.any(list => passes(plan, customer.district, list)) { customer.revenue } else { 0 }
-
-  if lists.size > 0 { counted_once(plan, lists[..lists.size - 1], customer) }
 }

@@ -90,9 +90,6 @@ pub proof fn stores_sound_plan(state: State, plan: Plan) {
     prove routes.is_connected(plan, plan.owners[from])
     tour_between(state, plan, from, to)
   }
-
-  prove territories_are_connected(state.districts)
-  prove customers_have_contacts(state.districts, state.customers)
 }
 
 proof fn tour_between(state: State, plan: Plan, from: Int, to: Int) {

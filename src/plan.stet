@@ -23,14 +23,13 @@ pub type Plan {
   }
 
 // The territories as they're confirmed.
-pub fn Plan.new(take confirmed: Frozen<Atlas>) -> Plan {
-  claim identical(result.atlas, old confirmed)
+pub fn Plan.new(take atlas: Frozen<Atlas>) -> Plan {
+  claim identical(result.atlas, old atlas)
   claim every id, district in result.atlas.districts { result.owners[id] == district.rep }
 
-  proof atlas.names_are_in_order(confirmed)
-  team = confirmed.reps.map(name => Member { name })
-  owners = confirmed.districts.map(district => district.rep)
-  Plan { atlas: confirmed, team, owners }
+  team = atlas.reps.map(name => Member { name })
+  owners = atlas.districts.map(district => district.rep)
+  Plan { atlas, team, owners }
 }
 
 pub fn Plan.confirmed(self) -> Plan { Plan(@atlas) }
