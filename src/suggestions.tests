@@ -23,6 +23,23 @@ test "suggestions show what each trade gains and costs, and the first few can be
   })
 }
 
+test "a district that one trade moves and a later one returns isn't moved by accepting both" {
+  with_region(() => {
+    run_all("max", ["district harbor bo 30", "draft d"])
+    rows = ask("max", "suggest")
+    expect rows.contains("airport from bo to cy") and rows.contains("airport from cy to bo")
+    expect ask("max", "accept 3") == """
+        moved: bridge from bo to cy
+        moved: farms from ann to cy
+      ok moved 2 districts; imbalance 18, customers changing 2
+      """
+
+    // So the draft has nothing to skip when another redraw moves that district.
+    run_all("max", ["draft e", "move airport to cy", "review", "confirm"])
+    expect not ask("max", "draft d").contains("skipped")
+  })
+}
+
 test "a limit on customers holds the suggestions back" {
   with_region(() => {
     run_all("max", ["draft d"])
