@@ -261,6 +261,15 @@ fn Model.step_to(
   retired: Text? = none,
 ) {
   expect with_moves_in(@draft(), moved_lines(answer)).owners == next.owners
+
+  // It lists and counts each district that has a new owner once, and no other.
+  before = @draft().owners
+  changed = List.filled_by(district_count, id => id).count(id => next.owners[id] != before[id])
+  expect moved_lines(answer).lines().size == changed
+  if hired is none {
+    expect answer.contains(" moved {changed.with_noun("district")};")
+  }
+
   shifts = moved_lines(answer).lines().map(line => {
     words = line.words().list()
     district = number_in(words[1])
