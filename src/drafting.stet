@@ -66,7 +66,8 @@ pub fn accept(edit state: State, key: DraftKey, seen: Stamp, moves: [Move]) -> R
     fail refusal(:stale, "the map or the draft has changed since those suggestions, so ask again")
   }
 
-  add_step(edit state, key, _ => Step { moves })
+  // A later trade may move a district on again, or back.
+  add_step(edit state, key, plan => Step { moves: drafts.net_moves(plan, moves) })
 }
 
 // **Pins.** A step leaves each pinned customer where they were in the draft, or else gives them

@@ -122,6 +122,18 @@ pub fn moves_between(plan: Plan, owners: [RepId]) -> List<Move> {
   moves
 }
 
+// Moves that end the same way as these, with one for each district that ends up with a new owner.
+pub fn net_moves(plan: Plan, moves: [Move]) -> List<Move> {
+  claim every id, owner in plan.owners {
+    owner_after(plan.atlas, plan.team, id, owner, result)
+      == owner_after(plan.atlas, plan.team, id, owner, moves)
+  }
+
+  var replay = Replay { plan }
+  replay.apply(Step { moves })
+  moves_between(plan, replay.plan.owners)
+}
+
 pub fn Move.text(self) -> Text { "{@district} from {@from} to {@to}" }
 
 // ## What a replay has to give
