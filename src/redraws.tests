@@ -132,6 +132,12 @@ test "whatever fails, a redraw is saved whole or not at all, and an acknowledged
 
     scenarios.close("max")
     sign_in("max", "max")
+
+    // A confirm whose connection was cut may still be on its way to the disk. One answer has both
+    // moves or neither even then, but several only have to agree once it's over.
+    imbalance = ask("max", "territories").words().last() else ""
+    expect imbalance is "2450" | "1550"
+    scenarios.wait(1m)
     found = (
       owner_of("bridge"),
       owner_of("lakes"),
