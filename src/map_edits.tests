@@ -101,6 +101,18 @@ test "no edit can give a chain two contacts" {
   })
 }
 
+test "a customer whose chain is written as -, the way that tables show none, is in no chain" {
+  with_server(() => {
+    run_all("max", two_territories)
+    run_all("max", ["customer kiosk a 1 -", "customer stall b 1 -", "draft d"])
+    expect ask("max", "move b to bo") == """
+        moved: b from ann to bo
+      ok moved 1 district; imbalance 1, customers changing 1
+      """
+    run_all("max", ["customer cart x 1 -"])
+  })
+}
+
 test "no edit can give a customer or a district to someone else" {
   with_server(() => {
     run_all("max", two_territories)
