@@ -1,5 +1,5 @@
 import server/scenarios
-import ./console { ask, with_region, with_server }
+import ./console { ask, run_all, with_region, with_server }
 
 with scenarios
 
@@ -49,4 +49,27 @@ test "a territory, a district, a customer and a chain can each be shown" {
       expect ask("max", "show {kind} zed") == "error missing: there's no {kind} called zed"
     }
   })
+}
+
+test "whatever a chain is called, it ties districts together just when the tables show a chain" {
+  word = Char(u8(each(33..127)))  // each printable ASCII character
+  with_server(() => {
+    run_all("max", ["district x bo 1", "district a ann 1 x", "district b ann 1 a"])
+    run_all("max", ["customer alone a 1", "customer one a 1 {word}", "customer two b 1 {word}"])
+    run_all("max", ["draft d"])
+    is_tied = ask("max", "move a to bo").contains("moved: b ")
+
+    // Apart from its name and its chain, `one` is just like `alone`.
+    for command in ["show district a", "handovers"] {
+      answer = ask("max", command)
+      expect is_tied == (cells_of(answer, "one") != cells_of(answer, "alone"))
+    }
+  })
+}
+
+// The rest of this customer's row.
+fn cells_of(answer: Str, customer: Str) -> Text {
+  row = answer.lines().first_where(line => line.words().first() == customer)
+    else panic("the customer is listed")
+  row.words().list()[1..].join(" ")
 }
