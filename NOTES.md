@@ -21,7 +21,7 @@
 - Names are case-sensitive.
 - An edit of the map takes effect at once, even while a draft is open, and every draft sees it.
 - An edit of the map can't give a district or a customer to another representative. A customer who really relocates is removed, and then added again in a later command.
-- Replacing a customer's facts keeps its pin. Leaving out the chain takes it out of its chain.
+- Replacing a customer's facts keeps its pin. Leaving out the chain, or writing `-` for it as the tables do, takes it out of its chain.
 - A representative is on the map as long as they have a district. `district` may name a new one.
 - A draft outlives connections and restarts, but review mode and suggestions belong to one connection.
 - A draft may break a rule for a while, and lists its problems (the first 20). It can't be reviewed or get suggestions until they're gone. But a step that would move a pinned customer is refused at once.

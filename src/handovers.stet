@@ -214,7 +214,7 @@ pub fn describe(handovers: [Handover]) -> List<Text> {
       account.name,
       account.district,
       money(account.revenue),
-      account.chain else "-",
+      account.chain else values.no_chain,
     ])
     for line in reply.tabulate("customer district >revenue chain", rows) { lines.push("  {line}") }
   }

@@ -97,7 +97,7 @@ pub fn parse_edit(words: [Str]) -> MapEdit? {
       parse_name(name),
       parse_name(district),
       parse_revenue(revenue),
-      parse_name(chain),
+      parse_chain(chain),
     )
     ["remove", "customer", name] => :remove_customer(parse_name(name))
     ["pin", customer] => :set_pin(parse_name(customer), true)
@@ -109,6 +109,10 @@ pub fn parse_edit(words: [Str]) -> MapEdit? {
 fn parse_name(word: Str) -> Name {
   Name.of(word)
     else fail refusal(:syntax, "a name is one printable word of up to {values.max_name_size} bytes")
+}
+
+fn parse_chain(word: Str) -> Name? {
+  if word == values.no_chain { none } else { parse_name(word) }
 }
 
 fn parse_number(word: Str) -> Int {

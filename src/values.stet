@@ -12,6 +12,9 @@ pub const max_cents = 1_000_000_000_000
 // One word, which is safe to show on another manager's terminal.
 pub type Name = Text where is_name(it)
 
+// What stands in for the chain of a customer who has none, in a table or in a command.
+pub const no_chain = "-"
+
 // In any unit that the whole map shares, such as hours a year.
 pub type Workload = Int where 0 <= it <= max_workload
 

@@ -96,7 +96,7 @@ fn customer_table(plan: Plan, found: [Customer]) -> List<Text> {
     plan.district_name(customer.district),
     plan.rep_name(plan.contact(customer)),
     money(customer.revenue),
-    customer.chain else "-",
+    customer.chain else values.no_chain,
     if customer.is_pinned { "yes" } else { "no" },
   ]))
 }
