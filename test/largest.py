@@ -156,7 +156,24 @@ def most_neighbors():
         server.ask("retire r0")
 
 
+def chain_in_every_district():
+    """One chain is in each of the leaver's 9,999 districts, which have 50 neighbors each."""
+    edits = [
+        f"district d{i:04} {'ann' if i < DISTRICTS - 1 else 'bo'} 5 "
+        + " ".join(f"d{other:04}" for other in range(max(i - 25, 0), i))
+        for i in range(DISTRICTS)
+    ]
+    edits += [f"customer c{i} d{i:04} 1 mart" for i in range(DISTRICTS - 1)]
+    with Server("chain") as server:
+        server.load(edits)
+        server.ask("draft d")
+        start = time.monotonic()
+        server.ask("retire ann", "ok retired ann and moved 9,999 districts")
+        assert time.monotonic() - start < 8
+
+
 every_command()
 one_handover_of_everything()
 longest_border()
 most_neighbors()
+chain_in_every_district()
