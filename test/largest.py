@@ -1,5 +1,5 @@
 #!/usr/bin/env python3
-# Runs each command of the built server on maps of the largest size, and prints how long it took.
+# Runs each command of the built server on maps of the largest size, and checks how long it took.
 # The test runner sets PROGRAM and PORT.
 import os
 import random
@@ -10,6 +10,10 @@ import time
 DISTRICTS, CUSTOMERS = 10_000, 100_000
 PORT = int(os.environ["PORT"])
 TOKEN = "a-token-for-this-test"
+
+# A change holds up every other manager. The slowest takes under a second, so this leaves room for a
+# slow machine. A search holds up nobody, and has a limit of its own.
+MAX_SECONDS = 8
 
 
 class Server:
@@ -39,8 +43,10 @@ class Server:
         lines = [self.stream.readline()]
         while lines[-1].startswith(" "):
             lines.append(self.stream.readline())
-        print(f"{time.monotonic() - start:6.2f}s {command.split()[0]:12} {lines[-1].strip()[:100]}")
+        seconds = time.monotonic() - start
+        print(f"{seconds:6.2f}s {command.split()[0]:12} {lines[-1].strip()[:100]}")
         assert lines[-1].startswith(expected), lines[-3:]
+        assert seconds < MAX_SECONDS or "suggest" in command, f"that took {seconds:.0f} s"
         return lines
 
     def load(self, edits, expected="ok"):
@@ -167,9 +173,7 @@ def chain_in_every_district():
     with Server("chain") as server:
         server.load(edits)
         server.ask("draft d")
-        start = time.monotonic()
         server.ask("retire ann", "ok retired ann and moved 9,999 districts")
-        assert time.monotonic() - start < 8
 
 
 every_command()
