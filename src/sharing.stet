@@ -48,7 +48,7 @@ fn pop_unshared(edit frontier: Deque<DistrictId>, owners: [RepId], leaver: RepId
 }
 
 // Returns each district's lot. A lot is handed over whole: it has the districts that chains tie
-// together, and a shortest way between them, so that whoever gets it stays connected.
+// together, and short ways between them, so that whoever gets it stays connected.
 fn lots_of(plan: Plan, leaver: RepId) -> List<DistrictId> {
   inside = Graph.of(plan.atlas.districts, (edges, district) => {
     for neighbor in district.neighbors {
@@ -60,10 +60,12 @@ fn lots_of(plan: Plan, leaver: RepId) -> List<DistrictId> {
   for id, block in plan.atlas.blocks() {
     if plan.owners[id] != leaver { continue }
     first = firsts.get_or_insert(block, id)
-    if lots.find(first) == lots.find(id) { continue }
+    lot = lots.find(first)
+    if lots.find(id) == lot { continue }
 
+    // Any district of the lot will do, and the nearest keeps both the search and the lot small.
     // There's no way if the draft has split the leaver's territory. The chain still stays whole.
-    way = inside.shortest_path(id, other => other == first) else [first]
+    way = inside.shortest_path(id, other => lots.find(other) == lot) else [first]
     for stop in way { _ = lots.union(id, stop) }
   }
 

@@ -37,6 +37,20 @@ test "whoever gets a scattered chain gets the districts in between" {
   })
 }
 
+test "a chain that runs around a district needn't take that district too" {
+  with_server(() => {
+    run_all("max", ["district a bo 1", "district b bo 1 a", "district c bo 1 b"])
+    run_all("max", ["district d bo 1 c", "district e bo 1 d", "district middle bo 50 a e"])
+    run_all("max", ["district west ann 1 a", "district east cy 2 middle", "draft d"])
+    for name in ["a", "b", "c", "d", "e"] { run_all("max", ["customer {name} {name} 1 mart"]) }
+    expect ask("max", "retire bo").lines()[4..] == [
+      "  moved: e from bo to ann",
+      "  moved: middle from bo to cy",
+      "ok retired bo and moved 6 districts; imbalance 1058, customers changing 5",
+    ]
+  })
+}
+
 test "someone with a pinned customer can't retire until the pin is lifted" {
   with_region(() => {
     run_all("max", ["draft d"])
