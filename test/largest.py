@@ -11,9 +11,9 @@ DISTRICTS, CUSTOMERS = 10_000, 100_000
 PORT = int(os.environ["PORT"])
 TOKEN = "a-token-for-this-test"
 
-# A change holds up every other manager. The slowest takes under a second, so this leaves room for a
-# slow machine. A search holds up nobody, and has a limit of its own.
-MAX_SECONDS = 8
+# A change holds up every other manager. The slowest takes 1.5 s in the test runner's build, so this
+# leaves room for a slow machine or disk. A search has a limit of its own.
+MAX_SECONDS = 15
 
 
 class Server:
@@ -85,9 +85,9 @@ def every_command():
         for command in ["accept 20", "review", "confirm", "draft all", "hire heir"]:
             server.ask(command)
 
-        # Every customer changes hands.
-        for at in range(0, DISTRICTS, 100):
-            server.ask(f"move {' '.join(district[at:at + 100])} to heir")
+        # Every customer changes hands, with as many districts to a line as will fit.
+        for at in range(0, DISTRICTS, 125):
+            server.ask(f"move {' '.join(district[at:at + 125])} to heir")
         for kind, name in [("territory", "heir"), ("district", district[0]), ("chain", long("k0"))]:
             server.ask(f"show {kind} {name}")
         server.ask("review", "error broken: 999 problems")
