@@ -3,6 +3,10 @@
 ## Open questions about the spec
 - **What does "one contact" ask of a chain?** It's read as: all of a chain's customers are in one territory. So the districts that a chain ties together move together. The other reading, in which a chain has a contact of its own wherever its shops are, would let a customer's representative differ from its district's.
 - **What if a pinned customer's representative leaves?** The pin wins. The representative can't be retired until a manager has unpinned the customer, so no pin is ever dropped as a side effect.
+- **May a pinned customer be removed?** Today it may, and its pin goes with it, even if the same `load` adds it again. So reloading customers by removing them first loses their pins without a word, and a later command can add one under another representative, with no handover list. The alternative is to refuse `remove customer` until the pin is lifted.
+- **How hard should `suggest` look?** It skips some swaps, and doesn't move a scattered chain along with the districts in between (README.md, Balance). Say that Ann has a, b and c in a row, with a and c pinned, and Bo's x borders them both. Swapping b for x isn't suggested, even if it would bring the imbalance to 0. A wider search would be slower on large maps.
+- **Does anyone have drafts from before moves recorded their district's confirmed owner?** Such a draft can break rule 8, with no line that says so. They're kept as they are, so discard any. The alternative is to have their moves skipped.
+- **Should a mistyped `load` close the connection?** Today `load region.txt`, or `load` after a byte order mark, gets an error, and the lines after it then run one at a time. So part of the file may take effect.
 - **Which measure of balance?** The spec states none. Here it's the *imbalance*: the sum of the squared gaps between each territory's workload and the fair share, which is the average rounded down.
 - **Who may do what?** Every manager who has a token may edit the map, lift any pin and confirm their own drafts. A server holds one region.
 
@@ -14,7 +18,7 @@
 5. Total revenue is the same before and after a redraw.
 6. What I confirm is what I reviewed, and it's saved whole or not at all.
 7. A customer who changes representative is on exactly one handover list, and nobody else is on any.
-8. A draft never takes a district from the owner that another redraw has given it, unless the move is made again.
+8. A draft never takes a district from the owner that another redraw has given it, unless the move was made while they had it.
 9. Only its manager can see or change a draft.
 
 ## Other rules

@@ -78,13 +78,15 @@ A territory is the districts of one representative, and goes by that person's na
 
 `suggest` lists up to 20 trades, each building on the one before. A trade moves a district across a border, or swaps two, along with any that chains tie to them. The next one is whichever lowers the imbalance most for each further customer who would change representative. `suggest 5` keeps the whole draft to five such customers.
 
+The search doesn't try every trade, so a better map may exist even when it finds nothing. It skips a swap if either half, made alone, would split a territory. Nor does it add the districts that lie between a chain's own, so a scattered chain may have to be moved by hand.
+
 ## What's proved, and what isn't
 
 The proofs take the store's word for how its tables behave. They're about commands that finish: one that panics saves nothing.
 
 Proved of the saved data, for every command, including those that are added later (src/state.stet):
 - Every district has exactly one representative, every territory is connected, every customer is in a district and every chain has one contact. That's so for a new server, and each change keeps it so.
-- A redraw moves no pinned customer, and changes no customer's facts, so total revenue is the same. No other change gives a customer to someone else, provided it passes the check of a `load` that's described below.
+- A redraw moves no pinned customer, and changes no customer's facts, so total revenue is the same. No other single command gives a customer to someone else (for a `load`, that rests on a check, as below). But two commands can, by removing a customer and adding it elsewhere, even if it was pinned.
 - A redraw's record and its lists are never edited or removed.
 - A change to the map or to a draft moves its version on, and a version never goes back.
 
@@ -92,9 +94,9 @@ Proved of the commands:
 - **The map that's worked on** has just the stored districts and customers, with their stored facts. The check of a plan passes exactly when every territory is connected, every chain has one contact, every pinned customer keeps their representative, everyone who stays has a district and nobody who leaves does.
 - **Totals.** Each territory's workload and revenue, and the imbalance, are worked out as defined. However the map is divided, the territories' revenues add up to the same total.
 - **Drafts.** A move only takes a district from the owner that it names, and not while a redraw has given the district to someone else. (A move that was saved before moves recorded their district's confirmed owner only has the first guarantee.) `move`, `hire`, `retire` and `accept` never take a pinned customer from their representative. `undo` can bring back a move from before the pin, and the draft then can't be confirmed.
-- **Suggestions.** Accepting the first N gives a draft that passes the check, and has the imbalance and the number of customers that were worked out for row N. Each row's imbalance is lower than the one before, and its customers are within the limit. This rests on a check, as below.
+- **Suggestions.** Accepting the first N gives a draft that passes the check, and has the imbalance and the number of customers that were worked out for row N. Each row's imbalance is lower than the one before. Its customers are within the limit, or no more than the draft had already. This rests on a check, as below.
 - **Handovers.** Each district that changes hands is on exactly one list, the one for its old and new representative, with all of its customers and their facts. Nothing else is on any list, and the lists' revenue adds up to what changes hands.
-- **Confirming** saves just the draft's plan as the map, with just those lists, and the right totals of customers and revenue. Unless the disk fails, it succeeds exactly when the plan passes the check, and the map and the draft have the versions that it's given. `accept` only succeeds with the versions that it's given, too.
+- **Confirming** saves just the draft's plan as the map, with just those lists, and the right totals of customers and revenue. Unless the disk fails or memory is short, it succeeds exactly when the plan passes the check, and the map and the draft have the versions that it's given. `accept` only succeeds with the versions that it's given, too.
 - **Privacy.** No command runs before a token has been accepted, and a command only reads or changes the drafts of the manager whose token that was.
 
 Checked every time, as the server runs:
@@ -103,8 +105,8 @@ Checked every time, as the server runs:
 - The rules on the saved map and on pins are checked too, although they're proved, in case the data folder didn't keep them to begin with.
 
 Only tested:
-- That `move` and `retire` choose the right districts, that an edit of the map records what was typed, and that either is accepted when it should be.
-- That the search finds each move or swap that helps, with the best for its cost first, and gives up after 30 s.
+- That `move` and `retire` choose the right districts, that a step's answer lists just the districts that moved, that an edit of the map records what was typed, and that each is accepted when it should be.
+- That the search finds each move or swap that helps, apart from those that it skips (see Balance), with the best for its cost first, and gives up after 30 s.
 - That a connection passes on the versions from its own last `review` or `suggest`, and that a skipped move is reported.
 - That no answer gives away another manager's draft in some other way, such as by a count. How long an answer takes isn't tested.
 - That a redraw is saved whole or not at all when the server crashes or the disk fails.
@@ -116,4 +118,6 @@ The tests play random sessions of two managers against a plain model, on a map t
 
 A map has up to 10,000 districts, 50 neighbors for each, 1,000 territories and 100,000 customers. A workload is a whole number up to 100,000, and a customer's revenue is up to 10,000,000,000.00. A name is one word of up to 64 bytes, a line has up to 8,192 bytes and a load up to 32 MiB. A manager has up to 20 drafts, each of up to 50,000 steps and moves.
 
-Most commands read the whole map. At the largest size they take 0.1 to 0.8 s, so use `load` for many edits. `suggest` took 5 s on the hardest maps that test/largest.py tries, and gives up after 30 s. The server used about 200 MB there.
+Most commands read the whole map. At the largest size they take 0.1 to 0.8 s, so use `load` for many edits. `suggest` took 5 s on the hardest maps that test/largest.py tries, and gives up after 30 s. The server used about 200 MB there, and 420 MB on a map that had every name and every list of neighbors at its limit.
+
+Two commands can be slow on 10,000 districts that have 50 neighbors each. `suggest` can run out of time, if two territories are interwoven and the workloads rise in order of name. `retire` with no successor can hold up every manager for 10 s, if the leaver has nearly all of the map and thousands of far-flung chains.

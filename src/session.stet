@@ -15,7 +15,7 @@ import ./suggestions { Suggested }
 import ./values { Name }
 import ./views
 
-// A search takes about 5 s on the hardest maps that have been tried.
+// A search takes about 5 s on the hardest maps in test/largest.py.
 const max_read_time = 30s
 
 // What one connection remembers.

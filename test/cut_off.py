@@ -1,6 +1,6 @@
 #!/usr/bin/env python3
-# Checks that `suggest` gives up after 30 s. No map that's known takes so long, and work takes no
-# time in a simulated test, so this pauses the built server in the middle of a search.
+# Checks that `suggest` gives up after 30 s. How long a map takes depends on the machine, and work
+# takes no time in a simulated test, so this pauses the built server in the middle of a search.
 # The test runner sets PROGRAM and PORT.
 import os
 import random
