@@ -2,7 +2,7 @@
 
 ## Open questions about the spec
 - **What does "one contact" ask of a chain?** It's read as: all of a chain's customers are in one territory. So the districts that a chain ties together move together. The other reading, in which a chain has a contact of its own wherever its shops are, would let a customer's representative differ from its district's.
-- **What if a pinned customer's representative leaves?** The pin wins. The representative can't be retired until a manager has unpinned the customer, so no pin is ever dropped as a side effect.
+- **What if a pinned customer's representative leaves?** The pin wins. The representative can't be retired until a manager has unpinned the customer, so retiring never drops a pin.
 - **May a pinned customer be removed?** Today it may, and its pin goes with it, even if the same `load` adds it again. So reloading customers by removing them first loses their pins without a word, and a later command can add one under another representative, with no handover list. The alternative is to refuse `remove customer` until the pin is lifted.
 - **How hard should `suggest` look?** It skips some swaps, and doesn't move a scattered chain along with the districts in between (README.md, Balance). Say that Ann has a, b and c in a row, with a and c pinned, and Bo's x borders them both. Swapping b for x isn't suggested, even if it would bring the imbalance to 0. A wider search would be slower on large maps.
 - **Does anyone have drafts from before moves recorded their district's confirmed owner?** Such a draft can break rule 8, with no line that says so. They're kept as they are, so discard any. The alternative is to have their moves skipped.
@@ -32,7 +32,5 @@
 - Any change to the map, or to the draft, calls for a new review before `confirm`, and for new suggestions before `accept`.
 - If another redraw has moved a district, or its new owner has left, a draft's earlier move of it is skipped. The draft says so, and so does its review. A move to whoever has the district already is just left with nothing to do, and a skipped move applies again if the map changes back.
 - `undo` takes back one command, even if that was `accept 5`.
-- If a draft already changes more customers than `suggest`'s limit, the suggestions don't add to them.
-- A swap is only suggested if each half would also keep both territories connected by itself. So "no move or swap helps" doesn't mean that no better map exists.
 - Two representatives have a handover list for each direction in which a district passes, even if it has no customers. The lists are kept for good, with the facts as they were on the day.
 - A wrong first line closes the connection. So does a minute of silence before signing in, or half an hour after.
