@@ -21,6 +21,21 @@ pub fn with_region(scenario: fn()) {
 
 const region: [u8] = embed "../demo/region.txt"
 
+// Four districts that all border each other, and one customer. Max and Sue are both signed in.
+pub fn with_small_map(scenario: fn()) {
+  with_server(() => {
+    sign_in("sue", "sue")
+    run_all("max", [
+      "district a ann 10",
+      "district b bo 10 a",
+      "district c cy 10 a b",
+      "district x ann 5 a b c",
+      "customer k x 100",
+    ])
+    scenario()
+  })
+}
+
 // Sends a command on the named connection, which stays open. Returns the whole answer, or "" if
 // there was none.
 pub fn ask(connection: Str, command: Str) -> Text {

@@ -1,5 +1,5 @@
 import server/scenarios { close, wait, write_bytes }
-import ./console { ask, run_all, with_server }
+import ./console { ask, run_all, with_server, with_small_map }
 
 with scenarios
 
@@ -133,6 +133,33 @@ test "new facts about a customer leave its pin alone" {
     == CustomerRow { district: "a", revenue: 250, chain: "mart", is_pinned: true }
   _ = load(edit state, "unpin shop")
   expect not state.customer("shop").is_pinned
+}
+
+const unpin_first = "is pinned, and you have to unpin it first"
+
+test "a pinned customer can't be removed, even by a load that adds it again" {
+  with_small_map(() => {
+    run_all("max", ["pin k"])
+    expect ask("max", "remove customer k") == "error conflict: k {unpin_first}"
+    expect ask("max", "load\nremove customer k\ncustomer k x 120\nend")
+      == "error conflict: line 1: k {unpin_first}, so nothing is loaded"
+    expect ask("max", "show customer k").contains("100.00  -      yes")
+
+    run_all("max", ["customer k x 120"])
+    expect ask("max", "show customer k").contains("120.00  -      yes")
+  })
+}
+
+test "a load's pins, unpins and removals count in order" {
+  with_small_map(() => {
+    run_all("max", ["pin k"])
+    expect ask("max", "load\nunpin k\nremove customer k\nend") == "ok loaded 2 edits"
+    expect ask("max", "show customer k") == "error missing: there's no customer called k"
+
+    expect ask("max", "load\ncustomer j b 5\npin j\nremove customer j\nend")
+      == "error conflict: line 3: j {unpin_first}, so nothing is loaded"
+    expect ask("max", "show customer j") == "error missing: there's no customer called j"
+  })
 }
 
 test "a bad edit of a customer is told why" {
