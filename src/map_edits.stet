@@ -3,10 +3,14 @@
 import ./problems
 import ./protocol { MapEdit }
 import ./reply { Reply, ok, refusal }
-import ./state { CustomerRow, DistrictRow, State, is_same_change, stores_sound_plan }
+import ./state { CustomerRow, DistrictRow, State, is_same_change, keeps_pin, stores_sound_plan }
 import ./values { Name, Workload }
 
 pub fn run_one(edit state: State, map_edit: MapEdit) -> Reply {
+  claim every name: Name {
+    keeps_pin(old state, state, name) or map_edit == :set_pin(name, false)
+  }
+
   apply(edit state, map_edit)
   check(state)
   ok("the map is updated")
@@ -16,6 +20,10 @@ pub fn run_one(edit state: State, map_edit: MapEdit) -> Reply {
 pub fn load(edit state: State, lines: [u8]) -> Reply {
   claim if succeeds { state.is_sound() }
   claim is_same_change(old state, state)
+  claim every name: Name {
+    keeps_pin(old state, state, name)
+      or any line in lines.split('\n').remaining() { unpins(line, name) }
+  }
 
   var count = 0
   for index, line in lines.split('\n') {
@@ -31,7 +39,16 @@ pub fn load(edit state: State, lines: [u8]) -> Reply {
   ok("loaded {count.with_noun("edit")}")
 }
 
+spec fn unpins(line: [u8], name: Name) -> Bool {
+  protocol.words_of(line) returns words
+    and words.size == 2
+    and words[0] == "unpin"
+    and words[1] == name
+}
+
 fn apply_line(edit state: State, line: [u8]) {
+  claim every name: Name { keeps_pin(old state, state, name) or unpins(line, name) }
+
   map_edit = protocol.parse_edit(protocol.words_of(line))
     else fail refusal(:syntax, "that isn't an edit of the map")
   apply(edit state, map_edit)
@@ -39,6 +56,11 @@ fn apply_line(edit state: State, line: [u8]) {
 
 fn apply(edit state: State, map_edit: MapEdit) {
   claim is_same_change(old state, state)
+
+  // **Pins.** A pinned customer stays on the map, and pinned, unless this edit unpins it.
+  claim every name: Name {
+    keeps_pin(old state, state, name) or map_edit == :set_pin(name, false)
+  }
 
   match map_edit {
     :put_district(name, rep, workload, neighbors) => {

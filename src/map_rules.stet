@@ -54,6 +54,11 @@ pub spec fn pinned_keep_contacts(before: State, after: State) -> Bool {
   }
 }
 
+// Whether this customer, if it was pinned, is still there and still pinned.
+pub spec fn keeps_pin(before: State, after: State, name: Name) -> Bool {
+  if before.customers.row(name)?.is_pinned == true { after.customers.row(name)?.is_pinned == true }
+}
+
 spec fn same_map(before: State, after: State) -> Bool {
   every name: Name {
     after.districts.row(name) == before.districts.row(name)
