@@ -3,7 +3,6 @@
 ## Open questions about the spec
 - **What does "one contact" ask of a chain?** It's read as: all of a chain's customers are in one territory. So the districts that a chain ties together move together. The other reading, in which a chain has a contact of its own wherever its shops are, would let a customer's representative differ from its district's.
 - **What if a pinned customer's representative leaves?** The pin wins. The representative can't be retired until a manager has unpinned the customer, so retiring never drops a pin.
-- **May a pinned customer be removed?** Today it may, and its pin goes with it, even if the same `load` adds it again. So reloading customers by removing them first loses their pins without a word, and a later command can add one under another representative, with no handover list. The alternative is to refuse `remove customer` until the pin is lifted.
 - **How hard should `suggest` look?** It skips some swaps, and doesn't move a scattered chain along with the districts in between (README.md, Balance). Say that Ann has a, b and c in a row, with a and c pinned, and Bo's x borders them both. Swapping b for x isn't suggested, even if it would bring the imbalance to 0. A wider search would be slower on large maps.
 - **Does anyone have drafts from before moves recorded their district's confirmed owner?** Such a draft can break rule 8, with no line that says so. They're kept as they are, so discard any. The alternative is to have their moves skipped.
 - **Should a mistyped `load` close the connection?** Today `load region.txt`, or `load` after a byte order mark, gets an error, and the lines after it then run one at a time. So part of the file may take effect.
@@ -12,7 +11,7 @@
 
 ## Rules that must always hold
 1. Every district belongs to exactly one territory, and each confirmed territory is connected.
-2. A pinned customer keeps their representative.
+2. A pinned customer stays on the map, pinned and with the same representative, until a manager unpins it.
 3. A chain has one contact.
 4. Every suggested move lowers the imbalance.
 5. Total revenue is the same before and after a redraw.
@@ -25,6 +24,7 @@
 - Names are case-sensitive.
 - An edit of the map takes effect at once, even while a draft is open, and every draft sees it.
 - An edit of the map can't give a district or a customer to another representative. A customer who really relocates is removed, and then added again in a later command.
+- Removing a pinned customer is refused, and so is the whole of a load that tries to. A load's lines count in order, so `unpin k` and then `remove customer k` works.
 - Replacing a customer's facts keeps its pin. Leaving out the chain, or writing `-` for it as the tables do, takes it out of its chain.
 - A representative is on the map as long as they have a district. `district` may name a new one.
 - A draft outlives connections and restarts, but review mode and suggestions belong to one connection.

@@ -75,7 +75,10 @@ fn apply(edit state: State, map_edit: MapEdit) {
       put_customer(edit state, name, CustomerRow { district, revenue, chain, is_pinned })
     }
     :remove_customer(name) => {
-      _ = state.customer(name)
+      if state.customer(name).is_pinned {
+        fail refusal(:conflict, "{name} is pinned, and you have to unpin it first")
+      }
+
       state.customers.remove(name)
     }
     :set_pin(name, is_pinned) =>

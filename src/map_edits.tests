@@ -120,6 +120,7 @@ test "no edit can give a customer or a district to someone else" {
     expect ask("max", "customer shop x 11")
       == "error conflict: shop can't leave ann's territory without a draft"
 
+    run_all("max", ["unpin shop"])
     trick = each("remove customer shop\ncustomer shop x 11", "remove district a\ndistrict a cy 1")
     expect ask("max", "load\n{trick}\nend")
       == "error conflict: only a draft can give a district or a customer to another representative"
