@@ -1,6 +1,7 @@
 import server/scenarios { power_loss, start }
 import ./console { ask, run_all, sign_in, with_region }
 import ./map_edits
+import ./redraws
 
 with scenarios
 
@@ -110,9 +111,34 @@ test "a manager has at most 20 drafts" {
   expect open(edit state, ("maxine", "d0")).summary.starts_with("started")
 }
 
-test "a move that was saved without its district's confirmed owner is still made" {
+// Opens a draft that an earlier build saved, with one move of x from Ann to Bo. Before that,
+// another manager's redraws pass x to each of these in turn.
+fn open_old_draft(home: Name?, owners: [Name]) -> Text {
   var state = State.new()
-  _ = map_edits.load(edit state, "district a ann 1\ndistrict b ann 1 a\ndistrict c bo 1 b")
-  state.save_draft(("max", "d"), [Step { moves: [Move { district: "b", from: "ann", to: "bo" }] }])
-  expect state.replay(("max", "d")).plan.owners == [0, 1, 1]
+  map = "district a ann 1\ndistrict b bo 1\ndistrict c cy 1\ndistrict x ann 1 a b c\ncustomer k x 1"
+  _ = map_edits.load(edit state, map)
+  old_move = Move { district: "x", from: "ann", to: "bo", home }
+  state.save_draft(("max", "d"), [Step { moves: [old_move] }])
+
+  other: DraftKey = ("sue", "e")
+  for owner in owners {
+    _ = open(edit state, other)
+    _ = run(edit state, other, :move(["x"], owner))
+    _ = redraws.confirm(edit state, other, state.stamp(other), Moment.epoch())
+  }
+
+  open(edit state, ("max", "d")).encode()
+}
+
+const skipped_x = "  skipped: x from ann to bo, since the map has changed\n"
+const opened = "ok opened the draft d; imbalance 1, customers changing"
+
+test "a move that was saved with just its district's confirmed owner lasts until a redraw moves it" {
+  expect open_old_draft("ann", []) == "{opened} 1\n"
+  expect open_old_draft("ann", ["cy", "ann"]) == "{skipped_x}{opened} 0\n"
+}
+
+test "a move that was saved without its district's confirmed owner is skipped" {
+  expect open_old_draft(none, []) == "{skipped_x}{opened} 0\n"
+  expect open_old_draft(none, ["bo"]) == "{opened} 0\n"
 }

@@ -1,6 +1,6 @@
 import tasks
 import server/scenarios
-import ./console { ask, run_all, sign_in, with_region }
+import ./console { ask, run_all, sign_in, with_region, with_small_map }
 
 with scenarios
 
@@ -96,6 +96,73 @@ test "nor does a draft that once passed the district through that owner's hands"
     // A move that's made after the redraw is meant.
     expect not ask("max", "move bridge to {last}").contains("skipped")
     expect owner_of("bridge") == last
+  })
+}
+
+fn sue_gives_x_to(rep: Str) {
+  run_all("sue", ["draft e", "move x to {rep}", "review", "confirm"])
+}
+
+const skipped_x = "  skipped: x from ann to bo, since the map has changed"
+const opened_unchanged = "ok opened the draft d; imbalance 18, customers changing 0"
+const changes_nothing = "error conflict: the draft changes nothing"
+
+test "an old move doesn't come back when redraws return the district to its old owner" {
+  with_small_map(() => {
+    run_all("max", ["draft d", "move x to bo"])
+    sue_gives_x_to("bo")
+    run_all("max", ["move x to ann"])
+    sue_gives_x_to("ann")
+    expect ask("max", "draft d") == opened_unchanged
+    expect ask("max", "review") == changes_nothing
+    expect ask("max", "undo")
+      == "{skipped_x}\nok undid one step; imbalance 18, customers changing 0"
+  })
+}
+
+test "a move that a redraw has ended stays skipped after a restart, until it's made again" {
+  with_small_map(() => {
+    run_all("max", ["draft d", "move x to bo"])
+    sue_gives_x_to("cy")
+    sue_gives_x_to("ann")
+    scenarios.power_loss()
+    scenarios.start([])
+    sign_in("later", "max")
+    expect ask("later", "draft d") == "{skipped_x}\n{opened_unchanged}"
+    expect ask("later", "review") == "{skipped_x}\n{changes_nothing}"
+    expect ask("later", "move x to bo")
+      == "  moved: x from ann to bo\nok moved 1 district; imbalance 18, customers changing 1"
+
+    run_all("later", ["review"])
+    expect ask("later", "confirm") == """
+        ann to bo: 1 customer, revenue 100.00
+          districts: x
+          customer  district  revenue  chain
+          k         x          100.00  -
+      ok confirmed as redraw 3, with 1 handover list
+      """
+  })
+}
+
+test "a redraw that leaves a district alone leaves its moves alone" {
+  with_small_map(() => {
+    run_all("max", ["draft d", "move x to bo"])
+    run_all("sue", ["draft e", "hire dee", "retire cy to dee", "review", "confirm"])
+    expect ask("max", "draft d") == "ok opened the draft d; imbalance 18, customers changing 1"
+  })
+}
+
+test "a move applies to a district that's removed and added again, unless a redraw moved it" {
+  with_small_map(() => {
+    run_all("max", ["draft d", "move x to bo"])
+    was_redrawn = each(true, false)
+    if was_redrawn { sue_gives_x_to("cy") }
+    run_all("sue", ["remove customer k", "remove district x", "district x cy 5 a b c"])
+    expect ask("max", "draft d") == "{skipped_x}\n{opened_unchanged}"
+
+    run_all("sue", ["remove district x", "district x ann 5 a b c"])
+    expect ask("max", "draft d").contains(skipped_x) == was_redrawn
+    expect owner_of("x") == if was_redrawn { "ann" } else { "bo" }
   })
 }
 
