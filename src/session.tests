@@ -22,8 +22,8 @@ data Division {
   skipped: Set<Int> = Set(),
 }
 
-// `home` is who had the district on the confirmed map at the time.
-data Shift { district: Int, from: Text, to: Text, home: Text }
+// A shift is overruled, for good, once a later redraw has moved its district.
+data Shift { district: Int, from: Text, to: Text, is_overruled: Bool = false }
 data Action { shifts: List<Shift>, hired: Text?, retired: Text? }
 
 // One manager's view. `history` has the confirmed map, and then the draft after each action.
@@ -50,8 +50,7 @@ fn Model.act(edit self, action: Action) {
   for shift in action.shifts {
     owner = next.owners[shift.district]
     is_there = next.team.has(shift.to) or next.leavers.has(shift.to)
-    is_as_it_was = owner == shift.from and @history[0].owners[shift.district] == shift.home
-    if owner == shift.to or (is_there and is_as_it_was) {
+    if owner == shift.to or (is_there and owner == shift.from and not shift.is_overruled) {
       next.owners[shift.district] = shift.to
       _ = next.skipped.swap_remove(shift.district)
     } else {
@@ -63,8 +62,16 @@ fn Model.act(edit self, action: Action) {
   @actions.push(action)
 }
 
-// Takes on the map as another model now has it, and does the draft's actions over again.
+// Takes on the map as another model now has it, and does the draft's actions over again. This is
+// called after each redraw, so it sees every district that's moved.
 fn Model.catch_up(edit self, other: Model) {
+  (was, now) = (@history[0].owners, other.history[0].owners)
+  for edit action in @actions {
+    for edit shift in action.shifts {
+      if was[shift.district] != now[shift.district] { shift.is_overruled = true }
+    }
+  }
+
   (@workloads, @shops, @history) = (other.workloads, other.shops, [other.history[0]])
   for action in take replace(edit @actions, []) { @act(action) }
 }
@@ -272,8 +279,7 @@ fn Model.step_to(
 
   shifts = moved_lines(answer).lines().map(line => {
     words = line.words().list()
-    district = number_in(words[1])
-    Shift { district, from: words[3], to: words[5], home: @history[0].owners[district] }
+    Shift { district: number_in(words[1]), from: words[3], to: words[5] }
   })
 
   @act(Action { shifts, hired, retired })
@@ -286,8 +292,12 @@ fn Model.check_standing(self, answer: Str) {
   draft = @draft()
   expect answer.ends_with("; imbalance {@imbalance(draft)}, customers changing {@changing(draft)}")
   expect answer.contains("problem: ") == not @is_sound(draft)
+  @check_skipped(answer)
+}
+
+fn Model.check_skipped(self, answer: Str) {
   skipped = answer.lines().filter(line => line.starts_with("  skipped: "))
-  expect Set.of(skipped.map(line => number_in(line.words().list()[1]))) == draft.skipped
+  expect Set.of(skipped.map(line => number_in(line.words().list()[1]))) == @draft().skipped
 }
 
 fn moved_lines(answer: Str) -> Text {
@@ -365,6 +375,7 @@ fn Model.try_reviewing(self) -> Bool {
   (before, after) = (@history[0], @draft())
   answer = ask(@manager, "review")
   expect answer.contains("\nok ") == (@is_sound(after) and after.owners != before.owners)
+  if @is_sound(after) { @check_skipped(answer) }
   if not answer.contains("\nok ") { return false }
 
   total = 100 * @shops.sum(shop => shop.revenue)
@@ -376,7 +387,6 @@ fn Model.try_reviewing(self) -> Bool {
     if words[0] == "whole" { expect amounts == [total, moved, moved, total] }
   }
 
-  expect answer.contains("skipped: ") == not after.skipped.is_empty()
   true
 }
 
