@@ -4,7 +4,6 @@
 - **What does "one contact" ask of a chain?** It's read as: all of a chain's customers are in one territory. So the districts that a chain ties together move together. The other reading, in which a chain has a contact of its own wherever its shops are, would let a customer's representative differ from its district's.
 - **What if a pinned customer's representative leaves?** The pin wins. The representative can't be retired until a manager has unpinned the customer, so retiring never drops a pin.
 - **How hard should `suggest` look?** It skips some swaps, and doesn't move a scattered chain along with the districts in between (README.md, Balance). Say that Ann has a, b and c in a row, with a and c pinned, and Bo's x borders them both. Swapping b for x isn't suggested, even if it would bring the imbalance to 0. A wider search would be slower on large maps.
-- **Does anyone have drafts from before moves recorded their district's confirmed owner?** Such a draft can break rule 8, with no line that says so. They're kept as they are, so discard any. The alternative is to have their moves skipped.
 - **Should a mistyped `load` close the connection?** Today `load region.txt`, or `load` after a byte order mark, gets an error, and the lines after it then run one at a time. So part of the file may take effect.
 - **Which measure of balance?** The spec states none. Here it's the *imbalance*: the sum of the squared gaps between each territory's workload and the fair share, which is the average rounded down.
 - **Who may do what?** Every manager who has a token may edit the map, lift any pin and confirm their own drafts. A server holds one region.
@@ -17,7 +16,7 @@
 5. Total revenue is the same before and after a redraw.
 6. What I confirm is what I reviewed, and it's saved whole or not at all.
 7. A customer who changes representative is on exactly one handover list, and nobody else is on any.
-8. A draft never takes a district from the owner that another redraw has given it, unless the move was made while they had it.
+8. A draft never takes a district from the owner that another redraw has given it, unless the move is made again.
 9. Only its manager can see or change a draft.
 
 ## Other rules
@@ -30,7 +29,10 @@
 - A draft outlives connections and restarts, but review mode and suggestions belong to one connection.
 - A draft may break a rule for a while, and lists its problems (the first 20). It can't be reviewed or get suggestions until they're gone. But a step that would move a pinned customer is refused at once.
 - Any change to the map, or to the draft, calls for a new review before `confirm`, and for new suggestions before `accept`.
-- If another redraw has moved a district, or its new owner has left, a draft's earlier move of it is skipped. The draft says so, and so does its review. A move to whoever has the district already is just left with nothing to do, and a skipped move applies again if the map changes back.
+- Once a redraw has moved a district, every move of it that a draft made before then is skipped for good, even if the district returns to its old owner, or is removed and added again. So is a saved move that never recorded its district's confirmed owner.
+- A move is also skipped while its new owner has left, or its district has been removed or added again under someone else. Such a move applies again if the map changes back.
+- A draft lists each district whose last move is skipped, unless that move names whoever has the district now. So does its review, even when it's refused because the draft changes nothing.
+- A draft that was saved before redraws were counted opens as it stood. Only the redraws since then end its moves for good.
 - `undo` takes back one command, even if that was `accept 5`.
 - Two representatives have a handover list for each direction in which a district passes, even if it has no customers. The lists are kept for good, with the facts as they were on the day.
 - A wrong first line closes the connection. So does a minute of silence before signing in, or half an hour after.

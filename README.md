@@ -87,6 +87,7 @@ The proofs take the store's word for how its tables behave. They're about comman
 Proved of the saved data, for every command, including those that are added later (src/state.stet):
 - Every district has exactly one representative, every territory is connected, every customer is in a district and every chain has one contact. That's so for a new server, and each change keeps it so.
 - A redraw moves no pinned customer, and changes no customer's facts, so total revenue is the same. No other single command gives a customer to someone else (for a `load`, that rests on a check, as below). But two commands can, by removing a customer and adding it elsewhere, once it isn't pinned.
+- A district's count of redraws goes up by one when a redraw moves it, and never changes otherwise, even if the district is removed.
 - A redraw's record and its lists are never edited or removed.
 - A change to the map or to a draft moves its version on, and a version never goes back.
 
@@ -94,7 +95,7 @@ Proved of the commands:
 - **The map that's worked on** has just the stored districts and customers, with their stored facts. The check of a plan passes exactly when every territory is connected, every chain has one contact, every pinned customer keeps their representative, everyone who stays has a district and nobody who leaves does.
 - **Pins.** An edit of the map leaves a pinned customer on the map, and pinned, unless it's an `unpin` of that customer. So does a `load` that has no such line.
 - **Totals.** Each territory's workload and revenue, and the imbalance, are worked out as defined. However the map is divided, the territories' revenues add up to the same total.
-- **Drafts.** A move only takes a district from the owner that it names, and not while a redraw has given the district to someone else. (A move that was saved before moves recorded their district's confirmed owner only has the first guarantee.) `move`, `hire`, `retire` and `accept` never take a pinned customer from their representative. `undo` can bring back a move from before the pin, and the draft then can't be confirmed.
+- **Drafts.** A move only takes a district from the owner that it names, and only while the district has the confirmed owner and the count of redraws that the move recorded when it was made. So once a redraw has moved the district, the move never applies again. `move`, `hire`, `retire` and `accept` never take a pinned customer from their representative. `undo` can bring back a move from before the pin, and the draft then can't be confirmed.
 - **Suggestions.** Accepting the first N gives a draft that passes the check, and has the imbalance and the number of customers that were worked out for row N. Each row's imbalance is lower than the one before. Its customers are within the limit, or no more than the draft had already. This rests on a check, as below.
 - **Handovers.** Each district that changes hands is on exactly one list, the one for its old and new representative, with all of its customers and their facts. Nothing else is on any list, and the lists' revenue adds up to what changes hands.
 - **Confirming** saves just the draft's plan as the map, with just those lists, and the right totals of customers and revenue. Unless the disk fails or memory is short, it succeeds exactly when the plan passes the check, and the map and the draft have the versions that it's given. `accept` only succeeds with the versions that it's given, too.

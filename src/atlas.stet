@@ -6,7 +6,13 @@ pub type DistrictId = Size  // a position in Atlas.districts
 pub type CustomerId = Size  // a position in Atlas.customers
 pub type RepId = Size       // a position in Atlas.reps, or in a Plan's team
 
-pub data District { name: Name, rep: RepId, workload: Workload, neighbors: List<DistrictId> }
+pub data District {
+  name: Name,
+  rep: RepId,
+  workload: Workload,
+  neighbors: List<DistrictId>,
+  times_redrawn: Int,  // how many redraws have moved it
+}
 
 pub data Customer {
   name: Name,

@@ -4,9 +4,10 @@ import ./atlas { Atlas, DistrictId, RepId }
 import ./plan { Member, Plan }
 import ./values { Name }
 
-// `home` is who had the district on the confirmed map when the move was made. It's none in a move
-// that was saved before that was recorded.
-pub data Move { district: Name, from: Name, to: Name, home: Name? = none }
+// `home` and `times_redrawn` are the district's owner and its count of redraws, on the confirmed
+// map when the move was made. A move that was saved before `home` was recorded never applies. One
+// that was saved before redraws were counted has 0, which is where every district's count began.
+pub data Move { district: Name, from: Name, to: Name, home: Name? = none, times_redrawn: Int = 0 }
 
 // What one command did, and so what `undo` takes back.
 pub data Step { moves: List<Move> = [], hired: Name? = none, retired: Name? = none }
@@ -30,7 +31,7 @@ pub fn Draft.replay(self, take confirmed: Plan) -> Replay {
   claim steps_lead_to(old confirmed, @steps, result.plan)
 
   // **Other redraws.** A district stays with its owner, unless the draft has a move of it that was
-  // made while they had it.
+  // made while they had it, and since the last redraw that moved it.
   claim every id in 0..result.plan.owners.size {
     result.plan.owners[id] == (old confirmed).owners[id] or any step in @steps {
       any move in step.moves { is_meant_for(move, result.plan.atlas, id) }
@@ -84,9 +85,11 @@ fn resolve(plan: Plan, move: Move) -> (DistrictId, RepId)? {
   to = try plan.rep_id(move.to)
   owner = plan.rep_name(plan.owners[district])
 
-  // `from` isn't enough, since the new owner may be someone whom the draft passed the district to.
-  is_redrawn = move.home is some(home) and home != plan.atlas.rep_of(district)
-  if owner == move.to or (owner == move.from and not is_redrawn) { (district, to) } else { none }
+  // The count misses a district that was removed and added under someone else, and `home` misses
+  // one that redraws took away and brought back.
+  is_current = move.home == plan.atlas.rep_of(district)
+    and move.times_redrawn == plan.atlas.districts[district].times_redrawn
+  if owner == move.to or (owner == move.from and is_current) { (district, to) } else { none }
 }
 
 pub fn Replay.warnings(self) -> List<Text> {
@@ -96,7 +99,10 @@ pub fn Replay.warnings(self) -> List<Text> {
 // The moves that would give the plan these owners.
 pub fn moves_between(plan: Plan, owners: [RepId]) -> List<Move> {
   require owners.size == plan.owners.size
-  claim every move in result { move.home is not none }
+  claim every move in result {
+    any id in 0..owners.size { is_meant_for(move, plan.atlas, id) }
+  }
+
   claim every id, to in owners {
     owner_after(plan.atlas, plan.team, id, plan.owners[id], result) == to
   }
@@ -116,6 +122,7 @@ pub fn moves_between(plan: Plan, owners: [RepId]) -> List<Move> {
       from: plan.team[from].name,
       to: plan.team[to].name,
       home: plan.atlas.rep_of(id),
+      times_redrawn: plan.atlas.districts[id].times_redrawn,
     })
   }
 
@@ -158,11 +165,13 @@ pub spec fn moves_lead_to(start: Plan, moves: [Move], end: Plan) -> Bool {
   }
 }
 
-// The move is of this district, and no redraw has given the district to someone else since.
+// The move is of this district. Since it was made, no redraw has moved the district, and nobody
+// has added it again under someone else.
 pub spec fn is_meant_for(move: Move, atlas: Atlas, id: Int) -> Bool {
   atlas.districts.get(id) is some(district)
     and move.district == district.name
-    and (move.home is none or move.home == atlas.reps[district.rep])
+    and move.home == atlas.reps[district.rep]
+    and move.times_redrawn == district.times_redrawn
 }
 
 // A move only takes a district from the owner that it names, and to someone who's on the team.

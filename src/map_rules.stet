@@ -59,6 +59,15 @@ pub spec fn keeps_pin(before: State, after: State, name: Name) -> Bool {
   if before.customers.row(name)?.is_pinned == true { after.customers.row(name)?.is_pinned == true }
 }
 
+// Each district that has a new owner has been counted once more, and no other has.
+pub spec fn counts_moved_districts(before: State, after: State) -> Bool {
+  every name: Name {
+    spec is_moved = before.districts.row(name)?.rep != after.districts.row(name)?.rep
+    (after.redraw_counts.row(name) else 0)
+      == (before.redraw_counts.row(name) else 0) + if is_moved { 1 } else { 0 }
+  }
+}
+
 spec fn same_map(before: State, after: State) -> Bool {
   every name: Name {
     after.districts.row(name) == before.districts.row(name)
@@ -79,6 +88,7 @@ spec fn is_one_change(before: State, after: State) -> Bool {
 pub spec fn is_same_change(before: State, after: State) -> Bool {
   after.districts.has_same_origin(before.districts)
     and after.customers.has_same_origin(before.customers)
+    and after.redraw_counts.has_same_origin(before.redraw_counts)
 }
 
 // So checking a plan is enough to know that the rows which hold it are sound.

@@ -39,11 +39,12 @@ spec fn lists_customers(table: Customers, atlas: Atlas) -> Bool {
   }
 }
 
-fn read_atlas(district_table: Districts, customer_table: Customers) -> Atlas {
+fn read_atlas(district_table: Districts, customer_table: Customers, counts: RedrawCounts) -> Atlas {
   claim same_districts(district_table, result)
   claim lists_customers(customer_table, result)
   claim every district in result.districts {
     district_table.row(district.name)?.rep == result.reps[district.rep]
+      and district.times_redrawn == (counts.row(district.name) else 0)
   }
 
   reps = Set.of(district_table.all().map(row => row.value().rep)).keys().sorted()
@@ -55,6 +56,7 @@ fn read_atlas(district_table: Districts, customer_table: Customers) -> Atlas {
     invariant every id, done in districts {
       done.name == names[id]
         and done.rep < reps.size
+        and done.times_redrawn == (counts.row(done.name) else 0)
         and district_table.row(done.name) is some(row)
         and row.rep == reps[done.rep]
         and row.workload == done.workload
@@ -63,7 +65,13 @@ fn read_atlas(district_table: Districts, customer_table: Customers) -> Atlas {
 
     row = district_table.get(name) else panic("it has just been listed")
     neighbors = neighbor_ids(row, district_ids, proof_only(names))
-    districts.push(District { name, rep: rep_ids[row.rep], workload: row.workload, neighbors })
+    districts.push(District {
+      name,
+      rep: rep_ids[row.rep],
+      workload: row.workload,
+      neighbors,
+      times_redrawn: counts.get(name) else 0,
+    })
   }
 
   customers = read_customers(customer_table, district_ids)

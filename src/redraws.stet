@@ -6,8 +6,8 @@ import ./plan { Plan }
 import ./problems
 import ./reply { Reply, ok, refusal }
 import ./state {
-  DistrictRow, DraftKey, Redraw, Stamp, State, is_same_change, pinned_keep_contacts,
-  stores_sound_plan,
+  DistrictRow, DraftKey, Redraw, Stamp, State, counts_moved_districts, is_same_change,
+  pinned_keep_contacts, stores_sound_plan,
 }
 import ./totals
 import ./values { Name, money }
@@ -34,6 +34,7 @@ pub fn confirm(edit state: State, key: DraftKey, reviewed: Stamp, now: Moment) -
 
   claim identical(state.customers, old state.customers) and is_same_change(old state, state)
   claim if succeeds { state.is_sound() and pinned_keep_contacts(old state, state) }
+  claim if succeeds { counts_moved_districts(old state, state) }
 
   // A sound draft that's still as it was reviewed is never refused.
   claim if (old state).stamp(key) returns stamp and stamp == reviewed {
@@ -69,11 +70,11 @@ pub fn confirm(edit state: State, key: DraftKey, reviewed: Stamp, now: Moment) -
 fn save_owners(edit state: State, plan: Plan) {
   proved require state.has_facts_of(plan.atlas) and state.has_owners_of(plan.confirmed())
   claim state.has_facts_of(plan.atlas) and state.has_owners_of(plan)
-  claim is_same_change(old state, state)
+  claim is_same_change(old state, state) and counts_moved_districts(old state, state)
 
   proof atlas.names_are_in_order(plan.atlas)
   for id, district in plan.atlas.districts {
-    invariant state.has_facts_of(plan.atlas)
+    invariant state.has_facts_of(plan.atlas) and counts_moved_districts(old state, state)
     invariant every other, each in plan.atlas.districts {
       state.districts.row(each.name)?.rep
         == plan.team[if other < id { plan.owners[other] } else { each.rep }].name
@@ -82,6 +83,7 @@ fn save_owners(edit state: State, plan: Plan) {
     if plan.owners[id] == district.rep { continue }
     row = state.districts.get(district.name) else panic("the plan was read from this table")
     state.districts.put(district.name, DistrictRow { ..row, rep: plan.team[plan.owners[id]].name })
+    state.redraw_counts.put(district.name, state.times_redrawn(district.name) + 1)
   }
 }
 

@@ -14,7 +14,9 @@ pub fn report(state: State, key: DraftKey) -> Reply {
   problems.require_none(after, "the draft isn't ready for review")
   after.check_headcount()
   lists = handovers.of(after)
-  if lists.is_empty() { fail refusal(:conflict, "the draft changes nothing") }
+  if lists.is_empty() {
+    fail refusal(:conflict, "the draft changes nothing", replay.warnings())
+  }
 
   revenue = money(handovers.total_revenue(after, lists))
   customers = totals.customers_changing(after).with_noun("customer")

@@ -32,6 +32,10 @@ pub data Redraw { manager: Text, draft: Name, at: Moment, customers: Int, revenu
 pub type Districts = store.Table<Name, DistrictRow>
 pub type Customers = store.Table<Name, CustomerRow, store.InMemory, CustomerIndexes>
 
+// How many redraws have moved each district. A count stays when its district is removed, so that
+// adding the district again can't bring back the moves that a redraw has ended.
+pub type RedrawCounts = store.Table<Name, Int>
+
 pub type State {
   pub districts: Districts = store.Table(),
   pub customers: Customers = store.Table(),
@@ -39,6 +43,7 @@ pub type State {
   pub redraws: store.Table<Int, Redraw> = store.Table(),  // numbered from 1
   // by redraw, from and to
   pub handovers: store.Table<(Int, Name, Name), Handover> = store.Table(),
+  pub redraw_counts: RedrawCounts = store.Table(),
   last_revision: Int = 0,
   map_version: Int = 0,
 }
@@ -81,6 +86,10 @@ pub State is saved_state.Stored {
       tx.keeps_rule("redraws and their lists are kept for good", keeps_history(before, after))
     proved require kept_history
 
+    // So a move that was made before a redraw of its district never fits again.
+    kept_counts = tx.keeps_rule("a district's redraws are counted", counts_redraws(before, after))
+    proved require kept_counts
+
     // So a stamp that has changed never comes back, even if a draft is discarded and begun again.
     kept_versions = tx.keeps_rule("a change moves its version on", moves_versions_on(before, after))
     proved require kept_versions
@@ -100,6 +109,21 @@ pub State is saved_state.Stored {
 fn keeps_history(before: State, after: State) -> Bool {
   after.redraws.all_old_rows(before.redraws, _ => false)
     and after.handovers.all_old_rows(before.handovers, _ => false)
+}
+
+// A district's count goes up by one when a redraw moves it, and is otherwise left alone.
+fn counts_redraws(before: State, after: State) -> Bool {
+  after.districts.all_changes(before.districts, (name, _, _) => is_counted(before, after, name))
+    and after.redraw_counts.all_changes(
+      before.redraw_counts,
+      (name, _, _) => is_counted(before, after, name),
+    )
+}
+
+fn is_counted(before: State, after: State, name: Name) -> Bool {
+  is_redrawn = after.redraws.size() != before.redraws.size()
+    and before.districts.get(name)?.rep != after.districts.get(name)?.rep
+  after.times_redrawn(name) - before.times_redrawn(name) == if is_redrawn { 1 } else { 0 }
 }
 
 fn moves_versions_on(before: State, after: State) -> Bool {
@@ -165,12 +189,17 @@ pub fn State.district(self, name: Name) -> DistrictRow {
   @districts.get(name) else fail refusal(:missing, "there's no district called {name}")
 }
 
+pub fn State.times_redrawn(self, district: Name) -> Int { @redraw_counts.get(district) else 0 }
+
 // The confirmed territories. This reads the whole map, so call it once for each command.
 pub fn State.plan(self) -> Plan {
   claim @has_facts_of(result.atlas) and @has_owners_of(result)
   claim every id, district in result.atlas.districts { result.owners[id] == district.rep }
+  claim every district in result.atlas.districts {
+    district.times_redrawn == @times_redrawn(district.name)
+  }
 
-  Plan(Frozen.of(read_atlas(@districts, @customers)))
+  Plan(Frozen.of(read_atlas(@districts, @customers, @redraw_counts)))
 }
 
 // ## Drafts

@@ -18,6 +18,7 @@ fn is_allowed(is_redraw: Bool, make_edit: fn(edit State) fails reply.Refusal) ->
     """)
   before.save_draft(("max", "d"), [])
   before.redraws.insert(1, redraw)
+  before.redraw_counts.put("c", 1)
   before.handovers.insert((1, "bo", "ann"), handover)
 
   var after = copy before, tx = saved_state.fake_tx("", Moment.epoch())
@@ -31,14 +32,19 @@ fn give(edit state: State, name: Name, rep: Name) {
   state.districts.put(name, DistrictRow { ..state.district(name), rep })
 }
 
+fn give_and_count(edit state: State, name: Name, rep: Name) {
+  give(edit state, name, rep)
+  state.redraw_counts.put(name, state.times_redrawn(name) + 1)
+}
+
 test "a district changes hands only in a redraw" {
-  expect is_allowed(true, state => give(edit state, "c", "bo"))
+  expect is_allowed(true, state => give_and_count(edit state, "c", "bo"))
   expect not is_allowed(false, state => give(edit state, "c", "bo"))
 }
 
 test "a redraw can't split a territory or move a pinned customer" {
-  expect not is_allowed(true, state => give(edit state, "b", "cy"))
-  expect not is_allowed(true, state => give(edit state, "a", "cy"))
+  expect not is_allowed(true, state => give_and_count(edit state, "b", "cy"))
+  expect not is_allowed(true, state => give_and_count(edit state, "a", "cy"))
 }
 
 test "a redraw can't change revenue" {
@@ -52,6 +58,13 @@ test "a redraw and its lists can't be changed or removed" {
   expect not is_allowed(false, state => state.redraws.put(1, Redraw { ..redraw, revenue: 1 }))
   expect not is_allowed(true, state => state.redraws.remove(1))
   expect not is_allowed(false, state => state.handovers.remove((1, "bo", "ann")))
+}
+
+test "a district's count of redraws goes up just when one moves it, and is never dropped" {
+  expect not is_allowed(true, state => give(edit state, "c", "bo"))
+  is_redraw = each(true, false)
+  expect not is_allowed(is_redraw, state => state.redraw_counts.put("b", 1))
+  expect not is_allowed(is_redraw, state => state.redraw_counts.remove("c"))
 }
 
 test "a draft can't be changed without a new revision" {
