@@ -1,6 +1,6 @@
 // Tests of the server as a whole: its connections, its disk and its shutdown.
 import server/scenarios { checkpoint, power_loss, send_sigterm, set_disk_fault, start, write_bytes }
-import ./console { ask, run_all, sign_in, with_server }
+import ./console { ask, run_all, sign_in, with_server, with_small_map }
 
 with scenarios
 
@@ -72,5 +72,35 @@ test "a line that isn't UTF-8, or a number that's too large, is refused" {
     expect write_bytes("max", [0xff, '\n'], 10s).bytes() == "error syntax: the line isn't UTF-8\n"
     expect ask("max", "handovers 9223372036854775808")
       == "error syntax: that isn't a whole number, or is too large"
+  })
+}
+
+const mark = "\u{feff}"  // a byte order mark, which is EF BB BF
+
+const bad_load =
+  "error syntax: load goes on a line by itself, in lower case, so the connection is closing\n"
+
+// Sends all of the text at once, and returns every answer to it.
+fn send_file(text: [u8]) -> Text { write_bytes("max", text, 10s).bytes().utf8_lossy() }
+
+fn revenue_of_k() -> Text { ask("sue", "show customer k").words().last() else "" }
+
+test "a file that begins with a byte order mark is loaded whole or not at all" {
+  with_small_map(() => {
+    expect send_file("{mark}load\ncustomer k x 999\ncustomer z nowhere 5\nend\n")
+      == "error missing: line 2: there's no district called nowhere, so nothing is loaded\n"
+    expect revenue_of_k() == "100.00"
+    expect send_file("{mark}load\ncustomer k x 999\nend\n") == "ok loaded 1 edit\n"
+    expect revenue_of_k() == "999.00"
+  })
+}
+
+test "a mistyped load closes the connection, and the lines after it aren't run" {
+  with_small_map(() => {
+    line = each("load region.txt", "LOAD")
+    reply = write_bytes("max", "{line}\ncustomer k x 888\nend\n", 10s)
+    expect reply.bytes() == bad_load
+    expect reply.is_closed()
+    expect revenue_of_k() == "100.00"
   })
 }
