@@ -104,3 +104,64 @@ test "a mistyped load closes the connection, and the lines after it aren't run" 
     expect revenue_of_k() == "100.00"
   })
 }
+
+test "however its load line is written, a file gets one answer, and is loaded whole or not at all" {
+  set_time_limit(120s)
+  start = each("", mark, " \t", "{mark} ")
+  word = each("load", "Load", "lOaD", "LOAD")
+  rest: List<u8> =
+    each([], ['\r'], [' ', '\t'], copy " a.txt".bytes, copy "\t# all".bytes, [' ', 0xe9])
+  has_fault = each(true, false)
+  with_small_map(() => {
+    fault = if has_fault { "customer z nowhere 5\n" } else { "" }
+    answers = send_file(concat([start, word, rest, "\ncustomer k x 888\n{fault}end\n"]))
+    is_correct = word == "load" and rest.trim().is_empty()
+    expect revenue_of_k() == if is_correct and not has_fault { "888.00" } else { "100.00" }
+    expect answers.lines().size == 1
+    expect (answers == bad_load) == not is_correct
+  })
+}
+
+// Each kind of line that a connection reads, and then the longest one and one that's too long.
+fn every_kind_of_line() -> List<Text> {
+  [
+    "login token-for-max-0123",
+    "",
+    "# a comment",
+    "load",
+    "# another",
+    "district a ann 1",
+    "end",
+    "territories".pad_end(8_192),
+    "lode",
+    each("quit", "territories".pad_end(8_193)),
+  ]
+}
+
+test "a byte order mark makes no difference at the start of any line" {
+  lines = every_kind_of_line()
+  var marked = copy lines
+  marked[each(0..lines.size)].insert(0, mark)
+  expect answers_to(marked) == answers_to(lines)
+}
+
+fn answers_to(lines: [Text]) -> Text {
+  var answers = ""
+  with_server(() => {
+    answers = write_bytes("other", "{lines.join("\n")}\n", 10s).bytes().utf8_lossy()
+  })
+
+  answers
+}
+
+test "only a first word of load closes the connection, and not inside a load" {
+  with_small_map(() => {
+    for line in ["lode", "loads", "load,", "please load"] {
+      expect ask("max", line) == "error syntax: that isn't a command; try help"
+    }
+
+    expect ask("max", "load\nLOAD\nend")
+      == "error syntax: line 1: that isn't an edit of the map, so nothing is loaded"
+    run_all("max", ["draft load"])
+  })
+}
