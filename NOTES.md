@@ -4,7 +4,6 @@
 - **What does "one contact" ask of a chain?** It's read as: all of a chain's customers are in one territory. So the districts that a chain ties together move together. The other reading, in which a chain has a contact of its own wherever its shops are, would let a customer's representative differ from its district's.
 - **What if a pinned customer's representative leaves?** The pin wins. The representative can't be retired until a manager has unpinned the customer, so retiring never drops a pin.
 - **How hard should `suggest` look?** It skips some swaps, and doesn't move a scattered chain along with the districts in between (README.md, Balance). Say that Ann has a, b and c in a row, with a and c pinned, and Bo's x borders them both. Swapping b for x isn't suggested, even if it would bring the imbalance to 0. A wider search would be slower on large maps.
-- **Should a mistyped `load` close the connection?** Today `load region.txt`, or `load` after a byte order mark, gets an error, and the lines after it then run one at a time. So part of the file may take effect.
 - **Which measure of balance?** The spec states none. Here it's the *imbalance*: the sum of the squared gaps between each territory's workload and the fair share, which is the average rounded down.
 - **Who may do what?** Every manager who has a token may edit the map, lift any pin and confirm their own drafts. A server holds one region.
 

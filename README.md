@@ -72,6 +72,8 @@ With no successor, `retire cy` shares Cy's districts among the neighboring terri
 
 An answer is any number of indented lines, and then one that begins with `ok` or with `error REASON:`. src/reply.stet lists the reasons. Blank lines, and those that begin with `#`, get no answer. A refused command has changed nothing. After `error unsure`, or no answer, look before you repeat it.
 
+A byte order mark at the start of any line is ignored. Outside a load, a line whose first word is `load`, in any mix of capitals, has to be just `load`. Otherwise the server answers `error syntax` and closes the connection, and nothing that was sent after that line runs. Other misspellings, such as `laod`, can't be told from any mistyped command. The lines after one run one at a time, so part of the file may take effect.
+
 ## Balance
 
 A territory is the districts of one representative, and goes by that person's name. The *fair share* is the average workload of a territory, rounded down. The *imbalance* is the sum of the squared gaps between each territory's workload and the fair share.

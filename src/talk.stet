@@ -10,6 +10,7 @@ import ./session { Session }
 
 const max_line_size = 8_192
 const max_load_size = 32 << 20
+const byte_order_mark = "\u{feff}"
 
 pub const options: listener.Options = listener.Options {
   idle_timeout: 60s,  // until the manager has signed in
@@ -34,6 +35,13 @@ pub fn handle_connection(edit connection: listener.Connection, managers: config.
     line = next_line(edit connection)
     if protocol.is_ignored(line) { continue }
     if line.trim() == "quit" { return connection.send(ok("bye").encode()) }
+
+    // The lines that follow would run one at a time, and so load part of a file.
+    if is_mistyped_load(line) {
+      why = "load goes on a line by itself, in lower case, so the connection is closing"
+      return connection.send(refusal(:syntax, why).encode())
+    }
+
     answer = current.run(read_command(edit connection, line)).encode() catch Refusal(why) {
       why.encode()
     }
@@ -43,9 +51,21 @@ pub fn handle_connection(edit connection: listener.Connection, managers: config.
   }
 }
 
+// The line needn't be UTF-8, since a file's name may not be.
+fn is_mistyped_load(line: [u8]) -> Bool {
+  line.words().first() is some(word) and word.equals_no_case_ascii("load") and line.trim() != "load"
+}
+
+// Leaves out a byte order mark, which doesn't count toward the line's size either.
 fn next_line(edit connection: listener.Connection) -> List<u8> {
   connection.mark_idle()  // A shutdown doesn't wait for a connection that is between lines.
-  connection.read_line(max_line_size)
+  var line = connection.read_line(max_line_size) catch :too_long {
+    if not connection.buffered().starts_with(byte_order_mark) { fail listener.EndReason.too_long }
+    connection.read_line(byte_order_mark.size + max_line_size)
+  }
+
+  if line.starts_with(byte_order_mark) { line.remove_range(0, byte_order_mark.size) }
+  line
 }
 
 // Reads the rest of the command that begins with this line.

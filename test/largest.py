@@ -75,6 +75,12 @@ def every_command():
     with Server("grid") as server:
         server.load(edits)
         server.load(["#" + "x" * 8_000] * 4_200 + ["territories"], "error full")
+
+        # The answer arrives although most of the file is still being sent.
+        server.ask("\n".join(["LOAD", "remove customer " + long("c0"), *edits, "end"]), "error syntax")
+        assert server.stream.readline() == ""
+        server.connect()
+
         server.ask(f"district extra {rep[0]} 1 {district[0]}", "error full")
         server.ask(f"customer extra {district[0]} 1", "error full")
         for command in [f"pin {long('c0')}", f"unpin {long('c0')}", "territories", "draft all"]:
