@@ -1,11 +1,7 @@
 # Notes
 
 ## Open questions about the spec
-- **What does "one contact" ask of a chain?** It's read as: all of a chain's customers are in one territory. So the districts that a chain ties together move together. The other reading, in which a chain has a contact of its own wherever its shops are, would let a customer's representative differ from its district's.
-- **What if a pinned customer's representative leaves?** The pin wins. The representative can't be retired until a manager has unpinned the customer, so retiring never drops a pin.
-- **How hard should `suggest` look?** It skips some swaps, and doesn't move a scattered chain along with the districts in between (README.md, Balance). Say that Ann has a, b and c in a row, with a and c pinned, and Bo's x borders them both. Swapping b for x isn't suggested, even if it would bring the imbalance to 0. A wider search would be slower on large maps.
-- **Which measure of balance?** The spec states none. Here it's the *imbalance*: the sum of the squared gaps between each territory's workload and the fair share, which is the average rounded down.
-- **Who may do what?** Every manager who has a token may edit the map, lift any pin and confirm their own drafts. A server holds one region.
+None.
 
 ## Rules that must always hold
 1. Every district belongs to exactly one territory, and each confirmed territory is connected.
@@ -20,6 +16,9 @@
 
 ## Other rules
 - Names are case-sensitive.
+- A chain's customers are all in one territory, so the districts that a chain ties together move together.
+- A representative can't be retired while they have a pinned customer.
+- Every manager may edit the map, lift any pin and confirm their own drafts.
 - An edit of the map takes effect at once, even while a draft is open, and every draft sees it.
 - An edit of the map can't give a district or a customer to another representative. A customer who really relocates is removed, and then added again in a later command.
 - Removing a pinned customer is refused, and so is the whole of a load that tries to. A load's lines count in order, so `unpin k` and then `remove customer k` works.

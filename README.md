@@ -97,7 +97,7 @@ Proved of the commands:
 - **The map that's worked on** has just the stored districts and customers, with their stored facts. The check of a plan passes exactly when every territory is connected, every chain has one contact, every pinned customer keeps their representative, everyone who stays has a district and nobody who leaves does.
 - **Pins.** An edit of the map leaves a pinned customer on the map, and pinned, unless it's an `unpin` of that customer. So does a `load` that has no such line.
 - **Totals.** Each territory's workload and revenue, and the imbalance, are worked out as defined. However the map is divided, the territories' revenues add up to the same total.
-- **Drafts.** A move only takes a district from the owner that it names, and only while the district has the confirmed owner and the count of redraws that the move recorded when it was made. So once a redraw has moved the district, the move never applies again. `move`, `hire`, `retire` and `accept` never take a pinned customer from their representative. `undo` can bring back a move from before the pin, and the draft then can't be confirmed.
+- **Drafts.** A move only takes a district from the owner that it names, and only while the district has the confirmed owner and the count of redraws that the move records. The one function that makes moves records them as they are at the time, so once a redraw has moved the district, an earlier move never applies again. `move`, `hire`, `retire` and `accept` never take a pinned customer from their representative. `undo` can bring back a move from before the pin, and the draft then can't be confirmed.
 - **Suggestions.** Accepting the first N gives a draft that passes the check, and has the imbalance and the number of customers that were worked out for row N. Each row's imbalance is lower than the one before. Its customers are within the limit, or no more than the draft had already. This rests on a check, as below.
 - **Handovers.** Each district that changes hands is on exactly one list, the one for its old and new representative, with all of its customers and their facts. Nothing else is on any list, and the lists' revenue adds up to what changes hands.
 - **Confirming** saves just the draft's plan as the map, with just those lists, and the right totals of customers and revenue. Unless the disk fails or memory is short, it succeeds exactly when the plan passes the check, and the map and the draft have the versions that it's given. `accept` only succeeds with the versions that it's given, too.
@@ -114,6 +114,7 @@ Only tested:
 - That a connection passes on the versions from its own last `review` or `suggest`, and that a skipped move is reported.
 - That no answer gives away another manager's draft in some other way, such as by a count. How long an answer takes isn't tested.
 - That a redraw is saved whole or not at all when the server crashes or the disk fails.
+- That a mistyped `load` closes the connection before any later line runs, and that a byte order mark is ignored.
 - All of the parsing and printing, including the review's table and reading back old lists.
 
 The tests play random sessions of two managers against a plain model, on a map that changes under their drafts. They also race managers against each other, and crash the server as it confirms.
