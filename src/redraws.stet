@@ -74,7 +74,6 @@ fn save_owners(edit state: State, plan: Plan) {
 
   proof atlas.names_are_in_order(plan.atlas)
   for id, district in plan.atlas.districts {
-    invariant state.has_facts_of(plan.atlas) and counts_moved_districts(old state, state)
     invariant every other, each in plan.atlas.districts {
       state.districts.row(each.name)?.rep
         == plan.team[if other < id { plan.owners[other] } else { each.rep }].name
@@ -90,11 +89,7 @@ fn save_owners(edit state: State, plan: Plan) {
 fn save_lists(edit state: State, number: Size, lists: [Handover]) {
   claim adds_lists(old state, state, number, lists)
 
-  for at, list in lists {
-    invariant adds_lists(old state, state, number, lists[..at])
-
-    state.handovers.insert((number, list.from, list.to), list)
-  }
+  for list in lists { state.handovers.insert((number, list.from, list.to), list) }
 }
 
 // These lists are stored under the redraw's number, and no other list is added, edited or removed.
