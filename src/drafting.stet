@@ -114,13 +114,13 @@ fn refuse_pins(plan: Plan, step: Step) {
   claim if succeeds {
     every customer in plan.atlas.customers {
       spec district = plan.atlas.districts[customer.district]
-      if customer.is_pinned and step.moves.any(move => move.district == district.name) {
+      if customer.is_pinned and step.moves.any(move => move.name == district.name) {
         plan.owners[customer.district] == district.rep
       }
     }
   }
 
-  moved = Set.of(step.moves.map(move => plan.find_district(move.district)))
+  moved = Set.of(step.moves.map(move => plan.find_district(move.name)))
   var found = List<problems.Problem>()
   for id, customer in plan.atlas.customers {
     if customer.is_pinned and plan.changes_contact(customer) and moved.has(customer.district) {

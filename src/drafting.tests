@@ -117,7 +117,7 @@ fn open_old_draft(home: Name?, owners: [Name]) -> Text {
   var state = State.new()
   map = "district a ann 1\ndistrict b bo 1\ndistrict c cy 1\ndistrict x ann 1 a b c\ncustomer k x 1"
   _ = map_edits.load(edit state, map)
-  old_move = Move { district: "x", from: "ann", to: "bo", home }
+  old_move = Move { name: "x", from: "ann", to: "bo", home }
   state.save_draft(("max", "d"), [Step { moves: [old_move] }])
 
   other: DraftKey = ("sue", "e")

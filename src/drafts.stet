@@ -1,5 +1,6 @@
 // A draft is a list of steps, which are replayed on the confirmed map whenever it's used. So it
 // always has the latest facts, and any number of drafts can be open at once.
+import server/store
 import ./atlas { Atlas, DistrictId, RepId }
 import ./plan { Member, Plan }
 import ./values { Name }
@@ -7,7 +8,9 @@ import ./values { Name }
 // `home` and `times_redrawn` are the district's owner and its count of redraws, on the confirmed
 // map when the move was made. A move that was saved before `home` was recorded never applies. One
 // that was saved before redraws were counted has 0, which is where every district's count began.
-pub data Move { district: Name, from: Name, to: Name, home: Name? = none, times_redrawn: Int = 0 }
+pub data Move { name: Name, from: Name, to: Name, home: Name? = none, times_redrawn: Int = 0 }
+
+pub Move is store.Row { name as "district" }
 
 // What one command did, and so what `undo` takes back.
 pub data Step { moves: List<Move> = [], hired: Name? = none, retired: Name? = none }
@@ -66,9 +69,9 @@ pub fn Replay.apply(edit self, step: Step) {
 
     if resolve(@plan, move) is some((district, to)) {
       @plan.assign(district, to)
-      _ = @skipped.swap_remove(move.district)
+      _ = @skipped.swap_remove(move.name)
     } else {
-      @skipped[move.district] = move
+      @skipped[move.name] = move
     }
   }
 }
@@ -81,7 +84,7 @@ fn resolve(plan: Plan, move: Move) -> (DistrictId, RepId)? {
       == if result is some((district, to)) and district == id { to } else { owner }
   }
 
-  district = try plan.atlas.district_id(move.district)
+  district = try plan.atlas.district_id(move.name)
   to = try plan.rep_id(move.to)
   owner = plan.rep_name(plan.owners[district])
 
@@ -118,7 +121,7 @@ pub fn moves_between(plan: Plan, owners: [RepId]) -> List<Move> {
     from = plan.owners[id]
     if from == to { continue }
     moves.push(Move {
-      district: plan.atlas.districts[id].name,
+      name: plan.atlas.districts[id].name,
       from: plan.team[from].name,
       to: plan.team[to].name,
       home: plan.atlas.rep_of(id),
@@ -141,7 +144,7 @@ pub fn net_moves(plan: Plan, moves: [Move]) -> List<Move> {
   moves_between(plan, replay.plan.owners)
 }
 
-pub fn Move.text(self) -> Text { "{@district} from {@from} to {@to}" }
+pub fn Move.text(self) -> Text { "{@name} from {@from} to {@to}" }
 
 // ## What a replay has to give
 
@@ -169,7 +172,7 @@ pub spec fn moves_lead_to(start: Plan, moves: [Move], end: Plan) -> Bool {
 // has added it again under someone else.
 pub spec fn is_meant_for(move: Move, atlas: Atlas, id: Int) -> Bool {
   atlas.districts.get(id) is some(district)
-    and move.district == district.name
+    and move.name == district.name
     and move.home == atlas.reps[district.rep]
     and move.times_redrawn == district.times_redrawn
 }

@@ -1,16 +1,19 @@
 // Who hands what to whom, if a plan is confirmed.
+import server/store
 import ./atlas { Customer, RepId }
 import ./plan { Plan }
 import ./reply
 import ./values { Cents, Name, money }
 
 // A customer as it was on the day of the redraw.
-pub data Account { name: Name, district: Name, revenue: Cents, chain: Name? }
+pub data ListedCustomer { name: Name, district: Name, revenue: Cents, chain: Name? }
 
 // All that one representative gives to another.
-pub data Handover { from: Name, to: Name, districts: List<Name>, accounts: List<Account> }
+pub data Handover { from: Name, to: Name, districts: List<Name>, customers: List<ListedCustomer> }
 
-pub fn Handover.revenue(self) -> Int { @accounts.sum(account => account.revenue) }
+pub Handover is store.Row { customers as "accounts" }
+
+pub fn Handover.revenue(self) -> Int { @customers.sum(each => each.revenue) }
 
 // **Handovers.** Each district that changes hands is on exactly one list, with all of its
 // customers, and no other district or customer is on any.
@@ -31,10 +34,10 @@ pub spec fn is_list_of(plan: Plan, list: Handover) -> Bool {
     and every id, district in plan.atlas.districts {
       if passes(plan, id, list) { list.districts.has(district.name) }
     }
-    and are_accounts_of(
+    and are_listed_as(
       plan,
       plan.atlas.customers.filter(customer => passes(plan, customer.district, list)),
-      list.accounts,
+      list.customers,
     )
 }
 
@@ -45,12 +48,12 @@ pub spec fn passes(plan: Plan, id: Int, list: Handover) -> Bool {
     and plan.team[plan.owners[id]].name == list.to
 }
 
-spec fn are_accounts_of(plan: Plan, customers: [Customer], accounts: [Account]) -> Bool {
-  accounts.size == customers.size and every at, customer in customers {
-    accounts[at].name == customer.name
-      and plan.atlas.districts.get(customer.district)?.name == accounts[at].district
-      and accounts[at].revenue == customer.revenue
-      and accounts[at].chain == customer.chain
+spec fn are_listed_as(plan: Plan, customers: [Customer], rows: [ListedCustomer]) -> Bool {
+  rows.size == customers.size and every at, customer in customers {
+    rows[at].name == customer.name
+      and plan.atlas.districts.get(customer.district)?.name == rows[at].district
+      and rows[at].revenue == customer.revenue
+      and rows[at].chain == customer.chain
   }
 }
 
@@ -72,7 +75,7 @@ pub fn of(plan: Plan) -> List<Handover> {
       from: plan.team[pair.0].name,
       to: plan.team[pair.1].name,
       districts: districts[pair],
-      accounts: accounts(plan, group),
+      customers: listed(plan, group),
     }
 
     prove every id, district in plan.atlas.districts {
@@ -170,10 +173,10 @@ spec fn pair_of(plan: Plan, customer: Customer) -> (RepId, RepId) {
   (plan.atlas.districts[customer.district].rep, plan.owners[customer.district])
 }
 
-fn accounts(plan: Plan, customers: [Customer]) -> List<Account> {
-  claim are_accounts_of(plan, customers, result)
+fn listed(plan: Plan, customers: [Customer]) -> List<ListedCustomer> {
+  claim are_listed_as(plan, customers, result)
 
-  customers.map(customer => Account {
+  customers.map(customer => ListedCustomer {
     name: customer.name,
     district: plan.atlas.districts[customer.district].name,
     revenue: customer.revenue,
@@ -207,14 +210,14 @@ pub fn total_revenue(plan: Plan, lists: [Handover]) -> Int {
 pub fn describe(handovers: [Handover]) -> List<Text> {
   var lines = List<Text>()
   for handover in handovers {
-    count = handover.accounts.size.with_noun("customer")
+    count = handover.customers.size.with_noun("customer")
     lines.push("{handover.from} to {handover.to}: {count}, revenue {money(handover.revenue())}")
     lines.push("  districts: {handover.districts.join(" ")}")
-    rows: List<List<Text>> = handover.accounts.map(account => [
-      account.name,
-      account.district,
-      money(account.revenue),
-      account.chain else values.no_chain,
+    rows: List<List<Text>> = handover.customers.map(customer => [
+      customer.name,
+      customer.district,
+      money(customer.revenue),
+      customer.chain else values.no_chain,
     ])
     for line in reply.tabulate("customer district >revenue chain", rows) { lines.push("  {line}") }
   }
@@ -227,12 +230,11 @@ pub fn describe(handovers: [Handover]) -> List<Text> {
 // No revenue is lost from the lists, or counted twice.
 proof fn lists_add_up(plan: Plan, lists: [Handover]) {
   require are_lists_of(plan, lists)
-  claim lists.sum(list => list.accounts.sum(account => account.revenue))
-    == revenue_changing_in(plan)
+  claim lists.sum(list => list.customers.sum(each => each.revenue)) == revenue_changing_in(plan)
 
   customers = plan.atlas.customers
   prove every list in lists {
-    list.accounts.sum(account => account.revenue)
+    list.customers.sum(each => each.revenue)
       == customers.sum(customer => share(plan, list, customer))
   } by {
     list_adds_up(plan, list)
@@ -242,7 +244,7 @@ proof fn lists_add_up(plan: Plan, lists: [Handover]) {
     lists,
     customers,
     (list, customer) => share(plan, list, customer),
-    list => list.accounts.sum(account => account.revenue),
+    list => list.customers.sum(each => each.revenue),
     customer => if changes_hands(plan, customer) { customer.revenue } else { 0 },
   )
 }
@@ -253,12 +255,11 @@ spec fn share(plan: Plan, list: Handover, customer: Customer) -> Int {
 
 proof fn list_adds_up(plan: Plan, list: Handover) {
   require is_list_of(plan, list)
-  claim list.accounts.sum(account => account.revenue)
+  claim list.customers.sum(each => each.revenue)
     == plan.atlas.customers.sum(customer => share(plan, list, customer))
 
   group = plan.atlas.customers.filter(customer => passes(plan, customer.district, list))
   prove every n in 0..=group.size {
-    list.accounts[..n].sum(account => account.revenue)
-      == group[..n].sum(customer => customer.revenue)
+    list.customers[..n].sum(each => each.revenue) == group[..n].sum(customer => customer.revenue)
   }
 }

@@ -74,7 +74,7 @@ fn by_pair(lists: [Handover]) -> List<Text> {
     list.from,
     list.to,
     "{list.districts.size}",
-    "{list.accounts.size}",
+    "{list.customers.size}",
     money(list.revenue()),
   ]))
 }

@@ -3,7 +3,7 @@ import ./map_edits
 import ./reply
 
 const redraw = Redraw { manager: "max", draft: "d", at: Moment.epoch(), customers: 0, revenue: 0 }
-const handover = Handover { from: "bo", to: "ann", districts: ["c"], accounts: [] }
+const handover = Handover { from: "bo", to: "ann", districts: ["c"], customers: [] }
 
 // Whether the rules allow this edit of a row of four districts, a to d. Ann has the first three.
 fn is_allowed(is_redraw: Bool, make_edit: fn(edit State) fails reply.Refusal) -> Bool {
