@@ -4,6 +4,7 @@ import ./values { Cents, Name, Workload }
 
 pub type DistrictId = Size  // a position in Atlas.districts
 pub type CustomerId = Size  // a position in Atlas.customers
+pub type AccountId = Size   // a position in Atlas.accounts
 pub type RepId = Size       // a position in Atlas.reps, or in a Plan's team
 
 pub data District {
@@ -14,6 +15,9 @@ pub data District {
   times_redrawn: Int,  // how many redraws have moved it
 }
 
+// A key account: a chain whose contact, `rep`, looks after all of its customers wherever they are.
+pub data Account { name: Name, rep: RepId, workload: Workload }
+
 pub data Customer {
   name: Name,
   district: DistrictId,
@@ -23,13 +27,21 @@ pub data Customer {
 }
 
 // Each list is in order of name.
-pub data Atlas { reps: List<Name>, districts: List<District>, customers: List<Customer> }
+pub data Atlas {
+  reps: List<Name>,
+  districts: List<District>,
+  accounts: List<Account>,
+  customers: List<Customer>,
+}
   where districts.size <= values.max_districts,
+    accounts.size <= values.max_accounts,
     customers.size <= values.max_customers,
     every id in 1..reps.size { reps[id - 1] < reps[id] },
     every id in 1..districts.size { districts[id - 1].name < districts[id].name },
+    every id in 1..accounts.size { accounts[id - 1].name < accounts[id].name },
     every customer in customers { customer.district < districts.size },
     every district in districts { district.rep < reps.size },
+    every account in accounts { account.rep < reps.size },
     every id, district in districts {
       every neighbor in district.neighbors {
         neighbor < districts.size and districts[neighbor].neighbors.has(id)
@@ -72,5 +84,9 @@ pub proof fn names_are_in_order(atlas: Atlas) {
 
   claim every b in 0..atlas.districts.size {
     every a in 0..b { atlas.districts[a].name < atlas.districts[b].name }
+  }
+
+  claim every b in 0..atlas.accounts.size {
+    every a in 0..b { atlas.accounts[a].name < atlas.accounts[b].name }
   }
 }

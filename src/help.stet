@@ -6,11 +6,13 @@ const commands = """
     district NAME REP WORKLOAD [NEIGHBOR...]  add a district, or change its workload
     border A B                                make two districts neighbors
     customer NAME DISTRICT REVENUE [CHAIN]    add a customer, or replace its facts
+    account CHAIN REP WORKLOAD                make a chain a key account, or change its workload
     pin CUSTOMER                              keep a customer with its representative
     unpin CUSTOMER                            lift that pin
     remove district NAME                      remove a district that has no customers
     remove border A B                         remove a border
     remove customer NAME                      remove a customer
+    remove account CHAIN                      make a key account an ordinary chain again
     load                                      make such edits together, up to a line "end"
   Looking, at the open draft or else at the map
     territories                               workloads, revenue and the imbalance

@@ -2,7 +2,7 @@ import ./protocol
 
 test "a command with the wrong words is shown its usage" {
   expect protocol.parse(["pin"]) fails Refusal { summary: "that isn't how pin is written", .. }
-  expect usage("remove").lines.size == 3
+  expect usage("remove").lines.size == 4
   expect usage("Drafts").summary == "that isn't a command; try help"
 }
 

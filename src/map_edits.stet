@@ -3,7 +3,9 @@
 import ./problems
 import ./protocol { MapEdit }
 import ./reply { Reply, ok, refusal }
-import ./state { CustomerRow, DistrictRow, State, is_same_change, keeps_pin, stores_sound_plan }
+import ./state {
+  AccountRow, CustomerRow, DistrictRow, State, is_same_change, keeps_pin, stores_sound_plan,
+}
 import ./values { Name, Workload }
 
 pub fn run_one(edit state: State, map_edit: MapEdit) -> Reply {
@@ -81,6 +83,14 @@ fn apply(edit state: State, map_edit: MapEdit) {
 
       state.customers.remove(name)
     }
+    :put_account(chain, rep, workload) => put_account(edit state, chain, rep, workload)
+    :remove_account(chain) => {
+      if not state.accounts.has(chain) {
+        fail refusal(:missing, "there's no account called {chain}")
+      }
+
+      state.accounts.remove(chain)
+    }
     :set_pin(name, is_pinned) =>
       state.customers.put(name, CustomerRow { ..state.customer(name), is_pinned })
   }
@@ -157,4 +167,20 @@ fn put_customer(edit state: State, name: Name, take customer: CustomerRow) {
   }
 
   state.customers.put(name, customer)
+}
+
+fn put_account(edit state: State, chain: Name, rep: Name, workload: Workload) {
+  if state.districts.count_by(it => it.rep, rep) == 0 {
+    fail refusal(:missing, "there's no territory called {rep}")
+  }
+
+  if state.accounts.get(chain) is some(known) {
+    if known.rep != rep {
+      fail refusal(:conflict, "{chain} belongs to {known.rep}, and only a draft can assign it")
+    }
+  } else if state.accounts.size() >= values.max_accounts {
+    fail refusal(:full, "a map has at most {values.max_accounts} accounts")
+  }
+
+  state.accounts.put(chain, AccountRow { rep, workload })
 }

@@ -183,3 +183,48 @@ test "a bad edit of a customer is told why" {
     run_all("max", ["customer kiosk b 10000000000", "remove customer shop", "remove district a"])
   })
 }
+
+test "a key account's workload counts in its contact's, the fair share and the imbalance" {
+  with_small_map(() => {
+    run_all("max", ["account deli bo 100000", "account deli bo 7"])
+    expect ask("max", "territories") == """
+        territory  districts  revenue  workload  gap
+        ann                2   100.00        15   +1
+        bo                 1     0.00        17   +3
+        cy                 1     0.00        10   -4
+      ok 3 territories, fair share 14, imbalance 26
+      """
+    run_all("max", ["remove account deli"])
+    expect ask("max", "territories").ends_with("fair share 11, imbalance 18")
+  })
+}
+
+test "a bad edit of a key account is told why" {
+  with_small_map(() => {
+    run_all("max", ["account deli bo 1"])
+    for (command, answer) in [
+      ("account deli cy 1", "conflict: deli belongs to bo, and only a draft can assign it"),
+      ("account mart zed 1", "missing: there's no territory called zed"),
+      ("remove account mart", "missing: there's no account called mart"),
+      ("account mart bo 100001", "syntax: a workload is a whole number from 0 to 100000"),
+      ("account - bo 1", "syntax: - stands for no chain, so it can't be an account"),
+    ] {
+      expect ask("max", command) == "error {answer}"
+    }
+
+    expect ask("max", "load\nremove account deli\naccount deli cy 1\nend")
+      .starts_with("error conflict")
+    expect ask("max", "load\naccount mart dee 1\ndistrict d dee 1\nend")
+      .starts_with("error missing")
+  })
+}
+
+test "a key account's contact can't lose their last district" {
+  with_small_map(() => {
+    run_all("max", ["account deli bo 1"])
+    expect ask("max", "remove district b")
+      == "  problem: bo has no districts, and needs one or has to retire\n{unchanged}"
+    run_all("max", ["load\nremove district b\ndistrict y bo 1\nend"])
+    run_all("max", ["load\nremove district y\nremove account deli\nend"])
+  })
+}

@@ -2,7 +2,9 @@
 part of state
 
 pub spec fn State.is_sound(self) -> Bool {
-  territories_are_connected(@districts) and customers_have_contacts(@districts, @customers)
+  territories_are_connected(@districts)
+    and contacts_are_on_the_map(@districts, @accounts)
+    and customers_have_contacts(@districts, @customers)
 }
 
 pub proof fn new_state_is_sound() { claim State {}.is_sound() }
@@ -32,6 +34,17 @@ spec fn is_tour(table: Districts, stops: [Name], from: Name, to: Name) -> Bool {
   }
 }
 
+// Each key account's contact has a district.
+spec fn contacts_are_on_the_map(districts: Districts, accounts: Accounts) -> Bool {
+  every name: Name {
+    if accounts.row(name) is some(account) { has_district(districts, account.rep) }
+  }
+}
+
+spec fn has_district(districts: Districts, rep: Name) -> Bool {
+  any name: Name { districts.row(name)?.rep == rep }
+}
+
 // Each customer is in a district, and the customers of a chain all have the same representative.
 spec fn customers_have_contacts(districts: Districts, customers: Customers) -> Bool {
   every (_, a) in customers.entries() {
@@ -46,6 +59,13 @@ spec fn keeps_contact(before: State, after: State, name: Name) -> Bool {
   was = before.customers.row(name) else return true
   now = after.customers.row(name) else return true
   before.districts.row(was.district)?.rep == after.districts.row(now.district)?.rep
+}
+
+// The same of a key account.
+spec fn keeps_account(before: State, after: State, name: Name) -> Bool {
+  was = before.accounts.row(name) else return true
+  now = after.accounts.row(name) else return true
+  was.rep == now.rep
 }
 
 pub spec fn pinned_keep_contacts(before: State, after: State) -> Bool {
@@ -71,6 +91,7 @@ pub spec fn counts_moved_districts(before: State, after: State) -> Bool {
 spec fn same_map(before: State, after: State) -> Bool {
   every name: Name {
     after.districts.row(name) == before.districts.row(name)
+      and after.accounts.row(name) == before.accounts.row(name)
       and after.customers.row(name) == before.customers.row(name)
   }
 }
@@ -80,6 +101,7 @@ spec fn same_map(before: State, after: State) -> Bool {
 // `before` is the State as the change began, which is what `all_changes` compares with.
 spec fn is_one_change(before: State, after: State) -> Bool {
   identical(before.districts.origin(), before.districts.contents())
+    and identical(before.accounts.origin(), before.accounts.contents())
     and identical(before.customers.origin(), before.customers.contents())
     and is_same_change(before, after)
 }
@@ -87,6 +109,7 @@ spec fn is_one_change(before: State, after: State) -> Bool {
 // The map's tables have only been edited, and not replaced.
 pub spec fn is_same_change(before: State, after: State) -> Bool {
   after.districts.has_same_origin(before.districts)
+    and after.accounts.has_same_origin(before.accounts)
     and after.customers.has_same_origin(before.customers)
     and after.redraw_counts.has_same_origin(before.redraw_counts)
 }

@@ -9,11 +9,16 @@ pub data Member { name: Name, is_leaving: Bool = false }
 pub type Plan {
   pub readonly atlas: Frozen<Atlas>,
   pub readonly team: List<Member>,
-  pub readonly owners: List<RepId>,  // each district's representative
+  pub readonly owners: List<RepId>,    // each district's representative
+  pub readonly contacts: List<RepId>,  // each key account's
 }
   // **One territory.** Every district belongs to exactly one member of the team.
   claim @owners.size == @atlas.districts.size
   claim every owner in @owners { owner < @team.size }
+
+  // So does every key account.
+  claim @contacts.size == @atlas.accounts.size
+  claim every contact in @contacts { contact < @team.size }
 
   // The team begins with the confirmed representatives, and no name is on it twice.
   claim @atlas.reps.size <= @team.size
@@ -26,10 +31,12 @@ pub type Plan {
 pub fn Plan.new(take atlas: Frozen<Atlas>) -> Plan {
   claim identical(result.atlas, old atlas)
   claim every id, district in result.atlas.districts { result.owners[id] == district.rep }
+  claim every id, account in result.atlas.accounts { result.contacts[id] == account.rep }
 
   team = atlas.reps.map(name => Member { name })
   owners = atlas.districts.map(district => district.rep)
-  Plan { atlas, team, owners }
+  contacts = atlas.accounts.map(account => account.rep)
+  Plan { atlas, team, owners, contacts }
 }
 
 pub fn Plan.confirmed(self) -> Plan { Plan(@atlas) }

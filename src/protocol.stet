@@ -37,6 +37,8 @@ pub type MapEdit =
   | remove_border(a: Name, b: Name)
   | put_customer(name: Name, district: Name, revenue: Cents, chain: Name?)
   | remove_customer(name: Name)
+  | put_account(chain: Name, rep: Name, workload: Workload)
+  | remove_account(chain: Name)
   | set_pin(customer: Name, is_pinned: Bool)
 
 // A blank line or a comment gets no answer.
@@ -100,6 +102,9 @@ pub fn parse_edit(words: [Str]) -> MapEdit? {
       parse_chain(chain),
     )
     ["remove", "customer", name] => :remove_customer(parse_name(name))
+    ["account", chain, rep, workload] =>
+      :put_account(parse_account(chain), parse_name(rep), parse_workload(workload))
+    ["remove", "account", chain] => :remove_account(parse_name(chain))
     ["pin", customer] => :set_pin(parse_name(customer), true)
     ["unpin", customer] => :set_pin(parse_name(customer), false)
     else => none
@@ -113,6 +118,11 @@ fn parse_name(word: Str) -> Name {
 
 fn parse_chain(word: Str) -> Name? {
   if word == values.no_chain { none } else { parse_name(word) }
+}
+
+fn parse_account(word: Str) -> Name {
+  parse_chain(word)
+    else fail refusal(:syntax, "{word} stands for no chain, so it can't be an account")
 }
 
 fn parse_number(word: Str) -> Int {

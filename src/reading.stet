@@ -1,16 +1,21 @@
 // Reads the stored map into an Atlas, and says what it means for the two to agree.
 part of state
 
-// The atlas has each stored district and customer, and no others, with the same facts.
+// The atlas has each stored district, key account and customer, and no others, with the same facts.
 pub spec fn State.has_facts_of(self, atlas: Atlas) -> Bool {
-  same_districts(@districts, atlas) and lists_customers(@customers, atlas)
+  same_districts(@districts, atlas)
+    and lists_accounts(@accounts, atlas.accounts)
+    and lists_customers(@customers, atlas)
 }
 
-// Each district is stored under the representative that the plan gives it to.
+// Each district and key account is stored under the representative that the plan gives it to.
 pub spec fn State.has_owners_of(self, plan: Plan) -> Bool {
   every id, district in plan.atlas.districts {
     @districts.row(district.name) is some(row) and row.rep == plan.team[plan.owners[id]].name
   }
+    and every id, account in plan.atlas.accounts {
+      @accounts.row(account.name) is some(row) and row.rep == plan.team[plan.contacts[id]].name
+    }
 }
 
 spec fn same_districts(table: Districts, atlas: Atlas) -> Bool {
@@ -28,6 +33,12 @@ spec fn is_district(row: DistrictRow, district: District, districts: [District])
   }
 }
 
+spec fn lists_accounts(table: Accounts, accounts: [Account]) -> Bool {
+  every name: Name {
+    table.row(name) is none or any account in accounts { account.name == name }
+  } and every account in accounts { table.row(account.name)?.workload == account.workload }
+}
+
 spec fn lists_customers(table: Customers, atlas: Atlas) -> Bool {
   atlas.customers.size == table.entries().size and every id, (name, row) in table.entries() {
     spec customer = atlas.customers[id]
@@ -39,15 +50,28 @@ spec fn lists_customers(table: Customers, atlas: Atlas) -> Bool {
   }
 }
 
-fn read_atlas(district_table: Districts, customer_table: Customers, counts: RedrawCounts) -> Atlas {
+fn read_atlas(
+  district_table: Districts,
+  account_table: Accounts,
+  customer_table: Customers,
+  counts: RedrawCounts,
+) -> Atlas {
   claim same_districts(district_table, result)
+  claim lists_accounts(account_table, result.accounts)
+  claim every account in result.accounts {
+    account_table.row(account.name)?.rep == result.reps[account.rep]
+  }
+
   claim lists_customers(customer_table, result)
   claim every district in result.districts {
     district_table.row(district.name)?.rep == result.reps[district.rep]
       and district.times_redrawn == (counts.row(district.name) else 0)
   }
 
-  reps = Set.of(district_table.all().map(row => row.value().rep)).keys().sorted()
+  // An edit may have taken a contact's last district, and the check of the plan then refuses it.
+  var rep_names = Set.of(district_table.all().map(row => row.value().rep))
+  rep_names.extend(account_table.all().map(row => row.value().rep))
+  reps = rep_names.keys().sorted()
   names = district_table.all().keys()
   (rep_ids, district_ids) = (positions(reps), positions(names))
   var districts = List<District>()
@@ -74,8 +98,9 @@ fn read_atlas(district_table: Districts, customer_table: Customers, counts: Redr
     })
   }
 
+  accounts = read_accounts(account_table, rep_ids)
   customers = read_customers(customer_table, district_ids)
-  Atlas { reps, districts, customers }
+  Atlas { reps, districts, accounts, customers }
 }
 
 spec fn lists_neighbors(ids: [DistrictId], row: DistrictRow, names: [Name]) -> Bool {
@@ -95,6 +120,17 @@ fn neighbor_ids(
   claim lists_neighbors(result, row, names)
 
   row.neighbors.map(name => ids[name]).sorted()
+}
+
+fn read_accounts(table: Accounts, rep_ids: Map<Text, Size>) -> List<Account> {
+  claim lists_accounts(table, result)
+  claim every account in result {
+    table.row(account.name) is some(row) and rep_ids.get(row.rep) == account.rep
+  }
+
+  table.all()
+    .to_list()
+    .map(((name, row)) => Account { name, rep: rep_ids[row.rep], workload: row.workload })
 }
 
 fn read_customers(table: Customers, district_ids: Map<Text, Size>) -> List<Customer> {

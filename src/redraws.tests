@@ -53,6 +53,7 @@ test "any change to the map or the draft calls for a new review" {
       "customer garage bridge 1",
       "district beach cy 6",
       "pin garage",
+      "account deli cy 0",
       "draft d;move lakes to ann;review",
       "draft d;discard;draft d;move lakes to ann",
       "draft e;move lakes to ann;review;confirm",

@@ -3,7 +3,7 @@ part map_rules, reading
 
 import server/saved_state
 import server/store
-import ./atlas { Atlas, Customer, District, DistrictId }
+import ./atlas { Account, Atlas, Customer, District, DistrictId }
 import ./drafts { Draft, Replay, Step }
 import ./handovers { Handover }
 import ./plan { Plan }
@@ -15,6 +15,15 @@ import ./values { Cents, Name, Workload }
 // A territory is the districts of one representative, and is known by that person's name. So a
 // district can't be in two territories, or in none.
 pub data DistrictRow { rep: Name, workload: Workload, neighbors: List<Name> = [] }
+
+pub data DistrictIndexes { rep: store.Index<Name> }
+
+pub DistrictIndexes is store.Indexes<Name, DistrictRow> {
+  fn add_keys(edit self, _name: Name, district: DistrictRow) { @rep.add(district.rep) }
+}
+
+// A key account, which is known by its chain's name. `rep` is its contact.
+pub data AccountRow { rep: Name, workload: Workload }
 
 pub data CustomerRow { district: Name, revenue: Cents, chain: Name?, is_pinned: Bool }
 
@@ -29,7 +38,8 @@ pub type DraftKey = (Text, Name)  // the manager, and the draft's name
 // A confirmed draft, with the customers and the cents that changed hands.
 pub data Redraw { manager: Text, draft: Name, at: Moment, customers: Int, revenue: Int }
 
-pub type Districts = store.Table<Name, DistrictRow>
+pub type Districts = store.Table<Name, DistrictRow, store.InMemory, DistrictIndexes>
+pub type Accounts = store.Table<Name, AccountRow>
 pub type Customers = store.Table<Name, CustomerRow, store.InMemory, CustomerIndexes>
 
 // How many redraws have moved each district. A count stays when its district is removed, so that
@@ -38,6 +48,7 @@ pub type RedrawCounts = store.Table<Name, Int>
 
 pub type State {
   pub districts: Districts = store.Table(),
+  pub accounts: Accounts = store.Table(),
   pub customers: Customers = store.Table(),
   drafts: store.Table<DraftKey, Draft> = store.Table(),
   pub redraws: store.Table<Int, Redraw> = store.Table(),  // numbered from 1
@@ -100,7 +111,9 @@ pub State is saved_state.Stored {
       proved require if before.is_sound() { after.is_sound() }
       proved require if before.is_sound() and stays_put { pinned_keep_contacts(before, after) }
       proved require if before.is_sound() and stays_put and not is_redraw {
-        every name: Name { keeps_contact(before, after, name) }
+        every name: Name {
+          keeps_contact(before, after, name) and keeps_account(before, after, name)
+        }
       }
     }
   }
@@ -139,7 +152,11 @@ fn changes_map(before: State, after: State) -> Bool {
   claim if not result and is_one_change(before, after) { same_map(before, after) }
 
   same_districts = after.districts.all_changes(before.districts, (_, _, _) => false)
-  not (same_districts and same_customers(before, after))
+  not (same_districts and same_accounts(before, after) and same_customers(before, after))
+}
+
+fn same_accounts(before: State, after: State) -> Bool {
+  after.accounts.all_changes(before.accounts, (_, _, _) => false)
 }
 
 fn same_customers(before: State, after: State) -> Bool {
@@ -157,10 +174,17 @@ fn keeps_pins(before: State, after: State) -> Bool {
 
 fn nothing_changes_hands(before: State, after: State) -> Bool {
   claim if result and is_one_change(before, after) and before.is_sound() and after.is_sound() {
-    every name: Name { keeps_contact(before, after, name) }
+    every name: Name {
+      keeps_contact(before, after, name) and keeps_account(before, after, name)
+    }
   }
 
   same_owners = after.districts.all_changes(before.districts, (_, was, now) => match (was, now) {
+    (some(first), some(second)) => first.rep == second.rep
+    else => true
+  })
+
+  same_holders = after.accounts.all_changes(before.accounts, (_, was, now) => match (was, now) {
     (some(first), some(second)) => first.rep == second.rep
     else => true
   })
@@ -171,7 +195,7 @@ fn nothing_changes_hands(before: State, after: State) -> Bool {
     else => true
   })
 
-  same_owners and same_contacts
+  same_owners and same_holders and same_contacts
 }
 
 // ## The map
@@ -195,11 +219,12 @@ pub fn State.times_redrawn(self, district: Name) -> Int { @redraw_counts.get(dis
 pub fn State.plan(self) -> Plan {
   claim @has_facts_of(result.atlas) and @has_owners_of(result)
   claim every id, district in result.atlas.districts { result.owners[id] == district.rep }
+  claim every id, account in result.atlas.accounts { result.contacts[id] == account.rep }
   claim every district in result.atlas.districts {
     district.times_redrawn == @times_redrawn(district.name)
   }
 
-  Plan(Frozen.of(read_atlas(@districts, @customers, @redraw_counts)))
+  Plan(Frozen.of(read_atlas(@districts, @accounts, @customers, @redraw_counts)))
 }
 
 // ## Drafts

@@ -3,7 +3,9 @@ import ./plan { Plan }
 
 pub spec fn workload_of(plan: Plan, rep: Int) -> Int {
   range_list(0, plan.owners.size)
-    .sum(id => if plan.owners[id] == rep { plan.atlas.districts[id].workload } else { 0 })
+      .sum(id => if plan.owners[id] == rep { plan.atlas.districts[id].workload } else { 0 })
+    + range_list(0, plan.contacts.size)
+      .sum(id => if plan.contacts[id] == rep { plan.atlas.accounts[id].workload } else { 0 })
 }
 
 pub spec fn revenue_of(plan: Plan, rep: Int) -> Int {
@@ -31,7 +33,10 @@ spec fn fair_share_of(plan: Plan) -> Int {
   if staying == 0 {
     0
   } else {
-    plan.atlas.districts.sum(district => district.workload) / staying
+    (
+      plan.atlas.districts.sum(district => district.workload)
+        + plan.atlas.accounts.sum(account => account.workload)
+    ) / staying
   }
 }
 
@@ -41,13 +46,14 @@ pub spec fn changing_in(plan: Plan) -> Int {
   )
 }
 
-// The workload of each member of the team.
+// The workload of each member of the team: their districts', and their key accounts'.
 pub fn workloads(plan: Plan) -> List<Int> {
   claim result.size == plan.team.size
   claim every rep, workload in result { workload == workload_of(plan, rep) }
 
   var totals = List.filled(plan.team.size, 0)
   for id, owner in plan.owners { totals[owner] += plan.atlas.districts[id].workload }
+  for id, contact in plan.contacts { totals[contact] += plan.atlas.accounts[id].workload }
 
   totals
 }
@@ -71,7 +77,8 @@ pub fn fair_share(plan: Plan) -> Int {
   claim result == fair_share_of(plan)
 
   if plan.headcount() == 0 { return 0 }
-  plan.atlas.districts.sum(district => district.workload) / plan.headcount()
+  in_districts = plan.atlas.districts.sum(district => district.workload)
+  (in_districts + plan.atlas.accounts.sum(account => account.workload)) / plan.headcount()
 }
 
 pub fn imbalance(plan: Plan) -> Int {

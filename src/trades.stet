@@ -52,6 +52,8 @@ pub fn after_best_trade(plan: Plan, survey: Survey, max_cost: Int) -> Plan? {
 
   offers = offers_of(plan, survey)
   workloads = totals.workloads(plan)
+  var sizes = List.filled(plan.team.size, 0)  // in districts
+  for owner in plan.owners { sizes[owner] += 1 }
   var search = Search {
     trial: plan,
     survey,
@@ -62,6 +64,9 @@ pub fn after_best_trade(plan: Plan, survey: Survey, max_cost: Int) -> Plan? {
 
   for at, offer in offers {
     gain = gain_of(workloads[offer.from] - workloads[offer.to], offer.workload)
+
+    // Someone whose work is mostly key accounts may be busiest, and still needs a district.
+    if survey.blocks[offer.block].districts.size == sizes[offer.from] { continue }
     if search.would_lead(gain, offer.cost) and search.can_go_alone(at) {
       search.best = Trade { offers: [at], gain, cost: offer.cost }
     }

@@ -55,3 +55,10 @@ test "a pinned district stays, a chain moves whole, and a territory isn't cut in
     == ["b to bo", "c to bo"]
   expect best_moves(plan_of(row + "district x bo 0 b")) == []
 }
+
+test "a key account's workload is weighed, but its contact is never left without a district" {
+  map = "district a ann 2\ndistrict x bo 1 a\naccount mart ann 50\n"
+  expect best_moves(plan_of(map + "district b ann 0 a x")) == ["a to bo"]
+  expect best_moves(plan_of(map)) == ["a to bo", "x to ann"]
+  expect best_moves(plan_of(map + "district x bo 2")) == []
+}

@@ -7,6 +7,7 @@ pub const max_districts = 10_000
 pub const max_neighbors = 50
 pub const max_reps = 1_000
 pub const max_customers = 100_000
+pub const max_accounts = 10_000
 pub const max_cents = 1_000_000_000_000
 
 // One word, which is safe to show on another manager's terminal.
