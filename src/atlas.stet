@@ -23,6 +23,7 @@ pub data Customer {
   district: DistrictId,
   revenue: Cents,
   chain: Name?,
+  account: AccountId?,  // if its chain is a key account
   is_pinned: Bool,
 }
 
@@ -40,6 +41,9 @@ pub data Atlas {
     every id in 1..districts.size { districts[id - 1].name < districts[id].name },
     every id in 1..accounts.size { accounts[id - 1].name < accounts[id].name },
     every customer in customers { customer.district < districts.size },
+    every customer in customers {
+      if customer.account is some(id) { id < accounts.size }
+    },
     every district in districts { district.rep < reps.size },
     every account in accounts { account.rep < reps.size },
     every id, district in districts {
@@ -58,17 +62,22 @@ pub fn Atlas.district_id(self, name: Str) -> DistrictId? {
 
 pub fn Atlas.rep_of(self, district: DistrictId) -> read Name { @reps[@districts[district].rep] }
 
+// The customers who go with each district, which a key account's don't.
 pub fn Atlas.customers_by_district(self) -> List<List<CustomerId>> {
   var lists = List.filled(@districts.size, List<CustomerId>())
-  for id, customer in @customers { lists[customer.district].push(id) }
+  for id, customer in @customers {
+    if customer.account is none { lists[customer.district].push(id) }
+  }
+
   lists
 }
 
-// A block is a set of districts that chains tie together, which have to share a territory. Returns
-// each district's block, which is known by one of its districts.
+// A block is a set of districts that ordinary chains tie together, which have to share a
+// territory. Returns each district's block, which is known by one of its districts.
 pub fn Atlas.blocks(self) -> List<DistrictId> {
   var ties = UnionFind.new(), first_districts = Map<Text, DistrictId>()
   for customer in @customers {
+    if customer.account is not none { continue }
     chain = customer.chain else continue
     _ = ties.union(first_districts.get_or_insert(chain, customer.district), customer.district)
   }

@@ -58,3 +58,34 @@ pub fn run_all(connection: Str, commands: [Str]) {
 pub fn sign_in(connection: Str, manager: Str) {
   expect ask(connection, "login token-for-{manager}-0123") == "ok signed in as {manager}"
 }
+
+// Five districts in a ring, and a key account that has a shop in each of the three territories.
+pub const ring: List<Str> = [
+  "district a ann 10",
+  "district b ann 10 a",
+  "district c bo 10 b",
+  "district d cy 10 c",
+  "district e cy 12 d a",
+  "account mart bo 4",
+  "customer m1 a 100 mart",
+  "customer m2 c 50 mart",
+  "customer m3 d 300 mart",
+  "customer p b 20",
+  "customer q d 7",
+  "customer r c 3",
+]
+
+// Loads that map. Max and Sue are both signed in.
+pub fn with_ring(scenario: fn()) {
+  with_server(() => {
+    sign_in("sue", "sue")
+    expect ask("max", load_of(ring)) == "ok loaded 12 edits"
+    scenario()
+  })
+}
+
+pub fn load_of(lines: [Str]) -> Text { "load\n{lines.join("\n")}\nend" }
+
+pub fn contact_of(customer: Str) -> Text {
+  ask("max", "show customer {customer}").lines()[1].words().list()[2]
+}

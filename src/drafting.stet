@@ -74,9 +74,9 @@ pub fn accept(edit state: State, key: DraftKey, seen: Stamp, moves: [Move]) -> R
 // back to their confirmed representative.
 spec fn takes_no_pinned(before: Plan, after: Plan) -> Bool {
   identical(after.atlas, before.atlas) and every customer in before.atlas.customers {
-    spec id = customer.district
+    spec rep = after.rep_after(customer)
     if customer.is_pinned {
-      after.owners[id] == before.owners[id] or after.owners[id] == before.atlas.districts[id].rep
+      rep == before.rep_after(customer) or rep == before.rep_before(customer)
     }
   }
 }
@@ -114,7 +114,9 @@ fn refuse_pins(plan: Plan, step: Step) {
   claim if succeeds {
     every customer in plan.atlas.customers {
       spec district = plan.atlas.districts[customer.district]
-      if customer.is_pinned and step.moves.any(move => move.name == district.name) {
+      if customer.is_pinned
+          and customer.account is none
+          and step.moves.any(move => move.name == district.name) {
         plan.owners[customer.district] == district.rep
       }
     }
@@ -123,7 +125,8 @@ fn refuse_pins(plan: Plan, step: Step) {
   moved = Set.of(step.moves.map(move => plan.find_district(move.name)))
   var found = List<problems.Problem>()
   for id, customer in plan.atlas.customers {
-    if customer.is_pinned and plan.changes_contact(customer) and moved.has(customer.district) {
+    is_moved = customer.account is none and moved.has(customer.district)
+    if customer.is_pinned and plan.changes_contact(customer) and is_moved {
       found.push(:pinned_customer_moved(id))
     }
   }

@@ -1,5 +1,5 @@
 import server/scenarios { power_loss, start }
-import ./console { ask, run_all, sign_in, with_region }
+import ./console { ask, contact_of, run_all, sign_in, with_region, with_ring }
 import ./map_edits
 import ./redraws
 
@@ -141,4 +141,19 @@ test "a move that was saved with just its district's confirmed owner lasts until
 test "a move that was saved without its district's confirmed owner is skipped" {
   expect open_old_draft(none, []) == "{skipped_x}{opened} 0\n"
   expect open_old_draft(none, ["bo"]) == "{opened} 0\n"
+}
+
+test "a key account's customer stays with its contact, so its pin leaves its district free" {
+  with_ring(() => {
+    run_all("max", ["pin m1", "draft d"])
+    expect ask("max", "move a to cy")
+      == "  moved: a from ann to cy\nok moved 1 district; imbalance 276, customers changing 0"
+    run_all("max", ["review"])
+    expect ask("max", "confirm") == """
+        ann to cy: 0 customers, revenue 0.00
+          districts: a
+      ok confirmed as redraw 1, with 1 handover list
+      """
+    expect contact_of("m1") == "bo"
+  })
 }

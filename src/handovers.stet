@@ -15,13 +15,16 @@ pub Handover is store.Row { customers as "accounts" }
 
 pub fn Handover.revenue(self) -> Int { @customers.sum(each => each.revenue) }
 
-// **Handovers.** Each district that changes hands is on exactly one list, with all of its
-// customers, and no other district or customer is on any.
+// **Handovers.** Each district that changes hands is on exactly one list, and so is each
+// customer who changes representative. No other district or customer is on any.
 pub spec fn are_lists_of(plan: Plan, lists: [Handover]) -> Bool {
   lists.all_distinct(list => (list.from, list.to))
     and every list in lists { is_list_of(plan, list) }
     and every id, district in plan.atlas.districts {
       plan.owners[id] == district.rep or any list in lists { passes(plan, id, list) }
+    }
+    and every customer in plan.atlas.customers {
+      not changes_hands(plan, customer) or any list in lists { is_passed(plan, customer, list) }
     }
 }
 
@@ -36,7 +39,7 @@ pub spec fn is_list_of(plan: Plan, list: Handover) -> Bool {
     }
     and are_listed_as(
       plan,
-      plan.atlas.customers.filter(customer => passes(plan, customer.district, list)),
+      plan.atlas.customers.filter(customer => is_passed(plan, customer, list)),
       list.customers,
     )
 }
@@ -46,6 +49,12 @@ pub spec fn passes(plan: Plan, id: Int, list: Handover) -> Bool {
   plan.atlas.districts.get(id) is some(district)
     and plan.team[district.rep].name == list.from
     and plan.team[plan.owners[id]].name == list.to
+}
+
+// The same of a customer.
+spec fn is_passed(plan: Plan, customer: Customer, list: Handover) -> Bool {
+  plan.team.get(plan.rep_before(customer))?.name == list.from
+    and plan.team.get(plan.rep_after(customer))?.name == list.to
 }
 
 spec fn are_listed_as(plan: Plan, customers: [Customer], rows: [ListedCustomer]) -> Bool {
@@ -84,7 +93,7 @@ pub fn of(plan: Plan) -> List<Handover> {
 
     proof filter_same(
       plan.atlas.customers,
-      customer => passes(plan, customer.district, list),
+      customer => is_passed(plan, customer, list),
       customer => pair_of(plan, customer) == pair,
     )
     prove identical(group, plan.atlas.customers.filter(customer => pair_of(plan, customer) == pair))
@@ -170,6 +179,7 @@ fn customers_by_pair(plan: Plan) -> Map<(RepId, RepId), List<Customer>> {
 }
 
 spec fn pair_of(plan: Plan, customer: Customer) -> (RepId, RepId) {
+  if customer.account is some(id) { return (plan.atlas.accounts[id].rep, plan.contacts[id]) }
   (plan.atlas.districts[customer.district].rep, plan.owners[customer.district])
 }
 
@@ -193,8 +203,7 @@ pub spec fn revenue_changing_in(plan: Plan) -> Int {
 }
 
 spec fn changes_hands(plan: Plan, customer: Customer) -> Bool {
-  plan.atlas.districts.get(customer.district) is some(district)
-    and district.rep != plan.owners[customer.district]
+  plan.rep_before(customer) != plan.rep_after(customer)
 }
 
 // The revenue that changes hands, in cents.
@@ -250,7 +259,7 @@ proof fn lists_add_up(plan: Plan, lists: [Handover]) {
 }
 
 spec fn share(plan: Plan, list: Handover, customer: Customer) -> Int {
-  if passes(plan, customer.district, list) { customer.revenue } else { 0 }
+  if is_passed(plan, customer, list) { customer.revenue } else { 0 }
 }
 
 proof fn list_adds_up(plan: Plan, list: Handover) {
@@ -258,7 +267,7 @@ proof fn list_adds_up(plan: Plan, list: Handover) {
   claim list.customers.sum(each => each.revenue)
     == plan.atlas.customers.sum(customer => share(plan, list, customer))
 
-  group = plan.atlas.customers.filter(customer => passes(plan, customer.district, list))
+  group = plan.atlas.customers.filter(customer => is_passed(plan, customer, list))
   prove every n in 0..=group.size {
     list.customers[..n].sum(each => each.revenue) == group[..n].sum(customer => customer.revenue)
   }

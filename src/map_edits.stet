@@ -2,9 +2,10 @@
 // discarded if they fail.
 import ./problems
 import ./protocol { MapEdit }
-import ./reply { Reply, ok, refusal }
+import ./reply { Refusal, Reply, ok, refusal }
 import ./state {
-  AccountRow, CustomerRow, DistrictRow, State, is_same_change, keeps_pin, stores_sound_plan,
+  AccountRow, CustomerRow, DistrictRow, State, find_handed_over, is_same_change, keeps_pin,
+  stores_sound_plan,
 }
 import ./values { Name, Workload }
 
@@ -13,7 +14,9 @@ pub fn run_one(edit state: State, map_edit: MapEdit) -> Reply {
     keeps_pin(old state, state, name) or map_edit == :set_pin(name, false)
   }
 
+  before = copy state
   apply(edit state, map_edit)
+  if map_edit is :put_account(_, _, _) | :remove_account(_) { refuse_handovers(before, state) }
   check(state)
   ok("the map is updated")
 }
@@ -27,18 +30,33 @@ pub fn load(edit state: State, lines: [u8]) -> Reply {
       or any line in lines.split('\n').remaining() { unpins(line, name) }
   }
 
+  (before, unsettled) = (copy state, accounts_edited_by(lines))
   var count = 0
   for index, line in lines.split('\n') {
     if protocol.is_ignored(line) { continue }
-    apply_line(edit state, line) catch why {
+    apply_line(edit state, line, unsettled) catch why {
       fail refusal(why.reason, "line {index + 1}: {why.summary}, so nothing is loaded")
     }
 
     count += 1
   }
 
+  if not unsettled.is_empty() { refuse_handovers(before, state) }
   check(state)
   ok("loaded {count.with_noun("edit")}")
+}
+
+// An account's line may come before or after its customers', so whose they are isn't settled until
+// the load ends.
+fn accounts_edited_by(lines: [u8]) -> Set<Text> {
+  var chains = Set<Text>()
+  for line in lines.split('\n') {
+    if line.words().list() is ["account", chain, _, _] | ["remove", "account", chain] {
+      chains.add(chain.utf8_lossy())
+    }
+  }
+
+  chains
 }
 
 spec fn unpins(line: [u8], name: Name) -> Bool {
@@ -48,15 +66,15 @@ spec fn unpins(line: [u8], name: Name) -> Bool {
     and words[1] == name
 }
 
-fn apply_line(edit state: State, line: [u8]) {
+fn apply_line(edit state: State, line: [u8], unsettled: Set<Text>) {
   claim every name: Name { keeps_pin(old state, state, name) or unpins(line, name) }
 
   map_edit = protocol.parse_edit(protocol.words_of(line))
     else fail refusal(:syntax, "that isn't an edit of the map")
-  apply(edit state, map_edit)
+  apply(edit state, map_edit, unsettled)
 }
 
-fn apply(edit state: State, map_edit: MapEdit) {
+fn apply(edit state: State, map_edit: MapEdit, unsettled: Set<Text> = Set()) {
   claim is_same_change(old state, state)
 
   // **Pins.** A pinned customer stays on the map, and pinned, unless this edit unpins it.
@@ -74,7 +92,7 @@ fn apply(edit state: State, map_edit: MapEdit) {
     :remove_border(a, b) => remove_border(edit state, a, b)
     :put_customer(name, district, revenue, chain) => {
       is_pinned = state.customers.get(name)?.is_pinned else false
-      put_customer(edit state, name, CustomerRow { district, revenue, chain, is_pinned })
+      put_customer(edit state, name, CustomerRow { district, revenue, chain, is_pinned }, unsettled)
     }
     :remove_customer(name) => {
       if state.customer(name).is_pinned {
@@ -94,6 +112,23 @@ fn apply(edit state: State, map_edit: MapEdit) {
     :set_pin(name, is_pinned) =>
       state.customers.put(name, CustomerRow { ..state.customer(name), is_pinned })
   }
+}
+
+// `State.rules` would refuse these too, but `check` comes first, and would call the chain broken.
+fn refuse_handovers(before: State, after: State) {
+  for (chain, was) in before.accounts.all().to_list() {
+    if after.accounts.get(chain) is some(now) and now.rep != was.rep {
+      fail held_by(was.rep, chain)
+    }
+  }
+
+  if find_handed_over(before, after) is some(name) {
+    fail held_by(before.contact(before.customer(name)), name)
+  }
+}
+
+fn held_by(rep: Name, name: Name) -> Refusal {
+  refusal(:conflict, "{name} belongs to {rep}, and only a draft can give it to someone else")
 }
 
 fn check(state: State) {
@@ -153,10 +188,12 @@ fn remove_border(edit state: State, a: Name, b: Name) {
   }
 }
 
-fn put_customer(edit state: State, name: Name, take customer: CustomerRow) {
-  rep = state.district(customer.district).rep
+fn put_customer(edit state: State, name: Name, take customer: CustomerRow, unsettled: Set<Text>) {
+  _ = state.district(customer.district)
   if state.customers.get(name) is some(known) {
-    if state.contact(known) != rep {
+    is_settled =
+      [known.chain, customer.chain].all(chain => not (chain is some(each) and unsettled.has(each)))
+    if is_settled and state.contact(known) != state.contact(customer) {
       fail refusal(
         :conflict,
         "{name} can't leave {state.contact(known)}'s territory without a draft",
@@ -175,9 +212,7 @@ fn put_account(edit state: State, chain: Name, rep: Name, workload: Workload) {
   }
 
   if state.accounts.get(chain) is some(known) {
-    if known.rep != rep {
-      fail refusal(:conflict, "{chain} belongs to {known.rep}, and only a draft can assign it")
-    }
+    if known.rep != rep { fail held_by(known.rep, chain) }
   } else if state.accounts.size() >= values.max_accounts {
     fail refusal(:full, "a map has at most {values.max_accounts} accounts")
   }

@@ -1,5 +1,5 @@
 import server/scenarios { close, wait, write_bytes }
-import ./console { ask, run_all, with_server, with_small_map }
+import ./console { ask, contact_of, load_of, run_all, with_ring, with_server, with_small_map }
 
 with scenarios
 
@@ -203,7 +203,10 @@ test "a bad edit of a key account is told why" {
   with_small_map(() => {
     run_all("max", ["account deli bo 1"])
     for (command, answer) in [
-      ("account deli cy 1", "conflict: deli belongs to bo, and only a draft can assign it"),
+      (
+        "account deli cy 1",
+        "conflict: deli belongs to bo, and only a draft can give it to someone else",
+      ),
       ("account mart zed 1", "missing: there's no territory called zed"),
       ("remove account mart", "missing: there's no account called mart"),
       ("account mart bo 100001", "syntax: a workload is a whole number from 0 to 100000"),
@@ -226,5 +229,61 @@ test "a key account's contact can't lose their last district" {
       == "  problem: bo has no districts, and needs one or has to retire\n{unchanged}"
     run_all("max", ["load\nremove district b\ndistrict y bo 1\nend"])
     run_all("max", ["load\nremove district y\nremove account deli\nend"])
+  })
+}
+
+test "no edit of a key account, or of a customer's chain, can give a customer to someone else" {
+  with_ring(() => {
+    before = ask("max", "territories")
+    for lines in [
+      "account mart cy 4",
+      "customer p b 20 mart",
+      "customer m1 a 100",
+      "remove account mart",
+    ] {
+      expect ask("max", lines).starts_with("error conflict: ")
+      expect ask("max", load_of([lines])).starts_with("error conflict: ")
+    }
+
+    for lines in [
+      "remove customer m1;customer m1 a 100",
+      "remove customer p;customer p b 20 mart",
+      "remove account mart;account mart cy 4",
+      "account deli cy 0;customer p b 20 deli",
+      "customer p b 20 deli;account deli cy 0",
+      "customer p d 20 deli;account deli cy 0;remove account deli",
+    ] {
+      expect ask("max", load_of(lines.split(';').list())).starts_with("error conflict: ")
+    }
+
+    run_all("max", ["customer p b 20 deli"])
+    expect ask("max", "account deli cy 0")
+      == "error conflict: p belongs to ann, and only a draft can give it to someone else"
+    expect ask("max", "account deli zed 0").starts_with("error missing: ")
+    expect ask("max", load_of(["remove customer r", "customer m2 b 50 mart", "remove district c"]))
+      .ends_with(unchanged)
+    expect ask("max", "territories") == before
+  })
+}
+
+test "a key account's customer can relocate, and the account can go once its contact has them all" {
+  with_ring(() => {
+    run_all("max", ["customer m1 e 100 mart"])
+    expect contact_of("m1") == "bo"
+    run_all("max", ["remove customer m1", "remove customer m3", "remove account mart"])
+    expect ask("max", "territories").contains("bo                 1    53.00        10 ")
+  })
+}
+
+test "a load's account lines may come before or after its customers' lines" {
+  (account_line, customer_lines) = each(
+    ("account deli bo 1", "customer n a 1 deli\ncustomer n d 1 deli\ncustomer o e 1 deli"),
+    ("account deli bo 1", "customer m1 a 100 deli\ncustomer r e 3 deli"),
+    ("remove account mart", "customer m1 c 100 mart\nremove customer m3"),
+  )
+  lines: List<Str> = each([account_line, customer_lines], [customer_lines, account_line])
+  with_ring(() => {
+    run_all("max", [load_of(lines)])
+    expect ["m1", "m2", "r"].all(name => contact_of(name) == "bo")
   })
 }

@@ -4,7 +4,7 @@ part of state
 pub spec fn State.is_sound(self) -> Bool {
   territories_are_connected(@districts)
     and contacts_are_on_the_map(@districts, @accounts)
-    and customers_have_contacts(@districts, @customers)
+    and customers_have_contacts(@districts, @accounts, @customers)
 }
 
 pub proof fn new_state_is_sound() { claim State {}.is_sound() }
@@ -46,19 +46,32 @@ spec fn has_district(districts: Districts, rep: Name) -> Bool {
 }
 
 // Each customer is in a district, and the customers of a chain all have the same representative.
-spec fn customers_have_contacts(districts: Districts, customers: Customers) -> Bool {
+spec fn customers_have_contacts(
+  districts: Districts,
+  accounts: Accounts,
+  customers: Customers,
+) -> Bool {
   every (_, a) in customers.entries() {
-    districts.row(a.district) is some(home) and every (_, b) in customers.entries() {
-      if a.chain is not none and a.chain == b.chain { districts.row(b.district)?.rep == home.rep }
+    districts.row(a.district) is not none and every (_, b) in customers.entries() {
+      if a.chain is not none and a.chain == b.chain {
+        contact_of(districts, accounts, a) == contact_of(districts, accounts, b)
+      }
     }
   }
+}
+
+// A key account's customers have its contact, and any other has its district's representative.
+spec fn contact_of(districts: Districts, accounts: Accounts, customer: CustomerRow) -> Name? {
+  if customer.chain is some(chain) and accounts.row(chain) is some(account) { return account.rep }
+  districts.row(customer.district)?.rep
 }
 
 // Whether this customer, if it's there both before and after, has the same representative.
 spec fn keeps_contact(before: State, after: State, name: Name) -> Bool {
   was = before.customers.row(name) else return true
   now = after.customers.row(name) else return true
-  before.districts.row(was.district)?.rep == after.districts.row(now.district)?.rep
+  contact_of(before.districts, before.accounts, was)
+    == contact_of(after.districts, after.accounts, now)
 }
 
 // The same of a key account.

@@ -81,13 +81,32 @@ pub fn Plan.district_name(self, district: DistrictId) -> Str { @atlas.districts[
 
 pub fn Plan.rep_name(self, rep: RepId) -> Str { @team[rep].name }
 
-// A customer's contact is whoever has the customer's district.
-pub fn Plan.contact(self, customer: Customer) -> RepId { @owners[customer.district] }
+// A customer's contact is whoever has its key account, or else its district.
+pub fn Plan.contact(self, customer: Customer) -> RepId {
+  if customer.account is some(id) { @contacts[id] } else { @owners[customer.district] }
+}
 
 pub fn Plan.confirmed_contact(self, customer: Customer) -> RepId {
-  @atlas.districts[customer.district].rep
+  if customer.account is some(id) {
+    @atlas.accounts[id].rep
+  } else {
+    @atlas.districts[customer.district].rep
+  }
 }
 
 pub fn Plan.changes_contact(self, customer: Customer) -> Bool {
   @contact(customer) != @confirmed_contact(customer)
+}
+
+// ## Whose a customer is, for claims
+
+// This and the next are -1 for a customer who isn't of this map.
+pub spec fn Plan.rep_after(self, customer: Customer) -> Int {
+  if customer.account is some(id) { return @contacts.get(id) else -1 }
+  @owners.get(customer.district) else -1
+}
+
+pub spec fn Plan.rep_before(self, customer: Customer) -> Int {
+  if customer.account is some(id) { return @atlas.accounts.get(id)?.rep else -1 }
+  @atlas.districts.get(customer.district)?.rep else -1
 }

@@ -32,18 +32,14 @@ spec fn territories_are_connected(plan: Plan) -> Bool {
 spec fn chains_have_one_contact(plan: Plan) -> Bool {
   every a in plan.atlas.customers {
     every b in plan.atlas.customers {
-      if a.chain is not none and a.chain == b.chain {
-        plan.owners[a.district] == plan.owners[b.district]
-      }
+      if a.chain is not none and a.chain == b.chain { plan.rep_after(a) == plan.rep_after(b) }
     }
   }
 }
 
 spec fn pins_are_kept(plan: Plan) -> Bool {
   every customer in plan.atlas.customers {
-    if customer.is_pinned {
-      plan.owners[customer.district] == plan.atlas.districts[customer.district].rep
-    }
+    if customer.is_pinned { plan.rep_after(customer) == plan.rep_before(customer) }
   }
 }
 
@@ -89,7 +85,7 @@ fn split_chains(plan: Plan) -> List<Problem> {
       every done in 0..id {
         if customers[done].chain is some(chain) {
           firsts.get(chain) is some(first)
-            and plan.owners[customers[first].district] == plan.owners[customers[done].district]
+            and plan.rep_after(customers[first]) == plan.rep_after(customers[done])
         }
       }
     } else {

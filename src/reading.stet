@@ -6,6 +6,7 @@ pub spec fn State.has_facts_of(self, atlas: Atlas) -> Bool {
   same_districts(@districts, atlas)
     and lists_accounts(@accounts, atlas.accounts)
     and lists_customers(@customers, atlas)
+    and links_accounts(atlas)
 }
 
 // Each district and key account is stored under the representative that the plan gives it to.
@@ -50,6 +51,15 @@ spec fn lists_customers(table: Customers, atlas: Atlas) -> Bool {
   }
 }
 
+// A customer is linked to the key account that has its chain's name, if there is one.
+spec fn links_accounts(atlas: Atlas) -> Bool {
+  every customer in atlas.customers {
+    every id, account in atlas.accounts {
+      (customer.account == id) == (customer.chain == account.name)
+    }
+  }
+}
+
 fn read_atlas(
   district_table: Districts,
   account_table: Accounts,
@@ -62,7 +72,7 @@ fn read_atlas(
     account_table.row(account.name)?.rep == result.reps[account.rep]
   }
 
-  claim lists_customers(customer_table, result)
+  claim lists_customers(customer_table, result) and links_accounts(result)
   claim every district in result.districts {
     district_table.row(district.name)?.rep == result.reps[district.rep]
       and district.times_redrawn == (counts.row(district.name) else 0)
@@ -99,7 +109,8 @@ fn read_atlas(
   }
 
   accounts = read_accounts(account_table, rep_ids)
-  customers = read_customers(customer_table, district_ids)
+  account_ids = positions(accounts.map(account => account.name))
+  customers = read_customers(customer_table, district_ids, account_ids)
   Atlas { reps, districts, accounts, customers }
 }
 
@@ -133,20 +144,34 @@ fn read_accounts(table: Accounts, rep_ids: Map<Text, Size>) -> List<Account> {
     .map(((name, row)) => Account { name, rep: rep_ids[row.rep], workload: row.workload })
 }
 
-fn read_customers(table: Customers, district_ids: Map<Text, Size>) -> List<Customer> {
+fn read_customers(
+  table: Customers,
+  district_ids: Map<Text, Size>,
+  account_ids: Map<Text, Size>,
+) -> List<Customer> {
   claim result.size == table.entries().size
   claim every id, (name, row) in table.entries() {
     result[id].name == name
       and district_ids.get(row.district) == result[id].district
       and result[id].revenue == row.revenue
       and result[id].chain == row.chain
+      and result[id].account
+        == (if row.chain is some(chain) { account_ids.get(chain) } else { none })
       and result[id].is_pinned == row.is_pinned
   }
 
   var customers = List<Customer>()
   for (name, row) in take table.all().to_list() {
     CustomerRow { district, revenue, chain, is_pinned } = take row
-    customers.push(Customer { name, district: district_ids[district], revenue, chain, is_pinned })
+    account: AccountId? = if chain is some(known) { account_ids.get(known) } else { none }
+    customers.push(Customer {
+      name,
+      district: district_ids[district],
+      revenue,
+      chain,
+      account,
+      is_pinned,
+    })
   }
 
   customers

@@ -3,7 +3,7 @@ part map_rules, reading
 
 import server/saved_state
 import server/store
-import ./atlas { Account, Atlas, Customer, District, DistrictId }
+import ./atlas { Account, AccountId, Atlas, Customer, District, DistrictId }
 import ./drafts { Draft, Replay, Step }
 import ./handovers { Handover }
 import ./plan { Plan }
@@ -190,19 +190,42 @@ fn nothing_changes_hands(before: State, after: State) -> Bool {
   })
 
   same_contacts = after.customers.all_changes(before.customers, (_, was, now) => match (was, now) {
-    (some(first), some(second)) =>
-      before.districts.get(first.district)?.rep == after.districts.get(second.district)?.rep
+    (some(first), some(second)) => before.find_contact(first) == after.find_contact(second)
     else => true
   })
 
-  same_owners and same_holders and same_contacts
+  // Making or removing a key account can change the contact of a customer who wasn't edited.
+  same_owners
+    and same_holders
+    and same_contacts
+    and (same_accounts(before, after) or find_handed_over(before, after) is none)
+}
+
+// The first customer who's there both before and after, and has another contact.
+pub fn find_handed_over(before: State, after: State) -> Name? {
+  claim if result is none {
+    every name: Name { keeps_contact(before, after, name) }
+  }
+
+  for (name, was) in before.customers.all().to_list() {
+    now = after.customers.get(name) else continue
+    if before.find_contact(was) != after.find_contact(now) { return name }
+  }
+
+  none
 }
 
 // ## The map
 
 pub fn State.contact(self, customer: CustomerRow) -> Name {
-  district = @districts.get(customer.district) else panic("a customer's district is never removed")
-  district.rep
+  @find_contact(customer) else panic("a customer's district is never removed")
+}
+
+fn State.find_contact(self, customer: CustomerRow) -> Name? {
+  claim result == contact_of(@districts, @accounts, customer)
+
+  if customer.chain is some(chain) and @accounts.get(chain) is some(account) { return account.rep }
+  @districts.get(customer.district)?.rep
 }
 
 pub fn State.customer(self, name: Name) -> CustomerRow {

@@ -13,6 +13,9 @@ fn is_allowed(is_redraw: Bool, make_edit: fn(edit State) fails reply.Refusal) ->
     district b ann 1 a
     district c ann 1 b
     district d bo 1 c
+    account mart bo 1
+    customer outlet b 5 mart
+    customer kiosk b 5 deli
     customer shop a 5
     pin shop
     """)
@@ -72,4 +75,23 @@ test "a draft can't be changed without a new revision" {
   expect is_allowed(false, state => state.save_draft(("max", "d"), steps))
   revision = each(0, 1, 2)
   expect not is_allowed(false, state => state.drafts.put(("max", "d"), Draft { revision, steps }))
+}
+
+test "making, changing or removing a key account gives nobody to someone else" {
+  expect is_allowed(false, state => state.accounts.put("deli", AccountRow {
+    rep: "ann",
+    workload: 1,
+  }))
+
+  name: Name = each("mart", "deli")
+  rep: Name = if name == "mart" { "ann" } else { "bo" }
+  expect not is_allowed(false, state => state.accounts.put(name, AccountRow { rep, workload: 1 }))
+  expect not is_allowed(false, state => state.accounts.remove("mart"))
+}
+
+test "a key account's contact has to be on the map" {
+  expect not is_allowed(false, state => state.accounts.put("new", AccountRow {
+    rep: "zed",
+    workload: 1,
+  }))
 }

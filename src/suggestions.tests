@@ -1,5 +1,5 @@
 import server/scenarios
-import ./console { ask, run_all, sign_in, with_region }
+import ./console { ask, run_all, sign_in, with_region, with_ring }
 
 with scenarios
 
@@ -76,5 +76,18 @@ test "a bad request about suggestions is told why" {
     run_all("max", ["move campus to bo"])
     expect ask("max", "suggest")
       .ends_with("error broken: 2 problems, so nothing can be suggested yet")
+  })
+}
+
+test "a key account's customers don't hold a district back, or count toward what a trade costs" {
+  with_ring(() => {
+    run_all("max", ["account mart bo 0", "pin m3"])
+    expect ask("max", "draft d").ends_with("imbalance 83, customers changing 0")
+    expect ask("max", "suggest 1") == """
+        after  imbalance  customers  moves
+          now         83          0
+            1         43          1  d from cy to bo
+      ok 1 suggestion; accept N takes the first N
+      """
   })
 }

@@ -9,7 +9,7 @@ pub spec fn workload_of(plan: Plan, rep: Int) -> Int {
 }
 
 pub spec fn revenue_of(plan: Plan, rep: Int) -> Int {
-  plan.atlas.customers.sum(customer => if plan.owners[customer.district] == rep {
+  plan.atlas.customers.sum(customer => if plan.rep_after(customer) == rep {
     customer.revenue
   } else {
     0
@@ -41,9 +41,7 @@ spec fn fair_share_of(plan: Plan) -> Int {
 }
 
 pub spec fn changing_in(plan: Plan) -> Int {
-  plan.atlas.customers.count(
-    customer => plan.owners[customer.district] != plan.atlas.districts[customer.district].rep
-  )
+  plan.atlas.customers.count(customer => plan.rep_after(customer) != plan.rep_before(customer))
 }
 
 // The workload of each member of the team: their districts', and their key accounts'.
