@@ -72,6 +72,15 @@ pub fn Atlas.customers_by_district(self) -> List<List<CustomerId>> {
   lists
 }
 
+pub fn Atlas.customers_by_account(self) -> List<List<CustomerId>> {
+  var lists = List.filled(@accounts.size, List<CustomerId>())
+  for id, customer in @customers {
+    if customer.account is some(account) { lists[account].push(id) }
+  }
+
+  lists
+}
+
 // A block is a set of districts that ordinary chains tie together, which have to share a
 // territory. Returns each district's block, which is known by one of its districts.
 pub fn Atlas.blocks(self) -> List<DistrictId> {

@@ -16,6 +16,7 @@ const commands = """
     load                                      make such edits together, up to a line "end"
   Looking, at the open draft or else at the map
     territories                               workloads, revenue and the imbalance
+    accounts                                  the key accounts, with their contacts
     show territory|district|customer|chain X  the details of one
   Drafts
     draft NAME                                open a draft, or start one

@@ -28,7 +28,13 @@ pub type DraftEdit =
   | retire(rep: Name, successor: Name?)
   | undo
 
-pub type View = territories | territory(Name) | district(Name) | customer(Name) | chain(Name)
+pub type View =
+  | territories
+  | accounts
+  | territory(Name)
+  | district(Name)
+  | customer(Name)
+  | chain(Name)
 
 pub type MapEdit =
   | put_district(name: Name, rep: Name, workload: Workload, neighbors: List<Name>)
@@ -52,6 +58,7 @@ pub fn words_of(line: [u8]) -> List<Str> {
 pub fn parse(words: [Str]) -> Command {
   match words {
     ["territories"] => :show(:territories)
+    ["accounts"] => :show(:accounts)
     ["show", "territory", name] => :show(:territory(parse_name(name)))
     ["show", "district", name] => :show(:district(parse_name(name)))
     ["show", "customer", name] => :show(:customer(parse_name(name)))

@@ -1,5 +1,5 @@
 // The commands that show a plan, which is the confirmed map or else the manager's open draft.
-import ./atlas { Customer, DistrictId }
+import ./atlas { Customer, DistrictId, RepId }
 import ./plan { Plan }
 import ./protocol { View }
 import ./reply { Reply, ok, refusal }
@@ -9,6 +9,7 @@ import ./values { Name, money }
 pub fn show(plan: Plan, view: View) -> Reply {
   match view {
     :territories => territories(plan)
+    :accounts => ok(plan.contacts.size.with_noun("account"), account_table(plan, _ => true))
     :territory(name) => territory(plan, name)
     :district(name) => district(plan, name)
     :customer(name) => customers(plan, "customer", name, customer => customer.name == name)
@@ -59,8 +60,26 @@ fn territory(plan: Plan, name: Name) -> Reply {
 
   ok(
     "{name} has {rows.size.with_noun("district")}",
-    reply.tabulate("district >workload >customers >revenue neighbors", rows),
+    reply.tabulate("district >workload >customers >revenue neighbors", rows)
+      + account_table(plan, contact => contact == rep),
   )
+}
+
+fn account_table(plan: Plan, is_wanted: fn(RepId) -> Bool) -> List<Text> {
+  by_account = plan.atlas.customers_by_account()
+  var rows = List<List<Text>>()
+  for id, account in plan.atlas.accounts {
+    if not is_wanted(plan.contacts[id]) { continue }
+    rows.push([
+      account.name,
+      plan.rep_name(plan.contacts[id]),
+      "{account.workload}",
+      "{by_account[id].size}",
+      money(by_account[id].sum(customer => plan.atlas.customers[customer].revenue)),
+    ])
+  }
+
+  reply.tabulate("account contact >workload >customers >revenue", rows)
 }
 
 // A neighbor in another territory is shown with its representative, as in "docks(bo)".

@@ -1,5 +1,5 @@
 import server/scenarios
-import ./console { ask, run_all, with_region, with_server }
+import ./console { ask, load_of, ring, run_all, sign_in, with_region, with_ring, with_server }
 
 with scenarios
 
@@ -19,6 +19,7 @@ test "the territories are listed with the measure of balance" {
 test "an empty map has no territories" {
   with_server(() => {
     expect ask("max", "territories") == "ok 0 territories, fair share 0, imbalance 0"
+    expect ask("max", "accounts") == "ok 0 accounts"
   })
 }
 
@@ -72,4 +73,65 @@ fn cells_of(answer: Str, customer: Str) -> Text {
   row = answer.lines().first_where(line => line.words().first() == customer)
     else panic("the customer is listed")
   row.words().list()[1..].join(" ")
+}
+
+const mart_table = """
+    account  contact  workload  customers  revenue
+    mart     bo              4          3   450.00
+  """
+
+test "a key account's customers are shown as its contact's, however it was loaded" {
+  account = ring[5]
+  lines = each(ring, ring.filter(line => line != account) + [account])
+  with_server(() => {
+    expect ask("max", load_of(lines)) == "ok loaded 12 edits"
+    check_ring("max")
+    scenarios.power_loss()
+    scenarios.start([])
+    sign_in("later", "max")
+    check_ring("later")
+  })
+}
+
+fn check_ring(connection: Str) {
+  expect ask(connection, "territories") == """
+      territory  districts  revenue  workload  gap
+      ann                2    20.00        20   +2
+      bo                 1   453.00        14   -4
+      cy                 2     7.00        22   +4
+    ok 3 territories, fair share 18, imbalance 36
+    """
+  expect ask(connection, "accounts") == "{mart_table}\nok 1 account"
+  expect ask(connection, "show chain mart") == """
+      customer  district  contact  revenue  chain  pinned
+      m1        a         bo        100.00  mart   no
+      m2        c         bo         50.00  mart   no
+      m3        d         bo        300.00  mart   no
+    ok 3 customers, revenue 450.00
+    """
+  expect ask(connection, "show territory bo") == """
+      district  workload  customers  revenue  neighbors
+      c               10          1     3.00  b(ann) d(cy)
+    {mart_table}
+    ok bo has 1 district
+    """
+  expect ask(connection, "show territory cy") == """
+      district  workload  customers  revenue  neighbors
+      d               10          1     7.00  c(bo) e
+      e               12          0     0.00  a(ann) d
+    ok cy has 2 districts
+    """
+  expect ask(connection, "show district d").contains("\n  m3        d         bo ")
+}
+
+test "key accounts are listed in order of name, even those with no customers" {
+  with_ring(() => {
+    run_all("max", ["account deli cy 0"])
+    expect ask("max", "accounts") == """
+        account  contact  workload  customers  revenue
+        deli     cy              0          0     0.00
+        mart     bo              4          3   450.00
+      ok 2 accounts
+      """
+  })
 }
