@@ -9,19 +9,28 @@ import ./values { Cents, Name, money }
 pub data ListedCustomer { name: Name, district: Name, revenue: Cents, chain: Name? }
 
 // All that one representative gives to another.
-pub data Handover { from: Name, to: Name, districts: List<Name>, customers: List<ListedCustomer> }
+pub data Handover {
+  from: Name,
+  to: Name,
+  districts: List<Name>,
+  key_accounts: List<Name> = [],
+  customers: List<ListedCustomer>,
+}
 
 pub Handover is store.Row { customers as "accounts" }
 
 pub fn Handover.revenue(self) -> Int { @customers.sum(each => each.revenue) }
 
-// **Handovers.** Each district that changes hands is on exactly one list, and so is each
-// customer who changes representative. No other district or customer is on any.
+// **Handovers.** Each district or key account that changes hands is on exactly one list, and so is
+// each customer who changes representative. Nothing else is on any.
 pub spec fn are_lists_of(plan: Plan, lists: [Handover]) -> Bool {
   lists.all_distinct(list => (list.from, list.to))
     and every list in lists { is_list_of(plan, list) }
     and every id, district in plan.atlas.districts {
       plan.owners[id] == district.rep or any list in lists { passes(plan, id, list) }
+    }
+    and every id, account in plan.atlas.accounts {
+      plan.contacts[id] == account.rep or any list in lists { passes_account(plan, id, list) }
     }
     and every customer in plan.atlas.customers {
       not changes_hands(plan, customer) or any list in lists { is_passed(plan, customer, list) }
@@ -30,12 +39,20 @@ pub spec fn are_lists_of(plan: Plan, lists: [Handover]) -> Bool {
 
 pub spec fn is_list_of(plan: Plan, list: Handover) -> Bool {
   list.from != list.to
-    and not list.districts.is_empty()
+    and not (list.districts.is_empty() and list.key_accounts.is_empty())
     and every name in list.districts {
       any id, district in plan.atlas.districts { district.name == name and passes(plan, id, list) }
     }
     and every id, district in plan.atlas.districts {
       if passes(plan, id, list) { list.districts.has(district.name) }
+    }
+    and every name in list.key_accounts {
+      any id, account in plan.atlas.accounts {
+        account.name == name and passes_account(plan, id, list)
+      }
+    }
+    and every id, account in plan.atlas.accounts {
+      if passes_account(plan, id, list) { list.key_accounts.has(account.name) }
     }
     and are_listed_as(
       plan,
@@ -49,6 +66,13 @@ pub spec fn passes(plan: Plan, id: Int, list: Handover) -> Bool {
   plan.atlas.districts.get(id) is some(district)
     and plan.team[district.rep].name == list.from
     and plan.team[plan.owners[id]].name == list.to
+}
+
+// The same of a key account.
+spec fn passes_account(plan: Plan, id: Int, list: Handover) -> Bool {
+  plan.atlas.accounts.get(id) is some(account)
+    and plan.team[account.rep].name == list.from
+    and plan.team[plan.contacts[id]].name == list.to
 }
 
 // The same of a customer.
@@ -66,16 +90,21 @@ spec fn are_listed_as(plan: Plan, customers: [Customer], rows: [ListedCustomer])
   }
 }
 
-// A handover for each pair of representatives that a district passes between, in order of name.
+// A handover for each pair of representatives that a district or a key account passes between, in
+// order of name.
 pub fn of(plan: Plan) -> List<Handover> {
   claim are_lists_of(plan, result)
 
-  (districts, customers) = (districts_by_pair(plan), customers_by_pair(plan))
+  confirmed = plan.confirmed()
+  districts = ids_by_pair(confirmed.owners, plan.owners)
+  accounts = ids_by_pair(confirmed.contacts, plan.contacts)
+  customers = customers_by_pair(plan)
+  pairs = districts.keys() + accounts.keys().filter(pair => not districts.has(pair))
   var lists = List<Handover>()
-  for at, pair in districts.keys() {
+  for at, pair in pairs {
     invariant lists.size == at
     invariant every i, list in lists {
-      spec (from, to) = districts.keys()[i]
+      spec (from, to) = pairs[i]
       is_list_of(plan, list) and list.from == plan.team[from].name and list.to == plan.team[to].name
     }
 
@@ -83,7 +112,8 @@ pub fn of(plan: Plan) -> List<Handover> {
     list = Handover {
       from: plan.team[pair.0].name,
       to: plan.team[pair.1].name,
-      districts: districts[pair],
+      districts: (districts.get(pair) else []).map(id => plan.atlas.districts[id].name),
+      key_accounts: (accounts.get(pair) else []).map(id => plan.atlas.accounts[id].name),
       customers: listed(plan, group),
     }
 
@@ -106,38 +136,38 @@ pub fn of(plan: Plan) -> List<Handover> {
   lists
 }
 
-// Groups the names of the districts that change hands, by their old owner and their new one.
-fn districts_by_pair(plan: Plan) -> Map<(RepId, RepId), List<Name>> {
-  claim groups_districts(plan, plan.owners.size, result)
+// Groups the districts, or the key accounts, that change hands, by their old owner and their new
+// one.
+fn ids_by_pair(before: [RepId], after: [RepId]) -> Map<(RepId, RepId), List<Size>> {
+  require before.size == after.size
+  claim groups_ids(before, after, before.size, result)
 
-  var groups = Map<(RepId, RepId), List<Name>>()
-  for id, district in plan.atlas.districts {
-    invariant groups_districts(plan, id, groups)
+  var groups = Map<(RepId, RepId), List<Size>>()
+  for id, from in before {
+    invariant groups_ids(before, after, id, groups)
 
-    if plan.owners[id] != district.rep {
-      groups.get_or_insert((district.rep, plan.owners[id]), []).push(district.name)
-    }
+    if from != after[id] { groups.get_or_insert((from, after[id]), []).push(id) }
   }
 
   groups
 }
 
-spec fn groups_districts(plan: Plan, count: Int, groups: Map<(RepId, RepId), List<Name>>) -> Bool {
-  every id, district in plan.atlas.districts {
-    if id < count and plan.owners[id] != district.rep {
-      groups.get((district.rep, plan.owners[id])) is some(names) and names.has(district.name)
+spec fn groups_ids(
+  before: [RepId],
+  after: [RepId],
+  count: Int,
+  groups: Map<(RepId, RepId), List<Size>>,
+) -> Bool {
+  before.size == after.size
+    and every id, from in before {
+      if id < count and from != after[id] {
+        groups.get((from, after[id])) is some(ids) and ids.has(id)
+      }
     }
-  }
-    and every pair, names in groups {
+    and every pair, ids in groups {
       pair.0 != pair.1
-        and pair.0 < plan.team.size
-        and pair.1 < plan.team.size
-        and not names.is_empty()
-        and every name in names {
-          any id, district in plan.atlas.districts {
-            district.name == name and (district.rep, plan.owners[id]) == pair
-          }
-        }
+        and not ids.is_empty()
+        and every id in ids { id < before.size and (before[id], after[id]) == pair }
     }
 }
 
@@ -221,7 +251,13 @@ pub fn describe(handovers: [Handover]) -> List<Text> {
   for handover in handovers {
     count = handover.customers.size.with_noun("customer")
     lines.push("{handover.from} to {handover.to}: {count}, revenue {money(handover.revenue())}")
-    lines.push("  districts: {handover.districts.join(" ")}")
+    for (label, names) in [
+      ("districts", handover.districts[..]),
+      ("accounts", handover.key_accounts[..]),
+    ] {
+      if not names.is_empty() { lines.push("  {label}: {names.join(" ")}") }
+    }
+
     rows: List<List<Text>> = handover.customers.map(customer => [
       customer.name,
       customer.district,

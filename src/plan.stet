@@ -1,5 +1,5 @@
 // One way to divide the map into territories: the confirmed one, or a draft's.
-import ./atlas { Atlas, Customer, DistrictId, RepId }
+import ./atlas { AccountId, Atlas, Customer, DistrictId, RepId }
 import ./reply { refusal }
 import ./values { Name }
 
@@ -45,6 +45,12 @@ pub fn Plan.assign(edit self, district: DistrictId, rep: RepId) {
   require district < @owners.size, rep < @team.size
 
   @owners[district] = rep
+}
+
+pub fn Plan.assign_account(edit self, account: AccountId, rep: RepId) {
+  require account < @contacts.size, rep < @team.size
+
+  @contacts[account] = rep
 }
 
 // Adds a member with no districts, or keeps on one who was leaving.
