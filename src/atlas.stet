@@ -16,7 +16,7 @@ pub data District {
 }
 
 // A key account: a chain whose contact, `rep`, looks after all of its customers wherever they are.
-pub data Account { name: Name, rep: RepId, workload: Workload }
+pub data Account { name: Name, rep: RepId, workload: Workload, times_redrawn: Int }
 
 pub data Customer {
   name: Name,
@@ -58,6 +58,14 @@ pub fn Atlas.district_id(self, name: Str) -> DistrictId? {
 
   id = @districts.partition_point(district => district.name < name)
   if id < @districts.size and @districts[id].name == name { id } else { none }
+}
+
+pub fn Atlas.account_id(self, name: Str) -> AccountId? {
+  claim if result is some(id) { id < @accounts.size }
+  claim every id, account in @accounts { (result == id) == (account.name == name) }
+
+  id = @accounts.partition_point(account => account.name < name)
+  if id < @accounts.size and @accounts[id].name == name { id } else { none }
 }
 
 pub fn Atlas.rep_of(self, district: DistrictId) -> read Name { @reps[@districts[district].rep] }

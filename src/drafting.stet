@@ -11,7 +11,7 @@ import ./totals
 import ./values { Name }
 
 const max_drafts_per_manager = 20
-const max_draft_size = 50_000  // in steps and moves
+const max_draft_size = 50_000  // in steps and moves, which include assignments
 
 // Starts the draft if it's new.
 pub fn open(edit state: State, key: DraftKey) -> Reply {
@@ -43,6 +43,7 @@ pub fn run(edit state: State, key: DraftKey, draft_edit: DraftEdit) -> Reply {
 
   match draft_edit {
     :move(districts, to) => add_step(edit state, key, plan => move(plan, districts, to))
+    :assign(chain, to) => add_step(edit state, key, plan => assign(plan, chain, to))
     :hire(rep) => add_step(edit state, key, plan => hire(plan, rep))
     :retire(rep, successor) => add_step(edit state, key, plan => retire(plan, rep, successor))
     :undo => {
@@ -93,7 +94,7 @@ fn add_step(edit state: State, key: DraftKey, make_step: fn(Plan) -> Step fails 
   var replay = draft.replay(confirmed)
   spec last = replay.plan
   step = make_step(replay.plan)
-  if draft.size() + 1 + step.moves.size > max_draft_size {
+  if draft.size() + step.size() > max_draft_size {
     fail refusal(:full, "a draft has at most {max_draft_size} steps and moves")
   }
 
@@ -106,26 +107,33 @@ fn add_step(edit state: State, key: DraftKey, make_step: fn(Plan) -> Step fails 
   prove identical(state.plan(), start)
   prove if state.replay(key) returns again { identical(again.plan, replay.plan) }
   prove if (old state).replay(key) returns first { identical(first.plan, last) }
-  status(replay, step.summary(), step.moves.map(move => "moved: {move.text()}"))
+  status(replay, step.summary(), step.lines())
 }
 
 // Fails if the step that led to this plan took a pinned customer from their representative.
 fn refuse_pins(plan: Plan, step: Step) {
   claim if succeeds {
     every customer in plan.atlas.customers {
-      spec district = plan.atlas.districts[customer.district]
-      if customer.is_pinned
-          and customer.account is none
-          and step.moves.any(move => move.name == district.name) {
-        plan.owners[customer.district] == district.rep
+      spec is_moved = if customer.account is some(id) {
+        step.assignments.any(move => move.name == plan.atlas.accounts[id].name)
+      } else {
+        step.moves.any(move => move.name == plan.atlas.districts[customer.district].name)
       }
+
+      if customer.is_pinned and is_moved { plan.rep_after(customer) == plan.rep_before(customer) }
     }
   }
 
   moved = Set.of(step.moves.map(move => plan.find_district(move.name)))
+  assigned = Set.of(step.assignments.map(move => plan.find_account(move.name)))
   var found = List<problems.Problem>()
   for id, customer in plan.atlas.customers {
-    is_moved = customer.account is none and moved.has(customer.district)
+    is_moved = if customer.account is some(account) {
+      assigned.has(account)
+    } else {
+      moved.has(customer.district)
+    }
+
     if customer.is_pinned and plan.changes_contact(customer) and is_moved {
       found.push(:pinned_customer_moved(id))
     }
@@ -158,6 +166,13 @@ fn move(plan: Plan, names: [Name], rep: Name) -> Step {
   moves = drafts.moves_between(plan, owners)
   if moves.is_empty() { fail refusal(:conflict, "{rep} has that already") }
   Step { moves }
+}
+
+fn assign(plan: Plan, chain: Name, rep: Name) -> Step {
+  to = find_recipient(plan, rep)
+  account = plan.find_account(chain)
+  if plan.contacts[account] == to { fail refusal(:conflict, "{rep} has that already") }
+  Step { assignments: [drafts.assignment(plan, account, to)] }
 }
 
 fn find_recipient(plan: Plan, name: Name) -> RepId {

@@ -157,3 +157,46 @@ test "a key account's customer stays with its contact, so its pin leaves its dis
     expect contact_of("m1") == "bo"
   })
 }
+
+test "an assignment passes a key account and no district, and can be undone" {
+  with_ring(() => {
+    run_all("max", ["draft d"])
+    expect ask("max", "assign mart to ann") == """
+        assigned: mart from bo to ann
+      ok assigned 1 account; imbalance 116, customers changing 3
+      """
+    expect ask("max", "accounts")
+      .ends_with("ann             4          3   450.00\nok 1 account, in the draft d")
+    expect ask("sue", "accounts").contains("mart     bo ")
+    expect ask("max", "undo") == "ok undid one step; imbalance 36, customers changing 0"
+  })
+}
+
+test "a bad assignment is told why" {
+  with_ring(() => {
+    expect ask("max", "assign mart to ann").starts_with("error conflict: no draft is open")
+    run_all("max", ["draft d", "retire cy to ann"])
+    for (command, answer) in [
+      ("assign deli to ann", "missing: there's no account called deli"),
+      ("assign mart to zed", "missing: there's no territory called zed"),
+      ("assign mart to bo", "conflict: bo has that already"),
+      ("assign mart to cy", "conflict: cy is leaving"),
+    ] {
+      expect ask("max", command) == "error {answer}"
+    }
+
+    run_all("max", ["review"])
+    expect ask("max", "assign mart to ann").starts_with("error conflict: the draft is in review")
+  })
+}
+
+test "a pinned customer's key account can't be assigned, except back" {
+  with_ring(() => {
+    run_all("max", ["draft d", "assign mart to ann", "pin m1"])
+    refused = "  problem: m1 in a is pinned to bo\nerror broken: 1 problem, so nothing is moved"
+    expect ask("max", "assign mart to cy") == refused
+    expect ask("max", "review").contains("error broken")
+    run_all("max", ["move a to cy", "assign mart to bo"])
+    expect ask("max", "assign mart to ann") == refused
+  })
+}

@@ -1,34 +1,51 @@
 // A draft is a list of steps, which are replayed on the confirmed map whenever it's used. So it
 // always has the latest facts, and any number of drafts can be open at once.
 import server/store
-import ./atlas { Atlas, DistrictId, RepId }
+import ./atlas { AccountId, Atlas, DistrictId, RepId }
 import ./plan { Member, Plan }
 import ./values { Name }
 
-// `home` and `times_redrawn` are the district's owner and its count of redraws, on the confirmed
-// map when the move was made. A move that was saved before `home` was recorded never applies. One
-// that was saved before redraws were counted has 0, which is where every district's count began.
+// A move of a district, or an assignment of a key account. `home` and `times_redrawn` are its owner
+// and its count of redraws, on the confirmed map when the move was made. A move that was saved
+// before `home` was recorded never applies. One that was saved before redraws were counted has 0,
+// which is where every district's count began.
 pub data Move { name: Name, from: Name, to: Name, home: Name? = none, times_redrawn: Int = 0 }
 
 pub Move is store.Row { name as "district" }
 
 // What one command did, and so what `undo` takes back.
-pub data Step { moves: List<Move> = [], hired: Name? = none, retired: Name? = none }
+pub data Step {
+  moves: List<Move> = [],
+  assignments: List<Move> = [],
+  hired: Name? = none,
+  retired: Name? = none,
+}
 
 pub fn Step.summary(self) -> Text {
   if @hired is some(name) { return "hired {name}" }
   moved = "moved {@moves.size.with_noun("district")}"
-  if @retired is some(name) { "retired {name} and {moved}" } else { moved }
+  if @retired is some(name) { return "retired {name} and {moved}" }
+  if @assignments.is_empty() { moved } else { "assigned {@assignments.size.with_noun("account")}" }
 }
+
+pub fn Step.lines(self) -> List<Text> {
+  @moves.map(move => "moved: {move.text()}") + @assignments.map(move => "assigned: {move.text()}")
+}
+
+pub fn Step.size(self) -> Int { 1 + @moves.size + @assignments.size }
 
 // No two versions of any drafts have the same revision.
 pub data Draft { revision: Int, steps: List<Step> = [] }
 
-pub fn Draft.size(self) -> Int { @steps.sum(step => 1 + step.moves.size) }
+pub fn Draft.size(self) -> Int { @steps.sum(step => step.size()) }
 
 // A move is skipped if the map has changed so that it no longer fits. A district that another
 // manager's redraw has moved is therefore never taken from its new owner by accident.
-pub data Replay { plan: Plan, skipped: Map<Text, Move> = Map() }
+pub data Replay {
+  plan: Plan,
+  skipped: Map<Text, Move> = Map(),
+  skipped_assignments: Map<Text, Move> = Map(),
+}
 
 pub fn Draft.replay(self, take confirmed: Plan) -> Replay {
   claim steps_lead_to(old confirmed, @steps, result.plan)
@@ -37,7 +54,14 @@ pub fn Draft.replay(self, take confirmed: Plan) -> Replay {
   // made while they had it, and since the last redraw that moved it.
   claim every id in 0..result.plan.owners.size {
     result.plan.owners[id] == (old confirmed).owners[id] or any step in @steps {
-      any move in step.moves { is_meant_for(move, result.plan.atlas, id) }
+      any move in step.moves { is_meant_for(move, result.plan.atlas, :district(id)) }
+    }
+  }
+
+  // So does a key account.
+  claim every id in 0..result.plan.contacts.size {
+    result.plan.contacts[id] == (old confirmed).contacts[id] or any step in @steps {
+      any move in step.assignments { is_meant_for(move, result.plan.atlas, :account(id)) }
     }
   }
 
@@ -56,7 +80,12 @@ pub fn Replay.apply(edit self, step: Step) {
   claim step_leads_to(old @plan, step, @plan)
   claim every id, owner in @plan.owners {
     owner == (old @plan).owners[id]
-      or any move in step.moves { is_meant_for(move, @plan.atlas, id) }
+      or any move in step.moves { is_meant_for(move, @plan.atlas, :district(id)) }
+  }
+
+  claim every id, contact in @plan.contacts {
+    contact == (old @plan).contacts[id]
+      or any move in step.assignments { is_meant_for(move, @plan.atlas, :account(id)) }
   }
 
   if step.hired is some(name) { @plan.hire(name) }
@@ -64,7 +93,8 @@ pub fn Replay.apply(edit self, step: Step) {
   spec start = @plan
   for at, move in step.moves {
     invariant every id, owner in @plan.owners {
-      owner == owner_after(start.atlas, start.team, id, start.owners[id], step.moves[..at])
+      owner
+        == owner_after(start.atlas, start.team, :district(id), start.owners[id], step.moves[..at])
     }
 
     if resolve(@plan, move) is some((district, to)) {
@@ -74,47 +104,84 @@ pub fn Replay.apply(edit self, step: Step) {
       @skipped[move.name] = move
     }
   }
+
+  for at, move in step.assignments {
+    invariant every id, contact in @plan.contacts {
+      contact == owner_after(
+        start.atlas,
+        start.team,
+        :account(id),
+        start.contacts[id],
+        step.assignments[..at],
+      )
+    }
+
+    if resolve_assignment(@plan, move) is some((account, to)) {
+      @plan.assign_account(account, to)
+      _ = @skipped_assignments.swap_remove(move.name)
+    } else {
+      @skipped_assignments[move.name] = move
+    }
+  }
 }
 
 // Returns none if the move no longer fits the plan.
 fn resolve(plan: Plan, move: Move) -> (DistrictId, RepId)? {
   claim if result is some((district, to)) { district < plan.owners.size and to < plan.team.size }
   claim every id, owner in plan.owners {
-    owner_after_move(plan.atlas, plan.team, id, owner, move)
+    owner_after_move(plan.atlas, plan.team, :district(id), owner, move)
       == if result is some((district, to)) and district == id { to } else { owner }
   }
 
   district = try plan.atlas.district_id(move.name)
   to = try plan.rep_id(move.to)
-  owner = plan.rep_name(plan.owners[district])
+  (home, count) = (plan.atlas.districts[district].rep, plan.atlas.districts[district].times_redrawn)
+  if move.fits(plan, plan.owners[district], home, count) { (district, to) } else { none }
+}
 
-  // The count misses a district that was removed and added under someone else, and `home` misses
-  // one that redraws took away and brought back.
-  is_current = move.home == plan.atlas.rep_of(district)
-    and move.times_redrawn == plan.atlas.districts[district].times_redrawn
-  if owner == move.to or (owner == move.from and is_current) { (district, to) } else { none }
+fn resolve_assignment(plan: Plan, move: Move) -> (AccountId, RepId)? {
+  claim if result is some((account, to)) { account < plan.contacts.size and to < plan.team.size }
+  claim every id, contact in plan.contacts {
+    owner_after_move(plan.atlas, plan.team, :account(id), contact, move)
+      == if result is some((account, to)) and account == id { to } else { contact }
+  }
+
+  account = try plan.atlas.account_id(move.name)
+  to = try plan.rep_id(move.to)
+  (home, count) = (plan.atlas.accounts[account].rep, plan.atlas.accounts[account].times_redrawn)
+  if move.fits(plan, plan.contacts[account], home, count) { (account, to) } else { none }
+}
+
+// What's moved is `owner`'s in the plan, and `home`'s on the confirmed map.
+fn Move.fits(self, plan: Plan, owner: RepId, home: RepId, times_redrawn: Int) -> Bool {
+  // The count misses what was removed and added under someone else, and `home` misses what redraws
+  // took away and brought back.
+  is_current = @home == plan.atlas.reps[home] and @times_redrawn == times_redrawn
+  plan.rep_name(owner) == @to or (plan.rep_name(owner) == @from and is_current)
 }
 
 pub fn Replay.warnings(self) -> List<Text> {
-  @skipped.map((_, move) => "skipped: {move.text()}, since the map has changed").sorted()
+  moves = @skipped.map((_, move) => move.text()).sorted()
+  assignments = @skipped_assignments.map((_, move) => "account {move.text()}").sorted()
+  (moves + assignments).map(text => "skipped: {text}, since the map has changed")
 }
 
 // The moves that would give the plan these owners.
 pub fn moves_between(plan: Plan, owners: [RepId]) -> List<Move> {
   require owners.size == plan.owners.size
   claim every move in result {
-    any id in 0..owners.size { is_meant_for(move, plan.atlas, id) }
+    any id in 0..owners.size { is_meant_for(move, plan.atlas, :district(id)) }
   }
 
   claim every id, to in owners {
-    owner_after(plan.atlas, plan.team, id, plan.owners[id], result) == to
+    owner_after(plan.atlas, plan.team, :district(id), plan.owners[id], result) == to
   }
 
   proof atlas.names_are_in_order(plan.atlas)
   var moves = List<Move>()
   for id, to in owners {
     invariant every other, owner in plan.owners {
-      owner_after(plan.atlas, plan.team, other, owner, moves)
+      owner_after(plan.atlas, plan.team, :district(other), owner, moves)
         == if other < id { owners[other] } else { owner }
     }
 
@@ -132,11 +199,26 @@ pub fn moves_between(plan: Plan, owners: [RepId]) -> List<Move> {
   moves
 }
 
+// The assignment that would give this key account to `to`.
+pub fn assignment(plan: Plan, id: AccountId, to: RepId) -> Move {
+  claim is_meant_for(result, plan.atlas, :account(id))
+  claim owner_after_move(plan.atlas, plan.team, :account(id), plan.contacts[id], result) == to
+
+  account = plan.atlas.accounts[id]
+  Move {
+    name: account.name,
+    from: plan.team[plan.contacts[id]].name,
+    to: plan.team[to].name,
+    home: plan.atlas.reps[account.rep],
+    times_redrawn: account.times_redrawn,
+  }
+}
+
 // Moves that end the same way as these, with one for each district that ends up with a new owner.
 pub fn net_moves(plan: Plan, moves: [Move]) -> List<Move> {
   claim every id, owner in plan.owners {
-    owner_after(plan.atlas, plan.team, id, owner, result)
-      == owner_after(plan.atlas, plan.team, id, owner, moves)
+    owner_after(plan.atlas, plan.team, :district(id), owner, result)
+      == owner_after(plan.atlas, plan.team, :district(id), owner, moves)
   }
 
   var replay = Replay { plan }
@@ -148,54 +230,90 @@ pub fn Move.text(self) -> Text { "{@name} from {@from} to {@to}" }
 
 // ## What a replay has to give
 
+// What a move can be of, by its position in the atlas.
+pub spec type Holding = district(Int) | account(Int)
+
 pub spec fn steps_lead_to(start: Plan, steps: [Step], end: Plan) -> Bool {
   identical(end.atlas, start.atlas)
     and end.team == team_after_steps(start, steps)
-    and every id, owner in end.owners { owner == owner_after_steps(start, id, steps) }
+    and every id, owner in end.owners { owner == owner_after_steps(start, :district(id), steps) }
+    and every id, contact in end.contacts {
+      contact == owner_after_steps(start, :account(id), steps)
+    }
 }
 
 pub spec fn step_leads_to(start: Plan, step: Step, end: Plan) -> Bool {
   identical(end.atlas, start.atlas)
     and end.team == team_after(start.team, step)
     and every id, owner in end.owners {
-      owner == owner_after(start.atlas, end.team, id, start.owners[id], step.moves)
+      owner == owner_after(start.atlas, end.team, :district(id), start.owners[id], step.moves)
+    }
+    and every id, contact in end.contacts {
+      contact
+        == owner_after(start.atlas, end.team, :account(id), start.contacts[id], step.assignments)
     }
 }
 
 pub spec fn moves_lead_to(start: Plan, moves: [Move], end: Plan) -> Bool {
-  identical(end.atlas, start.atlas) and end.team == start.team and every id, owner in end.owners {
-    owner == owner_after(start.atlas, start.team, id, start.owners[id], moves)
+  identical(end.atlas, start.atlas)
+    and end.team == start.team
+    and end.contacts == start.contacts
+    and every id, owner in end.owners {
+      owner == owner_after(start.atlas, start.team, :district(id), start.owners[id], moves)
+    }
+}
+
+// The move is of this district or key account. Since it was made, no redraw has moved that, and
+// nobody has added it again under someone else.
+pub spec fn is_meant_for(move: Move, atlas: Atlas, held: Holding) -> Bool {
+  match held {
+    :district(id) => atlas.districts.get(id) is some(district)
+      and move.name == district.name
+      and move.home == atlas.reps[district.rep]
+      and move.times_redrawn == district.times_redrawn
+    :account(id) => atlas.accounts.get(id) is some(account)
+      and move.name == account.name
+      and move.home == atlas.reps[account.rep]
+      and move.times_redrawn == account.times_redrawn
   }
 }
 
-// The move is of this district. Since it was made, no redraw has moved the district, and nobody
-// has added it again under someone else.
-pub spec fn is_meant_for(move: Move, atlas: Atlas, id: Int) -> Bool {
-  atlas.districts.get(id) is some(district)
-    and move.name == district.name
-    and move.home == atlas.reps[district.rep]
-    and move.times_redrawn == district.times_redrawn
-}
-
-// A move only takes a district from the owner that it names, and to someone who's on the team.
-spec fn owner_after_move(atlas: Atlas, team: [Member], id: Int, owner: Int, move: Move) -> Int {
+// A move only takes from the owner that it names, and only gives to someone who's on the team.
+spec fn owner_after_move(
+  atlas: Atlas,
+  team: [Member],
+  held: Holding,
+  owner: Int,
+  move: Move,
+) -> Int {
   is_from_owner = team.get(owner) is some(member) and member.name == move.from
-  if not is_meant_for(move, atlas, id) or not is_from_owner { return owner }
+  if not is_meant_for(move, atlas, held) or not is_from_owner { return owner }
   team.find_where(member => member.name == move.to) else owner
 }
 
-pub spec fn owner_after(atlas: Atlas, team: [Member], id: Int, owner: Int, moves: [Move]) -> Int {
-  claim result == owner or any move in moves { is_meant_for(move, atlas, id) }
+pub spec fn owner_after(
+  atlas: Atlas,
+  team: [Member],
+  held: Holding,
+  owner: Int,
+  moves: [Move],
+) -> Int {
+  claim result == owner or any move in moves { is_meant_for(move, atlas, held) }
 
   last = moves.last() else return owner
-  so_far = owner_after(atlas, team, id, owner, moves[..moves.size - 1])
-  owner_after_move(atlas, team, id, so_far, last)
+  so_far = owner_after(atlas, team, held, owner, moves[..moves.size - 1])
+  owner_after_move(atlas, team, held, so_far, last)
 }
 
-spec fn owner_after_steps(start: Plan, id: Int, steps: [Step]) -> Int {
-  last = steps.last() else return start.owners.get(id) else 0
-  so_far = owner_after_steps(start, id, steps[..steps.size - 1])
-  owner_after(start.atlas, team_after_steps(start, steps), id, so_far, last.moves)
+spec fn owner_after_steps(start: Plan, held: Holding, steps: [Step]) -> Int {
+  last = steps.last() else return match held {
+    :district(id) => start.owners.get(id) else 0
+    :account(id) => start.contacts.get(id) else 0
+  }
+
+  so_far = owner_after_steps(start, held, steps[..steps.size - 1])
+  moves = if held is :district(_) { last.moves[..] } else { last.assignments[..] }
+  owner_after(start.atlas, team_after_steps(start, steps), held, so_far, moves)
 }
 
 spec fn team_after(team: [Member], step: Step) -> [Member] {
@@ -235,6 +353,6 @@ pub proof fn moves_follow_on(start: Plan, first: [Move], middle: Plan, second: [
   claim moves_lead_to(start, first + second, end)
 
   prove every id, owner in start.owners {
-    owner_after(start.atlas, start.team, id, owner, first + second) == end.owners[id]
+    owner_after(start.atlas, start.team, :district(id), owner, first + second) == end.owners[id]
   }
 }

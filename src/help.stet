@@ -22,6 +22,7 @@ const commands = """
     draft NAME                                open a draft, or start one
     drafts                                    list your drafts
     move DISTRICT... to REP                   move districts, and those that chains tie to them
+    assign CHAIN to REP                       pass on a key account, with all of its customers
     hire REP                                  add a representative
     retire REP [to SUCCESSOR]                 share out a leaver's districts, or pass them all on
     suggest [CUSTOMERS]                       find trades, with at most that many customers changing

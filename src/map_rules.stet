@@ -101,6 +101,15 @@ pub spec fn counts_moved_districts(before: State, after: State) -> Bool {
   }
 }
 
+// The same of each key account.
+pub spec fn counts_passed_accounts(before: State, after: State) -> Bool {
+  every name: Name {
+    spec is_passed = before.accounts.row(name)?.rep != after.accounts.row(name)?.rep
+    (after.account_redraw_counts.row(name) else 0)
+      == (before.account_redraw_counts.row(name) else 0) + if is_passed { 1 } else { 0 }
+  }
+}
+
 spec fn same_map(before: State, after: State) -> Bool {
   every name: Name {
     after.districts.row(name) == before.districts.row(name)
@@ -125,6 +134,7 @@ pub spec fn is_same_change(before: State, after: State) -> Bool {
     and after.accounts.has_same_origin(before.accounts)
     and after.customers.has_same_origin(before.customers)
     and after.redraw_counts.has_same_origin(before.redraw_counts)
+    and after.account_redraw_counts.has_same_origin(before.account_redraw_counts)
 }
 
 // So checking a plan is enough to know that the rows which hold it are sound.

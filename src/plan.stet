@@ -79,6 +79,10 @@ pub fn Plan.find_district(self, name: Str) -> DistrictId {
   @atlas.district_id(name) else fail refusal(:missing, "there's no district called {name}")
 }
 
+pub fn Plan.find_account(self, name: Str) -> AccountId {
+  @atlas.account_id(name) else fail refusal(:missing, "there's no account called {name}")
+}
+
 pub fn Plan.find_rep(self, name: Str) -> RepId {
   @rep_id(name) else fail refusal(:missing, "there's no territory called {name}")
 }

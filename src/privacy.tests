@@ -13,6 +13,8 @@ const commands: List<Str> = [
   "move bridge to cy",
   "move lakes to ann",
   "move beach to zed",
+  "assign deli to bo",
+  "accounts",
   "hire zed",
   "retire cy",
   "undo",
@@ -42,7 +44,7 @@ fn answers_to_max(seed: Int, has_secrets: Bool) -> List<Text> {
   var answers = List<Text>()
   with_region(() => {
     sign_in("maxine", "maxine")
-    run_all("maxine", ["district dunes cy 5 beach"])
+    run_all("maxine", ["district dunes cy 5 beach", "account deli ann 5"])
     opening: List<Str> = ["draft secret", "hire zed", "retire cy to zed", "draft d", "suggest"]
     run_all("maxine", opening.map(command => if has_secrets { command } else { "help" }))
 

@@ -24,6 +24,7 @@ pub type Command =
 
 pub type DraftEdit =
   | move(districts: List<Name>, to: Name)
+  | assign(chain: Name, to: Name)
   | hire(Name)
   | retire(rep: Name, successor: Name?)
   | undo
@@ -69,6 +70,7 @@ pub fn parse(words: [Str]) -> Command {
     ["discard"] => :discard_draft
     ["move", _, .., "to", rep] =>
       :edit_draft(:move(words[1..words.size - 2].map(word => parse_name(word)), parse_name(rep)))
+    ["assign", chain, "to", rep] => :edit_draft(:assign(parse_name(chain), parse_name(rep)))
     ["hire", rep] => :edit_draft(:hire(parse_name(rep)))
     ["retire", rep] => :edit_draft(:retire(parse_name(rep), none))
     ["retire", rep, "to", successor] => :edit_draft(:retire(parse_name(rep), parse_name(successor)))

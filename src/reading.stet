@@ -65,11 +65,13 @@ fn read_atlas(
   account_table: Accounts,
   customer_table: Customers,
   counts: RedrawCounts,
+  account_counts: RedrawCounts,
 ) -> Atlas {
   claim same_districts(district_table, result)
   claim lists_accounts(account_table, result.accounts)
   claim every account in result.accounts {
     account_table.row(account.name)?.rep == result.reps[account.rep]
+      and account.times_redrawn == (account_counts.row(account.name) else 0)
   }
 
   claim lists_customers(customer_table, result) and links_accounts(result)
@@ -108,7 +110,7 @@ fn read_atlas(
     })
   }
 
-  accounts = read_accounts(account_table, rep_ids)
+  accounts = read_accounts(account_table, account_counts, rep_ids)
   account_ids = positions(accounts.map(account => account.name))
   customers = read_customers(customer_table, district_ids, account_ids)
   Atlas { reps, districts, accounts, customers }
@@ -133,15 +135,20 @@ fn neighbor_ids(
   row.neighbors.map(name => ids[name]).sorted()
 }
 
-fn read_accounts(table: Accounts, rep_ids: Map<Text, Size>) -> List<Account> {
+fn read_accounts(table: Accounts, counts: RedrawCounts, rep_ids: Map<Text, Size>) -> List<Account> {
   claim lists_accounts(table, result)
   claim every account in result {
-    table.row(account.name) is some(row) and rep_ids.get(row.rep) == account.rep
+    table.row(account.name) is some(row)
+      and rep_ids.get(row.rep) == account.rep
+      and account.times_redrawn == (counts.row(account.name) else 0)
   }
 
-  table.all()
-    .to_list()
-    .map(((name, row)) => Account { name, rep: rep_ids[row.rep], workload: row.workload })
+  table.all().to_list().map(((name, row)) => Account {
+    name,
+    rep: rep_ids[row.rep],
+    workload: row.workload,
+    times_redrawn: counts.get(name) else 0,
+  })
 }
 
 fn read_customers(

@@ -6,8 +6,8 @@ import ./plan { Plan }
 import ./problems
 import ./reply { Reply, ok, refusal }
 import ./state {
-  DistrictRow, DraftKey, Redraw, Stamp, State, counts_moved_districts, is_same_change,
-  pinned_keep_contacts, stores_sound_plan,
+  AccountRow, DistrictRow, DraftKey, Redraw, Stamp, State, counts_moved_districts,
+  counts_passed_accounts, is_same_change, pinned_keep_contacts, stores_sound_plan,
 }
 import ./totals
 import ./values { Name, money }
@@ -34,7 +34,9 @@ pub fn confirm(edit state: State, key: DraftKey, reviewed: Stamp, now: Moment) -
 
   claim identical(state.customers, old state.customers) and is_same_change(old state, state)
   claim if succeeds { state.is_sound() and pinned_keep_contacts(old state, state) }
-  claim if succeeds { counts_moved_districts(old state, state) }
+  claim if succeeds {
+    counts_moved_districts(old state, state) and counts_passed_accounts(old state, state)
+  }
 
   // A sound draft that's still as it was reviewed is never refused.
   claim if (old state).stamp(key) returns stamp and stamp == reviewed {
@@ -71,6 +73,7 @@ fn save_owners(edit state: State, plan: Plan) {
   proved require state.has_facts_of(plan.atlas) and state.has_owners_of(plan.confirmed())
   claim state.has_facts_of(plan.atlas) and state.has_owners_of(plan)
   claim is_same_change(old state, state) and counts_moved_districts(old state, state)
+  claim counts_passed_accounts(old state, state)
 
   proof atlas.names_are_in_order(plan.atlas)
   for id, district in plan.atlas.districts {
@@ -83,6 +86,18 @@ fn save_owners(edit state: State, plan: Plan) {
     row = state.districts.get(district.name) else panic("the plan was read from this table")
     state.districts.put(district.name, DistrictRow { ..row, rep: plan.team[plan.owners[id]].name })
     state.redraw_counts.put(district.name, state.times_redrawn(district.name) + 1)
+  }
+
+  for id, account in plan.atlas.accounts {
+    invariant every other, each in plan.atlas.accounts {
+      state.accounts.row(each.name)?.rep
+        == plan.team[if other < id { plan.contacts[other] } else { each.rep }].name
+    }
+
+    if plan.contacts[id] == account.rep { continue }
+    row = state.accounts.get(account.name) else panic("the plan was read from this table")
+    state.accounts.put(account.name, AccountRow { ..row, rep: plan.team[plan.contacts[id]].name })
+    state.account_redraw_counts.put(account.name, state.times_passed(account.name) + 1)
   }
 }
 

@@ -1,6 +1,6 @@
 import tasks
 import server/scenarios
-import ./console { ask, run_all, sign_in, with_region, with_small_map }
+import ./console { ask, run_all, sign_in, with_region, with_ring, with_small_map }
 
 with scenarios
 
@@ -216,5 +216,34 @@ test "whatever fails, a redraw is saved whole or not at all, and an acknowledged
     expect was_saved or found == ("bo", "cy", true, false)
     if answer.contains("ok confirmed") { expect was_saved }
     if answer.starts_with("error down: the change") { expect not was_saved }
+  })
+}
+
+test "a draft that only assigns is reviewed and confirmed, and its list is kept" {
+  list = """
+      bo to ann: 3 customers, revenue 450.00
+        accounts: mart
+        customer  district  revenue  chain
+        m1        a          100.00  mart
+        m2        c           50.00  mart
+        m3        d          300.00  mart
+    """
+  with_ring(() => {
+    run_all("max", ["draft d", "assign mart to ann"])
+    expect ask("max", "review") == """
+        territory     workload  before   gives    gets   after
+        ann           20 -> 24   20.00    0.00  450.00  470.00
+        bo            14 -> 10  453.00  450.00    0.00    3.00
+        whole region  56 -> 56  480.00  450.00  450.00  480.00
+        from  to   districts  customers  revenue
+        bo    ann          0          3   450.00
+      ok revenue 450.00 changes hands with 3 customers; imbalance 36 -> 116; now confirm or resume
+      """
+    expect ask("max", "confirm") == "{list}\nok confirmed as redraw 1, with 1 handover list"
+    scenarios.power_loss()
+    scenarios.start([])
+    sign_in("later", "max")
+    expect ask("later", "handovers 1") == "{list}\nok 1 handover list from redraw 1"
+    expect ask("later", "accounts").contains("mart     ann ")
   })
 }

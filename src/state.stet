@@ -42,8 +42,8 @@ pub type Districts = store.Table<Name, DistrictRow, store.InMemory, DistrictInde
 pub type Accounts = store.Table<Name, AccountRow>
 pub type Customers = store.Table<Name, CustomerRow, store.InMemory, CustomerIndexes>
 
-// How many redraws have moved each district. A count stays when its district is removed, so that
-// adding the district again can't bring back the moves that a redraw has ended.
+// How many redraws have moved each district, or each key account. A count stays when that's
+// removed, so that adding it again can't bring back the moves that a redraw has ended.
 pub type RedrawCounts = store.Table<Name, Int>
 
 pub type State {
@@ -55,6 +55,7 @@ pub type State {
   // by redraw, from and to
   pub handovers: store.Table<(Int, Name, Name), Handover> = store.Table(),
   pub redraw_counts: RedrawCounts = store.Table(),
+  pub account_redraw_counts: RedrawCounts = store.Table(),
   last_revision: Int = 0,
   map_version: Int = 0,
 }
@@ -100,6 +101,9 @@ pub State is saved_state.Stored {
     // So a move that was made before a redraw of its district never fits again.
     kept_counts = tx.keeps_rule("a district's redraws are counted", counts_redraws(before, after))
     proved require kept_counts
+    kept_account_counts =
+      tx.keeps_rule("an account's redraws are counted", counts_account_redraws(before, after))
+    proved require kept_account_counts
 
     // So a stamp that has changed never comes back, even if a draft is discarded and begun again.
     kept_versions = tx.keeps_rule("a change moves its version on", moves_versions_on(before, after))
@@ -137,6 +141,24 @@ fn is_counted(before: State, after: State, name: Name) -> Bool {
   is_redrawn = after.redraws.size() != before.redraws.size()
     and before.districts.get(name)?.rep != after.districts.get(name)?.rep
   after.times_redrawn(name) - before.times_redrawn(name) == if is_redrawn { 1 } else { 0 }
+}
+
+// The same of a key account's count.
+fn counts_account_redraws(before: State, after: State) -> Bool {
+  after.accounts.all_changes(
+    before.accounts,
+    (name, _, _) => is_account_counted(before, after, name),
+  )
+    and after.account_redraw_counts.all_changes(
+      before.account_redraw_counts,
+      (name, _, _) => is_account_counted(before, after, name),
+    )
+}
+
+fn is_account_counted(before: State, after: State, name: Name) -> Bool {
+  is_redrawn = after.redraws.size() != before.redraws.size()
+    and before.accounts.get(name)?.rep != after.accounts.get(name)?.rep
+  after.times_passed(name) - before.times_passed(name) == if is_redrawn { 1 } else { 0 }
 }
 
 fn moves_versions_on(before: State, after: State) -> Bool {
@@ -238,6 +260,8 @@ pub fn State.district(self, name: Name) -> DistrictRow {
 
 pub fn State.times_redrawn(self, district: Name) -> Int { @redraw_counts.get(district) else 0 }
 
+pub fn State.times_passed(self, account: Name) -> Int { @account_redraw_counts.get(account) else 0 }
+
 // The confirmed territories. This reads the whole map, so call it once for each command.
 pub fn State.plan(self) -> Plan {
   claim @has_facts_of(result.atlas) and @has_owners_of(result)
@@ -247,7 +271,13 @@ pub fn State.plan(self) -> Plan {
     district.times_redrawn == @times_redrawn(district.name)
   }
 
-  Plan(Frozen.of(read_atlas(@districts, @accounts, @customers, @redraw_counts)))
+  claim every account in result.atlas.accounts {
+    account.times_redrawn == @times_passed(account.name)
+  }
+
+  Plan(
+    Frozen.of(read_atlas(@districts, @accounts, @customers, @redraw_counts, @account_redraw_counts))
+  )
 }
 
 // ## Drafts
