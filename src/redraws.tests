@@ -247,3 +247,60 @@ test "a draft that only assigns is reviewed and confirmed, and its list is kept"
     expect ask("later", "accounts").contains("mart     ann ")
   })
 }
+
+fn sue_gives_mart_to(rep: Str) {
+  run_all("sue", ["draft e", "assign mart to {rep}", "review", "confirm"])
+}
+
+const skipped_mart = "  skipped: account mart from bo to ann, since the map has changed"
+
+test "an old assignment doesn't come back when redraws return the account to its old contact" {
+  with_ring(() => {
+    run_all("max", ["draft d", "assign mart to ann"])
+    sue_gives_mart_to("cy")
+    sue_gives_mart_to("bo")
+    expect ask("max", "draft d")
+      == "{skipped_mart}\nok opened the draft d; imbalance 36, customers changing 0"
+    expect ask("max", "review") == "{skipped_mart}\n{changes_nothing}"
+    run_all("max", ["resume"])
+    expect ask("max", "assign mart to ann")
+      == "  assigned: mart from bo to ann\nok assigned 1 account; imbalance 116, customers changing 3"
+  })
+}
+
+test "an assignment applies to an account that's removed and made again, unless a redraw passed it" {
+  with_small_map(() => {
+    run_all("max", ["account mart bo 0", "draft d", "assign mart to ann"])
+    was_redrawn = each(true, false)
+    if was_redrawn { sue_gives_mart_to("cy") }
+    for command in ["remove account mart", "account mart cy 0", "remove account mart"] {
+      run_all("sue", [command])
+      expect ask("max", "draft d") == "{skipped_mart}\n{opened_unchanged}"
+    }
+
+    run_all("sue", ["account mart bo 0"])
+    expect ask("max", "draft d").contains(skipped_mart) == was_redrawn
+    expect ask("max", "show territory ann").contains("mart") == not was_redrawn
+  })
+}
+
+test "a district and a key account of one name are moved, and skipped, each by itself" {
+  with_small_map(() => {
+    run_all("max", ["account x ann 0", "draft d", "move x to bo", "assign x to bo"])
+    (command, skipped) = each(("move x to cy", "x"), ("assign x to cy", "account x"))
+    run_all("sue", ["draft e", command, "review", "confirm"])
+    expect ask("max", "draft d").lines().filter(line => line.contains("skipped"))
+      == ["  skipped: {skipped} from ann to bo, since the map has changed"]
+  })
+}
+
+test "of two drafts that pass one account at once, only one is confirmed" {
+  with_ring(() => {
+    run_all("max", ["draft d", "assign mart to ann", "review"])
+    run_all("sue", ["draft d", "assign mart to cy", "review"])
+    answers = simulate(only: [], () => tasks.map(["max", "sue"], who => ask(who, "confirm")))
+    expect answers.count(answer => answer.contains("ok confirmed as redraw 1")) == 1
+    loser = answers.find(stale) else panic("the other one is stale")
+    expect ask(["max", "sue"][loser], "accounts").contains("mart     {["cy", "ann"][loser]} ")
+  })
+}

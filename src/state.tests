@@ -95,3 +95,14 @@ test "a key account's contact has to be on the map" {
     workload: 1,
   }))
 }
+
+test "a key account's count of redraws goes up just when one passes it" {
+  (is_passed, is_noted) = (each(true, false), each(true, false))
+  expect (is_passed == is_noted) == is_allowed(true, state => {
+    if is_passed {
+      state.accounts.put("mart", AccountRow { rep: "ann", workload: 1 })
+    }
+
+    if is_noted { state.account_redraw_counts.put("mart", 1) }
+  })
+}
