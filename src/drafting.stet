@@ -189,22 +189,25 @@ fn hire(plan: Plan, name: Name) -> Step {
   Step { hired: name }
 }
 
-// Gives all of the leaver's districts to the successor, or else shares them among the neighbors.
+// Gives all of the leaver's districts and key accounts to the successor, or else shares them out.
 fn retire(plan: Plan, name: Name, successor: Name?) -> Step {
   leaver = plan.find_rep(name)
   if successor == name {
     fail refusal(:conflict, "{name} can't be their own successor")
   }
 
-  if plan.team[leaver].is_leaving and not plan.owners.has(leaver) {
+  if plan.team[leaver].is_leaving
+      and not plan.owners.has(leaver)
+      and not plan.contacts.has(leaver) {
     fail refusal(:conflict, "{name} is leaving already")
   }
 
-  owners = if successor is some(heir_name) {
+  (owners, contacts) = if successor is some(heir_name) {
     heir = find_recipient(plan, heir_name)
-    plan.owners.map(owner => if owner == leaver { heir } else { owner })
+    (passed_on(plan.owners, leaver, heir), passed_on(plan.contacts, leaver, heir))
   } else {
-    sharing.share_out(plan, leaver)
+    shared_out = sharing.share_out(plan, leaver)
+    (shared_out, sharing.share_accounts(plan, leaver, shared_out))
   }
 
   if owners.find(leaver) is some(district) {
@@ -214,5 +217,18 @@ fn retire(plan: Plan, name: Name, successor: Name?) -> Step {
     )
   }
 
-  Step { moves: drafts.moves_between(plan, owners), retired: name }
+  var assignments = List<Move>()
+  for id, to in contacts {
+    if to == leaver {
+      fail refusal(:conflict, "nobody stays to take {plan.atlas.accounts[id].name}")
+    }
+
+    if to != plan.contacts[id] { assignments.push(drafts.assignment(plan, id, to)) }
+  }
+
+  Step { moves: drafts.moves_between(plan, owners), assignments, retired: name }
+}
+
+fn passed_on(owners: [RepId], leaver: RepId, heir: RepId) -> List<RepId> {
+  owners.map(owner => if owner == leaver { heir } else { owner })
 }

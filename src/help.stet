@@ -24,7 +24,7 @@ const commands = """
     move DISTRICT... to REP                   move districts, and those that chains tie to them
     assign CHAIN to REP                       pass on a key account, with all of its customers
     hire REP                                  add a representative
-    retire REP [to SUCCESSOR]                 share out a leaver's districts, or pass them all on
+    retire REP [to SUCCESSOR]                 share out a leaver's work, or pass it all on
     suggest [CUSTOMERS]                       find trades, with at most that many customers changing
     accept N                                  take the first N suggestions
     undo                                      take back the last step

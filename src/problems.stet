@@ -1,5 +1,5 @@
 // The rules that a plan has to meet before it can be the confirmed map.
-import ./atlas { CustomerId, RepId }
+import ./atlas { AccountId, CustomerId, RepId }
 import ./plan { Plan }
 import ./reply { refusal }
 import ./routes { Gap }
@@ -9,12 +9,14 @@ const max_listed = 20
 pub type Problem =
   | no_districts(rep: RepId)
   | leaver_has_districts(rep: RepId)
+  | leaver_has_account(account: AccountId)
   | split_territory(rep: RepId, gap: Gap)
   | split_chain(chain: Text, first: CustomerId, other: CustomerId)
   | pinned_customer_moved(customer: CustomerId)
 
 pub spec fn is_sound(plan: Plan) -> Bool {
   team_fits(plan)
+    and contacts_stay(plan)
     and territories_are_connected(plan)
     and chains_have_one_contact(plan)
     and pins_are_kept(plan)
@@ -23,6 +25,10 @@ pub spec fn is_sound(plan: Plan) -> Bool {
 // Everyone who stays has a district, and nobody who leaves does.
 spec fn team_fits(plan: Plan) -> Bool {
   every rep, member in plan.team { plan.owners.has(rep) != member.is_leaving }
+}
+
+spec fn contacts_stay(plan: Plan) -> Bool {
+  every contact in plan.contacts { not plan.team[contact].is_leaving }
 }
 
 spec fn territories_are_connected(plan: Plan) -> Bool {
@@ -46,7 +52,11 @@ spec fn pins_are_kept(plan: Plan) -> Bool {
 pub fn find(plan: Plan) -> List<Problem> {
   claim result.is_empty() == is_sound(plan)
 
-  team_problems(plan) + split_territories(plan) + split_chains(plan) + moved_pins(plan)
+  team_problems(plan)
+    + leavers_accounts(plan)
+    + split_territories(plan)
+    + split_chains(plan)
+    + moved_pins(plan)
 }
 
 fn team_problems(plan: Plan) -> List<Problem> {
@@ -57,6 +67,17 @@ fn team_problems(plan: Plan) -> List<Problem> {
     has_districts = plan.owners.has(rep)
     if member.is_leaving and has_districts { found.push(:leaver_has_districts(rep)) }
     if not member.is_leaving and not has_districts { found.push(:no_districts(rep)) }
+  }
+
+  found
+}
+
+fn leavers_accounts(plan: Plan) -> List<Problem> {
+  claim result.is_empty() == contacts_stay(plan)
+
+  var found = List<Problem>()
+  for id, contact in plan.contacts {
+    if plan.team[contact].is_leaving { found.push(:leaver_has_account(id)) }
   }
 
   found
@@ -138,6 +159,10 @@ fn explain(plan: Plan, problem: Problem) -> Text {
   match problem {
     :no_districts(rep) => "{plan.rep_name(rep)} has no districts, and needs one or has to retire"
     :leaver_has_districts(rep) => "{plan.rep_name(rep)} is leaving, but still has districts"
+    :leaver_has_account(id) => {
+      rep = plan.rep_name(plan.contacts[id])
+      "{rep} is leaving, but still has the account {plan.atlas.accounts[id].name}"
+    }
     :split_territory(rep, gap) => {
       (from, to) = (plan.district_name(gap.from), plan.district_name(gap.to))
       "{plan.rep_name(rep)}'s territory is split, with no way from {from} to {to}"

@@ -1,4 +1,5 @@
-// Shares a leaving representative's districts among the territories around them.
+// Shares a leaving representative's districts among the territories around them, and finds a new
+// contact for each of their key accounts.
 import graph { Graph, UnionFind }
 import ./atlas { DistrictId, RepId }
 import ./plan { Plan }
@@ -70,4 +71,33 @@ fn lots_of(plan: Plan, leaver: RepId) -> List<DistrictId> {
   }
 
   List.filled_by(plan.owners.size, id => lots.find(id))
+}
+
+// Returns each key account's new contact, given each district's new owner. One of the leaver's goes
+// to whoever stays and has most of its revenue, or the first by name in a tie. If nobody stays, it
+// stays as it is.
+pub fn share_accounts(plan: Plan, leaver: RepId, owners: [RepId]) -> List<RepId> {
+  stays = List.filled_by(plan.team.size, rep => rep != leaver and not plan.team[rep].is_leaving)
+  first = List
+      .filled_by(stays.size, rep => rep)
+      .filter(rep => stays[rep])
+      .min_by(rep => plan.rep_name(rep))
+    else return plan.contacts
+
+  by_account = plan.atlas.customers_by_account()
+  List.filled_by(plan.contacts.size, account => {
+    if plan.contacts[account] != leaver { return plan.contacts[account] }
+
+    // Of those who have none of the revenue, only the first by name can get the account.
+    var revenues = Map<RepId, Int>()
+    revenues[first] = 0
+    for id in by_account[account] {
+      customer = plan.atlas.customers[id]
+      owner = owners[customer.district]
+      if stays[owner] { revenues.get_or_insert(owner, 0) += customer.revenue }
+    }
+
+    revenues.keys().min_by(rep => (-revenues[rep], plan.rep_name(rep)))
+      else panic("it has the first")
+  })
 }

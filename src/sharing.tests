@@ -1,6 +1,6 @@
 // Tests of hiring and retiring.
 import server/scenarios
-import ./console { ask, run_all, with_region, with_server }
+import ./console { ask, run_all, with_region, with_ring, with_server }
 
 with scenarios
 
@@ -106,5 +106,99 @@ test "a chain stays whole, even if the draft has split its leaver's territory" {
       "  problem: ann's territory is split, with no way from a to c",
     ]
     expect ask("max", "review").ends_with("so the draft isn't ready for review")
+  })
+}
+
+test "a leaver's key account goes to whoever has most of its revenue, in the same step" {
+  with_ring(() => {
+    run_all("max", ["draft d"])
+    expect ask("max", "retire bo") == """
+        moved: c from bo to ann
+        assigned: mart from bo to cy
+      ok retired bo and moved 1 district; imbalance 8, customers changing 4
+      """
+    expect ask("max", "handovers") == """
+        bo to ann: 1 customer, revenue 3.00
+          districts: c
+          customer  district  revenue  chain
+          r         c            3.00  -
+        bo to cy: 3 customers, revenue 450.00
+          accounts: mart
+          customer  district  revenue  chain
+          m1        a          100.00  mart
+          m2        c           50.00  mart
+          m3        d          300.00  mart
+      ok 2 handover lists, not yet confirmed
+      """
+    expect ask("max", "undo") == "ok undid one step; imbalance 36, customers changing 0"
+
+    // Ann only ties with Cy once she has c.
+    run_all("max", ["customer m3 d 150 mart"])
+    expect ask("max", "retire bo").contains("assigned: mart from bo to ann")
+    run_all("max", ["undo", "customer m3 d 150.01 mart"])
+    expect ask("max", "retire bo").contains("assigned: mart from bo to cy")
+  })
+}
+
+test "a successor gets all of a leaver's key accounts" {
+  with_ring(() => {
+    run_all("max", ["draft d"])
+    expect ask("max", "retire bo to cy").ends_with("imbalance 128, customers changing 4")
+    lines = ask("max", "handovers").lines().map(line => copy line)
+    expect lines[..3]
+      == ["  bo to cy: 4 customers, revenue 453.00", "    districts: c", "    accounts: mart"]
+    expect lines.last() == "ok 1 handover list, not yet confirmed"
+  })
+}
+
+test "a key account with no revenue goes to the first by name of those who stay, even a new hire" {
+  with_ring(() => {
+    run_all("max", ["account deli bo 0", "customer free d 0 deli", "draft d"])
+    (command, heir) = each(("hire zed", "ann"), ("hire al", "al"), ("retire ann to cy", "cy"))
+    run_all("max", [command])
+    expect ask("max", "retire bo").contains("assigned: deli from bo to {heir}\n")
+  })
+}
+
+test "a pinned customer keeps its key account's contact from retiring, and not its district's owner" {
+  with_ring(() => {
+    run_all("max", ["pin m1", "draft d"])
+    for command in ["assign mart to ann", "retire bo", "retire bo to cy"] {
+      expect ask("max", command).ends_with("error broken: 1 problem, so nothing is moved")
+    }
+
+    run_all("max", ["retire ann", "review", "confirm"])
+  })
+}
+
+test "a key account that a leaver gains later is a problem, which retiring them again mends" {
+  with_ring(() => {
+    run_all("max", ["draft d", "retire cy to ann"])
+    run_all("sue", ["account deli cy 0"])
+    expect ask("max", "review") == """
+        problem: cy is leaving, but still has the account deli
+      error broken: 1 problem, so the draft isn't ready for review
+      """
+    expect ask("max", "retire cy to ann")
+      .starts_with("  assigned: deli from cy to ann\nok retired cy")
+    expect ask("max", "retire cy") == "error conflict: cy is leaving already"
+    run_all("max", ["review"])
+    expect ask("max", "confirm") == """
+        cy to ann: 1 customer, revenue 7.00
+          districts: d e
+          accounts: deli
+          customer  district  revenue  chain
+          q         d            7.00  -
+      ok confirmed as redraw 1, with 1 handover list
+      """
+  })
+}
+
+test "a key account can't be shared out if nobody stays" {
+  with_server(() => {
+    run_all("max", ["district a ann 1", "district b bo 1 a", "district c cy 1 b"])
+    run_all("max", ["account mart ann 1", "draft d", "move a to bo", "retire bo to cy"])
+    run_all("max", ["remove district c"])
+    expect ask("max", "retire ann") == "error conflict: nobody stays to take mart"
   })
 }
