@@ -7,29 +7,38 @@ import ./console { ask, run_all, sign_in, with_server }
 
 with scenarios
 
-// The map is a grid, on which district n is called "dn" and customer n is called "cn".
+// The map is a grid, on which district n is called "dn" and customer n is called "cn". Any of the
+// chains, such as "chain2", may be a key account.
 const width = 6
 const district_count = 3 * width
+const chain_count = 5
 const reps: List<Str> = ["ann", "bo", "cy", "dee"]
 
 data Shop { district: Int, revenue: Int, chain: Int?, is_pinned: Bool }
 
-// `team` is those who stay. `skipped` is the districts whose last move no longer fits the map.
+// `team` is those who stay. `skipped` is the districts whose last move no longer fits the map, and
+// `skipped_accounts` is the same of assignments.
 data Division {
   owners: List<Text>,
+  contacts: Map<Int, Text>,  // of the chains that are key accounts
   team: Set<Text>,
   leavers: Set<Text> = Set(),
   skipped: Set<Int> = Set(),
+  skipped_accounts: Set<Int> = Set(),
 }
 
 // A shift is overruled, for good, once a later redraw has moved its district.
 data Shift { district: Int, from: Text, to: Text, is_overruled: Bool = false }
-data Action { shifts: List<Shift>, hired: Text?, retired: Text? }
+
+// So is a pass, once one has passed its account. `home` had the account on the confirmed map.
+data Pass { chain: Int, from: Text, to: Text, home: Text, is_overruled: Bool = false }
+data Action { shifts: List<Shift>, passes: List<Pass>, hired: Text?, retired: Text? }
 
 // One manager's view. `history` has the confirmed map, and then the draft after each action.
 type Model {
   manager: Text,
   workloads: List<Int>,
+  account_workloads: Map<Int, Int>,
   shops: List<Shop>,
   history: List<Division>,
   actions: List<Action> = [],
@@ -37,7 +46,18 @@ type Model {
 
 fn Model.draft(self) -> Division { @history[@history.size - 1] }
 
-fn confirmed_as(owners: [Text]) -> Division { Division { owners, team: Set.of(owners) } }
+fn confirmed_as(owners: [Text], contacts: Map<Int, Text>) -> Division {
+  Division { owners, contacts, team: Set.of(owners) }
+}
+
+fn Division.account_of(self, shop: Shop) -> Int? {
+  chain = try shop.chain
+  if @contacts.has(chain) { chain } else { none }
+}
+
+fn Division.contact(self, shop: Shop) -> Text {
+  if @account_of(shop) is some(chain) { @contacts[chain] } else { @owners[shop.district] }
+}
 
 fn Model.act(edit self, action: Action) {
   var next = @draft()
@@ -58,6 +78,18 @@ fn Model.act(edit self, action: Action) {
     }
   }
 
+  for pass in action.passes {
+    contact = next.contacts.get(pass.chain)
+    is_there = next.team.has(pass.to) or next.leavers.has(pass.to)
+    is_current = not pass.is_overruled and @history[0].contacts.get(pass.chain) == pass.home
+    if contact == pass.to or (is_there and contact == pass.from and is_current) {
+      next.contacts[pass.chain] = pass.to
+      _ = next.skipped_accounts.swap_remove(pass.chain)
+    } else {
+      next.skipped_accounts.add(pass.chain)
+    }
+  }
+
   @history.push(next)
   @actions.push(action)
 }
@@ -66,12 +98,22 @@ fn Model.act(edit self, action: Action) {
 // called after each redraw, so it sees every district that's moved.
 fn Model.catch_up(edit self, other: Model) {
   (was, now) = (@history[0].owners, other.history[0].owners)
+  (had, has) = (@history[0].contacts, other.history[0].contacts)
   for edit action in @actions {
     for edit shift in action.shifts {
       if was[shift.district] != now[shift.district] { shift.is_overruled = true }
     }
+
+    for edit pass in action.passes {
+      if had.get(pass.chain) is some(first)
+          and has.get(pass.chain) is some(second)
+          and first != second {
+        pass.is_overruled = true
+      }
+    }
   }
 
+  @account_workloads = other.account_workloads
   (@workloads, @shops, @history) = (other.workloads, other.shops, [other.history[0]])
   for action in take replace(edit @actions, []) { @act(action) }
 }
@@ -94,7 +136,7 @@ fn is_connected(owners: [Text], rep: Str) -> Bool {
 }
 
 fn Model.changes(self, division: Division, shop: Shop) -> Bool {
-  division.owners[shop.district] != @history[0].owners[shop.district]
+  division.contact(shop) != @history[0].contact(shop)
 }
 
 fn Model.changing(self, division: Division) -> Int {
@@ -108,7 +150,7 @@ fn Model.keeps_pins(self, division: Division) -> Bool {
 // A pin that came after a move doesn't stop the steps that leave its district alone.
 fn Model.takes_pinned(self, next: Division) -> Bool {
   @shops.any(shop => {
-    is_moved = next.owners[shop.district] != @draft().owners[shop.district]
+    is_moved = next.contact(shop) != @draft().contact(shop)
     shop.is_pinned and is_moved and @changes(next, shop)
   })
 }
@@ -116,19 +158,24 @@ fn Model.takes_pinned(self, next: Division) -> Bool {
 fn Model.is_sound(self, division: Division) -> Bool {
   Division { owners, team, .. } = division
   owners.all(owner => team.has(owner))
+    and division.contacts.all((_, contact) => team.has(contact))
     and team.all(rep => is_connected(owners, rep))
     and @keeps_pins(division)
     and @shops.all(a => @shops.all(b => {
-      a.chain is none or a.chain != b.chain or owners[a.district] == owners[b.district]
+      a.chain is none or a.chain != b.chain or division.contact(a) == division.contact(b)
     }))
 }
 
 fn Model.imbalance(self, division: Division) -> Int {
   var total = 0
   for rep in division.team {
-    var gap = -(@workloads.sum() / division.team.size)
+    var gap = -((@workloads.sum() + @account_workloads.values().sum()) / division.team.size)
     for id, owner in division.owners {
       if owner == rep { gap += @workloads[id] }
+    }
+
+    for chain, contact in division.contacts {
+      if contact == rep { gap += @account_workloads[chain] }
     }
 
     total += gap * gap
@@ -143,6 +190,7 @@ fn Model.tied_to(self, district: Int) -> List<Int> {
   while done < moving.size {
     for a in @shops {
       if a.chain is none or a.district != moving[done] { continue }
+      if @history[0].account_of(a) is not none { continue }
       for b in @shops {
         if a.chain == b.chain { moving.push_unique(b.district) }
       }
@@ -227,6 +275,8 @@ fn with_moves_in(take division: Division, text: Str) -> Division {
   division
 }
 
+fn chain_in(word: Str) -> Int { number_in(word.trim_prefix("chain")) }
+
 fn customer_line(id: Int, shop: Shop) -> Text {
   chain = if shop.chain is some(number) { "chain{number}" } else { "" }
   "customer c{id} d{shop.district} {shop.revenue} {chain}"
@@ -236,9 +286,20 @@ fn customer_line(id: Int, shop: Shop) -> Text {
 fn load_random_map(edit rng: random.Rng) -> Model {
   owners: List<Text> = List.filled_by(district_count, id => reps[id % width / 2])
   workloads = owners.map(_ => rng.below(4) * rng.below(20))
+
+  // Half of the maps begin with two key accounts, whose customers can be anywhere.
+  var contacts = Map<Int, Text>(), account_workloads = Map<Int, Int>()
+  if rng.below(2) == 0 {
+    for chain in 3..chain_count {
+      contacts[chain] = reps[rng.below(3)]
+      account_workloads[chain] = rng.below(4) * rng.below(60)
+    }
+  }
+
   shops = List.filled_by(18, _ => {
     district = rng.below(district_count)
-    chain: Int? = if rng.below(3) == 0 { district % width / 2 } else { none }
+    var chain: Int? = if rng.below(3) == 0 { district % width / 2 } else { none }
+    if not contacts.is_empty() and rng.below(3) == 0 { chain = 3 + rng.below(2) }
     Shop { district, revenue: rng.below(2_000), chain, is_pinned: rng.below(25) == 0 }
   })
 
@@ -255,8 +316,18 @@ fn load_random_map(edit rng: random.Rng) -> Model {
     if shop.is_pinned { text.add("pin c{id}\n") }
   }
 
+  for chain, contact in contacts {
+    text.add("account chain{chain} {contact} {account_workloads[chain]}\n")
+  }
+
   run_all("max", ["{text}end"])
-  Model { manager: "max", workloads, shops, history: [confirmed_as(owners)] }
+  Model {
+    manager: "max",
+    workloads,
+    account_workloads,
+    shops,
+    history: [confirmed_as(owners, contacts)],
+  }
 }
 
 // Checks the answer to a command that adds a step to the draft, which should lead to `next`.
@@ -273,7 +344,7 @@ fn Model.step_to(
   before = @draft().owners
   changed = List.filled_by(district_count, id => id).count(id => next.owners[id] != before[id])
   expect moved_lines(answer).lines().size == changed
-  if hired is none {
+  if hired is none and (retired is not none or next.contacts == @draft().contacts) {
     expect answer.contains(" moved {changed.with_noun("district")};")
   }
 
@@ -282,7 +353,19 @@ fn Model.step_to(
     Shift { district: number_in(words[1]), from: words[3], to: words[5] }
   })
 
-  @act(Action { shifts, hired, retired })
+  var passes = List<Pass>()
+  for chain in next.contacts.keys().sorted() {
+    (from, to) = (@draft().contacts[chain], next.contacts[chain])
+    if from != to {
+      passes.push(Pass { chain, from, to, home: @history[0].contacts[chain] })
+    }
+  }
+
+  expect answer.lines().filter(line => line.starts_with("  assigned: ")).join("\n")
+    == passes.map(pass => "  assigned: chain{pass.chain} from {pass.from} to {pass.to}").join("\n")
+
+  @act(Action { shifts, passes, hired, retired })
+  expect @draft().contacts == next.contacts
   expect (@draft().owners, @draft().team) == (next.owners, next.team)
   @check_standing(answer)
 }
@@ -297,7 +380,17 @@ fn Model.check_standing(self, answer: Str) {
 
 fn Model.check_skipped(self, answer: Str) {
   skipped = answer.lines().filter(line => line.starts_with("  skipped: "))
-  expect Set.of(skipped.map(line => number_in(line.words().list()[1]))) == @draft().skipped
+  var districts = Set<Int>(), accounts = Set<Int>()
+  for line in skipped {
+    words = line.words().list()
+    if words[1] == "account" {
+      accounts.add(chain_in(words[2]))
+    } else {
+      districts.add(number_in(words[1]))
+    }
+  }
+
+  expect (districts, accounts) == (@draft().skipped, @draft().skipped_accounts)
 }
 
 fn moved_lines(answer: Str) -> Text {
@@ -314,6 +407,29 @@ fn Model.try_move(edit self, district: Int, rep: Str) {
   }
 }
 
+fn Model.try_assigning(edit self, chain: Int, rep: Str) {
+  answer = ask(@manager, "assign chain{chain} to {rep}")
+  var next = @draft()
+  if next.contacts.has(chain) { next.contacts[chain] = rep }
+  if next.team.has(rep) and next != @draft() and not @takes_pinned(next) {
+    @step_to(next, answer)
+  } else {
+    expect answer.contains("error ")
+  }
+}
+
+// Whoever stays and has most of the chain's revenue in their districts, or else the first by name.
+fn Model.heir_to(self, division: Division, chain: Int) -> Text {
+  var heir = "", most = -1
+  for rep in division.team.keys().sorted() {
+    theirs = @shops.filter(shop => shop.chain == chain and division.owners[shop.district] == rep)
+    revenue = theirs.sum(shop => shop.revenue)
+    if revenue > most { (heir, most) = (rep, revenue) }
+  }
+
+  heir
+}
+
 fn Model.try_hire_or_retire(edit self, rep: Str) {
   var next = @draft()
   if next.team.add(rep) {
@@ -323,14 +439,17 @@ fn Model.try_hire_or_retire(edit self, rep: Str) {
   if not @is_sound(@draft()) { return }
 
   answer = ask(@manager, "retire {rep}")
-  if next.team.size == 1
-      or @shops.any(shop => shop.is_pinned and next.owners[shop.district] == rep) {
+  if next.team.size == 1 or @shops.any(shop => shop.is_pinned and next.contact(shop) == rep) {
     expect answer.contains("error ")
     return
   }
 
   _ = next.team.swap_remove(rep)
   next = with_moves_in(next, moved_lines(answer))
+  for chain, contact in @draft().contacts {
+    if contact == rep { next.contacts[chain] = @heir_to(next, chain) }
+  }
+
   expect @is_sound(next)
   for id, owner in @draft().owners { expect owner == rep or next.owners[id] == owner }
   @step_to(next, answer, retired: rep)
@@ -340,7 +459,9 @@ fn Model.try_succession(edit self, rep: Str, heir: Str) {
   answer = ask(@manager, "retire {rep} to {heir}")
   districts = List.filled_by(district_count, id => id).filter(id => @draft().owners[id] == rep)
   var next = with_owner(@draft(), districts, heir)
-  is_there = next.team.swap_remove(rep) or not districts.is_empty()
+  accounts = next.contacts.keys().filter(chain => next.contacts[chain] == rep)
+  for chain in accounts { next.contacts[chain] = heir }
+  is_there = next.team.swap_remove(rep) or not districts.is_empty() or not accounts.is_empty()
   if is_there and next.team.has(heir) and not @takes_pinned(next) {
     @step_to(next, answer, retired: rep)
   } else {
@@ -374,7 +495,8 @@ fn Model.try_suggestions(self, limit: Int) -> (Int, Division)? {
 fn Model.try_reviewing(self) -> Bool {
   (before, after) = (@history[0], @draft())
   answer = ask(@manager, "review")
-  expect answer.contains("\nok ") == (@is_sound(after) and after.owners != before.owners)
+  is_changed = after.owners != before.owners or after.contacts != before.contacts
+  expect answer.contains("\nok ") == (@is_sound(after) and is_changed)
   if @is_sound(after) { @check_skipped(answer) }
   if not answer.contains("\nok ") { return false }
 
@@ -407,7 +529,11 @@ fn Model.confirm(edit self) {
     expect ask(@manager, "show district d{id}").contains("belongs to {owner},")
   }
 
-  (@history, @actions) = ([confirmed_as(after.owners)], [])
+  for id, shop in @shops {
+    expect ask(@manager, "show customer c{id}").lines()[1].words().list()[2] == after.contact(shop)
+  }
+
+  (@history, @actions) = ([confirmed_as(after.owners, after.contacts)], [])
   run_all(@manager, ["draft d"])
 }
 
@@ -416,14 +542,20 @@ fn Model.check_handovers(self, answer: Str) {
   for line in answer.lines() {
     words = line.words().list()
     if words[1] == "to" { pair = "{words[0]} {words[2].trim_suffix(":")}" }
+    if words[0] == "accounts:" { listed.extend(words[1..].map(name => "{name} {pair}")) }
     if words[0].trim_prefix("c").to_int() is some(id) {
       listed.push("{id} {pair} {number_in(words[2])}")
     }
   }
 
   for id, shop in @shops {
-    (from, to) = (@history[0].owners[shop.district], @draft().owners[shop.district])
+    (from, to) = (@history[0].contact(shop), @draft().contact(shop))
     if from != to { expected.push("{id} {from} {to} {100 * shop.revenue}") }
+  }
+
+  for chain, to in @draft().contacts {
+    from = @history[0].contacts[chain]
+    if from != to { expected.push("chain{chain} {from} {to}") }
   }
 
   expect listed.sorted() == expected.sorted()
@@ -440,12 +572,13 @@ fn Model.try_undoing(edit self) {
   @check_standing(answer)
 }
 
-// Changes a workload, a pin or a customer's facts.
+// Changes a workload, a pin, a key account or a customer's facts.
 fn Model.try_editing_map(edit self, edit rng: random.Rng) {
   (district, id) = (rng.below(district_count), rng.below(@shops.size))
   (was, owners) = (@shops[id], @history[0].owners)
   var edited = copy self
-  command = match rng.below(3) {
+  account = rng.below(chain_count)
+  command = match rng.below(5) {
     0 => {
       edited.workloads[district] = rng.below(60)
       "district d{district} {owners[district]} {edited.workloads[district]}"
@@ -454,21 +587,44 @@ fn Model.try_editing_map(edit self, edit rng: random.Rng) {
       edited.shops[id].is_pinned = not was.is_pinned and rng.below(2) == 0
       "{if edited.shops[id].is_pinned { "pin" } else { "unpin" }} c{id}"
     }
+    2 => {
+      rep = reps[rng.below(reps.size)]
+      edited.history[0].contacts[account] = rep
+      edited.account_workloads[account] = rng.below(150)
+      "account chain{account} {rep} {edited.account_workloads[account]}"
+    }
+    3 if @account_workloads.has(account) => {
+      _ = edited.history[0].contacts.swap_remove(account)
+      _ = edited.account_workloads.swap_remove(account)
+      "remove account chain{account}"
+    }
     else => {
-      chain: Int? = if rng.below(2) == 0 { rng.below(3) } else { none }
+      chain: Int? = if rng.below(2) == 0 { rng.below(chain_count) } else { none }
       edited.shops[id] = Shop { ..was, district, revenue: rng.below(2_000), chain }
       customer_line(id, edited.shops[id])
     }
   }
 
-  is_allowed =
-    owners[edited.shops[id].district] == owners[was.district] and edited.is_sound(@history[0])
-  expect (ask(@manager, command) == "ok the map is updated") == is_allowed
-  if is_allowed { self = edited }
+  (before, after) = (@history[0], edited.history[0])
+  changes_hands = @shops.map(shop => before.contact(shop))
+      != edited.shops.map(shop => after.contact(shop))
+    or before.contacts.any((chain, rep) => (after.contacts.get(chain) else rep) != rep)
+  answer = ask(@manager, command)
+  if after.contacts.any((_, rep) => not after.team.has(rep)) {
+    expect answer.starts_with("error missing")
+  } else if changes_hands {
+    expect answer.starts_with("error conflict")
+  } else if not edited.is_sound(after) {
+    expect answer.contains("\nerror broken")
+  } else {
+    expect answer == "ok the map is updated"
+    @catch_up(edited)
+  }
 }
 
 fn Model.has_map_of(self, other: Model) -> Bool {
   (@workloads, @shops, @history[0]) == (other.workloads, other.shops, other.history[0])
+    and @account_workloads == other.account_workloads
 }
 
 // One manager does something, and the other may then find the map changed under their draft.
@@ -476,7 +632,7 @@ fn Model.take_turn(edit self, edit other: Model, edit rng: random.Rng) {
   rep = reps[rng.below(reps.size)]
 
   // A draft with a problem is more often undone, so that sessions get as far as confirming.
-  match rng.below(if @is_sound(@draft()) { 11 } else { 20 }) {
+  match rng.below(if @is_sound(@draft()) { 14 } else { 25 }) {
     0..=2 => @try_move(rng.below(district_count), rep)
     3 => @try_hire_or_retire(rep)
     4 => @try_succession(rep, reps[rng.below(reps.size)])
@@ -493,7 +649,8 @@ fn Model.take_turn(edit self, edit other: Model, edit rng: random.Rng) {
         @confirm()
       }
     }
-    9 => @try_editing_map(edit rng)
+    9 | 10 => @try_editing_map(edit rng)
+    11 | 12 => @try_assigning(rng.below(chain_count), rep)
     else => @try_undoing()
   }
 
@@ -525,7 +682,7 @@ test "random sessions agree with a plain model" {
     var second = Model { ..first, manager: "sue" }
     sign_in("sue", "sue")
     for manager in ["max", "sue"] { run_all(manager, ["draft d"]) }
-    for _ in 0..70 {
+    for _ in 0..90 {
       if rng.below(3) == 0 { swap(edit first, edit second) }
       first.take_turn(edit second, edit rng)
     }
