@@ -7,7 +7,7 @@ import socket
 import subprocess
 import time
 
-DISTRICTS, CUSTOMERS = 10_000, 100_000
+DISTRICTS, ACCOUNTS, CUSTOMERS = 10_000, 10_000, 100_000
 PORT = int(os.environ["PORT"])
 TOKEN = "a-token-for-this-test"
 
@@ -182,8 +182,61 @@ def chain_in_every_district():
         server.ask("retire ann", "ok retired ann and moved 9,999 districts")
 
 
+def most_accounts():
+    """One of 1,000 representatives has every key account, and so every customer."""
+    rng = random.Random(4)
+    rep = [long(f"r{i}") for i in range(1_000)]
+    chain = [long(f"k{i}") for i in range(ACCOUNTS)]
+    edits = []
+    for i in range(DISTRICTS):
+        (y, x) = divmod(i, 100)
+        neighbors = [f"d{i - 1}"] * (x > 0) + [f"d{i - 100}"] * (y > 0)
+        edits.append(f"district d{i} {rep[y // 2 * 20 + x // 5]} 100000 {' '.join(neighbors)}")
+    edits += [
+        f"customer {long(f'c{i}')} d{rng.randrange(DISTRICTS)} 10000000000 {chain[i % ACCOUNTS]}"
+        for i in range(CUSTOMERS)
+    ]
+    edits += [f"account {name} {rep[999]} 100000" for name in chain]
+
+    with Server("accounts") as server:
+        server.load(edits)
+        server.load(edits)
+        server.ask(f"account extra {rep[0]} 1", "error full")
+        server.ask(f"account {chain[0]} {rep[999]} 99999")
+        server.ask(f"remove account {chain[0]}", "error conflict")
+        assert len(server.ask("accounts")) == 2 + ACCOUNTS
+        for command in [f"show territory {rep[999]}", "draft d", "suggest", "accept 1", "undo"]:
+            server.ask(command)
+        server.ask(f"assign {chain[0]} to {rep[0]}", "ok assigned 1 account")
+        server.ask(f"retire {rep[999]} to {rep[998]}")
+        server.ask("undo")
+        server.ask(f"retire {rep[999]}")
+        server.ask("review", "ok revenue 1,000,000,000,000,000.00 changes hands with 100,000")
+        lists = server.ask("confirm")[:-1]
+    with Server("accounts") as server:
+        assert server.ask("handovers 1")[:-1] == lists
+
+
+def most_work():
+    """All of the work that a map can hold is one person's, and their neighbor has none."""
+    edits = ["district d0 bo 0"]
+    edits += [f"district d{i} ann 100000 d{i - 1}" for i in range(1, DISTRICTS)]
+    edits += [f"account k{i} ann 100000" for i in range(ACCOUNTS)]
+    with Server("work") as server:
+        server.load(edits)
+        server.ask("draft d")
+        server.ask("suggest", "ok 20 suggestions")
+
+        # Assignments count toward a draft's size, so it has room for two such steps.
+        for step, (leaver, heir) in enumerate([("ann", "cy"), ("cy", "dee"), ("dee", "eve")]):
+            server.ask(f"hire {heir}")
+            server.ask(f"retire {leaver} to {heir}", "ok" if step < 2 else "error full")
+
+
 every_command()
 one_handover_of_everything()
 longest_border()
 most_neighbors()
 chain_in_every_district()
+most_accounts()
+most_work()
