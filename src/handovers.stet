@@ -100,6 +100,11 @@ pub fn of(plan: Plan) -> List<Handover> {
   accounts = ids_by_pair(confirmed.contacts, plan.contacts)
   customers = customers_by_pair(plan)
   pairs = districts.keys() + accounts.keys().filter(pair => not districts.has(pair))
+  prove every b in 0..pairs.size {
+    every a in 0..b { pairs[a] != pairs[b] }
+  }
+
+  prove every pair, _ in accounts { pairs.has(pair) }
   var lists = List<Handover>()
   for at, pair in pairs {
     invariant lists.size == at
@@ -271,6 +276,30 @@ pub fn describe(handovers: [Handover]) -> List<Text> {
 }
 
 // ## Proofs
+
+// A customer who changes representative passes between the two people of exactly one list, and is
+// on that list. Whoever is on a list is such a customer.
+pub proof fn customers_are_listed_once(plan: Plan, lists: [Handover]) {
+  require are_lists_of(plan, lists)
+  claim every customer in plan.atlas.customers {
+    if changes_hands(plan, customer) {
+      any at, list in lists {
+        list.customers.any(row => row.name == customer.name)
+          and every other, each in lists { is_passed(plan, customer, each) == (other == at) }
+      }
+    }
+  }
+
+  claim every list in lists {
+    every row in list.customers {
+      any customer in plan.atlas.customers {
+        customer.name == row.name
+          and changes_hands(plan, customer)
+          and is_passed(plan, customer, list)
+      }
+    }
+  }
+}
 
 // No revenue is lost from the lists, or counted twice.
 proof fn lists_add_up(plan: Plan, lists: [Handover]) {

@@ -153,6 +153,16 @@ pub proof fn stores_sound_plan(state: State, plan: Plan) {
   }
 }
 
+// Wherever a key account's customer is, the plan gives it the account's stored contact.
+pub proof fn accounts_have_one_contact(state: State, plan: Plan) {
+  require state.has_facts_of(plan.atlas), state.has_owners_of(plan)
+  claim every customer in plan.atlas.customers {
+    if customer.chain is some(chain) and state.accounts.row(chain) is some(account) {
+      plan.rep_name(plan.contact(customer)) == account.rep
+    }
+  }
+}
+
 proof fn tour_between(state: State, plan: Plan, from: Int, to: Int) {
   require state.has_facts_of(plan.atlas), state.has_owners_of(plan)
   require 0 <= from < plan.owners.size,

@@ -112,6 +112,11 @@ fn read_atlas(
 
   accounts = read_accounts(account_table, account_counts, rep_ids)
   account_ids = positions(accounts.map(account => account.name))
+  prove every b in 0..accounts.size {
+    every a in 0..b { accounts[a].name < accounts[b].name }
+  }
+
+  prove every id, account in accounts { account_ids.get(account.name) == id }
   customers = read_customers(customer_table, district_ids, account_ids)
   Atlas { reps, districts, accounts, customers }
 }
@@ -137,6 +142,10 @@ fn neighbor_ids(
 
 fn read_accounts(table: Accounts, counts: RedrawCounts, rep_ids: Map<Text, Size>) -> List<Account> {
   claim lists_accounts(table, result)
+  claim every b in 0..result.size {
+    every a in 0..b { result[a].name < result[b].name }
+  }
+
   claim every account in result {
     table.row(account.name) is some(row)
       and rep_ids.get(row.rep) == account.rep
@@ -186,6 +195,7 @@ fn read_customers(
 
 fn positions(names: [Name]) -> Map<Text, Size> {
   claim every name, position in result { position < names.size and names[position] == name }
+  claim every name in names { result.has(name) }
 
   var found = Map<Text, Size>()
   for position, name in names { found[name] = position }

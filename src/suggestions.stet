@@ -96,7 +96,9 @@ spec fn is_as_shown(plan: Plan, suggestion: Suggestion) -> Bool {
 fn better_plans(plan: Plan, max_changing: Int) -> List<Plan> {
   claim result.size > 0 and identical(result[0], plan)
   claim every each in result {
-    identical(each.atlas, plan.atlas) and identical(each.team, plan.team)
+    identical(each.atlas, plan.atlas)
+      and identical(each.team, plan.team)
+      and identical(each.contacts, plan.contacts)
   }
 
   claim every i in 1..result.size {

@@ -47,7 +47,9 @@ fn gain_of(lead: Int, shift: Int) -> Int {
 // has to be sound.
 pub fn after_best_trade(plan: Plan, survey: Survey, max_cost: Int) -> Plan? {
   claim if result is some(after) {
-    identical(after.atlas, plan.atlas) and identical(after.team, plan.team)
+    identical(after.atlas, plan.atlas)
+      and identical(after.team, plan.team)
+      and identical(after.contacts, plan.contacts)
   }
 
   offers = offers_of(plan, survey)
