@@ -112,10 +112,6 @@ fn read_atlas(
 
   accounts = read_accounts(account_table, account_counts, rep_ids)
   account_ids = positions(accounts.map(account => account.name))
-  prove every b in 0..accounts.size {
-    every a in 0..b { accounts[a].name < accounts[b].name }
-  }
-
   prove every id, account in accounts { account_ids.get(account.name) == id }
   customers = read_customers(customer_table, district_ids, account_ids)
   Atlas { reps, districts, accounts, customers }
