@@ -34,7 +34,8 @@ None.
 - A move is also skipped while its new owner has left, or its district has been removed or added again under someone else. Such a move applies again if the map changes back.
 - A draft lists each district whose last move is skipped, unless that move names whoever has the district now. So does its review, even when it's refused because the draft changes nothing.
 - An assignment of a key account is skipped and listed under those same rules, after the moves. It counts as a move toward a draft's size.
-- With no successor, each of a leaver's accounts goes to whoever stays and has most of its revenue in their districts, once the leaver's are shared out. A tie goes to the first by name, so an account with no revenue goes to the first of all who stay, even a new hire. If nobody stays, `retire` is refused.
+- With no successor, a leaver's key account that has no revenue goes to the first by name of all who stay, even a new hire. If nobody stays, `retire` is refused.
+- The last line of `retire`, and a review's table of pairs, count districts but not key accounts.
 - A draft that was saved before redraws were counted opens as it stood. Only the redraws since then end its moves for good.
 - `undo` takes back one command, even if that was `accept 5`.
 - Two representatives have a handover list for each direction in which a district or a key account passes, even if it has no customers. The lists are kept for good, with the facts as they were on the day.

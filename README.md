@@ -1,6 +1,6 @@
 # Sales territory console
 
-A TCP console on which managers redraw sales territories. It holds one region's districts, borders, workloads and customers. In a draft you move districts, retire or hire representatives, and ask for trades that even out the work. A review shows the revenue that changes hands, and confirming gives a handover list for each pair of representatives.
+A TCP console on which managers redraw sales territories. It holds one region's districts, borders, workloads, customers and key accounts. In a draft you move districts, assign accounts, retire or hire representatives, and ask for trades that even out the work. A review shows the revenue that changes hands, and confirming gives a handover list for each pair of representatives.
 
 ## Running it
 
@@ -57,15 +57,39 @@ Connect with any line client, such as `nc 127.0.0.1 7000`. Send `login 012345678
 
 With no successor, `retire cy` shares Cy's districts among the neighboring territories.
 
+## Key accounts
+
+An ordinary chain's customers all have to be in one territory, so their districts move together. A *key account* is a chain whose contact looks after all of its customers, wherever they are. On a fresh copy of the demo's region:
+
+    > account mart bo 10
+    ok the map is updated
+    > customer mart-hill hills 8000 mart
+    ok the map is updated
+    > accounts
+      account  contact  workload  customers    revenue
+      mart     bo             10          3  48,000.00
+    ok 1 account
+    > draft new-contact
+    ok started the draft new-contact; imbalance 3017, customers changing 0
+    > assign mart to cy
+      assigned: mart from bo to cy
+    ok assigned 1 account; imbalance 1717, customers changing 3
+
+- The account's customers are its contact's in revenue, pins, reviews and handovers. They tie no districts together, and stay with the contact when their district moves. So pinning one holds its account, and leaves its district free. `show territory` counts them under the account, and not under their districts.
+- Its workload counts as its contact's, who has to have a district.
+- Only a draft can give an account or a customer to someone else. So `account` and `remove account` are refused if a customer of the chain would get a new representative, as is a customer's joining or leaving it. In a load, `account` may come before or after the chain's new customers.
+- `retire` passes on the leaver's accounts too. A successor gets them all. Otherwise each goes to whoever stays and has most of its revenue in their districts, once those are shared out, or to the first by name in a tie.
+- A handover list names the accounts that pass in a line `accounts:`, and has their customers in its table.
+
 ## Commands
 
 `help` explains each of these.
 
 | For | Commands |
 |-|-|
-| The map | `district NAME REP WORKLOAD [NEIGHBOR...]`, `border A B`, `customer NAME DISTRICT REVENUE [CHAIN]`, `pin CUSTOMER`, `unpin CUSTOMER`, `remove district NAME`, `remove border A B`, `remove customer NAME`, and `load` … `end` to make many such edits as one |
-| Looking | `territories`, and `show territory NAME`, or the same for a `district`, a `customer` or a `chain` |
-| Drafts | `draft NAME`, `drafts`, `move DISTRICT... to REP`, `hire REP`, `retire REP [to SUCCESSOR]`, `suggest [CUSTOMERS]`, `accept N`, `undo`, `handovers`, `close`, `discard` |
+| The map | `district NAME REP WORKLOAD [NEIGHBOR...]`, `border A B`, `customer NAME DISTRICT REVENUE [CHAIN]`, `account CHAIN REP WORKLOAD`, `pin CUSTOMER`, `unpin CUSTOMER`, `remove district NAME`, `remove border A B`, `remove customer NAME`, `remove account CHAIN`, and `load` … `end` to make many such edits as one |
+| Looking | `territories`, `accounts`, and `show territory NAME`, or the same for a `district`, a `customer` or a `chain` |
+| Drafts | `draft NAME`, `drafts`, `move DISTRICT... to REP`, `assign CHAIN to REP`, `hire REP`, `retire REP [to SUCCESSOR]`, `suggest [CUSTOMERS]`, `accept N`, `undo`, `handovers`, `close`, `discard` |
 | Review | `review`, `resume`, `confirm` |
 | History | `redraws`, `handovers REDRAW [REP]` |
 | The connection | `login TOKEN`, `help`, `quit` |
@@ -76,9 +100,9 @@ A byte order mark at the start of any line is ignored. Outside a load, a line wh
 
 ## Balance
 
-A territory is the districts of one representative, and goes by that person's name. The *fair share* is the average workload of a territory, rounded down. The *imbalance* is the sum of the squared gaps between each territory's workload and the fair share.
+A territory is the districts of one representative, and goes by that person's name. Its workload includes that of their key accounts. The *fair share* is the average workload of a territory, rounded down. The *imbalance* is the sum of the squared gaps between each territory's workload and the fair share.
 
-`suggest` lists up to 20 trades, each building on the one before. A trade moves a district across a border, or swaps two, along with any that chains tie to them. The next one is whichever lowers the imbalance most for each further customer who would change representative. `suggest 5` keeps the whole draft to five such customers.
+`suggest` lists up to 20 trades, each building on the one before. A trade moves a district across a border, or swaps two, along with any that ordinary chains tie to them. It never passes a key account, or leaves anyone without a district. The next one is whichever lowers the imbalance most for each further customer who would change representative. `suggest 5` keeps the whole draft to five such customers.
 
 The search doesn't try every trade, so a better map may exist even when it finds nothing. It skips a swap if either half, made alone, would split a territory. Nor does it add the districts that lie between a chain's own, so a scattered chain may have to be moved by hand.
 
@@ -87,31 +111,31 @@ The search doesn't try every trade, so a better map may exist even when it finds
 The proofs take the store's word for how its tables behave. They're about commands that finish: one that panics saves nothing.
 
 Proved of the saved data, for every command, including those that are added later (src/state.stet):
-- Every district has exactly one representative, every territory is connected, every customer is in a district and every chain has one contact. That's so for a new server, and each change keeps it so.
-- A redraw moves no pinned customer, and changes no customer's facts, so total revenue is the same. No other single command gives a customer to someone else (for a `load`, that rests on a check, as below). But two commands can, by removing a customer and adding it elsewhere, once it isn't pinned.
-- A district's count of redraws goes up by one when a redraw moves it, and never changes otherwise, even if the district is removed.
+- Every district has exactly one representative, every territory is connected, every customer is in a district and every chain has one contact. A key account's contact has a district. That's so for a new server, and each change keeps it so.
+- A redraw moves no pinned customer, and changes no customer's facts, so total revenue is the same. No other single command gives a customer or a key account to someone else (that rests on a check, as below). But two commands can, by removing one and adding it elsewhere, as with a customer that isn't pinned or an account that has no customers.
+- A district's or a key account's count of redraws goes up by one when a redraw moves it, and never changes otherwise, even if it's removed.
 - A redraw's record and its lists are never edited or removed.
 - A change to the map or to a draft moves its version on, and a version never goes back.
 
 Proved of the commands:
-- **The map that's worked on** has just the stored districts and customers, with their stored facts. The check of a plan passes exactly when every territory is connected, every chain has one contact, every pinned customer keeps their representative, everyone who stays has a district and nobody who leaves does.
+- **The map that's worked on** has just the stored districts, key accounts and customers, with their stored facts. Every customer of a key account has the account's contact. The check of a plan passes exactly when every territory is connected, every chain has one contact, every pinned customer keeps their representative, everyone who stays has a district and nobody who leaves has a district or an account.
 - **Pins.** An edit of the map leaves a pinned customer on the map, and pinned, unless it's an `unpin` of that customer. So does a `load` that has no such line.
 - **Totals.** Each territory's workload and revenue, and the imbalance, are worked out as defined. However the map is divided, the territories' revenues add up to the same total.
-- **Drafts.** A move only takes a district from the owner that it names, and only while the district has the confirmed owner and the count of redraws that the move records. The one function that makes moves records them as they are at the time, so once a redraw has moved the district, an earlier move never applies again. `move`, `hire`, `retire` and `accept` never take a pinned customer from their representative. `undo` can bring back a move from before the pin, and the draft then can't be confirmed.
+- **Drafts.** A move only takes a district from the owner that it names, and only while the district has the confirmed owner and the count of redraws that the move records. The one function that makes moves records them as they are at the time, so once a redraw has moved the district, an earlier move never applies again. The same goes for an assignment and its key account. `move`, `assign`, `hire`, `retire` and `accept` never take a pinned customer from their representative. `undo` can bring back a move from before the pin, and the draft then can't be confirmed.
 - **Suggestions.** Accepting the first N gives a draft that passes the check, and has the imbalance and the number of customers that were worked out for row N. Each row's imbalance is lower than the one before. Its customers are within the limit, or no more than the draft had already. This rests on a check, as below.
-- **Handovers.** Each district that changes hands is on exactly one list, the one for its old and new representative, with all of its customers and their facts. Nothing else is on any list, and the lists' revenue adds up to what changes hands.
+- **Handovers.** Each district or key account that changes hands is on exactly one list, the one for its old and new representative. So is each customer who changes representative, with its facts. Nothing else is on any list, and the lists' revenue adds up to what changes hands.
 - **Confirming** saves just the draft's plan as the map, with just those lists, and the right totals of customers and revenue. Unless the disk fails or memory is short, it succeeds exactly when the plan passes the check, and the map and the draft have the versions that it's given. `accept` only succeeds with the versions that it's given, too.
 - **Privacy.** No command runs before a token has been accepted, and a command only reads or changes the drafts of the manager whose token that was.
 
 Checked every time, as the server runs:
 - The search for trades isn't proved. Each trade that it finds is checked to lower the imbalance, break no rule and keep within the limit, and the command would panic if one didn't.
-- A `load` could give a district or a customer to someone else by removing it and adding it again. Every change that isn't a redraw is checked for that, and refused.
+- A `load` could give a district, a key account or a customer to someone else by removing it and adding it again, and making or removing an account could do that to its customers. Every change that isn't a redraw is checked for that, and refused.
 - The rules on the saved map and on pins are checked too, although they're proved, in case the data folder didn't keep them to begin with.
 
 Only tested:
-- That `move` and `retire` choose the right districts, that a step's answer lists just the districts that moved, that an edit of the map records what was typed, and that each is accepted when it should be.
+- That `move`, `assign` and `retire` choose the right districts, accounts and recipients, that a step's answer lists just what moved, that an edit of the map records what was typed, and that each is accepted when it should be.
 - That the search finds each move or swap that helps, apart from those that it skips (see Balance), with the best for its cost first, and gives up after 30 s.
-- That a connection passes on the versions from its own last `review` or `suggest`, and that a skipped move is reported.
+- That a connection passes on the versions from its own last `review` or `suggest`, and that a skipped move or assignment is reported.
 - That no answer gives away another manager's draft in some other way, such as by a count. How long an answer takes isn't tested.
 - That a redraw is saved whole or not at all when the server crashes or the disk fails.
 - That a mistyped `load` closes the connection before any later line runs, and that a byte order mark is ignored.
@@ -121,7 +145,7 @@ The tests play random sessions of two managers against a plain model, on a map t
 
 ## Sizes
 
-A map has up to 10,000 districts, 50 neighbors for each, 1,000 territories and 100,000 customers. A workload is a whole number up to 100,000, and a customer's revenue is up to 10,000,000,000.00. A name is one word of up to 64 bytes, a line has up to 8,192 bytes and a load up to 32 MiB. A manager has up to 20 drafts, each of up to 50,000 steps and moves.
+A map has up to 10,000 districts, 50 neighbors for each, 1,000 territories, 10,000 key accounts and 100,000 customers. A workload is a whole number up to 100,000, and a customer's revenue is up to 10,000,000,000.00. A name is one word of up to 64 bytes, a line has up to 8,192 bytes and a load up to 32 MiB. A manager has up to 20 drafts, each of up to 50,000 steps and moves, counting assignments as moves.
 
 Most commands read the whole map. At the largest size they take 0.1 to 0.8 s, so use `load` for many edits. `suggest` took 5 s on the hardest maps that test/largest.py tries, and gives up after 30 s. The server used about 200 MB there, and 420 MB on a map that had every name and every list of neighbors at its limit.
 
