@@ -1,18 +1,20 @@
 # Notes
 
 ## Open questions about the spec
-None.
+- **May `suggest for REP` offer a trade that helps REP, but leaves the region no better balanced?** Its ticket ranks trades by REP's gap alone, which could pass work to a neighbor who is busier still. The spec says that every suggested move improves the measure of balance (rule 4), and the ticket doesn't lift that. So for now such a trade is left out, even if that leaves nothing to suggest.
 
 ## Rules that must always hold
 1. Every district belongs to exactly one territory, and each confirmed territory is connected.
 2. A pinned customer stays on the map, pinned and with the same representative, until a manager unpins it.
 3. A chain has one contact. Every customer of a key account has the account's contact, who is on the map. Only a confirmed redraw that passes the account changes that contact.
-4. Every suggested move lowers the imbalance.
+4. Every suggested move lowers the imbalance, even if it's suggested for one representative.
 5. Total revenue is the same before and after a redraw.
 6. What I confirm is what I reviewed, and it's saved whole or not at all.
 7. A customer who changes representative is on exactly one handover list, and nobody else is on any.
 8. A draft never takes a district or a key account from the owner that another redraw has given it, unless the move or the assignment is made again.
 9. Only its manager can see or change a draft.
+10. Every trade that's suggested for a representative involves them, and leaves their workload nearer to the fair share.
+11. Accepting the first N suggestions gives the numbers that row N showed, including the gap.
 
 ## Other rules
 - Names are case-sensitive.
@@ -30,6 +32,7 @@ None.
 - A draft outlives connections and restarts, but review mode and suggestions belong to one connection.
 - A draft may break a rule for a while, and lists its problems (the first 20). It can't be reviewed or get suggestions until they're gone. But a step that would move a pinned customer is refused at once.
 - Any change to the map, or to the draft, calls for a new review before `confirm`, and for new suggestions before `accept`.
+- `suggest for REP` needs a draft that's open and not in review. It then looks for REP on that draft's team, before it looks at the draft's problems. If REP is unknown or leaving, the last list of suggestions can still be accepted.
 - Once a redraw has moved a district, every move of it that a draft made before then is skipped for good, even if the district returns to its old owner, or is removed and added again. So is a saved move that never recorded its district's confirmed owner.
 - A move is also skipped while its new owner has left, or its district has been removed or added again under someone else. Such a move applies again if the map changes back.
 - A draft lists each district whose last move is skipped, unless that move names whoever has the district now. So does its review, even when it's refused because the draft changes nothing.
