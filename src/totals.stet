@@ -79,6 +79,12 @@ pub fn fair_share(plan: Plan) -> Int {
   (in_districts + plan.atlas.accounts.sum(account => account.workload)) / plan.headcount()
 }
 
+// How far each member of the team is above the fair share.
+pub fn gaps(plan: Plan) -> List<Int> {
+  fair = fair_share(plan)
+  workloads(plan).map(workload => workload - fair)
+}
+
 pub fn imbalance(plan: Plan) -> Int {
   claim result == imbalance_of(plan)
 

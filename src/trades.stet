@@ -1,5 +1,6 @@
-// Searches the borders for the trade that helps balance most for each customer that it disturbs.
-// Nothing here is trusted: suggestions.stet checks each plan that comes out.
+// Searches the borders for the trade that helps most for each customer that it disturbs. What it
+// helps is the region's balance, or one representative's. Nothing here is trusted: suggestions.stet
+// checks each plan that comes out.
 import ./atlas { Atlas, DistrictId, RepId }
 import ./plan { Plan }
 import ./routes
@@ -27,7 +28,7 @@ pub fn Survey.new(atlas: Atlas) -> Survey {
 // representative. It's 0 for a district that the draft has moved already, and less for its return.
 data Offer { block: Size, from: RepId, to: RepId, workload: Int, cost: Int }
 
-// One offer, or a swap of two. `gain` is how much the imbalance falls.
+// One offer, or a swap of two. `gain` is as `Stakes.gain` gives it.
 data Trade { offers: List<Size>, gain: Int, cost: Int }
 
 // How much the imbalance falls when `shift` passes between two territories, if the giver had `lead`
@@ -43,17 +44,34 @@ fn gain_of(lead: Int, shift: Int) -> Int {
   2 * shift * (lead - shift)
 }
 
-// Returns the plan after the best trade that costs no more than `max_cost`, if any helps. The plan
-// has to be sound.
-pub fn after_best_trade(plan: Plan, survey: Survey, max_cost: Int) -> Plan? {
+// How things stand across a border. `lead` is how much more work the giver has than the taker. In a
+// search for one of them, `ideal` is the shift that would bring that one to the fair share.
+data Stakes { lead: Int, ideal: Int? }
+
+fn Stakes.new(gaps: [Int], from: RepId, to: RepId, focus: RepId?) -> Stakes {
+  ideal = focus.map(rep => if rep == from { gaps[rep] } else { -gaps[rep] })
+  Stakes { lead: gaps[from] - gaps[to], ideal }
+}
+
+// How much the imbalance falls, or else how much the one representative's gap narrows. Every
+// suggestion has to lower the imbalance, so nobody gains by a trade that doesn't.
+fn Stakes.gain(self, shift: Int) -> Int {
+  fall = gain_of(@lead, shift)
+  if @ideal is some(ideal) and fall > 0 { ideal.abs() - (ideal - shift).abs() } else { fall }
+}
+
+// Returns the plan after the best trade that costs no more than `max_cost`, if any helps. `focus`
+// is the representative to help, or none for the whole region. The plan has to be sound.
+pub fn after_best_trade(plan: Plan, survey: Survey, max_cost: Int, focus: RepId? = none) -> Plan? {
   claim if result is some(after) {
     identical(after.atlas, plan.atlas)
       and identical(after.team, plan.team)
       and identical(after.contacts, plan.contacts)
   }
 
-  offers = offers_of(plan, survey)
-  workloads = totals.workloads(plan)
+  var offers = offers_of(plan, survey)
+  if focus is some(rep) { offers.retain(offer => offer.from == rep or offer.to == rep) }
+  gaps = totals.gaps(plan)
   var sizes = List.filled(plan.team.size, 0)  // in districts
   for owner in plan.owners { sizes[owner] += 1 }
   var search = Search {
@@ -65,7 +83,7 @@ pub fn after_best_trade(plan: Plan, survey: Survey, max_cost: Int) -> Plan? {
   }
 
   for at, offer in offers {
-    gain = gain_of(workloads[offer.from] - workloads[offer.to], offer.workload)
+    gain = Stakes(gaps, offer.from, offer.to, focus).gain(offer.workload)
 
     // Someone whose work is mostly key accounts may be busiest, and still needs a district.
     if survey.blocks[offer.block].districts.size == sizes[offer.from] { continue }
@@ -76,9 +94,9 @@ pub fn after_best_trade(plan: Plan, survey: Survey, max_cost: Int) -> Plan? {
 
   by_border = List.filled_by(offers.size, at => at).group_by(at => (offers[at].from, offers[at].to))
   for (from, to), outgoing in by_border {
-    lead = workloads[from] - workloads[to]
-    if lead > 0 and by_border.get((to, from)) is some(incoming) {
-      search.try_swaps(lead, outgoing, incoming)
+    stakes = Stakes(gaps, from, to, focus)
+    if stakes.lead > 0 and by_border.get((to, from)) is some(incoming) {
+      search.try_swaps(stakes, outgoing, incoming)
     }
   }
 
@@ -132,11 +150,11 @@ fn Search.would_lead(self, gain: Int, cost: Int) -> Bool {
 
 // Each half of a swap has to be possible by itself. That's remembered for each offer, so a district
 // that holds its territory together is tested once, and not once for each partner.
-fn Search.try_swaps(edit self, lead: Int, outgoing: [Int], incoming: [Int]) {
+fn Search.try_swaps(edit self, stakes: Stakes, outgoing: [Int], incoming: [Int]) {
   offers = @offers
   for out in outgoing {
     for back in incoming {
-      gain = gain_of(lead, offers[out].workload - offers[back].workload)
+      gain = stakes.gain(offers[out].workload - offers[back].workload)
       cost = offers[out].cost + offers[back].cost
       if not @would_lead(gain, cost) { continue }
       if not @can_go_alone(out) { break }

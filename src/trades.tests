@@ -8,8 +8,9 @@ fn plan_of(edits: Str) -> Plan {
 }
 
 // The districts that the best trade moves, as in "b to bo".
-fn best_moves(plan: Plan, max_cost: Int = 99) -> List<Text> {
-  after = after_best_trade(plan, Survey(plan.atlas), max_cost) else return []
+fn best_moves(plan: Plan, max_cost: Int = 99, rep: Str? = none) -> List<Text> {
+  focus = rep.map(name => plan.find_rep(name))
+  after = after_best_trade(plan, Survey(plan.atlas), max_cost, focus) else return []
   var moves = List<Text>()
   for id, owner in after.owners {
     if owner != plan.owners[id] {
@@ -61,4 +62,45 @@ test "a key account's workload is weighed, but its contact is never left without
   expect best_moves(plan_of(map + "district b ann 0 a x")) == ["a to bo"]
   expect best_moves(plan_of(map)) == ["a to bo", "x to ann"]
   expect best_moves(plan_of(map + "district x bo 2")) == []
+}
+
+// Ann is between Bo and Cy. She can only give b to Bo, or c to Cy, and Dee borders nobody.
+fn fork(a: Int, b: Int, c: Int, bo: Int, cy: Int, dee: Int) -> Text {
+  "district a ann {a}\ndistrict b ann {b} a\ndistrict c ann {c} a\n"
+    + "district x bo {bo} b\ndistrict y cy {cy} c\ndistrict z dee {dee}\n"
+}
+
+test "a search for one representative only finds their trades, as the giver or the taker" {
+  plan = plan_of(fork(20, 8, 4, 2, 6, 20))
+  expect best_moves(plan) == ["b to bo"]
+  expect best_moves(plan, rep: "ann") == ["b to bo"]
+  expect best_moves(plan, rep: "cy") == ["c to cy"]
+  expect best_moves(plan, rep: "dee") == []
+}
+
+test "a trade for one representative is ranked by their gap, and not by the imbalance" {
+  plan = plan_of(fork(30, 5, 6, 0, 30, 9))
+  expect best_moves(plan) == ["b to bo"]
+  expect best_moves(plan, rep: "ann") == ["c to cy"]
+}
+
+test "a trade may take someone past the fair share, but only if they end nearer to it" {
+  // Ann has 24, and the fair share is 20.
+  expect best_moves(plan_of(fork(17, 7, 0, 0, 28, 28)), rep: "ann") == ["b to bo"]
+  mirrored = plan_of(fork(16, 8, 0, 0, 28, 28))
+  expect best_moves(mirrored) == ["b to bo"]
+  expect best_moves(mirrored, rep: "ann") == []
+
+  // Giving 5 leaves her nearer than giving 7 does.
+  expect best_moves(plan_of(fork(12, 7, 5, 0, 0, 56)), rep: "ann") == ["c to cy"]
+}
+
+test "a trade that would narrow someone's gap, but not lower the imbalance, isn't made" {
+  // Ann is well above the fair share. Giving 6 to Cy would leave Cy as busy as she was, or busier.
+  cy = each(35, 50)
+  expect best_moves(plan_of(fork(33, 2, 6, 0, cy, 0)), rep: "ann") == ["b to bo"]
+  expect best_moves(plan_of(fork(35, 0, 6, 0, cy, 0)), rep: "ann") == []
+
+  // Nor does someone who's short of work take it from a neighbor who's shorter still.
+  expect best_moves(plan_of(fork(1, 2, 0, cy, 0, 200)), rep: "bo") == []
 }
