@@ -158,7 +158,7 @@ pub fn concerns(replay: Replay) -> List<Text> {
 // Moves the districts, along with any that a chain ties to them. It may split a territory, since a
 // later move can join it up again.
 fn move(plan: Plan, names: [Name], rep: Name) -> Step {
-  to = find_recipient(plan, rep)
+  to = plan.find_staying_rep(rep)
   blocks = plan.atlas.blocks()
   wanted = Set.of(names.map(name => blocks[plan.find_district(name)]))
   owners =
@@ -169,16 +169,10 @@ fn move(plan: Plan, names: [Name], rep: Name) -> Step {
 }
 
 fn assign(plan: Plan, chain: Name, rep: Name) -> Step {
-  to = find_recipient(plan, rep)
+  to = plan.find_staying_rep(rep)
   account = plan.find_account(chain)
   if plan.contacts[account] == to { fail refusal(:conflict, "{rep} has that already") }
   Step { assignments: [drafts.assignment(plan, account, to)] }
-}
-
-fn find_recipient(plan: Plan, name: Name) -> RepId {
-  rep = plan.find_rep(name)
-  if plan.team[rep].is_leaving { fail refusal(:conflict, "{name} is leaving") }
-  rep
 }
 
 fn hire(plan: Plan, name: Name) -> Step {
@@ -203,7 +197,7 @@ fn retire(plan: Plan, name: Name, successor: Name?) -> Step {
   }
 
   (owners, contacts) = if successor is some(heir_name) {
-    heir = find_recipient(plan, heir_name)
+    heir = plan.find_staying_rep(heir_name)
     (passed_on(plan.owners, leaver, heir), passed_on(plan.contacts, leaver, heir))
   } else {
     shared_out = sharing.share_out(plan, leaver)

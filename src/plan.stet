@@ -87,6 +87,12 @@ pub fn Plan.find_rep(self, name: Str) -> RepId {
   @rep_id(name) else fail refusal(:missing, "there's no territory called {name}")
 }
 
+pub fn Plan.find_staying_rep(self, name: Str) -> RepId {
+  rep = @find_rep(name)
+  if @team[rep].is_leaving { fail refusal(:conflict, "{name} is leaving") }
+  rep
+}
+
 pub fn Plan.district_name(self, district: DistrictId) -> Str { @atlas.districts[district].name }
 
 pub fn Plan.rep_name(self, rep: RepId) -> Str { @team[rep].name }

@@ -26,6 +26,10 @@ pub type Money = Decimal(2)
 
 pub fn money(cents: Int) -> Text { Money.units(cents).text().with_commas() }
 
+pub fn signed(number: Int) -> Text {
+  if number > 0 { "+{number}" } else { "{number}" }
+}
+
 fn is_name(text: Str) -> Bool {
   1 <= text.size <= max_name_size
     and text.char_list().all(c => not c.is_space() and not c.is_unsafe_to_print())

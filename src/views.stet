@@ -4,7 +4,7 @@ import ./plan { Plan }
 import ./protocol { View }
 import ./reply { Reply, ok, refusal }
 import ./totals
-import ./values { Name, money }
+import ./values { Name, money, signed }
 
 pub fn show(plan: Plan, view: View) -> Reply {
   match view {
@@ -37,10 +37,6 @@ fn territories(plan: Plan) -> Reply {
     "{count}, fair share {fair}, imbalance {totals.imbalance(plan)}",
     reply.tabulate("territory >districts >revenue >workload >gap", rows),
   )
-}
-
-fn signed(number: Int) -> Text {
-  if number > 0 { "+{number}" } else { "{number}" }
 }
 
 fn territory(plan: Plan, name: Name) -> Reply {
