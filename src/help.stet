@@ -26,6 +26,7 @@ const commands = """
     hire REP                                  add a representative
     retire REP [to SUCCESSOR]                 share out a leaver's work, or pass it all on
     suggest [CUSTOMERS]                       find trades, with at most that many customers changing
+    suggest [CUSTOMERS] for REP               find trades that bring REP nearer to the fair share
     accept N                                  take the first N suggestions
     undo                                      take back the last step
     handovers                                 preview the handover lists

@@ -12,7 +12,7 @@ pub type Command =
   | close_draft
   | discard_draft
   | edit_draft(DraftEdit)
-  | suggest(max_customers: Int?)
+  | suggest(max_customers: Int?, rep: Name?)
   | accept(count: Int)
   | preview_handovers
   | review
@@ -75,8 +75,10 @@ pub fn parse(words: [Str]) -> Command {
     ["retire", rep] => :edit_draft(:retire(parse_name(rep), none))
     ["retire", rep, "to", successor] => :edit_draft(:retire(parse_name(rep), parse_name(successor)))
     ["undo"] => :edit_draft(:undo)
-    ["suggest"] => :suggest(none)
-    ["suggest", limit] => :suggest(parse_number(limit))
+    ["suggest"] => :suggest(none, none)
+    ["suggest", limit] if limit != "for" => :suggest(parse_number(limit), none)
+    ["suggest", "for", rep] => :suggest(none, parse_name(rep))
+    ["suggest", limit, "for", rep] => :suggest(parse_number(limit), parse_name(rep))
     ["accept", count] => :accept(parse_number(count))
     ["handovers"] => :preview_handovers
     ["review"] => :review

@@ -64,7 +64,7 @@ pub fn Session.run(edit self, command: Command) -> Reply {
       key = @draft_to_edit()
       change(state => drafting.run(edit state, key, draft_edit))
     }
-    :suggest(limit) => @suggest(limit)
+    :suggest(limit, rep) => @suggest(limit, rep)
     :accept(count) => @accept(count)
     :preview_handovers => {
       key = @open_draft()
@@ -123,10 +123,15 @@ fn Session.show(self, view: View) -> Reply {
   })
 }
 
-fn Session.suggest(edit self, limit: Int?) -> Reply {
+fn Session.suggest(edit self, limit: Int?, rep: Name?) -> Reply {
   key = @draft_to_edit()
-  @suggested = none
-  (answer, suggested) = look(state => suggestions.for_draft(state, key, limit))
+  last = @suggested.take()
+  (answer, suggested) = look(state => suggestions.for_draft(state, key, limit, rep)) catch refused {
+    // A wrong name leaves the last list standing, as any other mistyped command does.
+    if rep is not none and refused.reason is :missing | :conflict { @suggested = last }
+    fail refused
+  }
+
   @suggested = suggested
   answer
 }

@@ -1,4 +1,5 @@
 // Suggests a series of trades, each of which builds on the one before.
+import ./atlas { RepId }
 import ./drafting
 import ./drafts { Move }
 import ./plan { Plan }
@@ -7,19 +8,23 @@ import ./reply { Reply, ok, refusal }
 import ./state { DraftKey, Stamp, State }
 import ./totals
 import ./trades { Survey }
+import ./values { Name, signed }
 
 const max_suggestions = 20
 
-// A trade, and where the draft would stand after it.
-data Suggestion { moves: List<Move>, imbalance: Int, customers_changing: Int }
+// A trade, and where the draft would stand after it. If it's for one representative, `gap` is
+// theirs.
+data Suggestion { moves: List<Move>, imbalance: Int, customers_changing: Int, gap: Int? }
 
 // What a manager has been shown, and the versions of the map and the draft that it's for.
 pub type Suggested { seen: Stamp, list: List<Suggestion> }
 
-pub fn for_draft(state: State, key: DraftKey, limit: Int?) -> (Reply, Suggested) {
+// `rep` is the representative to help, or none for the whole region.
+pub fn for_draft(state: State, key: DraftKey, limit: Int?, rep: Name?) -> (Reply, Suggested) {
   plan = state.replay(key).plan
-  list = suggest(plan, limit)
-  (describe(plan, list), Suggested { seen: state.stamp(key), list })
+  focus: RepId? = if rep is some(name) { plan.find_staying_rep(name) } else { none }
+  list = suggest(plan, limit, focus)
+  (describe(plan, list, focus), Suggested { seen: state.stamp(key), list })
 }
 
 // Adds the first `count` suggestions to the draft, as one step.
@@ -30,7 +35,7 @@ pub fn Suggested.accept(self, edit state: State, key: DraftKey, count: Int) -> R
 
 // `limit` is the most customers that may change representative in the whole draft. If the draft is
 // over that already, the suggestions don't take it further over.
-fn suggest(plan: Plan, limit: Int?) -> List<Suggestion> {
+fn suggest(plan: Plan, limit: Int?, focus: RepId?) -> List<Suggestion> {
   claim succeeds == problems.is_sound(plan)
 
   // **Suggestions.** Each shows a lower imbalance than the one before, and keeps within the limit.
@@ -56,7 +61,7 @@ fn suggest(plan: Plan, limit: Int?) -> List<Suggestion> {
 
   problems.require_none(plan, "nothing can be suggested yet")
   allowed = max(limit else plan.atlas.customers.size, totals.customers_changing(plan))
-  plans = better_plans(plan, allowed)
+  plans = better_plans(plan, allowed, focus)
   var found = List<Suggestion>()
   for at in 1..plans.size {
     invariant found.size == at - 1
@@ -68,11 +73,7 @@ fn suggest(plan: Plan, limit: Int?) -> List<Suggestion> {
     (last, next) = (plans[at - 1], plans[at])
     moves = drafts.moves_between(last, next.owners)
     proof drafts.moves_follow_on(plan, found.flat_map(each => each.moves), last, moves, next)
-    found.push(Suggestion {
-      moves,
-      imbalance: totals.imbalance(next),
-      customers_changing: totals.customers_changing(next),
-    })
+    found.push(standing(next, moves, focus))
   }
 
   prove every at in 0..found.size {
@@ -86,6 +87,16 @@ fn suggest(plan: Plan, limit: Int?) -> List<Suggestion> {
   found
 }
 
+// The numbers to show for a plan, which these moves led to.
+fn standing(plan: Plan, take moves: List<Move>, focus: RepId?) -> Suggestion {
+  Suggestion {
+    moves,
+    imbalance: totals.imbalance(plan),
+    customers_changing: totals.customers_changing(plan),
+    gap: focus.map(rep => totals.gaps(plan)[rep]),
+  }
+}
+
 spec fn is_as_shown(plan: Plan, suggestion: Suggestion) -> Bool {
   problems.is_sound(plan)
     and totals.imbalance_of(plan) == suggestion.imbalance
@@ -93,7 +104,7 @@ spec fn is_as_shown(plan: Plan, suggestion: Suggestion) -> Bool {
 }
 
 // Returns the plan, and then the plan after each trade.
-fn better_plans(plan: Plan, max_changing: Int) -> List<Plan> {
+fn better_plans(plan: Plan, max_changing: Int, focus: RepId?) -> List<Plan> {
   claim result.size > 0 and identical(result[0], plan)
   claim every each in result {
     identical(each.atlas, plan.atlas)
@@ -111,37 +122,49 @@ fn better_plans(plan: Plan, max_changing: Int) -> List<Plan> {
   var plans: List<Plan> = [plan]
   for _ in 0..max_suggestions {
     last = plans[plans.size - 1]
-    next = trades.after_best_trade(last, survey, max_changing - totals.customers_changing(last))
-      else break
+    max_cost = max_changing - totals.customers_changing(last)
+    next = trades.after_best_trade(last, survey, max_cost, focus) else break
     if totals.imbalance(next) >= totals.imbalance(last) { panic("a trade doesn't help") }
     if not problems.find(next).is_empty() { panic("a trade breaks a rule") }
     if totals.customers_changing(next) > max_changing { panic("a trade costs too much") }
+    if focus is some(rep) and not is_trade_for(rep, last, next) { panic("a trade misses its aim") }
     plans.push(next)
   }
 
   plans
 }
 
-// Shows what each trade gains and costs, so that the manager can choose where to stop.
-fn describe(plan: Plan, found: [Suggestion]) -> Reply {
-  if found.is_empty() { return ok("found no move or swap that helps") }
-
-  var rows: List<List<Text>> = [
-    ["now", "{totals.imbalance(plan)}", "{totals.customers_changing(plan)}"],
-  ]
-  for at, suggestion in found {
-    rows.push([
-      "{at + 1}",
-      "{suggestion.imbalance}",
-      "{suggestion.customers_changing}",
-      suggestion.moves.map(move => move.text()).join(", "),
-    ])
+// Whether every district that moves is to or from the representative, and their gap narrows.
+fn is_trade_for(rep: RepId, before: Plan, after: Plan) -> Bool {
+  for id, from in before.owners {
+    to = after.owners[id]
+    if from != to and from != rep and to != rep { return false }
   }
 
+  totals.gaps(after)[rep].abs() < totals.gaps(before)[rep].abs()
+}
+
+// Shows what each trade gains and costs, so that the manager can choose where to stop.
+fn describe(plan: Plan, found: [Suggestion], focus: RepId?) -> Reply {
+  if found.is_empty() { return ok("found no move or swap that helps") }
+
+  var rows: List<List<Text>> = [row("now", standing(plan, [], focus))]
+  for at, suggestion in found { rows.push(row("{at + 1}", suggestion)) }
+  gap_heading = if focus is none { "" } else { ">gap" }
   ok(
     "{found.size.with_noun("suggestion")}; accept N takes the first N",
-    reply.tabulate(">after >imbalance >customers moves", rows),
+    reply.tabulate(">after >imbalance >customers {gap_heading} moves", rows),
   )
+}
+
+fn row(label: Str, suggestion: Suggestion) -> List<Text> {
+  var cells: List<Text> = [label, "{suggestion.imbalance}", "{suggestion.customers_changing}"]
+  if suggestion.gap is some(gap) { cells.push(signed(gap)) }
+  if not suggestion.moves.is_empty() {
+    cells.push(suggestion.moves.map(move => move.text()).join(", "))
+  }
+
+  cells
 }
 
 // ## Proofs
@@ -152,12 +175,13 @@ pub fn accepting_gives_what_was_shown(
   edit state: State,
   key: DraftKey,
   limit: Int?,
+  rep: Name?,
   count: Int,
 ) -> ProofOnly<Bool> {
   claim if succeeds { result }
 
   before = state.replay(key).plan
-  (_, suggested) = for_draft(state, key, limit)
+  (_, suggested) = for_draft(state, key, limit, rep)
   _ = suggested.accept(edit state, key, count)
   after = state.replay(key).plan
   prove every at in 0..suggested.list.size {
