@@ -166,21 +166,22 @@ fn Model.is_sound(self, division: Division) -> Bool {
     }))
 }
 
-fn Model.imbalance(self, division: Division) -> Int {
-  var total = 0
-  for rep in division.team {
-    var gap = -((@workloads.sum() + @account_workloads.values().sum()) / division.team.size)
-    for id, owner in division.owners {
-      if owner == rep { gap += @workloads[id] }
-    }
-
-    for chain, contact in division.contacts {
-      if contact == rep { gap += @account_workloads[chain] }
-    }
-
-    total += gap * gap
+fn Model.gap(self, division: Division, rep: Str) -> Int {
+  var gap = -((@workloads.sum() + @account_workloads.values().sum()) / division.team.size)
+  for id, owner in division.owners {
+    if owner == rep { gap += @workloads[id] }
   }
 
+  for chain, contact in division.contacts {
+    if contact == rep { gap += @account_workloads[chain] }
+  }
+
+  gap
+}
+
+fn Model.imbalance(self, division: Division) -> Int {
+  var total = 0
+  for rep in division.team { total += @gap(division, rep).pow(2) }
   total
 }
 
@@ -244,17 +245,27 @@ fn Model.trades(self, division: Division) -> List<Division> {
   found
 }
 
-// How far the imbalance falls, and one more than the further customers who change.
-fn Model.worth(self, before: Division, after: Division) -> (Int, Int) {
-  (@imbalance(before) - @imbalance(after), 1 + max(@changing(after) - @changing(before), 0))
+// How far the imbalance falls, or else how far the gap of the one who's `helped` narrows, and one
+// more than the further customers who change.
+fn Model.worth(self, before: Division, after: Division, helped: Str?) -> (Int, Int) {
+  gain = if helped is some(rep) {
+    @gap(before, rep).abs() - @gap(after, rep).abs()
+  } else {
+    @imbalance(before) - @imbalance(after)
+  }
+
+  (gain, 1 + max(@changing(after) - @changing(before), 0))
 }
 
 // Whether some allowed trade is worth more than `gain` for `cost`.
-fn Model.can_beat(self, division: Division, worth: (Int, Int), allowed: Int) -> Bool {
+fn Model.can_beat(self, division: Division, worth: (Int, Int), allowed: Int, helped: Str?) -> Bool {
   (gain, cost) = worth
   @trades(division).any(other => {
-    (other_gain, other_cost) = @worth(division, other)
-    other_gain * cost > gain * other_cost and @changing(other) <= allowed and @is_sound(other)
+    (other_gain, other_cost) = @worth(division, other, helped)
+    other_gain * cost > gain * other_cost
+      and @imbalance(other) < @imbalance(division)
+      and @changing(other) <= allowed
+      and @is_sound(other)
   })
 }
 
@@ -470,8 +481,15 @@ fn Model.try_succession(edit self, rep: Str, heir: Str) {
 }
 
 // Returns how many there are, if any, and where they lead.
-fn Model.try_suggestions(self, limit: Int) -> (Int, Division)? {
-  answer = ask(@manager, "suggest {limit}")
+fn Model.try_suggestions(self, limit: Int, helped: Str?) -> (Int, Division)? {
+  whose = if helped is some(rep) { " for {rep}" } else { "" }
+  answer = ask(@manager, "suggest {limit}{whose}")
+  if helped is some(rep) and not @draft().team.has(rep) {
+    reason = if @draft().leavers.has(rep) { "conflict" } else { "missing" }
+    expect answer.starts_with("error {reason}")
+    return none
+  }
+
   expect answer.contains("error broken") == not @is_sound(@draft())
   if answer.contains("error broken") { return none }
 
@@ -483,12 +501,21 @@ fn Model.try_suggestions(self, limit: Int) -> (Int, Division)? {
     expect @is_sound(next) and @imbalance(next) < @imbalance(last) and @changing(next) <= allowed
     expect row.words().list()[1..3].map(word => number_in(word))
       == [@imbalance(next), @changing(next)]
-    expect @trades(last).has(next) and not @can_beat(last, @worth(last, next), allowed)
+    if helped is some(rep) {
+      expect number_in(row.words().list()[3]) == @gap(next, rep)
+      expect @gap(next, rep).abs() < @gap(last, rep).abs()
+      for id, to in next.owners {
+        expect to == last.owners[id] or [last.owners[id], to].has(rep)
+      }
+    }
+
+    expect @trades(last).has(next)
+    expect not @can_beat(last, @worth(last, next, helped), allowed, helped)
     last = next
   }
 
   // A list that isn't full only ends when no move or swap would help.
-  expect rows.size < 20 and not @can_beat(last, (0, 1), allowed)
+  expect rows.size < 20 and not @can_beat(last, (0, 1), allowed, helped)
   if rows.size > 0 { (rows.size, last) } else { none }
 }
 
@@ -632,15 +659,11 @@ fn Model.take_turn(edit self, edit other: Model, edit rng: random.Rng) {
   rep = reps[rng.below(reps.size)]
 
   // A draft with a problem is more often undone, so that sessions get as far as confirming.
-  match rng.below(if @is_sound(@draft()) { 14 } else { 25 }) {
+  match rng.below(if @is_sound(@draft()) { 16 } else { 28 }) {
     0..=2 => @try_move(rng.below(district_count), rep)
     3 => @try_hire_or_retire(rep)
     4 => @try_succession(rep, reps[rng.below(reps.size)])
-    5 | 6 => if @try_suggestions(rng.below(10)) is some((count, last)) {
-      is_stale = @is_overtaken(edit other, edit rng)
-      answer = ask(@manager, "accept {count}")
-      if is_stale { expect answer.starts_with("error stale") } else { @step_to(last, answer) }
-    }
+    5 | 6 => @try_accepting(edit other, edit rng, none)
     7 | 8 => if @try_reviewing() {
       if @is_overtaken(edit other, edit rng) {
         expect ask(@manager, "confirm").starts_with("error stale")
@@ -651,6 +674,7 @@ fn Model.take_turn(edit self, edit other: Model, edit rng: random.Rng) {
     }
     9 | 10 => @try_editing_map(edit rng)
     11 | 12 => @try_assigning(rng.below(chain_count), rep)
+    13 | 14 => @try_accepting(edit other, edit rng, rep)
     else => @try_undoing()
   }
 
@@ -658,6 +682,13 @@ fn Model.take_turn(edit self, edit other: Model, edit rng: random.Rng) {
     other.catch_up(self)
     other.check_standing(ask(other.manager, "draft d"))
   }
+}
+
+fn Model.try_accepting(edit self, edit other: Model, edit rng: random.Rng, helped: Str?) {
+  (count, last) = @try_suggestions(rng.below(10), helped) else return
+  is_stale = @is_overtaken(edit other, edit rng)
+  answer = ask(@manager, "accept {count}")
+  if is_stale { expect answer.starts_with("error stale") } else { @step_to(last, answer) }
 }
 
 // Now and then the other manager gets in between two commands. Returns whether the map changed.
@@ -682,7 +713,7 @@ test "random sessions agree with a plain model" {
     var second = Model { ..first, manager: "sue" }
     sign_in("sue", "sue")
     for manager in ["max", "sue"] { run_all(manager, ["draft d"]) }
-    for _ in 0..90 {
+    for _ in 0..100 {
       if rng.below(3) == 0 { swap(edit first, edit second) }
       first.take_turn(edit second, edit rng)
     }
