@@ -87,6 +87,8 @@ def every_command():
             server.ask(command)
         server.ask("hire heir", "error full")
         server.ask(f"retire {rep[500]}")
+        server.ask(f"suggest for {rep[500]}", "error conflict")
+        server.ask(f"suggest for {rep[501]}", "ok 6 suggestions")
         server.ask("suggest", "ok 20 suggestions")
         for command in ["accept 20", "review", "confirm", "draft all", "hire heir"]:
             server.ask(command)
@@ -148,6 +150,7 @@ def longest_border():
         server.ask("# The answer to suggest is still to come.", "ok 20 suggestions")
         server.ask("accept 1", "error stale")
         server.ask("undo")
+        server.ask("suggest for bo", "ok 20 suggestions")
 
         server.load(f"customer c{i} b{i} 1 k{min(i, half - 1 - i)}" for i in range(half))
         server.ask("retire bo")
@@ -165,6 +168,7 @@ def most_neighbors():
         server.load(edits)
         server.ask("draft d")
         server.ask("suggest", "ok 20 suggestions")
+        server.ask("suggest for r0", "ok 20 suggestions")
         server.ask("retire r0")
 
 
@@ -207,6 +211,7 @@ def most_accounts():
         assert len(server.ask("accounts")) == 2 + ACCOUNTS
         for command in [f"show territory {rep[999]}", "draft d", "suggest", "accept 1", "undo"]:
             server.ask(command)
+        server.ask(f"suggest for {rep[999]}", "ok 9 suggestions")
         server.ask(f"assign {chain[0]} to {rep[0]}", "ok assigned 1 account")
         server.ask(f"retire {rep[999]} to {rep[998]}")
         server.ask("undo")
@@ -226,6 +231,7 @@ def most_work():
         server.load(edits)
         server.ask("draft d")
         server.ask("suggest", "ok 20 suggestions")
+        server.ask("suggest for bo", "ok 20 suggestions")
 
         # Assignments count toward a draft's size, so it has room for two such steps.
         for step, (leaver, heir) in enumerate([("ann", "cy"), ("cy", "dee"), ("dee", "eve")]):
