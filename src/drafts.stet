@@ -173,6 +173,14 @@ pub fn moves_between(plan: Plan, owners: [RepId]) -> List<Move> {
     any id in 0..owners.size { is_meant_for(move, plan.atlas, :district(id)) }
   }
 
+  claim every move in result {
+    any id in 0..owners.size {
+      plan.owners[id] != owners[id]
+        and move.from == plan.team[plan.owners[id]].name
+        and move.to == plan.team.get(owners[id])?.name
+    }
+  }
+
   claim every id, to in owners {
     owner_after(plan.atlas, plan.team, :district(id), plan.owners[id], result) == to
   }

@@ -36,6 +36,7 @@ pub fn Suggested.accept(self, edit state: State, key: DraftKey, count: Int) -> R
 // `limit` is the most customers that may change representative in the whole draft. If the draft is
 // over that already, the suggestions don't take it further over.
 fn suggest(plan: Plan, limit: Int?, focus: RepId?) -> List<Suggestion> {
+  require if focus is some(rep) { rep < plan.team.size }
   claim succeeds == problems.is_sound(plan)
 
   // **Suggestions.** Each shows a lower imbalance than the one before, and keeps within the limit.
@@ -48,12 +49,21 @@ fn suggest(plan: Plan, limit: Int?, focus: RepId?) -> List<Suggestion> {
     }
   }
 
+  // **One representative.** Each move is to or from them, and each trade narrows their gap.
+  claim if succeeds and focus is some(rep) {
+    every at, suggestion in result {
+      involves(suggestion, plan.team[rep].name)
+        and distance(suggestion)
+          < (if at == 0 { totals.gap_of(plan, rep).abs() } else { distance(result[at - 1]) })
+    }
+  }
+
   // Making its moves, after those before it, gives a sound plan with the numbers that it shows.
   claim if succeeds {
     every at, suggestion in result {
       every after: Plan {
         if drafts.moves_lead_to(plan, result[..at + 1].flat_map(each => each.moves), after) {
-          is_as_shown(after, suggestion)
+          is_as_shown(after, suggestion, focus)
         }
       }
     }
@@ -65,7 +75,11 @@ fn suggest(plan: Plan, limit: Int?, focus: RepId?) -> List<Suggestion> {
   var found = List<Suggestion>()
   for at in 1..plans.size {
     invariant found.size == at - 1
-    invariant every i, suggestion in found { is_as_shown(plans[i + 1], suggestion) }
+    invariant every i, suggestion in found { is_as_shown(plans[i + 1], suggestion, focus) }
+    invariant if focus is some(rep) {
+      every suggestion in found { involves(suggestion, plan.team[rep].name) }
+    }
+
     invariant every i in 0..at {
       drafts.moves_lead_to(plan, found[..i].flat_map(each => each.moves), plans[i])
     }
@@ -97,11 +111,23 @@ fn standing(plan: Plan, take moves: List<Move>, focus: RepId?) -> Suggestion {
   }
 }
 
-spec fn is_as_shown(plan: Plan, suggestion: Suggestion) -> Bool {
+spec fn is_as_shown(plan: Plan, suggestion: Suggestion, focus: RepId?) -> Bool {
   problems.is_sound(plan)
     and totals.imbalance_of(plan) == suggestion.imbalance
     and totals.changing_in(plan) == suggestion.customers_changing
+    and if focus is some(rep) {
+      suggestion.gap is some(gap) and gap == totals.gap_of(plan, rep)
+    } else {
+      suggestion.gap is none
+    }
 }
+
+spec fn involves(suggestion: Suggestion, rep: Name) -> Bool {
+  every move in suggestion.moves { move.from == rep or move.to == rep }
+}
+
+// How far from the fair share the suggestion shows its representative to be.
+spec fn distance(suggestion: Suggestion) -> Int { (suggestion.gap else 0).abs() }
 
 // Returns the plan, and then the plan after each trade.
 fn better_plans(plan: Plan, max_changing: Int, focus: RepId?) -> List<Plan> {
@@ -116,6 +142,10 @@ fn better_plans(plan: Plan, max_changing: Int, focus: RepId?) -> List<Plan> {
     totals.imbalance_of(result[i]) < totals.imbalance_of(result[i - 1])
       and problems.is_sound(result[i])
       and totals.changing_in(result[i]) <= max_changing
+  }
+
+  claim if focus is some(rep) {
+    every i in 1..result.size { helps(rep, result[i - 1], result[i]) }
   }
 
   survey = Survey(plan.atlas)
@@ -134,8 +164,17 @@ fn better_plans(plan: Plan, max_changing: Int, focus: RepId?) -> List<Plan> {
   plans
 }
 
-// Whether every district that moves is to or from the representative, and their gap narrows.
+// Every district that moves is to or from the representative, and their gap narrows.
+spec fn helps(rep: Int, before: Plan, after: Plan) -> Bool {
+  totals.gap_of(after, rep).abs() < totals.gap_of(before, rep).abs()
+    and every id, from in before.owners {
+      after.owners.get(id) is some(to) and (from == to or from == rep or to == rep)
+    }
+}
+
 fn is_trade_for(rep: RepId, before: Plan, after: Plan) -> Bool {
+  claim if result { helps(rep, before, after) }
+
   for id, from in before.owners {
     to = after.owners[id]
     if from != to and from != rep and to != rep { return false }
@@ -170,7 +209,8 @@ fn row(label: Str, suggestion: Suggestion) -> List<Text> {
 // ## Proofs
 
 // **Accepting.** Asks for suggestions, accepts the first few and reads the draft back. Its plan is
-// then as the last of those showed, and better balanced than it was. Only the prover runs this.
+// then as the last of those showed, and better balanced than it was. If they were for one
+// representative, that person is nearer to the fair share. Only the prover runs this.
 pub fn accepting_gives_what_was_shown(
   edit state: State,
   key: DraftKey,
@@ -188,8 +228,19 @@ pub fn accepting_gives_what_was_shown(
     suggested.list[at].imbalance < totals.imbalance_of(before)
   }
 
+  focus: RepId? = if rep is some(name) { before.find_rep(name) } else { none }
+  prove if focus is some(id) {
+    every at in 0..suggested.list.size {
+      distance(suggested.list[at]) < totals.gap_of(before, id).abs()
+    }
+  }
+
   proof_only(
-    is_as_shown(after, suggested.list[count - 1])
+    is_as_shown(after, suggested.list[count - 1], focus)
       and totals.imbalance_of(after) < totals.imbalance_of(before)
+      and if focus is some(id) {
+        totals.gap_of(after, id).abs() < totals.gap_of(before, id).abs()
+          and every suggestion in suggested.list { involves(suggestion, before.team[id].name) }
+      }
   )
 }

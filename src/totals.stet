@@ -24,9 +24,11 @@ pub spec fn imbalance_of(plan: Plan) -> Int {
 
 spec fn squared_gap(plan: Plan, rep: Int) -> Int {
   if not 0 <= rep < plan.team.size or plan.team[rep].is_leaving { return 0 }
-  gap = workload_of(plan, rep) - fair_share_of(plan)
+  gap = gap_of(plan, rep)
   gap * gap
 }
+
+pub spec fn gap_of(plan: Plan, rep: Int) -> Int { workload_of(plan, rep) - fair_share_of(plan) }
 
 spec fn fair_share_of(plan: Plan) -> Int {
   staying = plan.team.count(member => not member.is_leaving)
@@ -81,6 +83,9 @@ pub fn fair_share(plan: Plan) -> Int {
 
 // How far each member of the team is above the fair share.
 pub fn gaps(plan: Plan) -> List<Int> {
+  claim result.size == plan.team.size
+  claim every rep, gap in result { gap == gap_of(plan, rep) }
+
   fair = fair_share(plan)
   workloads(plan).map(workload => workload - fair)
 }
