@@ -89,7 +89,7 @@ An ordinary chain's customers all have to be in one territory, so their district
 |-|-|
 | The map | `district NAME REP WORKLOAD [NEIGHBOR...]`, `border A B`, `customer NAME DISTRICT REVENUE [CHAIN]`, `account CHAIN REP WORKLOAD`, `pin CUSTOMER`, `unpin CUSTOMER`, `remove district NAME`, `remove border A B`, `remove customer NAME`, `remove account CHAIN`, and `load` … `end` to make many such edits as one |
 | Looking | `territories`, `accounts`, and `show territory NAME`, or the same for a `district`, a `customer` or a `chain` |
-| Drafts | `draft NAME`, `drafts`, `move DISTRICT... to REP`, `assign CHAIN to REP`, `hire REP`, `retire REP [to SUCCESSOR]`, `suggest [CUSTOMERS]`, `accept N`, `undo`, `handovers`, `close`, `discard` |
+| Drafts | `draft NAME`, `drafts`, `move DISTRICT... to REP`, `assign CHAIN to REP`, `hire REP`, `retire REP [to SUCCESSOR]`, `suggest [CUSTOMERS]`, `suggest [CUSTOMERS] for REP`, `accept N`, `undo`, `handovers`, `close`, `discard` |
 | Review | `review`, `resume`, `confirm` |
 | History | `redraws`, `handovers REDRAW [REP]` |
 | The connection | `login TOKEN`, `help`, `quit` |
@@ -103,6 +103,17 @@ A byte order mark at the start of any line is ignored. Outside a load, a line wh
 A territory is the districts of one representative, and goes by that person's name. Its workload includes that of their key accounts. The *fair share* is the average workload of a territory, rounded down. The *imbalance* is the sum of the squared gaps between each territory's workload and the fair share.
 
 `suggest` lists up to 20 trades, each building on the one before. A trade moves a district across a border, or swaps two, along with any that ordinary chains tie to them. It never passes a key account, or leaves anyone without a district. The next one is whichever lowers the imbalance most for each further customer who would change representative. `suggest 5` keeps the whole draft to five such customers.
+
+`suggest for REP` helps one person who has too much work, or too little, and `suggest 5 for REP` does so within a limit. On a fresh draft of the demo's region:
+
+    > suggest for cy
+      after  imbalance  customers  gap  moves
+        now       2450          0  -40
+          1        350          1  -10  airport from bo to cy
+          2         50          2   +5  farms from ann to cy
+    ok 2 suggestions; accept N takes the first N
+
+Every trade is between REP and a neighbor, and brings REP nearer to the fair share, whether they end above or below it. The next one is whichever narrows their gap most for each further customer. Like any suggestion, it has to lower the imbalance too, so nobody is helped by passing work to a neighbor who would then be as busy as the giver was. `accept` uses the latest list of either kind.
 
 The search doesn't try every trade, so a better map may exist even when it finds nothing. It skips a swap if either half, made alone, would split a territory. Nor does it add the districts that lie between a chain's own, so a scattered chain may have to be moved by hand.
 
@@ -122,19 +133,20 @@ Proved of the commands:
 - **Pins.** An edit of the map leaves a pinned customer on the map, and pinned, unless it's an `unpin` of that customer. So does a `load` that has no such line.
 - **Totals.** Each territory's workload and revenue, and the imbalance, are worked out as defined. However the map is divided, the territories' revenues add up to the same total.
 - **Drafts.** A move only takes a district from the owner that it names, and only while the district has the confirmed owner and the count of redraws that the move records. The one function that makes moves records them as they are at the time, so once a redraw has moved the district, an earlier move never applies again. The same goes for an assignment and its key account. `move`, `assign`, `hire`, `retire` and `accept` never take a pinned customer from their representative. `undo` can bring back a move from before the pin, and the draft then can't be confirmed.
-- **Suggestions.** Accepting the first N gives a draft that passes the check, and has the imbalance and the number of customers that were worked out for row N. Each row's imbalance is lower than the one before. Its customers are within the limit, or no more than the draft had already. This rests on a check, as below.
+- **Suggestions.** Accepting the first N gives a draft that passes the check, and has the imbalance and the number of customers that were worked out for row N. Each row's imbalance is lower than the one before. Its customers are within the limit, or no more than the draft had already. In a list for one representative, every move is to or from them, each row's gap is narrower than the one before, and accepting the first N gives them the gap that was worked out for row N. This rests on a check, as below.
 - **Handovers.** Each district or key account that changes hands is on exactly one list, the one for its old and new representative. So is each customer who changes representative, with its facts. Nothing else is on any list, and the lists' revenue adds up to what changes hands.
 - **Confirming** saves just the draft's plan as the map, with just those lists, and the right totals of customers and revenue. Unless the disk fails or memory is short, it succeeds exactly when the plan passes the check, and the map and the draft have the versions that it's given. `accept` only succeeds with the versions that it's given, too.
 - **Privacy.** No command runs before a token has been accepted, and a command only reads or changes the drafts of the manager whose token that was.
 
 Checked every time, as the server runs:
-- The search for trades isn't proved. Each trade that it finds is checked to lower the imbalance, break no rule and keep within the limit, and the command would panic if one didn't.
+- The search for trades isn't proved. Each trade that it finds is checked to lower the imbalance, break no rule and keep within the limit. One that's for a representative is also checked to involve them and narrow their gap. The command would panic if a trade failed a check.
 - A `load` could give a district, a key account or a customer to someone else by removing it and adding it again, and making or removing an account could do that to its customers. Every change that isn't a redraw is checked for that, and refused.
 - The rules on the saved map and on pins are checked too, although they're proved, in case the data folder didn't keep them to begin with.
 
 Only tested:
 - That `move`, `assign` and `retire` choose the right districts, accounts and recipients, that a step's answer lists just what moved, that an edit of the map records what was typed, and that each is accepted when it should be.
 - That the search finds each move or swap that helps, apart from those that it skips (see Balance), with the best for its cost first, and gives up after 30 s.
+- That `suggest for` refuses someone who's unknown or leaving.
 - That a connection passes on the versions from its own last `review` or `suggest`, and that a skipped move or assignment is reported.
 - That no answer gives away another manager's draft in some other way, such as by a count. How long an answer takes isn't tested.
 - That a redraw is saved whole or not at all when the server crashes or the disk fails.
@@ -147,6 +159,6 @@ The tests play random sessions of two managers against a plain model, on a map t
 
 A map has up to 10,000 districts, 50 neighbors for each, 1,000 territories, 10,000 key accounts and 100,000 customers. A workload is a whole number up to 100,000, and a customer's revenue is up to 10,000,000,000.00. A name is one word of up to 64 bytes, a line has up to 8,192 bytes and a load up to 32 MiB. A manager has up to 20 drafts, each of up to 50,000 steps and moves, counting assignments as moves.
 
-Most commands read the whole map. At the largest size they take 0.1 to 0.8 s, so use `load` for many edits. `suggest` took 5 s on the hardest maps that test/largest.py tries, and gives up after 30 s. The server used about 200 MB there, and 420 MB on a map that had every name and every list of neighbors at its limit.
+Most commands read the whole map. At the largest size they take 0.1 to 0.8 s, so use `load` for many edits. `suggest`, with or without `for`, took up to 5 s on the hardest maps that test/largest.py tries, and gives up after 30 s. The server used about 200 MB there, and 420 MB on a map that had every name and every list of neighbors at its limit.
 
 Two commands can be slow on 10,000 districts that have 50 neighbors each. `suggest` can run out of time, if two territories are interwoven and the workloads rise in order of name. `retire` with no successor can hold up every manager for 10 s, if the leaver has nearly all of the map and thousands of far-flung chains.
