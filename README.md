@@ -119,41 +119,43 @@ The search doesn't try every trade, so a better map may exist even when it finds
 
 ## What's proved, and what isn't
 
-The proofs take the store's word for how its tables behave. They're about commands that finish: one that panics saves nothing.
+The proofs assume that the store's tables work as documented. They cover commands that finish, and a command that panics saves nothing. They cover the figures and lists that the server works out, but reading a command and printing its answer are only tested.
 
-Proved of the saved data, for every command, including those that are added later (src/state.stet):
-- Every district has exactly one representative, every territory is connected, every customer is in a district and every chain has one contact. A key account's contact has a district. That's so for a new server, and each change keeps it so.
-- A redraw moves no pinned customer, and changes no customer's facts, so total revenue is the same. No other single command gives a customer or a key account to someone else (that rests on a check, as below). But two commands can, by removing one and adding it elsewhere, as with a customer that isn't pinned or an account that has no customers.
-- A district's or a key account's count of redraws goes up by one when a redraw moves it, and never changes otherwise, even if it's removed.
-- A redraw's record and its lists are never edited or removed.
-- A change to the map or to a draft moves its version on, and a version never goes back.
+Proved of the saved data, whatever command changes it (src/state.stet):
+- Every district has exactly one representative, and every territory is connected. Every customer is in a district, every chain has one contact, and a key account's contact has a district.
+- A redraw moves no pinned customer. It changes no customer's facts, so total revenue is the same.
+- A redraw's record and its handover lists are never edited or removed.
+- The map and each draft have a version number, which goes up with every change and never goes back.
 
 Proved of the commands:
-- **The map that's worked on** has just the stored districts, key accounts and customers, with their stored facts. Every customer of a key account has the account's contact. The check of a plan passes exactly when every territory is connected, every chain has one contact, every pinned customer keeps their representative, everyone who stays has a district and nobody who leaves has a district or an account.
-- **Pins.** An edit of the map leaves a pinned customer on the map, and pinned, unless it's an `unpin` of that customer. So does a `load` that has no such line.
+- **The map.** Commands work on just the saved districts, key accounts and customers, with their saved facts. Every customer of a key account has the account's contact.
+- **Problems.** A draft has no problems exactly when all of these hold: every territory is connected, every chain has one contact, every pinned customer keeps their representative, everyone who stays has a district, and nobody who leaves has a district or an account.
+- **Pins.** A pinned customer stays on the map, and pinned, through any edit or `load` that doesn't `unpin` them. `move`, `assign`, `hire`, `retire` and `accept` never take them from their representative. `undo` can bring back a move from before the pin, but the draft then can't be confirmed.
 - **Totals.** Each territory's workload and revenue, and the imbalance, are worked out as defined. However the map is divided, the territories' revenues add up to the same total.
-- **Drafts.** A move only takes a district from the owner that it names, and only while the district has the confirmed owner and the count of redraws that the move records. The one function that makes moves records them as they are at the time, so once a redraw has moved the district, an earlier move never applies again. The same goes for an assignment and its key account. `move`, `assign`, `hire`, `retire` and `accept` never take a pinned customer from their representative. `undo` can bring back a move from before the pin, and the draft then can't be confirmed.
-- **Suggestions.** Accepting the first N gives a draft that passes the check, and has the imbalance and the number of customers that were worked out for row N. Each row's imbalance is lower than the one before. Its customers are within the limit, or no more than the draft had already. In a list for one representative, every move is to or from them, each row's gap is narrower than the one before, and accepting the first N gives them the gap that was worked out for row N. This rests on a check, as below.
-- **Handovers.** Each district or key account that changes hands is on exactly one list, the one for its old and new representative. So is each customer who changes representative, with its facts. Nothing else is on any list, and the lists' revenue adds up to what changes hands.
-- **Confirming** saves just the draft's plan as the map, with just those lists, and the right totals of customers and revenue. Unless the disk fails or memory is short, it succeeds exactly when the plan passes the check, and the map and the draft have the versions that it's given. `accept` only succeeds with the versions that it's given, too.
-- **Privacy.** No command runs before a token has been accepted, and a command only reads or changes the drafts of the manager whose token that was.
+- **Drafts.** A move only takes a district from whoever had it in the draft when the move was made. Once a redraw has moved a district, no move of it that was made before then applies again, even if the district is removed and added back. The same goes for assigning a key account.
+- **Suggestions.** Accepting the first N gives the draft row N's imbalance and number of customers. After `suggest for`, it gives row N's gap too.
+- **Handovers.** Each district, key account and customer that changes hands is on exactly one list, the one for its old and new representative. A customer is listed with its facts. Nothing else is on any list, and the lists' revenue adds up to what changes hands.
+- **Confirming.** Only a draft with no problems can be confirmed. The saved map is then just as the draft had it, and the redraw is recorded with its handover lists and the right totals of customers and revenue.
+- **Privacy.** No command runs before a token has been accepted. A command only asks to read, save or delete the drafts of the manager whose token that was.
 
 Checked every time, as the server runs:
-- The search for trades isn't proved. Each trade that it finds is checked to lower the imbalance, break no rule and keep within the limit. One that's for a representative is also checked to involve them and narrow their gap. The command would panic if a trade failed a check.
-- A `load` could give a district, a key account or a customer to someone else by removing it and adding it again, and making or removing an account could do that to its customers. Every change that isn't a redraw is checked for that, and refused.
+- Every suggested trade lowers the imbalance, and leaves the draft with no problems. It keeps within the limit on customers, or if the draft was over that already, goes no further over. A trade for one representative also involves them, and narrows their gap. The search isn't proved, so each trade is checked before it's shown, and the command panics if one fails.
+- No single edit or `load` gives a district, a key account or a customer to someone else. One that would is refused. But two commands can, by removing it and adding it elsewhere, as with a customer that isn't pinned or an account that has no customers.
 - The rules on the saved map and on pins are checked too, although they're proved, in case the data folder didn't keep them to begin with.
 
 Only tested:
-- That `move`, `assign` and `retire` choose the right districts, accounts and recipients, that a step's answer lists just what moved, that an edit of the map records what was typed, and that each is accepted when it should be.
+- That `confirm` is refused if the map or the draft has changed since your `review`, and `accept` if either has changed since your `suggest`. It's proved that both compare versions, but not that they're handed the right ones.
+- That each command, including `confirm`, goes through when it should.
+- That `move`, `assign` and `retire` choose the right districts, accounts and recipients, and that an edit of the map records what was typed.
+- That a step's answer lists just what moved, and that a skipped move or assignment is reported.
 - That the search finds each move or swap that helps, apart from those that it skips (see Balance), with the best for its cost first, and gives up after 30 s.
 - That `suggest for` refuses someone who's unknown or leaving.
-- That a connection passes on the versions from its own last `review` or `suggest`, and that a skipped move or assignment is reported.
-- That no answer gives away another manager's draft in some other way, such as by a count. How long an answer takes isn't tested.
+- That saving or deleting a draft leaves other managers' drafts alone, and that no answer gives theirs away, such as by a count. How long an answer takes isn't tested.
 - That a redraw is saved whole or not at all when the server crashes or the disk fails.
 - That a mistyped `load` closes the connection before any later line runs, and that a byte order mark is ignored.
-- All of the parsing and printing, including the review's table and reading back old lists.
+- The review's tables, the counts and sums that `show` and `accounts` give, and reading back old lists.
 
-The tests play random sessions of two managers against a plain model, on a map that changes under their drafts. They also race managers against each other, and crash the server as it confirms.
+The tests play random sessions of two managers, on a map that changes under their drafts, and compare the answers with a simple model of the rules. They also race managers against each other, and crash the server as it confirms.
 
 ## Sizes
 
