@@ -1,5 +1,33 @@
 # Reviews
 
+## 2027-01-09, second review, at ac9b9fc
+I found no new bug. The code hasn't changed since the review below, whose bug is still there.
+
+### For the owner to decide
+I saw each of these. None is clearly ruled out, but each could hurt a user. The numbers follow on from the review below. The examples that have no map of their own use demo/region.txt.
+
+7. **Should a draft's last move of a district win over its earlier ones?** Take `district a ann 10`, `district b bo 10 a`, `district c cy 10 a b`, `district x ann 5 a b c` and `customer k x 100`. Max sends `draft d` and `move x to bo`. In both cases his last move gives x to Cy, who never leaves, and no redraw touches x. Yet that move is skipped. His review lists it as skipped, and README.md's rule on drafts allows this.
+   - Lee confirms `retire bo to cy`, and Max sends `move x to cy`. Lee then confirms `hire bo` and `move b to bo`. Max's old move comes back, and his `review` and `confirm` give x and k to **Bo**.
+   - Or Max sends `move x to cy` at once, and Lee then confirms `retire bo to cy`. Max's `review` says that the draft changes nothing.
+8. **Should a revenue with a separator for thousands always be refused?** `23,000.00` and `23.456` are. But `customer hotel oldtown 23.000` answers ok and saves 23.00, although the refusal of the others says "at most two decimals". `customer hotel oldtown 23 000` also saves 23.00, and puts the hotel in a chain called `000`.
+9. **Should `undo` say what it took back?** Send `draft d`, `move airport to cy`, `remove customer hotel` and `undo`. The answer is `ok undid one step`, and it names nothing. The hotel is still gone, and the move of airport is now gone too. NOTES.md says only that `undo` "takes back one command".
+10. **Should a district's line replace its neighbors?** Take `airport` off beach's line in the demo, and load the file again. It answers `ok loaded 27 edits`, but the border stays. `move beach to bo` can then be confirmed, although by the corrected file Bo's territory is in two pieces. A customer's line does replace its facts. For a border you need `remove border`.
+11. **Should a name with an invisible character be refused?** `customer mart-hill hills 8000 mart` is refused, since mart would have two contacts. With a zero-width space (U+200B) after `mart`, it's accepted as another chain. The tables then seem to show mart under both Ann and Bo, and `show chain mart` leaves that shop out.
+12. **Should a chain's name be allowed to begin with `#`?** In `customer hotel oldtown 23000 #check` and `customer boatyard lakes 6000 #check`, what looks like a comment is a chain. `move lakes to ann` then moves oldtown too.
+13. **Should `territories` show a leaver who still has something?** Max sends `draft d` and `retire cy to bo`. Lee adds `district isle cy 40 beach` and `customer big isle 500000`. Max's table has no row for Cy, so its revenue adds up to 385,250.75 of the region's 885,250.75. It does list the problem, and the draft can't be confirmed.
+
+A very large draft needs more disk than README.md's Sizes would lead you to expect. With 45,000 moves and the longest names, each further `move` added 23 MB to the data folder. A script's 240 moves took it to about 5 GB, and it was back to 16 MB after 15 s of rest.
+
+### What I tried
+All of it was on the built server, over TCP.
+
+- **Edits, skipped moves and printed tables.** About 900 random sessions of two managers, with kills and restarts, against a model of my own. Each of 268,000 edits and loads was accepted or refused as the model said. The skipped lines, and the rows of `territories`, `accounts`, `show territory`, `show district` and `review`, all matched. So did the customers listed by 11,000 redraws, whose lists read back the same after a kill.
+- **Upgrades.** I built a program for each of the four earlier saved layouts, and opened its map, draft and lists with today's. A customer that was given the chain `-` under the first three is still in a chain of that name, which ties districts together although the tables seem to show none.
+- **The data folder, while in use.** Once it was removed or replaced by a copy, no change was acknowledged. Once it was renamed, changes went to the renamed folder for a few seconds, and were then refused. A load that was too large for a limit on file size was refused whole, and later edits were saved.
+- **Busy callers.** 30 searches at once, a redraw during five slow searches, a hang-up and a shutdown during one, and a script that closes its sending side. A search that gives up stops using the processor.
+- **Odd use.** An empty map, the console's answers piped back into it, managers called `max` and `maxine`, and one draft confirmed and begun again from a second connection.
+- **Size.** A full draft of 262 retirements that gave 2,239 lists, and 6,000 redraws on as many connections, after which the server used 10 MB.
+
 ## 2027-01-09, at f6869b6
 One small bug. I found no wrong figure, broken rule of the map, leaked draft or panic.
 
