@@ -304,3 +304,70 @@ test "of two drafts that pass one account at once, only one is confirmed" {
     expect ask(["max", "sue"][loser], "accounts").contains("mart     {["cy", "ann"][loser]} ")
   })
 }
+
+// ## A draft's last move
+
+fn sue_confirms(steps: [Str]) {
+  run_all("sue", ["draft e"])
+  run_all("sue", steps)
+  run_all("sue", ["review", "confirm"])
+}
+
+test "an earlier move doesn't beat the last one when its owner is hired back" {
+  with_small_map(() => {
+    run_all("max", ["draft d", "move x to bo"])
+    sue_confirms(["retire bo to cy"])
+    run_all("max", ["move x to cy"])
+    sue_confirms(["hire bo", "move b to bo"])
+    expect not ask("max", "review").contains("skipped")
+    expect ask("max", "confirm") == """
+        ann to cy: 1 customer, revenue 100.00
+          districts: x
+          customer  district  revenue  chain
+          k         x          100.00  -
+      ok confirmed as redraw 3, with 1 handover list
+      """
+  })
+}
+
+test "the last move counts although an earlier one is skipped, until it's undone" {
+  with_small_map(() => {
+    run_all("max", ["draft d", "move x to bo", "move x to cy"])
+    sue_confirms(["retire bo to cy"])
+    scenarios.power_loss()
+    scenarios.start([])
+    sign_in("later", "max")
+    expect ask("later", "draft d") == "ok opened the draft d; imbalance 113, customers changing 1"
+    expect ask("later", "undo")
+      == "{skipped_x}\nok undid one step; imbalance 13, customers changing 0"
+  })
+}
+
+test "if the last move is skipped, no earlier one applies instead" {
+  (step, imbalance, owner) = each(("retire cy to bo", 13, "ann"), ("move x to bo", 18, "bo"))
+  with_small_map(() => {
+    run_all("max", ["draft d", "move x to bo", "move x to cy"])
+    sue_confirms([step])
+    expect ask("max", "draft d") == """
+        skipped: x from bo to cy, since the map has changed
+      ok opened the draft d; imbalance {imbalance}, customers changing 0
+      """
+    expect owner_of("x") == owner
+  })
+}
+
+test "the last assignment counts although an earlier one is skipped" {
+  with_small_map(() => {
+    run_all("max", ["account m ann 0", "customer s a 7 m"])
+    run_all("max", ["draft d", "assign m to bo", "assign m to cy"])
+    sue_confirms(["retire bo to cy"])
+    expect not ask("max", "review").contains("skipped")
+    expect ask("max", "confirm") == """
+        ann to cy: 1 customer, revenue 7.00
+          accounts: m
+          customer  district  revenue  chain
+          s         a            7.00  m
+      ok confirmed as redraw 2, with 1 handover list
+      """
+  })
+}
