@@ -48,7 +48,17 @@ pub data Replay {
 }
 
 pub fn Draft.replay(self, take confirmed: Plan) -> Replay {
+  proved require is_confirmed(confirmed)
   claim steps_lead_to(old confirmed, @steps, result.plan)
+
+  // **The last move.** Each district and key account goes by the draft's last move of it alone.
+  claim every id, owner in result.plan.owners {
+    obeys(result.plan, :district(id), owner, last_move(result.plan.atlas, :district(id), @steps))
+  }
+
+  claim every id, contact in result.plan.contacts {
+    obeys(result.plan, :account(id), contact, last_move(result.plan.atlas, :account(id), @steps))
+  }
 
   // **Other redraws.** A district stays with its owner, unless the draft has a move of it that was
   // made while they had it, and since the last redraw that moved it.
@@ -240,6 +250,45 @@ pub fn Move.text(self) -> Text { "{@name} from {@from} to {@to}" }
 
 // What a move can be of, by its position in the atlas.
 pub spec type Holding = district(Int) | account(Int)
+
+spec fn is_confirmed(plan: Plan) -> Bool {
+  every id, owner in plan.owners { owner == confirmed_owner(plan.atlas, :district(id)) }
+    and every id, contact in plan.contacts { contact == confirmed_owner(plan.atlas, :account(id)) }
+}
+
+spec fn confirmed_owner(atlas: Atlas, held: Holding) -> Int {
+  match held {
+    :district(id) => atlas.districts.get(id)?.rep else -1
+    :account(id) => atlas.accounts.get(id)?.rep else -1
+  }
+}
+
+spec fn is_of(move: Move, atlas: Atlas, held: Holding) -> Bool {
+  match held {
+    :district(id) => atlas.districts.get(id)?.name == move.name
+    :account(id) => atlas.accounts.get(id)?.name == move.name
+  }
+}
+
+spec fn last_move(atlas: Atlas, held: Holding, steps: [Step]) -> Move? {
+  last = try steps.last()
+  moves = if held is :district(_) { last.moves[..] } else { last.assignments[..] }
+  last_among(atlas, held, moves) else last_move(atlas, held, steps[..steps.size - 1])
+}
+
+spec fn last_among(atlas: Atlas, held: Holding, moves: [Move]) -> Move? {
+  last = try moves.last()
+  if is_of(last, atlas, held) { last } else { last_among(atlas, held, moves[..moves.size - 1]) }
+}
+
+// Nobody but its confirmed owner has it, unless the last move names them and is still meant. Such a
+// move can only go unheeded if it names someone who isn't on the confirmed map.
+spec fn obeys(plan: Plan, held: Holding, owner: Int, last: Move?) -> Bool {
+  stays = owner == confirmed_owner(plan.atlas, held)
+  move = last else return stays
+  if not is_meant_for(move, plan.atlas, held) { return stays }
+  plan.team.get(owner)?.name == move.to or (stays and not plan.atlas.reps.has(move.to))
+}
 
 pub spec fn steps_lead_to(start: Plan, steps: [Step], end: Plan) -> Bool {
   identical(end.atlas, start.atlas)

@@ -28,7 +28,7 @@ data Division {
 }
 
 // A shift is overruled, for good, once a later redraw has moved its district.
-data Shift { district: Int, from: Text, to: Text, is_overruled: Bool = false }
+data Shift { district: Int, to: Text, is_overruled: Bool = false }
 
 // So is a pass, once one has passed its account. `home` had the account on the confirmed map.
 data Pass { chain: Int, from: Text, to: Text, home: Text, is_overruled: Bool = false }
@@ -67,11 +67,13 @@ fn Model.act(edit self, action: Action) {
   }
 
   if action.retired is some(rep) and next.team.swap_remove(rep) { next.leavers.add(rep) }
+
+  // Only the last shift of a district counts. If it's skipped, the confirmed owner keeps it.
   for shift in action.shifts {
-    owner = next.owners[shift.district]
     is_there = next.team.has(shift.to) or next.leavers.has(shift.to)
-    if owner == shift.to or (is_there and owner == shift.from and not shift.is_overruled) {
-      next.owners[shift.district] = shift.to
+    next.owners[shift.district] = @history[0].owners[shift.district]
+    if is_there and not shift.is_overruled { next.owners[shift.district] = shift.to }
+    if next.owners[shift.district] == shift.to {
       _ = next.skipped.swap_remove(shift.district)
     } else {
       next.skipped.add(shift.district)
@@ -79,11 +81,13 @@ fn Model.act(edit self, action: Action) {
   }
 
   for pass in action.passes {
-    contact = next.contacts.get(pass.chain)
     is_there = next.team.has(pass.to) or next.leavers.has(pass.to)
-    is_current = not pass.is_overruled and @history[0].contacts.get(pass.chain) == pass.home
-    if contact == pass.to or (is_there and contact == pass.from and is_current) {
-      next.contacts[pass.chain] = pass.to
+    if @history[0].contacts.get(pass.chain) is some(home) {
+      applies = is_there and not pass.is_overruled and home == pass.home
+      next.contacts[pass.chain] = if applies { pass.to } else { home }
+    }
+
+    if next.contacts.get(pass.chain) == pass.to {
       _ = next.skipped_accounts.swap_remove(pass.chain)
     } else {
       next.skipped_accounts.add(pass.chain)
@@ -361,7 +365,7 @@ fn Model.step_to(
 
   shifts = moved_lines(answer).lines().map(line => {
     words = line.words().list()
-    Shift { district: number_in(words[1]), from: words[3], to: words[5] }
+    Shift { district: number_in(words[1]), to: words[5] }
   })
 
   var passes = List<Pass>()
