@@ -11,7 +11,7 @@
 5. Total revenue is the same before and after a redraw.
 6. What I confirm is what I reviewed, and it's saved whole or not at all.
 7. A customer who changes representative is on exactly one handover list, and nobody else is on any.
-8. A draft never takes a district or a key account from the owner that another redraw has given it, unless the move or the assignment is made again.
+8. A draft gives a district or a key account only to whoever my last move of it names, and never overrules a redraw made since that move.
 9. Only its manager can see or change a draft.
 10. Every trade that's suggested for a representative involves them, and leaves their workload nearer to the fair share.
 11. Accepting the first N suggestions gives the numbers that row N showed, including the gap.
@@ -33,13 +33,14 @@
 - A draft may break a rule for a while, and lists its problems (the first 20). It can't be reviewed or get suggestions until they're gone. But a step that would move a pinned customer is refused at once.
 - Any change to the map, or to the draft, calls for a new review before `confirm`, and for new suggestions before `accept`.
 - `suggest for REP` needs a draft that's open and not in review. It then looks for REP on that draft's team, before it looks at the draft's problems. If REP is unknown or leaving, the last list of suggestions can still be accepted.
+- Only a draft's last move of a district counts, including those that `retire` and `accept` make. If it's skipped, the district stays with its confirmed owner, and no earlier move applies instead. `undo` makes the move before it the last again.
 - Once a redraw has moved a district, every move of it that a draft made before then is skipped for good, even if the district returns to its old owner, or is removed and added again. So is a saved move that never recorded its district's confirmed owner.
-- A move is also skipped while its new owner has left, or its district has been removed or added again under someone else. Such a move applies again if the map changes back.
+- A move is also skipped while its new owner has left, or its district has been removed or added again under someone else. Such a move applies again if the map changes back, as long as it's still the last.
 - A draft lists each district whose last move is skipped, unless that move names whoever has the district now. So does its review, even when it's refused because the draft changes nothing.
-- An assignment of a key account is skipped and listed under those same rules, after the moves. It counts as a move toward a draft's size.
+- An assignment of a key account counts, and is skipped and listed, under those same rules, after the moves. It's one move toward a draft's size.
 - With no successor, a leaver's key account that has no revenue goes to the first by name of all who stay, even a new hire. If nobody stays, `retire` is refused.
 - The last line of `retire`, and a review's table of pairs, count districts but not key accounts.
-- A draft that was saved before redraws were counted opens as it stood. Only the redraws since then end its moves for good.
+- If a draft was saved before redraws were counted, only the redraws since then end its moves for good.
 - `undo` takes back one command, even if that was `accept 5`.
 - Two representatives have a handover list for each direction in which a district or a key account passes, even if it has no customers. The lists are kept for good, with the facts as they were on the day.
 - A wrong first line closes the connection. So does a minute of silence before signing in, or half an hour after.

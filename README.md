@@ -132,7 +132,7 @@ Proved of the commands:
 - **Problems.** A draft has no problems exactly when all of these hold: every territory is connected, every chain has one contact, every pinned customer keeps their representative, everyone who stays has a district, and nobody who leaves has a district or an account.
 - **Pins.** A pinned customer stays on the map, and pinned, through any edit or `load` that doesn't `unpin` them. `move`, `assign`, `hire`, `retire` and `accept` never take them from their representative. `undo` can bring back a move from before the pin, but the draft then can't be confirmed.
 - **Totals.** Each territory's workload and revenue, and the imbalance, are worked out as defined. However the map is divided, the territories' revenues add up to the same total.
-- **Drafts.** A move only takes a district from whoever had it in the draft when the move was made. Once a redraw has moved a district, no move of it that was made before then applies again, even if the district is removed and added back. The same goes for assigning a key account.
+- **Drafts.** A district goes to whoever the draft's last move of it names, whatever became of the earlier ones. It stays with its confirmed owner if there's no such move, or if that move is skipped: because its new owner has left, a redraw has moved the district, or it was added again under someone else. Once a redraw has moved a district, no move of it that was made before then applies again, even if the district is removed and added back. The same goes for assigning a key account.
 - **Suggestions.** Accepting the first N gives the draft row N's imbalance and number of customers. After `suggest for`, it gives row N's gap too.
 - **Handovers.** Each district, key account and customer that changes hands is on exactly one list, the one for its old and new representative. A customer is listed with its facts. Nothing else is on any list, and the lists' revenue adds up to what changes hands.
 - **Confirming.** Only a draft with no problems can be confirmed. The saved map is then just as the draft had it, and the redraw is recorded with its handover lists and the right totals of customers and revenue.

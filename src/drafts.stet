@@ -8,7 +8,7 @@ import ./values { Name }
 // A move of a district, or an assignment of a key account. `home` and `times_redrawn` are its owner
 // and its count of redraws, on the confirmed map when the move was made. A move that was saved
 // before `home` was recorded never applies. One that was saved before redraws were counted has 0,
-// which is where every district's count began.
+// which is where every district's count began. `from` had it in the draft, and is only for showing.
 pub data Move { name: Name, from: Name, to: Name, home: Name? = none, times_redrawn: Int = 0 }
 
 pub Move is store.Row { name as "district" }
@@ -39,8 +39,9 @@ pub data Draft { revision: Int, steps: List<Step> = [] }
 
 pub fn Draft.size(self) -> Int { @steps.sum(step => step.size()) }
 
-// A move is skipped if the map has changed so that it no longer fits. A district that another
-// manager's redraw has moved is therefore never taken from its new owner by accident.
+// Only the last move of a district counts. It's skipped if the map has changed so that it no longer
+// fits, and the district then stays with its confirmed owner. One that another manager's redraw has
+// moved is therefore never taken from its new owner by accident.
 pub data Replay {
   plan: Plan,
   skipped: Map<Text, Move> = Map(),
@@ -79,6 +80,23 @@ pub fn Draft.replay(self, take confirmed: Plan) -> Replay {
   for at, step in @steps {
     // At each point, the plan is that of a draft which ends there.
     invariant steps_lead_to(old confirmed, @steps[..at], replay.plan)
+    invariant every id, owner in replay.plan.owners {
+      obeys(
+        replay.plan,
+        :district(id),
+        owner,
+        last_move(replay.plan.atlas, :district(id), @steps[..at]),
+      )
+    }
+
+    invariant every id, contact in replay.plan.contacts {
+      obeys(
+        replay.plan,
+        :account(id),
+        contact,
+        last_move(replay.plan.atlas, :account(id), @steps[..at]),
+      )
+    }
 
     replay.apply(step)
   }
@@ -90,12 +108,12 @@ pub fn Replay.apply(edit self, step: Step) {
   claim step_leads_to(old @plan, step, @plan)
   claim every id, owner in @plan.owners {
     owner == (old @plan).owners[id]
-      or any move in step.moves { is_meant_for(move, @plan.atlas, :district(id)) }
+      or any move in step.moves { is_of(move, @plan.atlas, :district(id)) }
   }
 
   claim every id, contact in @plan.contacts {
     contact == (old @plan).contacts[id]
-      or any move in step.assignments { is_meant_for(move, @plan.atlas, :account(id)) }
+      or any move in step.assignments { is_of(move, @plan.atlas, :account(id)) }
   }
 
   if step.hired is some(name) { @plan.hire(name) }
@@ -107,8 +125,7 @@ pub fn Replay.apply(edit self, step: Step) {
         == owner_after(start.atlas, start.team, :district(id), start.owners[id], step.moves[..at])
     }
 
-    if resolve(@plan, move) is some((district, to)) {
-      @plan.assign(district, to)
+    if make_move(edit @plan, move) {
       _ = @skipped.swap_remove(move.name)
     } else {
       @skipped[move.name] = move
@@ -126,8 +143,7 @@ pub fn Replay.apply(edit self, step: Step) {
       )
     }
 
-    if resolve_assignment(@plan, move) is some((account, to)) {
-      @plan.assign_account(account, to)
+    if make_assignment(edit @plan, move) {
       _ = @skipped_assignments.swap_remove(move.name)
     } else {
       @skipped_assignments[move.name] = move
@@ -135,39 +151,40 @@ pub fn Replay.apply(edit self, step: Step) {
   }
 }
 
-// Returns none if the move no longer fits the plan.
-fn resolve(plan: Plan, move: Move) -> (DistrictId, RepId)? {
-  claim if result is some((district, to)) { district < plan.owners.size and to < plan.team.size }
+// Gives the district to whoever has it if this is its last move. Returns false if the move is
+// skipped.
+fn make_move(edit plan: Plan, move: Move) -> Bool {
+  claim identical(plan.atlas, (old plan).atlas) and identical(plan.team, (old plan).team)
+  claim identical(plan.contacts, (old plan).contacts)
   claim every id, owner in plan.owners {
-    owner_after_move(plan.atlas, plan.team, :district(id), owner, move)
-      == if result is some((district, to)) and district == id { to } else { owner }
+    owner == owner_after_move(plan.atlas, plan.team, :district(id), (old plan).owners[id], move)
   }
 
-  district = try plan.atlas.district_id(move.name)
-  to = try plan.rep_id(move.to)
-  (home, count) = (plan.atlas.districts[district].rep, plan.atlas.districts[district].times_redrawn)
-  if move.fits(plan, plan.owners[district], home, count) { (district, to) } else { none }
+  id = plan.atlas.district_id(move.name) else return false
+  owner = move.outcome(plan, plan.atlas.districts[id].rep, plan.atlas.districts[id].times_redrawn)
+  plan.assign(id, owner)
+  plan.rep_name(owner) == move.to
 }
 
-fn resolve_assignment(plan: Plan, move: Move) -> (AccountId, RepId)? {
-  claim if result is some((account, to)) { account < plan.contacts.size and to < plan.team.size }
+fn make_assignment(edit plan: Plan, move: Move) -> Bool {
+  claim identical(plan.atlas, (old plan).atlas) and identical(plan.team, (old plan).team)
+  claim identical(plan.owners, (old plan).owners)
   claim every id, contact in plan.contacts {
-    owner_after_move(plan.atlas, plan.team, :account(id), contact, move)
-      == if result is some((account, to)) and account == id { to } else { contact }
+    contact == owner_after_move(plan.atlas, plan.team, :account(id), (old plan).contacts[id], move)
   }
 
-  account = try plan.atlas.account_id(move.name)
-  to = try plan.rep_id(move.to)
-  (home, count) = (plan.atlas.accounts[account].rep, plan.atlas.accounts[account].times_redrawn)
-  if move.fits(plan, plan.contacts[account], home, count) { (account, to) } else { none }
+  id = plan.atlas.account_id(move.name) else return false
+  contact = move.outcome(plan, plan.atlas.accounts[id].rep, plan.atlas.accounts[id].times_redrawn)
+  plan.assign_account(id, contact)
+  plan.rep_name(contact) == move.to
 }
 
-// What's moved is `owner`'s in the plan, and `home`'s on the confirmed map.
-fn Move.fits(self, plan: Plan, owner: RepId, home: RepId, times_redrawn: Int) -> Bool {
+// Who ends up with what's moved, which is `home`'s on the confirmed map.
+fn Move.outcome(self, plan: Plan, home: RepId, times_redrawn: Int) -> RepId {
   // The count misses what was removed and added under someone else, and `home` misses what redraws
   // took away and brought back.
   is_current = @home == plan.atlas.reps[home] and @times_redrawn == times_redrawn
-  plan.rep_name(owner) == @to or (plan.rep_name(owner) == @from and is_current)
+  if is_current and plan.rep_id(@to) is some(to) { to } else { home }
 }
 
 pub fn Replay.warnings(self) -> List<Text> {
@@ -270,13 +287,23 @@ spec fn is_of(move: Move, atlas: Atlas, held: Holding) -> Bool {
   }
 }
 
+spec fn moves_for(held: Holding, step: Step) -> [Move] {
+  if held is :district(_) { step.moves[..] } else { step.assignments[..] }
+}
+
 spec fn last_move(atlas: Atlas, held: Holding, steps: [Step]) -> Move? {
+  claim if result is some(move) {
+    any step in steps { moves_for(held, step).has(move) }
+  }
+
   last = try steps.last()
-  moves = if held is :district(_) { last.moves[..] } else { last.assignments[..] }
-  last_among(atlas, held, moves) else last_move(atlas, held, steps[..steps.size - 1])
+  last_among(atlas, held, moves_for(held, last))
+    else last_move(atlas, held, steps[..steps.size - 1])
 }
 
 spec fn last_among(atlas: Atlas, held: Holding, moves: [Move]) -> Move? {
+  claim if result is some(move) { moves.has(move) and is_of(move, atlas, held) }
+
   last = try moves.last()
   if is_of(last, atlas, held) { last } else { last_among(atlas, held, moves[..moves.size - 1]) }
 }
@@ -335,7 +362,7 @@ pub spec fn is_meant_for(move: Move, atlas: Atlas, held: Holding) -> Bool {
   }
 }
 
-// A move only takes from the owner that it names, and only gives to someone who's on the team.
+// A move takes the place of any earlier one. It only gives to someone who's on the team.
 spec fn owner_after_move(
   atlas: Atlas,
   team: [Member],
@@ -343,9 +370,9 @@ spec fn owner_after_move(
   owner: Int,
   move: Move,
 ) -> Int {
-  is_from_owner = team.get(owner) is some(member) and member.name == move.from
-  if not is_meant_for(move, atlas, held) or not is_from_owner { return owner }
-  team.find_where(member => member.name == move.to) else owner
+  if not is_of(move, atlas, held) { return owner }
+  if not is_meant_for(move, atlas, held) { return confirmed_owner(atlas, held) }
+  team.find_where(member => member.name == move.to) else confirmed_owner(atlas, held)
 }
 
 pub spec fn owner_after(
@@ -355,7 +382,13 @@ pub spec fn owner_after(
   owner: Int,
   moves: [Move],
 ) -> Int {
-  claim result == owner or any move in moves { is_meant_for(move, atlas, held) }
+  claim result == owner or any move in moves { is_of(move, atlas, held) }
+  claim result
+    == if last_among(atlas, held, moves) is some(move) {
+      owner_after_move(atlas, team, held, owner, move)
+    } else {
+      owner
+    }
 
   last = moves.last() else return owner
   so_far = owner_after(atlas, team, held, owner, moves[..moves.size - 1])
@@ -369,8 +402,7 @@ spec fn owner_after_steps(start: Plan, held: Holding, steps: [Step]) -> Int {
   }
 
   so_far = owner_after_steps(start, held, steps[..steps.size - 1])
-  moves = if held is :district(_) { last.moves[..] } else { last.assignments[..] }
-  owner_after(start.atlas, team_after_steps(start, steps), held, so_far, moves)
+  owner_after(start.atlas, team_after_steps(start, steps), held, so_far, moves_for(held, last))
 }
 
 spec fn team_after(team: [Member], step: Step) -> [Member] {

@@ -196,9 +196,9 @@ test "a key account that a leaver gains later is a problem, which retiring them 
 
 test "a key account can't be shared out if nobody stays" {
   with_server(() => {
-    run_all("max", ["district a ann 1", "district b bo 1 a", "district c cy 1 b"])
-    run_all("max", ["account mart ann 1", "draft d", "move a to bo", "retire bo to cy"])
-    run_all("max", ["remove district c"])
-    expect ask("max", "retire ann") == "error conflict: nobody stays to take mart"
+    run_all("max", ["district a ann 1", "district b bo 1 a", "account mart ann 1"])
+    run_all("max", ["draft d", "hire dee", "assign mart to dee", "retire ann to bo"])
+    run_all("max", ["remove district b"])
+    expect ask("max", "retire dee") == "error conflict: nobody stays to take mart"
   })
 }
