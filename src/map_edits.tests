@@ -287,3 +287,42 @@ test "a load's account lines may come before or after its customers' lines" {
     expect ["m1", "m2", "r"].all(name => contact_of(name) == "bo")
   })
 }
+
+// ## Lines that could be misread
+
+fn facts_of_k() -> Text {
+  ask("max", "show customer k").lines()[1].words().list().join(" ")
+}
+
+const k_as_it_was = "k x ann 100.00 - no"
+const no_separator = "write the revenue with no separator for thousands, and at most two decimals"
+
+test "a revenue that may have a separator for thousands is refused" {
+  with_small_map(() => {
+    for revenue in ["23.000", "23.500", "23.0000", "23 000", "23 500.50", "23 500,50"] {
+      expect ask("max", "customer k x {revenue}") == "error syntax: {no_separator}"
+      expect facts_of_k() == k_as_it_was
+    }
+
+    expect ask("max", load_of(["customer j b 5", "customer k x 23.000"]))
+      == "error syntax: line 2: {no_separator}, so nothing is loaded"
+    expect ask("max", "show customer j") == "error missing: there's no customer called j"
+  })
+}
+
+test "a chain may be a number, wherever it can't be the rest of the revenue" {
+  with_small_map(() => {
+    for (typed, saved) in [
+      ("23.5", "23.50 -"),
+      ("23.00 100", "23.00 100"),
+      ("23000 100", "23,000.00 100"),
+      ("23 76", "23.00 76"),
+      ("23 7-eleven", "23.00 7-eleven"),
+      ("23 1000", "23.00 1000"),
+      ("23 500.com", "23.00 500.com"),
+    ] {
+      run_all("max", ["customer k x {typed}"])
+      expect facts_of_k() == "k x ann {saved} no"
+    }
+  })
+}
