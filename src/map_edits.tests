@@ -175,7 +175,7 @@ test "a bad edit of a customer is told why" {
       expect ask("max", command) == "error {answer}"
     }
 
-    for revenue in ["-1", "1.234", "10000000000.01", "1,000", "lots"] {
+    for revenue in ["-1", "10000000000.01", "1,000", "lots"] {
       expect ask("max", "customer kiosk a {revenue}")
         == "error syntax: a revenue is a number from 0 to 10000000000.00, with at most two decimals"
     }
@@ -299,7 +299,7 @@ const no_separator = "write the revenue with no separator for thousands, and at 
 
 test "a revenue that may have a separator for thousands is refused" {
   with_small_map(() => {
-    for revenue in ["23.000", "23.500", "23.0000", "23 000", "23 500.50", "23 500,50"] {
+    for revenue in ["1.234", "23.000", "23.500", "23.0000", "23 000", "23 500.50", "23 500,50"] {
       expect ask("max", "customer k x {revenue}") == "error syntax: {no_separator}"
       expect facts_of_k() == k_as_it_was
     }
@@ -320,6 +320,7 @@ test "a chain may be a number, wherever it can't be the rest of the revenue" {
       ("23 7-eleven", "23.00 7-eleven"),
       ("23 1000", "23.00 1000"),
       ("23 500.com", "23.00 500.com"),
+      ("23 50é", "23.00 50é"),
     ] {
       run_all("max", ["customer k x {typed}"])
       expect facts_of_k() == "k x ann {saved} no"

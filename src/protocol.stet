@@ -109,7 +109,7 @@ pub fn parse_edit(words: [Str]) -> MapEdit? {
     ["customer", name, district, revenue, chain] => :put_customer(
       parse_name(name),
       parse_name(district),
-      parse_revenue(revenue),
+      parse_revenue(revenue, chain),
       parse_chain(chain),
     )
     ["remove", "customer", name] => :remove_customer(parse_name(name))
@@ -148,9 +148,30 @@ fn parse_workload(word: Str) -> Workload {
   fail refusal(:syntax, "a workload is a whole number from 0 to {values.max_workload}")
 }
 
-fn parse_revenue(word: Str) -> Cents {
+// `next` is the word that follows, if there is one.
+fn parse_revenue(word: Str, next: Str = "") -> Cents {
+  if may_separate_thousands(word, next) {
+    fail refusal(
+      :syntax,
+      "write the revenue with no separator for thousands, and at most two decimals",
+    )
+  }
+
   if Money.read(word) is some(amount) and Cents.of(amount.units) is some(cents) { return cents }
 
   most = Money.units(values.max_cents)
   fail refusal(:syntax, "a revenue is a number from 0 to {most}, with at most two decimals")
+}
+
+// Whether these may be an amount such as 23.000, 23 000 or 23 500,50.
+fn may_separate_thousands(word: Str, next: Str) -> Bool {
+  if word.cut('.').1 is some(decimals) { return starts_with_three_digits(decimals) }
+  if word.size > 3 or not is_digits(word) or not starts_with_three_digits(next) { return false }
+  next.size == 3 or (next[3] is '.' | ',' and is_digits(next[4..]))
+}
+
+fn starts_with_three_digits(text: Str) -> Bool { is_digits(text.slice(0, 3) else "") }
+
+fn is_digits(text: Str) -> Bool {
+  not text.is_empty() and text.bytes.all(byte => byte.is_digit())
 }
