@@ -1,5 +1,7 @@
 import server/scenarios { close, wait, write_bytes }
 import ./console { ask, contact_of, load_of, run_all, with_ring, with_server, with_small_map }
+import ./drafting
+import ./views
 
 with scenarios
 
@@ -326,4 +328,66 @@ test "a chain may be a number, wherever it can't be the rest of the revenue" {
       expect facts_of_k() == "k x ann {saved} no"
     }
   })
+}
+
+test "an invisible character can't make a twin" {
+  (invisible, code) = each(("\u{200b}", "U+200B"), ("\u{ad}", "U+00AD"))
+  with_small_map(() => {
+    run_all("max", ["customer k x 100 mart", "draft d"])
+    for line in [
+      "customer j b 5 mart~",
+      "customer k~ x 100",
+      "district y ann~ 1 a",
+      "account mart~ ann 1",
+      "hire ann~",
+    ] {
+      expect ask("max", line.replace("~", invisible))
+        == "error syntax: a name can't have the invisible character {code}"
+    }
+
+    run_all("max", ["customer café b 5"])
+  })
+}
+
+// Carries out a line on data that an earlier build saved, as Max with his draft open.
+fn run_line(edit state: State, line: Str) -> Text {
+  answer = match protocol.parse(protocol.words_of(line.bytes)) {
+    :edit_map(map_edit) => run_one(edit state, map_edit)
+    :edit_draft(draft_edit) => drafting.run(edit state, ("max", "d"), draft_edit)
+    :show(view) => views.show(state.plan(), view)
+    else => panic("the tests send no other command")
+  }
+
+  answer.encode()
+}
+
+test "saved names that have an invisible character can still be shown, moved and removed" {
+  (district, rep, customer, chain) = ("y\u{200b}", "bo\u{200b}", "k\u{200b}", "m\u{200b}")
+  var state = State.new()
+  state.districts.put("a", DistrictRow { rep: "ann", workload: 1 })
+  state.districts.put(district, DistrictRow { rep, workload: 1 })
+  state.accounts.put(chain, AccountRow { rep, workload: 1 })
+  state.customers.put(customer, CustomerRow { district, revenue: 100, chain, is_pinned: false })
+  state.save_draft(("max", "d"), [])
+  for line in [
+    "show customer {customer}",
+    "show chain {chain}",
+    "show district {district}",
+    "show territory {rep}",
+    "border a {district}",
+    "pin {customer}",
+    "unpin {customer}",
+    "assign {chain} to ann",
+    "move a to {rep}",
+    "move {district} to ann",
+    "retire {rep} to ann",
+    "remove customer {customer}",
+    "remove account {chain}",
+    "remove border a {district}",
+    "remove district {district}",
+  ] {
+    expect run_line(edit state, line) succeeds
+  }
+
+  expect (state.districts.size(), state.accounts.size(), state.customers.size()) == (1, 0, 0)
 }
