@@ -100,6 +100,8 @@ Write a revenue with no separator for thousands, as `23000` or `23000.50`. These
 - Three or more digits after the point, even zeros, as in `23.000`.
 - A revenue of just one to three digits, and then a chain that's exactly three digits, with or without a point or comma and further digits, as in `23 000` or `23 500,50`. If you do mean that chain, write the revenue as `23.00`.
 
+A `district`, `customer`, `account` or `hire` line is refused if a name in it has an invisible character, such as a zero-width space, which means any that Unicode calls *default ignorable*. The answer gives its code, as `U+200B`. Other commands take such names, so one that's already saved can be shown, moved and removed. Names that merely look alike, such as with a Latin and a Cyrillic `a`, are different names.
+
 A byte order mark at the start of any line is ignored. Outside a load, a line whose first word is `load`, in any mix of capitals, has to be just `load`. Otherwise the server answers `error syntax` and closes the connection, and nothing that was sent after that line runs. Other misspellings, such as `laod`, can't be told from any mistyped command. The lines after one run one at a time, so part of the file may take effect.
 
 ## Balance
@@ -156,7 +158,7 @@ Only tested:
 - That `suggest for` refuses someone who's unknown or leaving.
 - That saving or deleting a draft leaves other managers' drafts alone, and that no answer gives theirs away, such as by a count. How long an answer takes isn't tested.
 - That a redraw is saved whole or not at all when the server crashes or the disk fails.
-- That a revenue with a separator for thousands is refused.
+- That a revenue with a separator for thousands is refused, as is a new name with an invisible character.
 - That a mistyped `load` closes the connection before any later line runs, and that a byte order mark is ignored.
 - The review's tables, the counts and sums that `show` and `accounts` give, and reading back old lists.
 

@@ -1,4 +1,5 @@
 // Parses a line into a command.
+import unicode
 import ./help
 import ./reply { refusal }
 import ./values { Cents, Money, Name, Workload }
@@ -71,7 +72,7 @@ pub fn parse(words: [Str]) -> Command {
     ["move", _, .., "to", rep] =>
       :edit_draft(:move(words[1..words.size - 2].map(word => parse_name(word)), parse_name(rep)))
     ["assign", chain, "to", rep] => :edit_draft(:assign(parse_name(chain), parse_name(rep)))
-    ["hire", rep] => :edit_draft(:hire(parse_name(rep)))
+    ["hire", rep] => :edit_draft(:hire(parse_visible_name(rep)))
     ["retire", rep] => :edit_draft(:retire(parse_name(rep), none))
     ["retire", rep, "to", successor] => :edit_draft(:retire(parse_name(rep), parse_name(successor)))
     ["undo"] => :edit_draft(:undo)
@@ -96,25 +97,29 @@ pub fn parse(words: [Str]) -> Command {
 pub fn parse_edit(words: [Str]) -> MapEdit? {
   match words {
     ["district", name, rep, workload, ..] => :put_district(
-      parse_name(name),
-      parse_name(rep),
+      parse_visible_name(name),
+      parse_visible_name(rep),
       parse_workload(workload),
-      words[4..].map(word => parse_name(word)),
+      words[4..].map(word => parse_visible_name(word)),
     )
     ["remove", "district", name] => :remove_district(parse_name(name))
     ["border", a, b] => :border(parse_name(a), parse_name(b))
     ["remove", "border", a, b] => :remove_border(parse_name(a), parse_name(b))
-    ["customer", name, district, revenue] =>
-      :put_customer(parse_name(name), parse_name(district), parse_revenue(revenue), none)
+    ["customer", name, district, revenue] => :put_customer(
+      parse_visible_name(name),
+      parse_visible_name(district),
+      parse_revenue(revenue),
+      none,
+    )
     ["customer", name, district, revenue, chain] => :put_customer(
-      parse_name(name),
-      parse_name(district),
+      parse_visible_name(name),
+      parse_visible_name(district),
       parse_revenue(revenue, chain),
       parse_chain(chain),
     )
     ["remove", "customer", name] => :remove_customer(parse_name(name))
     ["account", chain, rep, workload] =>
-      :put_account(parse_account(chain), parse_name(rep), parse_workload(workload))
+      :put_account(parse_account(chain), parse_visible_name(rep), parse_workload(workload))
     ["remove", "account", chain] => :remove_account(parse_name(chain))
     ["pin", customer] => :set_pin(parse_name(customer), true)
     ["unpin", customer] => :set_pin(parse_name(customer), false)
@@ -127,8 +132,19 @@ fn parse_name(word: Str) -> Name {
     else fail refusal(:syntax, "a name is one printable word of up to {values.max_name_size} bytes")
 }
 
+// For the lines that can save a name. The others have to reach whatever an earlier build saved.
+fn parse_visible_name(word: Str) -> Name {
+  name = parse_name(word)
+  if word.chars.first_where(c => unicode.is_default_ignorable(c)) is some(invisible) {
+    code = Int(invisible).hex(4).upper_ascii()
+    fail refusal(:syntax, "a name can't have the invisible character U+{code}")
+  }
+
+  name
+}
+
 fn parse_chain(word: Str) -> Name? {
-  if word == values.no_chain { none } else { parse_name(word) }
+  if word == values.no_chain { none } else { parse_visible_name(word) }
 }
 
 fn parse_account(word: Str) -> Name {
