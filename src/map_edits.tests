@@ -391,3 +391,26 @@ test "saved names that have an invisible character can still be shown, moved and
 
   expect (state.districts.size(), state.accounts.size(), state.customers.size()) == (1, 0, 0)
 }
+
+test "a note at the end of a line doesn't become a chain" {
+  with_small_map(() => {
+    for line in ["customer k x 100 #check", "account #check ann 1"] {
+      expect ask("max", line)
+        == "error syntax: a chain can't begin with #, and a comment needs its own line"
+    }
+
+    expect facts_of_k() == k_as_it_was
+    run_all("max", ["customer #1 b 5 no#1", "district #2 #dee 1 a"])
+  })
+}
+
+test "a saved chain that begins with # stays until it's edited" {
+  var state = State.new()
+  _ = load(edit state, "district x ann 1\ncustomer k x 100")
+  state.customers.put("k", CustomerRow { ..state.customer("k"), chain: "#check" })
+  state.accounts.put("#check", AccountRow { rep: "ann", workload: 1 })
+  _ = run_line(edit state, "remove account #check")
+  expect run_line(edit state, "show chain #check").ends_with("ok 1 customer, revenue 100.00\n")
+  _ = run_line(edit state, "customer k x 100")
+  expect state.customer("k").chain is none
+}
