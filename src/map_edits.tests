@@ -414,3 +414,26 @@ test "a saved chain that begins with # stays until it's edited" {
   _ = run_line(edit state, "customer k x 100")
   expect state.customer("k").chain is none
 }
+
+test "whatever edit a note follows, and whatever it says, it's never saved" (words: [Name; 2]) {
+  var state = State.new()
+  _ = load(edit state, "district a ann 1\ndistrict b bo 1 a\ncustomer k a 1\naccount mart ann 1")
+  line = each(
+    "district c cy 1",
+    "district c cy 1 a",
+    "border a b",
+    "customer j a 5",
+    "customer j a 5.00 deli",
+    "account deli bo 1",
+    "pin k",
+    "unpin k",
+    "remove district b",
+    "remove border a b",
+    "remove customer k",
+    "remove account mart",
+  )
+  note = each("#", "#{words[0]}", "# {words[0]}", "#{words[0]} {words[1]}")
+  var noted = copy state
+  expect load(edit noted, "{line} {note}") fails Refusal { .. }
+  expect load(edit state, "{note}\n{line}").summary == "loaded 1 edit"
+}
