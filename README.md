@@ -94,7 +94,7 @@ An ordinary chain's customers all have to be in one territory, so their district
 | History | `redraws`, `handovers REDRAW [REP]` |
 | The connection | `login TOKEN`, `help`, `quit` |
 
-An answer is any number of indented lines, and then one that begins with `ok` or with `error REASON:`. src/reply.stet lists the reasons. Blank lines, and those that begin with `#`, get no answer. A refused command has changed nothing. After `error unsure`, or no answer, look before you repeat it.
+An answer is any number of indented lines, and then one that begins with `ok` or with `error REASON:`. src/reply.stet lists the reasons. Blank lines, and those that begin with `#`, get no answer. A comment needs its own line, so a `customer` or `account` line is refused if its chain begins with `#`. A refused command has changed nothing. After `error unsure`, or no answer, look before you repeat it.
 
 Write a revenue with no separator for thousands, as `23000` or `23000.50`. These two forms could be misread, and get `error syntax`:
 - Three or more digits after the point, even zeros, as in `23.000`.
@@ -158,7 +158,7 @@ Only tested:
 - That `suggest for` refuses someone who's unknown or leaving.
 - That saving or deleting a draft leaves other managers' drafts alone, and that no answer gives theirs away, such as by a count. How long an answer takes isn't tested.
 - That a redraw is saved whole or not at all when the server crashes or the disk fails.
-- That a revenue with a separator for thousands is refused, as is a new name with an invisible character.
+- That a revenue with a separator for thousands is refused, as is a new name with an invisible character, or a chain that begins with `#`.
 - That a mistyped `load` closes the connection before any later line runs, and that a byte order mark is ignored.
 - The review's tables, the counts and sums that `show` and `accounts` give, and reading back old lists.
 

@@ -144,6 +144,10 @@ fn parse_visible_name(word: Str) -> Name {
 }
 
 fn parse_chain(word: Str) -> Name? {
+  if word.starts_with("#") {
+    fail refusal(:syntax, "a chain can't begin with #, and a comment needs its own line")
+  }
+
   if word == values.no_chain { none } else { parse_visible_name(word) }
 }
 

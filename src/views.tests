@@ -56,6 +56,12 @@ test "whatever a chain is called, it ties districts together just when the table
   word = Char(u8(each(33..127)))  // each printable ASCII character
   with_server(() => {
     run_all("max", ["district x bo 1", "district a ann 1 x", "district b ann 1 a"])
+    if word == '#' {
+      expect ask("max", "customer one a 1 #")
+        .starts_with("error syntax: a chain can't begin with #")
+      return
+    }
+
     run_all("max", ["customer alone a 1", "customer one a 1 {word}", "customer two b 1 {word}"])
     run_all("max", ["draft d"])
     is_tied = ask("max", "move a to bo").contains("moved: b ")
