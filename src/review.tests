@@ -1,5 +1,5 @@
 import server/scenarios
-import ./console { ask, run_all, with_region }
+import ./console { ask, run_all, with_region, with_small_map }
 import ./drafting
 import ./map_edits
 
@@ -74,6 +74,16 @@ test "a draft can't be reviewed if the map has since left no room for its hire" 
 
   _ = map_edits.load(edit state, "district c cy 1")
   expect report(state, key) fails reply.Refusal { reason: :full, .. }
+
+  // That refusal lists the skipped moves too.
+  _ = map_edits.load(edit state, "district e ann 1 a")
+  _ = drafting.run(edit state, key, :move(["e"], "bo"))
+  _ = map_edits.load(edit state, "remove district e")
+  expect report(state, key) fails reply.Refusal {
+    reason: :full,
+    lines: ["skipped: e from ann to bo, since the map has changed"],
+    ..,
+  }
 }
 
 test "only the first 20 problems are listed" {
@@ -85,5 +95,17 @@ test "only the first 20 problems are listed" {
       "  and 2 more",
       "error broken: 22 problems, so the draft isn't ready for review",
     ]
+  })
+}
+
+test "a review that's refused lists the skipped moves, and then the problems" {
+  with_small_map(() => {
+    run_all("max", ["draft d", "hire dee", "move x to dee"])
+    run_all("sue", ["draft e", "move x to bo", "review", "confirm"])
+    expect ask("max", "review") == """
+        skipped: x from ann to dee, since the map has changed
+        problem: dee has no districts, and needs one or has to retire
+      error broken: 1 problem, so the draft isn't ready for review
+      """
   })
 }
