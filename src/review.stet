@@ -2,13 +2,22 @@
 import ./handovers { Handover }
 import ./plan { Plan }
 import ./problems
-import ./reply { Reply, ok, refusal }
+import ./reply { Refusal, Reply, ok, refusal }
 import ./state { DraftKey, State }
 import ./totals
 import ./values { money }
 
 // Fails unless the draft could be confirmed.
 pub fn report(state: State, key: DraftKey) -> Reply {
+  // **Skipped moves.** Every review lists them, even one that's refused.
+  claim if state.replay(key) returns found and found.warnings() returns skipped {
+    if succeeds {
+      result.lines.last_items(skipped.size) == skipped
+    } else {
+      fails Refusal(why) and why.lines.first_items(skipped.size) == skipped
+    }
+  }
+
   replay = state.replay(key)
   (before, after) = (replay.plan.confirmed(), replay.plan)
   problems.require_none(after, "the draft isn't ready for review")

@@ -528,7 +528,7 @@ fn Model.try_reviewing(self) -> Bool {
   answer = ask(@manager, "review")
   is_changed = after.owners != before.owners or after.contacts != before.contacts
   expect answer.contains("\nok ") == (@is_sound(after) and is_changed)
-  if @is_sound(after) { @check_skipped(answer) }
+  @check_skipped(answer)
   if not answer.contains("\nok ") { return false }
 
   total = 100 * @shops.sum(shop => shop.revenue)
