@@ -15,6 +15,7 @@
 9. Only its manager can see or change a draft.
 10. Every trade that's suggested for a representative involves them, and leaves their workload nearer to the fair share.
 11. Accepting the first N suggestions gives the numbers that row N showed, including the gap.
+12. Every review lists the draft's skipped moves, even when it's refused.
 
 ## Other rules
 - Names are case-sensitive.
@@ -37,7 +38,7 @@
 - Only a draft's last move of a district counts, including those that `retire` and `accept` make. If it's skipped, the district stays with its confirmed owner, and no earlier move applies instead. `undo` makes the move before it the last again.
 - Once a redraw has moved a district, every move of it that a draft made before then is skipped for good, even if the district returns to its old owner, or is removed and added again. So is a saved move that never recorded its district's confirmed owner.
 - A move is also skipped while its new owner has left, or its district has been removed or added again under someone else. Such a move applies again if the map changes back, as long as it's still the last.
-- A draft lists each district whose last move is skipped, unless that move names whoever has the district now. So does its review, even when it's refused because the draft changes nothing.
+- A draft lists each district whose last move is skipped, unless that move names whoever has the district now. A review that's refused lists them before any problems.
 - An assignment of a key account counts, and is skipped and listed, under those same rules, after the moves. It's one move toward a draft's size.
 - With no successor, a leaver's key account that has no revenue goes to the first by name of all who stay, even a new hire. If nobody stays, `retire` is refused.
 - The last line of `retire`, and a review's table of pairs, count districts but not key accounts.

@@ -141,6 +141,7 @@ Proved of the commands:
 - **Drafts.** A district goes to whoever the draft's last move of it names, whatever became of the earlier ones. It stays with its confirmed owner if there's no such move, or if that move is skipped: because its new owner has left, a redraw has moved the district, or it was added again under someone else. Once a redraw has moved a district, no move of it that was made before then applies again, even if the district is removed and added back. The same goes for assigning a key account.
 - **Suggestions.** Accepting the first N gives the draft row N's imbalance and number of customers. After `suggest for`, it gives row N's gap too.
 - **Handovers.** Each district, key account and customer that changes hands is on exactly one list, the one for its old and new representative. A customer is listed with its facts. Nothing else is on any list, and the lists' revenue adds up to what changes hands.
+- **Reviews.** A review lists every move that the draft has found to be skipped, whether it goes through or is refused. Finding them is only tested.
 - **Confirming.** Only a draft with no problems can be confirmed. The saved map is then just as the draft had it, and the redraw is recorded with its handover lists and the right totals of customers and revenue.
 - **Privacy.** No command runs before a token has been accepted. A command only asks to read, save or delete the drafts of the manager whose token that was.
 

@@ -19,20 +19,27 @@ pub fn report(state: State, key: DraftKey) -> Reply {
   }
 
   replay = state.replay(key)
-  (before, after) = (replay.plan.confirmed(), replay.plan)
+  var answer = describe_changes(replay.plan) catch why {
+    fail refusal(why.reason, why.summary, replay.warnings() + why.lines)
+  }
+
+  answer.lines.append(replay.warnings())
+  answer
+}
+
+fn describe_changes(after: Plan) -> Reply {
+  before = after.confirmed()
   problems.require_none(after, "the draft isn't ready for review")
   after.check_headcount()
   lists = handovers.of(after)
-  if lists.is_empty() {
-    fail refusal(:conflict, "the draft changes nothing", replay.warnings())
-  }
+  if lists.is_empty() { fail refusal(:conflict, "the draft changes nothing") }
 
   revenue = money(handovers.total_revenue(after, lists))
   customers = totals.customers_changing(after).with_noun("customer")
   balance = "imbalance {totals.imbalance(before)} -> {totals.imbalance(after)}"
   ok(
     "revenue {revenue} changes hands with {customers}; {balance}; now confirm or resume",
-    by_territory(before, after, lists) + by_pair(lists) + replay.warnings(),
+    by_territory(before, after, lists) + by_pair(lists),
   )
 }
 

@@ -73,13 +73,13 @@ test "a draft can't be reviewed if the map has since left no room for its hire" 
   expect report(state, key) succeeds
 
   _ = map_edits.load(edit state, "district c cy 1")
-  expect report(state, key) fails reply.Refusal { reason: :full, .. }
+  expect report(state, key) fails Refusal { reason: :full, .. }
 
   // That refusal lists the skipped moves too.
   _ = map_edits.load(edit state, "district e ann 1 a")
   _ = drafting.run(edit state, key, :move(["e"], "bo"))
   _ = map_edits.load(edit state, "remove district e")
-  expect report(state, key) fails reply.Refusal {
+  expect report(state, key) fails Refusal {
     reason: :full,
     lines: ["skipped: e from ann to bo, since the map has changed"],
     ..,
