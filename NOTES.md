@@ -1,7 +1,7 @@
 # Notes
 
 ## Open questions about the spec
-- **May `suggest for REP` offer a trade that helps REP, but leaves the region no better balanced?** Its ticket ranks trades by REP's gap alone, which could pass work to a neighbor who is busier still. The spec says that every suggested move improves the measure of balance (rule 4), and the ticket doesn't lift that. So for now such a trade is left out, even if that leaves nothing to suggest.
+- **Should `move x to ann` take the place of a skipped move of x, when Ann has x already?** Max moves x from Ann to Bo, and Bo is retired, so Ann keeps x. `move x to ann` is then refused with "ann has that already", and `move x y to ann` moves only y. Neither is a move of x, so the one to Bo is still the last, and applies if Bo is hired back. For now it stays listed as skipped, and only `undo` or a move to someone else ends it. The same goes for `assign`.
 
 ## Rules that must always hold
 1. Every district belongs to exactly one territory, and each confirmed territory is connected.
