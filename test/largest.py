@@ -125,6 +125,15 @@ def one_handover_of_everything():
             server.ask(f"hire {heir}")
             server.ask(f"retire {leaver} to {heir}", "ok" if step < 4 else "error full")
 
+        # Another redraw overrules every move, and the refused review lists each district's last.
+        for command in ["draft f", "hire cy", "retire bo to cy", "review", "confirm", "draft e"]:
+            server.ask(command)
+        lines = server.ask("review", "error broken")
+        assert lines[:DISTRICTS] == sorted(
+            f"  skipped: {long(f'd{i}')} from ann to bo, since the map has changed\n"
+            for i in range(DISTRICTS)
+        )
+
 
 def longest_border():
     """Two long rows, side by side. Most trades would cut one in two, and chains span the other."""
