@@ -26,7 +26,7 @@
 - An edit of the map can't give a district, a customer or a key account to another representative. That includes making or removing an account, and a customer's joining or leaving one. A customer who really relocates is removed, and then added again in a later command.
 - If a load makes, changes or removes a key account, that chain's customers are judged by who has them before and after the whole load, so the order of their lines doesn't matter. But the contact needs a district by the `account` line.
 - A key account can't be called `-`. It may share its name with a district, and the two have nothing to do with each other.
-- Only a chain's name can't begin with `#`. A saved chain that does stays until it's edited, and can be shown, assigned and removed.
+- Names other than a chain's may begin with `#`. A saved chain whose name does stays until it's edited, and can be shown, assigned and removed.
 - A key account with no customers is listed by `accounts`, but `show chain` doesn't find it.
 - Removing a pinned customer is refused, and so is the whole of a load that tries to. A load's lines count in order, so `unpin k` and then `remove customer k` works.
 - Replacing a customer's facts keeps its pin. Leaving out the chain, or writing `-` for it as the tables do, takes it out of its chain.
