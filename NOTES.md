@@ -1,8 +1,5 @@
 # Notes
 
-## Open questions about the spec
-- **Should `move x to ann` take the place of a skipped move of x, when Ann has x already?** Max moves x from Ann to Bo, and Bo is retired, so Ann keeps x. `move x to ann` is then refused with "ann has that already", and `move x y to ann` moves only y. Neither is a move of x, so the one to Bo is still the last, and applies if Bo is hired back. For now it stays listed as skipped, and only `undo` or a move to someone else ends it. The same goes for `assign`.
-
 ## Rules that must always hold
 1. Every district belongs to exactly one territory, and each confirmed territory is connected.
 2. A pinned customer stays on the map, pinned and with the same representative, until a manager unpins it.
@@ -36,6 +33,7 @@
 - Any change to the map, or to the draft, calls for a new review before `confirm`, and for new suggestions before `accept`.
 - `suggest for REP` needs a draft that's open and not in review. It then looks for REP on that draft's team, before it looks at the draft's problems. If REP is unknown or leaving, the last list of suggestions can still be accepted.
 - Only a draft's last move of a district counts, including those that `retire` and `accept` make. If it's skipped, the district stays with its confirmed owner, and no earlier move applies instead. `undo` makes the move before it the last again.
+- Naming a district's or a key account's present owner isn't a move, and doesn't end a skipped one.
 - Once a redraw has moved a district, every move of it that a draft made before then is skipped for good, even if the district returns to its old owner, or is removed and added again. So is a saved move that never recorded its district's confirmed owner.
 - A move is also skipped while its new owner has left, or its district has been removed or added again under someone else. Such a move applies again if the map changes back, as long as it's still the last.
 - A draft lists each district whose last move is skipped, unless that move names whoever has the district now. A review that's refused lists them before any problems.
