@@ -1,5 +1,5 @@
 import server/scenarios { power_loss, start }
-import ./console { ask, contact_of, run_all, sign_in, with_region, with_ring }
+import ./console { ask, contact_of, run_all, sign_in, with_region, with_ring, with_small_map }
 import ./map_edits
 import ./redraws
 
@@ -22,6 +22,14 @@ test "a move changes the draft and not the map, and can be undone" {
       == "ok opened the draft spring; imbalance 650, customers changing 1"
     expect ask("max", "undo") == "ok undid one step; imbalance 2450, customers changing 0"
     expect ask("max", "undo") == "error conflict: there's nothing to undo"
+  })
+}
+
+test "undo takes back the draft's last step, and never an edit of the map" {
+  with_small_map(() => {
+    run_all("max", ["draft d", "move x to bo", "pin k"])
+    expect ask("max", "undo") == "ok undid one step; imbalance 18, customers changing 0"
+    expect ask("max", "show customer k").contains("100.00  -      yes")
   })
 }
 

@@ -165,3 +165,24 @@ test "only a first word of load closes the connection, and not inside a load" {
     run_all("max", ["draft load"])
   })
 }
+
+test "a load inside a load ends at the first end, and the lines after it run one at a time" {
+  with_small_map(() => {
+    expect send_file("load\nload\ncustomer k x 6\nend\ncustomer k x 7\nend\n") == """
+      error syntax: line 1: that isn't an edit of the map, so nothing is loaded
+      ok the map is updated
+      error syntax: that isn't a command; try help
+
+      """
+    expect revenue_of_k() == "7.00"
+  })
+}
+
+test "a last line with no newline is dropped" {
+  with_small_map(() => {
+    expect send_file("load\ncustomer k x 5\nend") == ""
+    scenarios.close("max")
+    scenarios.wait(1s)
+    expect revenue_of_k() == "100.00"
+  })
+}

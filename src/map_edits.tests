@@ -44,6 +44,15 @@ test "a bad edit of a district or a border is told why" {
   })
 }
 
+test "a district's line only adds borders, and only to districts that are there already" {
+  with_small_map(() => {
+    run_all("max", ["district x ann 6 a"])
+    expect ask("max", "show district x").starts_with("  neighbors: a b(bo) c(cy)\n")
+    expect ask("max", load_of(["district p ann 1 q", "district q ann 1 a"]))
+      == "error missing: line 1: there's no district called q, so nothing is loaded"
+  })
+}
+
 test "a district has at most 50 neighbors" {
   var state = State.new()
   apply(edit state, :put_district("hub", "ann", 1, []))
@@ -287,6 +296,31 @@ test "a load's account lines may come before or after its customers' lines" {
   with_ring(() => {
     run_all("max", [load_of(lines)])
     expect ["m1", "m2", "r"].all(name => contact_of(name) == "bo")
+  })
+}
+
+test "a customer's line is judged at the load's end, if any line is shaped like an edit of its account" {
+  (line, answer) = each(
+    ("account m ann 1", "ok loaded 2 edits"),
+    (
+      "account m ann lots",
+      "error syntax: line 2: a workload is a whole number from 0 to 100000, so nothing is loaded",
+    ),
+    (
+      "account m ann",
+      "error conflict: line 1: k can't leave ann's territory without a draft, so nothing is loaded",
+    ),
+    (
+      "account m zed 1",
+      "error missing: line 2: there's no territory called zed, so nothing is loaded",
+    ),
+    (
+      "account m bo 1",
+      "error conflict: k belongs to ann, and only a draft can give it to someone else",
+    ),
+  )
+  with_small_map(() => {
+    expect ask("max", load_of(["customer k b 100 m", line])) == answer
   })
 }
 

@@ -371,3 +371,32 @@ test "the last assignment counts although an earlier one is skipped" {
       """
   })
 }
+
+test "naming the present owner doesn't end a skipped move, but a move away and back does" {
+  with_small_map(() => {
+    run_all("max", ["draft d", "move x to bo"])
+    sue_confirms(["retire bo to cy"])
+    expect ask("max", "move x to ann") == "error conflict: ann has that already"
+    expect ask("max", "draft d").starts_with(skipped_x)
+
+    run_all("max", ["move x to cy"])
+    expect ask("max", "move x to ann")
+      == "  moved: x from cy to ann\nok moved 1 district; imbalance 13, customers changing 0"
+    sue_confirms(["hire bo", "move b to bo"])
+    expect ask("max", "review") == changes_nothing
+  })
+}
+
+test "skipped moves are listed before skipped assignments, and each in order of name" {
+  with_small_map(() => {
+    run_all("max", ["account n bo 0", "account m ann 2", "draft d"])
+    run_all("max", ["assign n to cy", "assign m to bo", "move x to bo"])
+    sue_confirms(["move x to cy", "assign m to cy", "assign n to ann"])
+    expect ask("max", "draft d") == """
+        skipped: x from ann to bo, since the map has changed
+        skipped: account m from ann to bo, since the map has changed
+        skipped: account n from bo to cy, since the map has changed
+      ok opened the draft d; imbalance 33, customers changing 0
+      """
+  })
+}

@@ -109,3 +109,16 @@ test "a review that's refused lists the skipped moves, and then the problems" {
       """
   })
 }
+
+test "the preview of the handovers shows no problems" {
+  with_small_map(() => {
+    run_all("max", ["draft d", "move x to bo", "pin k"])
+    expect ask("max", "handovers") == """
+        ann to bo: 1 customer, revenue 100.00
+          districts: x
+          customer  district  revenue  chain
+          k         x          100.00  -
+      ok 1 handover list, not yet confirmed
+      """
+  })
+}

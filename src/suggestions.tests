@@ -1,5 +1,7 @@
 import server/scenarios
-import ./console { ask, load_of, run_all, sign_in, with_region, with_ring, with_server }
+import ./console {
+  ask, load_of, run_all, sign_in, with_region, with_ring, with_server, with_small_map,
+}
 
 with scenarios
 
@@ -214,6 +216,24 @@ test "a wrong name leaves the last list to be accepted, and a broken draft doesn
     run_all("max", ["hire ed"])
     expect ask("max", each("suggest", "suggest for ann")).contains("error broken")
     expect ask("max", "accept 1") == "error conflict: ask for suggestions first, with: suggest"
+  })
+}
+
+test "if the draft has gone, a request that names someone leaves the last list, and another doesn't" {
+  (command, answer) = each(
+    (
+      "suggest for ann",
+      "stale: the map or the draft has changed since those suggestions, so ask again",
+    ),
+    ("suggest", "conflict: ask for suggestions first, with: suggest"),
+  )
+  with_small_map(() => {
+    run_all("max", ["district a ann 20", "draft d", "suggest"])
+    sign_in("other", "max")
+    run_all("other", ["draft d", "discard"])
+    expect ask("max", command) == "error missing: the draft d has been confirmed or discarded"
+    run_all("max", ["draft d"])
+    expect ask("max", "accept 1") == "error {answer}"
   })
 }
 

@@ -1,5 +1,7 @@
 import server/scenarios
-import ./console { ask, load_of, ring, run_all, sign_in, with_region, with_ring, with_server }
+import ./console {
+  ask, load_of, ring, run_all, sign_in, with_region, with_ring, with_server, with_small_map,
+}
 
 with scenarios
 
@@ -138,6 +140,19 @@ test "key accounts are listed in order of name, even those with no customers" {
         deli     cy              0          0     0.00
         mart     bo              4          3   450.00
       ok 2 accounts
+      """
+  })
+}
+
+test "a leaver who still has something is a problem, and has no row" {
+  with_small_map(() => {
+    run_all("max", ["draft d", "retire cy to bo", "district z cy 4 c", "customer j z 9"])
+    expect ask("max", "territories") == """
+        territory  districts  revenue  workload  gap
+        ann                2   100.00        15   -4
+        bo                 2     0.00        20   +1
+        problem: cy is leaving, but still has districts
+      ok 2 territories, fair share 19, imbalance 17, in the draft d
       """
   })
 }
