@@ -18,6 +18,13 @@ pub data District {
 // A key account: a chain whose contact, `rep`, looks after all of its customers wherever they are.
 pub data Account { name: Name, rep: RepId, workload: Workload, times_redrawn: Int }
 
+// Districts and key accounts are both holdings: one representative has each, and a draft can give
+// it to another. A holding is known by its kind, and its position in the atlas's list of that kind.
+pub type Kind = district | account
+
+// What the two kinds have in common.
+pub data Holding { name: read Name, rep: RepId, times_redrawn: Int }
+
 pub data Customer {
   name: Name,
   district: DistrictId,
@@ -68,7 +75,25 @@ pub fn Atlas.account_id(self, name: Str) -> AccountId? {
   if id < @accounts.size and @accounts[id].name == name { id } else { none }
 }
 
-pub fn Atlas.rep_of(self, district: DistrictId) -> read Name { @reps[@districts[district].rep] }
+pub fn Atlas.holding_id(self, kind: Kind, name: Str) -> Size? {
+  match kind {
+    :district => @district_id(name)
+    :account => @account_id(name)
+  }
+}
+
+pub fn Atlas.holding(self, kind: Kind, id: Size) -> Holding {
+  match kind {
+    :district => {
+      District { name, rep, times_redrawn, .. } = @districts[id]
+      Holding { name, rep, times_redrawn }
+    }
+    :account => {
+      Account { name, rep, times_redrawn, .. } = @accounts[id]
+      Holding { name, rep, times_redrawn }
+    }
+  }
+}
 
 // The customers who go with each district, which a key account's don't.
 pub fn Atlas.customers_by_district(self) -> List<List<CustomerId>> {

@@ -59,7 +59,7 @@ pub fn run(edit state: State, key: DraftKey, draft_edit: DraftEdit) -> Reply {
 pub fn accept(edit state: State, key: DraftKey, seen: Stamp, moves: [Move]) -> Reply {
   claim if succeeds { (old state).stamp(key) == seen }
   claim if succeeds and (old state).replay(key) returns before and state.replay(key) returns after {
-    drafts.moves_lead_to(before.plan, moves, after.plan)
+    drafts.moves_lead_to(before.plan, :district, moves, after.plan)
       and takes_no_pinned(before.plan, after.plan)
   }
 
@@ -163,7 +163,7 @@ fn move(plan: Plan, names: [Name], rep: Name) -> Step {
   wanted = Set.of(names.map(name => blocks[plan.find_district(name)]))
   owners =
     List.filled_by(blocks.size, id => if wanted.has(blocks[id]) { to } else { plan.owners[id] })
-  moves = drafts.moves_between(plan, owners)
+  moves = drafts.moves_between(plan, :district, owners)
   if moves.is_empty() { fail refusal(:conflict, "{rep} has that already") }
   Step { moves }
 }
@@ -172,7 +172,7 @@ fn assign(plan: Plan, chain: Name, rep: Name) -> Step {
   to = plan.find_staying_rep(rep)
   account = plan.find_account(chain)
   if plan.contacts[account] == to { fail refusal(:conflict, "{rep} has that already") }
-  Step { assignments: [drafts.assignment(plan, account, to)] }
+  Step { assignments: [drafts.move_to(plan, :account, account, to)] }
 }
 
 fn hire(plan: Plan, name: Name) -> Step {
@@ -211,16 +211,15 @@ fn retire(plan: Plan, name: Name, successor: Name?) -> Step {
     )
   }
 
-  var assignments = List<Move>()
-  for id, to in contacts {
-    if to == leaver {
-      fail refusal(:conflict, "nobody stays to take {plan.atlas.accounts[id].name}")
-    }
-
-    if to != plan.contacts[id] { assignments.push(drafts.assignment(plan, id, to)) }
+  if contacts.find(leaver) is some(account) {
+    fail refusal(:conflict, "nobody stays to take {plan.atlas.accounts[account].name}")
   }
 
-  Step { moves: drafts.moves_between(plan, owners), assignments, retired: name }
+  Step {
+    moves: drafts.moves_between(plan, :district, owners),
+    assignments: drafts.moves_between(plan, :account, contacts),
+    retired: name,
+  }
 }
 
 fn passed_on(owners: [RepId], leaver: RepId, heir: RepId) -> List<RepId> {

@@ -1,7 +1,7 @@
 // A draft is a list of steps, which are replayed on the confirmed map whenever it's used. So it
 // always has the latest facts, and any number of drafts can be open at once.
 import server/store
-import ./atlas { AccountId, Atlas, DistrictId, RepId }
+import ./atlas { Atlas, Holding, Kind, RepId }
 import ./plan { Member, Plan }
 import ./values { Name }
 
@@ -42,37 +42,22 @@ pub fn Draft.size(self) -> Int { @steps.sum(step => step.size()) }
 // Only the last move of a district counts. It's skipped if the map has changed so that it no longer
 // fits, and the district then stays with its confirmed owner. One that another manager's redraw has
 // moved is therefore never taken from its new owner by accident.
-pub data Replay {
-  plan: Plan,
-  skipped: Map<Text, Move> = Map(),
-  skipped_assignments: Map<Text, Move> = Map(),
-}
+pub data Replay { plan: Plan, skipped: Map<(Kind, Text), Move> = Map() }
 
 pub fn Draft.replay(self, take confirmed: Plan) -> Replay {
   proved require is_confirmed(confirmed)
   claim steps_lead_to(old confirmed, @steps, result.plan)
 
   // **The last move.** Each district and key account goes by the draft's last move of it alone.
-  claim every id, owner in result.plan.owners {
-    obeys(result.plan, :district(id), owner, last_move(result.plan.atlas, :district(id), @steps))
-  }
+  claim follows_last_moves(result.plan, @steps)
 
-  claim every id, contact in result.plan.contacts {
-    obeys(result.plan, :account(id), contact, last_move(result.plan.atlas, :account(id), @steps))
-  }
-
-  // **Other redraws.** A district stays with its owner, unless the draft has a move of it that was
-  // made while they had it, and since the last redraw that moved it.
-  claim every id in 0..result.plan.owners.size {
-    result.plan.owners[id] == (old confirmed).owners[id] or any step in @steps {
-      any move in step.moves { is_meant_for(move, result.plan.atlas, :district(id)) }
-    }
-  }
-
-  // So does a key account.
-  claim every id in 0..result.plan.contacts.size {
-    result.plan.contacts[id] == (old confirmed).contacts[id] or any step in @steps {
-      any move in step.assignments { is_meant_for(move, result.plan.atlas, :account(id)) }
+  // **Other redraws.** A district or a key account stays with its owner, unless the draft has a
+  // move of it that was made while they had it, and since the last redraw that moved it.
+  claim every kind: Kind {
+    every id, owner in result.plan.reps_of(kind) {
+      owner == (old confirmed).reps_of(kind)[id] or any step in @steps {
+        any move in moves_for(kind, step) { is_meant_for(move, result.plan.atlas, kind, id) }
+      }
     }
   }
 
@@ -80,23 +65,7 @@ pub fn Draft.replay(self, take confirmed: Plan) -> Replay {
   for at, step in @steps {
     // At each point, the plan is that of a draft which ends there.
     invariant steps_lead_to(old confirmed, @steps[..at], replay.plan)
-    invariant every id, owner in replay.plan.owners {
-      obeys(
-        replay.plan,
-        :district(id),
-        owner,
-        last_move(replay.plan.atlas, :district(id), @steps[..at]),
-      )
-    }
-
-    invariant every id, contact in replay.plan.contacts {
-      obeys(
-        replay.plan,
-        :account(id),
-        contact,
-        last_move(replay.plan.atlas, :account(id), @steps[..at]),
-      )
-    }
+    invariant follows_last_moves(replay.plan, @steps[..at])
 
     replay.apply(step)
   }
@@ -106,256 +75,239 @@ pub fn Draft.replay(self, take confirmed: Plan) -> Replay {
 
 pub fn Replay.apply(edit self, step: Step) {
   claim step_leads_to(old @plan, step, @plan)
-  claim every id, owner in @plan.owners {
-    owner == (old @plan).owners[id]
-      or any move in step.moves { is_of(move, @plan.atlas, :district(id)) }
-  }
-
-  claim every id, contact in @plan.contacts {
-    contact == (old @plan).contacts[id]
-      or any move in step.assignments { is_of(move, @plan.atlas, :account(id)) }
+  claim every kind: Kind {
+    every id, owner in @plan.reps_of(kind) {
+      owner == (old @plan).reps_of(kind)[id]
+        or any move in moves_for(kind, step) { is_of(move, @plan.atlas, kind, id) }
+    }
   }
 
   if step.hired is some(name) { @plan.hire(name) }
   if step.retired is some(name) and @plan.rep_id(name) is some(rep) { @plan.retire(rep) }
-  spec start = @plan
-  for at, move in step.moves {
-    invariant every id, owner in @plan.owners {
-      owner
-        == owner_after(start.atlas, start.team, :district(id), start.owners[id], step.moves[..at])
-    }
+  @make_moves(:district, step.moves)
+  @make_moves(:account, step.assignments)
+}
 
-    if make_move(edit @plan, move) {
-      _ = @skipped.swap_remove(move.name)
+fn Replay.make_moves(edit self, kind: Kind, moves: [Move]) {
+  claim moves_lead_to(old @plan, kind, moves, @plan)
+
+  for at, move in moves {
+    invariant moves_lead_to(old @plan, kind, moves[..at], @plan)
+
+    if make_move(edit @plan, kind, move) {
+      _ = @skipped.swap_remove((kind, move.name))
     } else {
-      @skipped[move.name] = move
-    }
-  }
-
-  for at, move in step.assignments {
-    invariant every id, contact in @plan.contacts {
-      contact == owner_after(
-        start.atlas,
-        start.team,
-        :account(id),
-        start.contacts[id],
-        step.assignments[..at],
-      )
-    }
-
-    if make_assignment(edit @plan, move) {
-      _ = @skipped_assignments.swap_remove(move.name)
-    } else {
-      @skipped_assignments[move.name] = move
+      @skipped[(kind, move.name)] = move
     }
   }
 }
 
-// Gives the district to whoever has it if this is its last move. Returns false if the move is
+// Gives the holding to whoever has it if this is its last move. Returns false if the move is
 // skipped.
-fn make_move(edit plan: Plan, move: Move) -> Bool {
-  claim identical(plan.atlas, (old plan).atlas) and identical(plan.team, (old plan).team)
-  claim identical(plan.contacts, (old plan).contacts)
-  claim every id, owner in plan.owners {
-    owner == owner_after_move(plan.atlas, plan.team, :district(id), (old plan).owners[id], move)
+fn make_move(edit plan: Plan, kind: Kind, move: Move) -> Bool {
+  claim only_holders_change(old plan, kind, plan)
+  claim every id, owner in plan.reps_of(kind) {
+    owner == owner_after_move(plan.atlas, plan.team, kind, id, (old plan).reps_of(kind)[id], move)
   }
 
-  id = plan.atlas.district_id(move.name) else return false
-  owner = move.outcome(plan, plan.atlas.districts[id].rep, plan.atlas.districts[id].times_redrawn)
-  plan.assign(id, owner)
+  id = plan.atlas.holding_id(kind, move.name) else return false
+  owner = move.outcome(plan, plan.atlas.holding(kind, id))
+  plan.give(kind, id, owner)
   plan.rep_name(owner) == move.to
 }
 
-fn make_assignment(edit plan: Plan, move: Move) -> Bool {
-  claim identical(plan.atlas, (old plan).atlas) and identical(plan.team, (old plan).team)
-  claim identical(plan.owners, (old plan).owners)
-  claim every id, contact in plan.contacts {
-    contact == owner_after_move(plan.atlas, plan.team, :account(id), (old plan).contacts[id], move)
-  }
-
-  id = plan.atlas.account_id(move.name) else return false
-  contact = move.outcome(plan, plan.atlas.accounts[id].rep, plan.atlas.accounts[id].times_redrawn)
-  plan.assign_account(id, contact)
-  plan.rep_name(contact) == move.to
-}
-
-// Who ends up with what's moved, which is `home`'s on the confirmed map.
-fn Move.outcome(self, plan: Plan, home: RepId, times_redrawn: Int) -> RepId {
+// Who ends up with the holding that's moved.
+fn Move.outcome(self, plan: Plan, held: Holding) -> RepId {
   // The count misses what was removed and added under someone else, and `home` misses what redraws
   // took away and brought back.
-  is_current = @home == plan.atlas.reps[home] and @times_redrawn == times_redrawn
-  if is_current and plan.rep_id(@to) is some(to) { to } else { home }
+  is_current = @home == plan.atlas.reps[held.rep] and @times_redrawn == held.times_redrawn
+  if is_current and plan.rep_id(@to) is some(to) { to } else { held.rep }
 }
 
+// A line for each skipped move, with those of districts first.
 pub fn Replay.warnings(self) -> List<Text> {
-  moves = @skipped.map((_, move) => move.text()).sorted()
-  assignments = @skipped_assignments.map((_, move) => "account {move.text()}").sorted()
-  (moves + assignments).map(text => "skipped: {text}, since the map has changed")
+  @skipped
+    .map(((kind, _), move) => (kind is :account, move.text()))
+    .sorted()
+    .map(((is_account, text)) => {
+      "skipped: {if is_account { "account " } else { "" }}{text}, since the map has changed"
+    })
 }
 
-// The moves that would give the plan these owners.
-pub fn moves_between(plan: Plan, owners: [RepId]) -> List<Move> {
-  require owners.size == plan.owners.size
+// The move that would give this holding to `to`.
+pub fn move_to(plan: Plan, kind: Kind, id: Size, to: RepId) -> Move {
+  claim is_meant_for(result, plan.atlas, kind, id)
+  claim owner_after_move(plan.atlas, plan.team, kind, id, plan.reps_of(kind)[id], result) == to
+
+  held = plan.atlas.holding(kind, id)
+  Move {
+    name: held.name,
+    from: plan.team[plan.holders(kind)[id]].name,
+    to: plan.team[to].name,
+    home: plan.atlas.reps[held.rep],
+    times_redrawn: held.times_redrawn,
+  }
+}
+
+// The moves that would give the plan's districts, or its key accounts, to these owners.
+pub fn moves_between(plan: Plan, kind: Kind, owners: [RepId]) -> List<Move> {
+  require owners.size == plan.holders(kind).size
   claim every move in result {
-    any id in 0..owners.size { is_meant_for(move, plan.atlas, :district(id)) }
+    any id in 0..owners.size { is_meant_for(move, plan.atlas, kind, id) }
   }
 
   claim every move in result {
-    any id in 0..owners.size {
-      plan.owners[id] != owners[id]
-        and move.from == plan.team[plan.owners[id]].name
+    any id, from in plan.reps_of(kind) {
+      from != owners[id]
+        and move.from == plan.team[from].name
         and move.to == plan.team.get(owners[id])?.name
     }
   }
 
   claim every id, to in owners {
-    owner_after(plan.atlas, plan.team, :district(id), plan.owners[id], result) == to
+    owner_after(plan.atlas, plan.team, kind, id, plan.reps_of(kind)[id], result) == to
   }
 
   proof atlas.names_are_in_order(plan.atlas)
   var moves = List<Move>()
-  for id, to in owners {
-    invariant every other, owner in plan.owners {
-      owner_after(plan.atlas, plan.team, :district(other), owner, moves)
+  for id, from in plan.holders(kind) {
+    invariant every other, owner in plan.reps_of(kind) {
+      owner_after(plan.atlas, plan.team, kind, other, owner, moves)
         == if other < id { owners[other] } else { owner }
     }
 
-    from = plan.owners[id]
-    if from == to { continue }
-    moves.push(Move {
-      name: plan.atlas.districts[id].name,
-      from: plan.team[from].name,
-      to: plan.team[to].name,
-      home: plan.atlas.rep_of(id),
-      times_redrawn: plan.atlas.districts[id].times_redrawn,
-    })
+    if from != owners[id] { moves.push(move_to(plan, kind, id, owners[id])) }
   }
 
   moves
 }
 
-// The assignment that would give this key account to `to`.
-pub fn assignment(plan: Plan, id: AccountId, to: RepId) -> Move {
-  claim is_meant_for(result, plan.atlas, :account(id))
-  claim owner_after_move(plan.atlas, plan.team, :account(id), plan.contacts[id], result) == to
-
-  account = plan.atlas.accounts[id]
-  Move {
-    name: account.name,
-    from: plan.team[plan.contacts[id]].name,
-    to: plan.team[to].name,
-    home: plan.atlas.reps[account.rep],
-    times_redrawn: account.times_redrawn,
-  }
-}
-
 // Moves that end the same way as these, with one for each district that ends up with a new owner.
 pub fn net_moves(plan: Plan, moves: [Move]) -> List<Move> {
   claim every id, owner in plan.owners {
-    owner_after(plan.atlas, plan.team, :district(id), owner, result)
-      == owner_after(plan.atlas, plan.team, :district(id), owner, moves)
+    owner_after(plan.atlas, plan.team, :district, id, owner, result)
+      == owner_after(plan.atlas, plan.team, :district, id, owner, moves)
   }
 
   var replay = Replay { plan }
   replay.apply(Step { moves })
-  moves_between(plan, replay.plan.owners)
+  moves_between(plan, :district, replay.plan.owners)
 }
 
 pub fn Move.text(self) -> Text { "{@name} from {@from} to {@to}" }
 
 // ## What a replay has to give
 
-// What a move can be of, by its position in the atlas.
-pub spec type Holding = district(Int) | account(Int)
-
 spec fn is_confirmed(plan: Plan) -> Bool {
-  every id, owner in plan.owners { owner == confirmed_owner(plan.atlas, :district(id)) }
-    and every id, contact in plan.contacts { contact == confirmed_owner(plan.atlas, :account(id)) }
-}
-
-spec fn confirmed_owner(atlas: Atlas, held: Holding) -> Int {
-  match held {
-    :district(id) => atlas.districts.get(id)?.rep else -1
-    :account(id) => atlas.accounts.get(id)?.rep else -1
+  every kind: Kind {
+    every id, owner in plan.reps_of(kind) { owner == confirmed_owner(plan.atlas, kind, id) }
   }
 }
 
-spec fn is_of(move: Move, atlas: Atlas, held: Holding) -> Bool {
-  match held {
-    :district(id) => atlas.districts.get(id)?.name == move.name
-    :account(id) => atlas.accounts.get(id)?.name == move.name
+spec fn confirmed_owner(atlas: Atlas, kind: Kind, id: Int) -> Int {
+  match kind {
+    :district => atlas.districts.get(id)?.rep else -1
+    :account => atlas.accounts.get(id)?.rep else -1
   }
 }
 
-spec fn moves_for(held: Holding, step: Step) -> [Move] {
-  if held is :district(_) { step.moves[..] } else { step.assignments[..] }
+spec fn is_of(move: Move, atlas: Atlas, kind: Kind, id: Int) -> Bool {
+  match kind {
+    :district => atlas.districts.get(id)?.name == move.name
+    :account => atlas.accounts.get(id)?.name == move.name
+  }
 }
 
-spec fn last_move(atlas: Atlas, held: Holding, steps: [Step]) -> Move? {
+spec fn moves_for(kind: Kind, step: Step) -> [Move] {
+  if kind is :district { step.moves[..] } else { step.assignments[..] }
+}
+
+spec fn follows_last_moves(plan: Plan, steps: [Step]) -> Bool {
+  every kind: Kind {
+    every id, owner in plan.reps_of(kind) {
+      obeys(plan, kind, id, owner, last_move(plan.atlas, kind, id, steps))
+    }
+  }
+}
+
+spec fn last_move(atlas: Atlas, kind: Kind, id: Int, steps: [Step]) -> Move? {
   claim if result is some(move) {
-    any step in steps { moves_for(held, step).has(move) }
+    any step in steps { moves_for(kind, step).has(move) }
   }
 
   last = try steps.last()
-  last_among(atlas, held, moves_for(held, last))
-    else last_move(atlas, held, steps[..steps.size - 1])
+  last_among(atlas, kind, id, moves_for(kind, last))
+    else last_move(atlas, kind, id, steps[..steps.size - 1])
 }
 
-spec fn last_among(atlas: Atlas, held: Holding, moves: [Move]) -> Move? {
-  claim if result is some(move) { moves.has(move) and is_of(move, atlas, held) }
+spec fn last_among(atlas: Atlas, kind: Kind, id: Int, moves: [Move]) -> Move? {
+  claim if result is some(move) { moves.has(move) and is_of(move, atlas, kind, id) }
 
   last = try moves.last()
-  if is_of(last, atlas, held) { last } else { last_among(atlas, held, moves[..moves.size - 1]) }
+  if is_of(last, atlas, kind, id) {
+    last
+  } else {
+    last_among(atlas, kind, id, moves[..moves.size - 1])
+  }
 }
 
 // Nobody but its confirmed owner has it, unless the last move names them and is still meant. Such a
 // move can only go unheeded if it names someone who isn't on the confirmed map.
-spec fn obeys(plan: Plan, held: Holding, owner: Int, last: Move?) -> Bool {
-  stays = owner == confirmed_owner(plan.atlas, held)
+spec fn obeys(plan: Plan, kind: Kind, id: Int, owner: Int, last: Move?) -> Bool {
+  stays = owner == confirmed_owner(plan.atlas, kind, id)
   move = last else return stays
-  if not is_meant_for(move, plan.atlas, held) { return stays }
+  if not is_meant_for(move, plan.atlas, kind, id) { return stays }
   plan.team.get(owner)?.name == move.to or (stays and not plan.atlas.reps.has(move.to))
 }
 
 pub spec fn steps_lead_to(start: Plan, steps: [Step], end: Plan) -> Bool {
   identical(end.atlas, start.atlas)
     and end.team == team_after_steps(start, steps)
-    and every id, owner in end.owners { owner == owner_after_steps(start, :district(id), steps) }
-    and every id, contact in end.contacts {
-      contact == owner_after_steps(start, :account(id), steps)
+    and every kind: Kind {
+      every id, owner in end.reps_of(kind) { owner == owner_after_steps(start, kind, id, steps) }
     }
 }
 
 pub spec fn step_leads_to(start: Plan, step: Step, end: Plan) -> Bool {
   identical(end.atlas, start.atlas)
     and end.team == team_after(start.team, step)
-    and every id, owner in end.owners {
-      owner == owner_after(start.atlas, end.team, :district(id), start.owners[id], step.moves)
-    }
-    and every id, contact in end.contacts {
-      contact
-        == owner_after(start.atlas, end.team, :account(id), start.contacts[id], step.assignments)
+    and every kind: Kind {
+      every id, owner in end.reps_of(kind) {
+        owner == owner_after(
+          start.atlas,
+          end.team,
+          kind,
+          id,
+          start.reps_of(kind)[id],
+          moves_for(kind, step),
+        )
+      }
     }
 }
 
-pub spec fn moves_lead_to(start: Plan, moves: [Move], end: Plan) -> Bool {
+pub spec fn moves_lead_to(start: Plan, kind: Kind, moves: [Move], end: Plan) -> Bool {
+  only_holders_change(start, kind, end) and every id, owner in end.reps_of(kind) {
+    owner == owner_after(start.atlas, start.team, kind, id, start.reps_of(kind)[id], moves)
+  }
+}
+
+// The two plans differ at most in who has the holdings of this kind.
+spec fn only_holders_change(start: Plan, kind: Kind, end: Plan) -> Bool {
   identical(end.atlas, start.atlas)
     and end.team == start.team
-    and end.contacts == start.contacts
-    and every id, owner in end.owners {
-      owner == owner_after(start.atlas, start.team, :district(id), start.owners[id], moves)
-    }
+    and (kind is :district or end.owners == start.owners)
+    and (kind is :account or end.contacts == start.contacts)
 }
 
 // The move is of this district or key account. Since it was made, no redraw has moved that, and
 // nobody has added it again under someone else.
-pub spec fn is_meant_for(move: Move, atlas: Atlas, held: Holding) -> Bool {
-  match held {
-    :district(id) => atlas.districts.get(id) is some(district)
+pub spec fn is_meant_for(move: Move, atlas: Atlas, kind: Kind, id: Int) -> Bool {
+  match kind {
+    :district => atlas.districts.get(id) is some(district)
       and move.name == district.name
       and move.home == atlas.reps[district.rep]
       and move.times_redrawn == district.times_redrawn
-    :account(id) => atlas.accounts.get(id) is some(account)
+    :account => atlas.accounts.get(id) is some(account)
       and move.name == account.name
       and move.home == atlas.reps[account.rep]
       and move.times_redrawn == account.times_redrawn
@@ -366,43 +318,41 @@ pub spec fn is_meant_for(move: Move, atlas: Atlas, held: Holding) -> Bool {
 spec fn owner_after_move(
   atlas: Atlas,
   team: [Member],
-  held: Holding,
+  kind: Kind,
+  id: Int,
   owner: Int,
   move: Move,
 ) -> Int {
-  if not is_of(move, atlas, held) { return owner }
-  if not is_meant_for(move, atlas, held) { return confirmed_owner(atlas, held) }
-  team.find_where(member => member.name == move.to) else confirmed_owner(atlas, held)
+  if not is_of(move, atlas, kind, id) { return owner }
+  if not is_meant_for(move, atlas, kind, id) { return confirmed_owner(atlas, kind, id) }
+  team.find_where(member => member.name == move.to) else confirmed_owner(atlas, kind, id)
 }
 
 pub spec fn owner_after(
   atlas: Atlas,
   team: [Member],
-  held: Holding,
+  kind: Kind,
+  id: Int,
   owner: Int,
   moves: [Move],
 ) -> Int {
-  claim result == owner or any move in moves { is_of(move, atlas, held) }
+  claim result == owner or any move in moves { is_of(move, atlas, kind, id) }
   claim result
-    == if last_among(atlas, held, moves) is some(move) {
-      owner_after_move(atlas, team, held, owner, move)
+    == if last_among(atlas, kind, id, moves) is some(move) {
+      owner_after_move(atlas, team, kind, id, owner, move)
     } else {
       owner
     }
 
   last = moves.last() else return owner
-  so_far = owner_after(atlas, team, held, owner, moves[..moves.size - 1])
-  owner_after_move(atlas, team, held, so_far, last)
+  so_far = owner_after(atlas, team, kind, id, owner, moves[..moves.size - 1])
+  owner_after_move(atlas, team, kind, id, so_far, last)
 }
 
-spec fn owner_after_steps(start: Plan, held: Holding, steps: [Step]) -> Int {
-  last = steps.last() else return match held {
-    :district(id) => start.owners.get(id) else 0
-    :account(id) => start.contacts.get(id) else 0
-  }
-
-  so_far = owner_after_steps(start, held, steps[..steps.size - 1])
-  owner_after(start.atlas, team_after_steps(start, steps), held, so_far, moves_for(held, last))
+spec fn owner_after_steps(start: Plan, kind: Kind, id: Int, steps: [Step]) -> Int {
+  last = steps.last() else return start.reps_of(kind).get(id) else 0
+  so_far = owner_after_steps(start, kind, id, steps[..steps.size - 1])
+  owner_after(start.atlas, team_after_steps(start, steps), kind, id, so_far, moves_for(kind, last))
 }
 
 spec fn team_after(team: [Member], step: Step) -> [Member] {
@@ -438,10 +388,11 @@ pub proof fn one_more_step(start: Plan, steps: [Step], before: Plan, step: Step,
 }
 
 pub proof fn moves_follow_on(start: Plan, first: [Move], middle: Plan, second: [Move], end: Plan) {
-  require moves_lead_to(start, first, middle), moves_lead_to(middle, second, end)
-  claim moves_lead_to(start, first + second, end)
+  require moves_lead_to(start, :district, first, middle),
+    moves_lead_to(middle, :district, second, end)
+  claim moves_lead_to(start, :district, first + second, end)
 
   prove every id, owner in start.owners {
-    owner_after(start.atlas, start.team, :district(id), owner, first + second) == end.owners[id]
+    owner_after(start.atlas, start.team, :district, id, owner, first + second) == end.owners[id]
   }
 }

@@ -8,9 +8,9 @@ test "a passed account is on its contacts' list, with its customers in order amo
   _ = map_edits.load(edit state, "{ring.join("\n")}\n{extra}")
   var plan = state.plan()
   (ann, cy) = (plan.find_rep("ann"), plan.find_rep("cy"))
-  plan.assign(plan.find_district("c"), cy)
-  plan.assign(plan.find_district("e"), ann)
-  for id, rep in [plan.find_rep("bo"), cy, cy] { plan.assign_account(id, rep) }
+  plan.move_district(plan.find_district("c"), cy)
+  plan.move_district(plan.find_district("e"), ann)
+  for id, rep in [plan.find_rep("bo"), cy, cy] { plan.give(:account, id, rep) }
 
   expect describe(of(plan)).join("\n") == """
     bo to cy: 5 customers, revenue 454.00

@@ -1,5 +1,5 @@
 // One way to divide the map into territories: the confirmed one, or a draft's.
-import ./atlas { AccountId, Atlas, Customer, DistrictId, RepId }
+import ./atlas { AccountId, Atlas, Customer, DistrictId, Kind, RepId }
 import ./reply { refusal }
 import ./values { Name }
 
@@ -41,16 +41,27 @@ pub fn Plan.new(take atlas: Frozen<Atlas>) -> Plan {
 
 pub fn Plan.confirmed(self) -> Plan { Plan(@atlas) }
 
-pub fn Plan.assign(edit self, district: DistrictId, rep: RepId) {
+// Who has each district, or each key account.
+pub fn Plan.holders(self, kind: Kind) -> [RepId] {
+  match kind {
+    :district => @owners
+    :account => @contacts
+  }
+}
+
+pub fn Plan.give(edit self, kind: Kind, id: Size, rep: RepId) {
+  require id < @holders(kind).size, rep < @team.size
+
+  match kind {
+    :district => @move_district(id, rep)
+    :account => @contacts[id] = rep
+  }
+}
+
+pub fn Plan.move_district(edit self, district: DistrictId, rep: RepId) {
   require district < @owners.size, rep < @team.size
 
   @owners[district] = rep
-}
-
-pub fn Plan.assign_account(edit self, account: AccountId, rep: RepId) {
-  require account < @contacts.size, rep < @team.size
-
-  @contacts[account] = rep
 }
 
 // Adds a member with no districts, or keeps on one who was leaving.
@@ -114,7 +125,11 @@ pub fn Plan.changes_contact(self, customer: Customer) -> Bool {
   @contact(customer) != @confirmed_contact(customer)
 }
 
-// ## Whose a customer is, for claims
+// ## Who has what, for claims
+
+pub spec fn Plan.reps_of(self, kind: Kind) -> [RepId] {
+  if kind is :district { @owners[..] } else { @contacts[..] }
+}
 
 // This and the next are -1 for a customer who isn't of this map.
 pub spec fn Plan.rep_after(self, customer: Customer) -> Int {

@@ -62,7 +62,12 @@ fn suggest(plan: Plan, limit: Int?, focus: RepId?) -> List<Suggestion> {
   claim if succeeds {
     every at, suggestion in result {
       every after: Plan {
-        if drafts.moves_lead_to(plan, result[..at + 1].flat_map(each => each.moves), after) {
+        if drafts.moves_lead_to(
+          plan,
+          :district,
+          result[..at + 1].flat_map(each => each.moves),
+          after,
+        ) {
           is_as_shown(after, suggestion, focus)
         }
       }
@@ -81,18 +86,23 @@ fn suggest(plan: Plan, limit: Int?, focus: RepId?) -> List<Suggestion> {
     }
 
     invariant every i in 0..at {
-      drafts.moves_lead_to(plan, found[..i].flat_map(each => each.moves), plans[i])
+      drafts.moves_lead_to(plan, :district, found[..i].flat_map(each => each.moves), plans[i])
     }
 
     (last, next) = (plans[at - 1], plans[at])
-    moves = drafts.moves_between(last, next.owners)
+    moves = drafts.moves_between(last, :district, next.owners)
     proof drafts.moves_follow_on(plan, found.flat_map(each => each.moves), last, moves, next)
     found.push(standing(next, moves, focus))
   }
 
   prove every at in 0..found.size {
     every after: Plan {
-      if drafts.moves_lead_to(plan, found[..at + 1].flat_map(each => each.moves), after) {
+      if drafts.moves_lead_to(
+        plan,
+        :district,
+        found[..at + 1].flat_map(each => each.moves),
+        after,
+      ) {
         identical(after, plans[at + 1])
       }
     }

@@ -182,5 +182,5 @@ fn Search.stays_connected(edit self, offers: [Size]) -> Bool {
 }
 
 fn Search.place(edit self, offer: Size, rep: RepId) {
-  for id in @survey.blocks[@offers[offer].block].districts { @trial.assign(id, rep) }
+  for id in @survey.blocks[@offers[offer].block].districts { @trial.move_district(id, rep) }
 }

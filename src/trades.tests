@@ -44,7 +44,7 @@ test "of two moves that help, the one that disturbs fewer customers for its gain
 test "a district that the draft has already moved costs nothing more" {
   var plan = plan_of(square(9, 1, 1, 3) + "district z cy 0 y\ncustomer p y 1\ncustomer q x 1")
   expect best_moves(plan, max_cost: 0) == ["b to bo"]
-  plan.assign(plan.find_district("y"), plan.find_rep("ann"))
+  plan.move_district(plan.find_district("y"), plan.find_rep("ann"))
   expect best_moves(plan, max_cost: 0) == ["y to cy"]
 }
 
