@@ -92,22 +92,24 @@ pub spec fn keeps_pin(before: State, after: State, name: Name) -> Bool {
   if before.customers.row(name)?.is_pinned == true { after.customers.row(name)?.is_pinned == true }
 }
 
-// Each district that has a new owner has been counted once more, and no other has.
-pub spec fn counts_moved_districts(before: State, after: State) -> Bool {
-  every name: Name {
-    spec is_moved = before.districts.row(name)?.rep != after.districts.row(name)?.rep
-    (after.redraw_counts.row(name) else 0)
-      == (before.redraw_counts.row(name) else 0) + if is_moved { 1 } else { 0 }
+// Each holding that has a new owner has been counted once more, and no other has.
+pub spec fn counts_moves(before: State, after: State) -> Bool {
+  every kind: Kind {
+    every name: Name {
+      spec is_moved = before.stored_rep(kind, name) != after.stored_rep(kind, name)
+      after.stored_count(kind, name)
+        == before.stored_count(kind, name) + if is_moved { 1 } else { 0 }
+    }
   }
 }
 
-// The same of each key account.
-pub spec fn counts_passed_accounts(before: State, after: State) -> Bool {
-  every name: Name {
-    spec is_passed = before.accounts.row(name)?.rep != after.accounts.row(name)?.rep
-    (after.account_redraw_counts.row(name) else 0)
-      == (before.account_redraw_counts.row(name) else 0) + if is_passed { 1 } else { 0 }
-  }
+pub spec fn State.stored_rep(self, kind: Kind, name: Name) -> Name? {
+  if kind is :district { @districts.row(name)?.rep } else { @accounts.row(name)?.rep }
+}
+
+spec fn State.stored_count(self, kind: Kind, name: Name) -> Int {
+  (if kind is :district { @redraw_counts.row(name) } else { @account_redraw_counts.row(name) })
+    else 0
 }
 
 spec fn same_map(before: State, after: State) -> Bool {

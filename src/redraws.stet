@@ -1,13 +1,13 @@
 // Confirms a draft, and keeps the record of each one that has been confirmed.
 import time
-import ./atlas
+import ./atlas { Kind }
 import ./handovers { Handover }
 import ./plan { Plan }
 import ./problems
 import ./reply { Reply, ok, refusal }
 import ./state {
-  AccountRow, DistrictRow, DraftKey, Redraw, Stamp, State, counts_moved_districts,
-  counts_passed_accounts, is_same_change, pinned_keep_contacts, stores_sound_plan,
+  DraftKey, Redraw, Stamp, State, counts_moves, is_same_change, pinned_keep_contacts,
+  stores_sound_plan,
 }
 import ./totals
 import ./values { Name, money }
@@ -34,9 +34,7 @@ pub fn confirm(edit state: State, key: DraftKey, reviewed: Stamp, now: Moment) -
 
   claim identical(state.customers, old state.customers) and is_same_change(old state, state)
   claim if succeeds { state.is_sound() and pinned_keep_contacts(old state, state) }
-  claim if succeeds {
-    counts_moved_districts(old state, state) and counts_passed_accounts(old state, state)
-  }
+  claim if succeeds { counts_moves(old state, state) }
 
   // A sound draft that's still as it was reviewed is never refused.
   claim if (old state).stamp(key) returns stamp and stamp == reviewed {
@@ -72,32 +70,20 @@ pub fn confirm(edit state: State, key: DraftKey, reviewed: Stamp, now: Moment) -
 fn save_owners(edit state: State, plan: Plan) {
   proved require state.has_facts_of(plan.atlas) and state.has_owners_of(plan.confirmed())
   claim state.has_facts_of(plan.atlas) and state.has_owners_of(plan)
-  claim is_same_change(old state, state) and counts_moved_districts(old state, state)
-  claim counts_passed_accounts(old state, state)
+  claim is_same_change(old state, state) and counts_moves(old state, state)
 
   proof atlas.names_are_in_order(plan.atlas)
-  for id, district in plan.atlas.districts {
-    invariant every other, each in plan.atlas.districts {
-      state.districts.row(each.name)?.rep
-        == plan.team[if other < id { plan.owners[other] } else { each.rep }].name
+  for kind in [Kind.district, Kind.account] {
+    for id, to in plan.holders(kind) {
+      invariant every other, owner in plan.reps_of(kind) {
+        spec each = plan.atlas.holding(kind, other)
+        state.stored_rep(kind, each.name)
+          == plan.team[if other < id { owner } else { each.rep }].name
+      }
+
+      held = plan.atlas.holding(kind, id)
+      if to != held.rep { state.redraw(kind, held.name, plan.team[to].name) }
     }
-
-    if plan.owners[id] == district.rep { continue }
-    row = state.districts.get(district.name) else panic("the plan was read from this table")
-    state.districts.put(district.name, DistrictRow { ..row, rep: plan.team[plan.owners[id]].name })
-    state.redraw_counts.put(district.name, state.times_redrawn(district.name) + 1)
-  }
-
-  for id, account in plan.atlas.accounts {
-    invariant every other, each in plan.atlas.accounts {
-      state.accounts.row(each.name)?.rep
-        == plan.team[if other < id { plan.contacts[other] } else { each.rep }].name
-    }
-
-    if plan.contacts[id] == account.rep { continue }
-    row = state.accounts.get(account.name) else panic("the plan was read from this table")
-    state.accounts.put(account.name, AccountRow { ..row, rep: plan.team[plan.contacts[id]].name })
-    state.account_redraw_counts.put(account.name, state.times_passed(account.name) + 1)
   }
 }
 

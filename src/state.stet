@@ -3,7 +3,7 @@ part map_rules, reading
 
 import server/saved_state
 import server/store
-import ./atlas { Account, AccountId, Atlas, Customer, District, DistrictId }
+import ./atlas { Account, AccountId, Atlas, Customer, District, DistrictId, Kind }
 import ./drafts { Draft, Replay, Step }
 import ./handovers { Handover }
 import ./plan { Plan }
@@ -98,12 +98,12 @@ pub State is saved_state.Stored {
       tx.keeps_rule("redraws and their lists are kept for good", keeps_history(before, after))
     proved require kept_history
 
-    // So a move that was made before a redraw of its district never fits again.
-    kept_counts = tx.keeps_rule("a district's redraws are counted", counts_redraws(before, after))
+    // So a move that was made before a redraw of its district or key account never fits again.
+    kept_counts = tx.keeps_rule(
+      "each holding's redraws are counted",
+      counts_redraws(before, after, :district) and counts_redraws(before, after, :account),
+    )
     proved require kept_counts
-    kept_account_counts =
-      tx.keeps_rule("an account's redraws are counted", counts_account_redraws(before, after))
-    proved require kept_account_counts
 
     // So a stamp that has changed never comes back, even if a draft is discarded and begun again.
     kept_versions = tx.keeps_rule("a change moves its version on", moves_versions_on(before, after))
@@ -128,37 +128,26 @@ fn keeps_history(before: State, after: State) -> Bool {
     and after.handovers.all_old_rows(before.handovers, _ => false)
 }
 
-// A district's count goes up by one when a redraw moves it, and is otherwise left alone.
-fn counts_redraws(before: State, after: State) -> Bool {
-  after.districts.all_changes(before.districts, (name, _, _) => is_counted(before, after, name))
-    and after.redraw_counts.all_changes(
-      before.redraw_counts,
-      (name, _, _) => is_counted(before, after, name),
-    )
+// A holding's count goes up by one when a redraw moves it, and is otherwise left alone.
+fn counts_redraws(before: State, after: State, kind: Kind) -> Bool {
+  all_edited(before, after, kind, name => is_counted(before, after, kind, name))
+    and after.counts(kind)
+      .all_changes(before.counts(kind), (name, _, _) => is_counted(before, after, kind, name))
 }
 
-fn is_counted(before: State, after: State, name: Name) -> Bool {
+fn is_counted(before: State, after: State, kind: Kind, name: Name) -> Bool {
   is_redrawn = after.redraws.size() != before.redraws.size()
-    and before.districts.get(name)?.rep != after.districts.get(name)?.rep
-  after.times_redrawn(name) - before.times_redrawn(name) == if is_redrawn { 1 } else { 0 }
+    and before.holder(kind, name) != after.holder(kind, name)
+  after.times_redrawn(kind, name) - before.times_redrawn(kind, name)
+    == if is_redrawn { 1 } else { 0 }
 }
 
-// The same of a key account's count.
-fn counts_account_redraws(before: State, after: State) -> Bool {
-  after.accounts.all_changes(
-    before.accounts,
-    (name, _, _) => is_account_counted(before, after, name),
-  )
-    and after.account_redraw_counts.all_changes(
-      before.account_redraw_counts,
-      (name, _, _) => is_account_counted(before, after, name),
-    )
-}
-
-fn is_account_counted(before: State, after: State, name: Name) -> Bool {
-  is_redrawn = after.redraws.size() != before.redraws.size()
-    and before.accounts.get(name)?.rep != after.accounts.get(name)?.rep
-  after.times_passed(name) - before.times_passed(name) == if is_redrawn { 1 } else { 0 }
+// Whether the rule is true of each holding of this kind that was added, edited or removed.
+fn all_edited(before: State, after: State, kind: Kind, rule: fn(Name) -> Bool) -> Bool {
+  match kind {
+    :district => after.districts.all_changes(before.districts, (name, _, _) => rule(name))
+    :account => after.accounts.all_changes(before.accounts, (name, _, _) => rule(name))
+  }
 }
 
 fn moves_versions_on(before: State, after: State) -> Bool {
@@ -258,9 +247,39 @@ pub fn State.district(self, name: Name) -> DistrictRow {
   @districts.get(name) else fail refusal(:missing, "there's no district called {name}")
 }
 
-pub fn State.times_redrawn(self, district: Name) -> Int { @redraw_counts.get(district) else 0 }
+// The representative who has this district or key account.
+fn State.holder(self, kind: Kind, name: Name) -> Name? {
+  match kind {
+    :district => @districts.get(name)?.rep
+    :account => @accounts.get(name)?.rep
+  }
+}
 
-pub fn State.times_passed(self, account: Name) -> Int { @account_redraw_counts.get(account) else 0 }
+fn State.counts(self, kind: Kind) -> edit RedrawCounts {
+  match kind {
+    :district => @redraw_counts
+    :account => @account_redraw_counts
+  }
+}
+
+pub fn State.times_redrawn(self, kind: Kind, name: Name) -> Int { @counts(kind).get(name) else 0 }
+
+// Gives a holding to another representative, and counts that as a redraw of it.
+pub fn State.redraw(edit self, kind: Kind, name: Name, rep: Name) {
+  match kind {
+    :district => {
+      row = @districts.get(name) else panic("only a stored district is redrawn")
+      @districts.put(name, DistrictRow { ..row, rep })
+    }
+    :account => {
+      row = @accounts.get(name) else panic("only a stored account is redrawn")
+      @accounts.put(name, AccountRow { ..row, rep })
+    }
+  }
+
+  count = @times_redrawn(kind, name) + 1
+  @counts(kind).put(name, count)
+}
 
 // The confirmed territories. This reads the whole map, so call it once for each command.
 pub fn State.plan(self) -> Plan {
@@ -268,11 +287,11 @@ pub fn State.plan(self) -> Plan {
   claim every id, district in result.atlas.districts { result.owners[id] == district.rep }
   claim every id, account in result.atlas.accounts { result.contacts[id] == account.rep }
   claim every district in result.atlas.districts {
-    district.times_redrawn == @times_redrawn(district.name)
+    district.times_redrawn == @times_redrawn(:district, district.name)
   }
 
   claim every account in result.atlas.accounts {
-    account.times_redrawn == @times_passed(account.name)
+    account.times_redrawn == @times_redrawn(:account, account.name)
   }
 
   Plan(

@@ -37,7 +37,7 @@ fn give(edit state: State, name: Name, rep: Name) {
 
 fn give_and_count(edit state: State, name: Name, rep: Name) {
   give(edit state, name, rep)
-  state.redraw_counts.put(name, state.times_redrawn(name) + 1)
+  state.redraw_counts.put(name, state.times_redrawn(:district, name) + 1)
 }
 
 test "a district changes hands only in a redraw" {
