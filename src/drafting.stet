@@ -1,9 +1,11 @@
 // The commands that open and change a draft. They run inside a change to the store.
 import ./atlas { RepId }
-import ./drafts { Move, Replay, Step }
+import ./drafts { Move, Step }
+import ./moving
 import ./plan { Plan }
 import ./problems
 import ./protocol { DraftEdit }
+import ./replay { Replay, moves_lead_to, one_more_step, step_leads_to }
 import ./reply { Refusal, Reply, ok, refusal }
 import ./sharing
 import ./state { DraftKey, Stamp, State }
@@ -59,7 +61,7 @@ pub fn run(edit state: State, key: DraftKey, draft_edit: DraftEdit) -> Reply {
 pub fn accept(edit state: State, key: DraftKey, seen: Stamp, moves: [Move]) -> Reply {
   claim if succeeds { (old state).stamp(key) == seen }
   claim if succeeds and (old state).replay(key) returns before and state.replay(key) returns after {
-    drafts.moves_lead_to(before.plan, :district, moves, after.plan)
+    moves_lead_to(before.plan, :district, moves, after.plan)
       and takes_no_pinned(before.plan, after.plan)
   }
 
@@ -68,7 +70,7 @@ pub fn accept(edit state: State, key: DraftKey, seen: Stamp, moves: [Move]) -> R
   }
 
   // A later trade may move a district on again, or back.
-  add_step(edit state, key, plan => Step { moves: drafts.net_moves(plan, moves) })
+  add_step(edit state, key, plan => Step { moves: moving.net_moves(plan, moves) })
 }
 
 // **Pins.** A step leaves each pinned customer where they were in the draft, or else gives them
@@ -84,14 +86,14 @@ spec fn takes_no_pinned(before: Plan, after: Plan) -> Bool {
 
 fn add_step(edit state: State, key: DraftKey, make_step: fn(Plan) -> Step fails Refusal) -> Reply {
   claim if succeeds and (old state).replay(key) returns before and state.replay(key) returns after {
-    drafts.step_leads_to(before.plan, make_step(before.plan), after.plan)
+    step_leads_to(before.plan, make_step(before.plan), after.plan)
       and takes_no_pinned(before.plan, after.plan)
   }
 
   draft = state.draft(key)
   confirmed = state.plan()
   spec start = confirmed
-  var replay = draft.replay(confirmed)
+  var replay = Replay(confirmed, draft.steps)
   spec last = replay.plan
   step = make_step(replay.plan)
   if draft.size() + step.size() > max_draft_size {
@@ -102,7 +104,7 @@ fn add_step(edit state: State, key: DraftKey, make_step: fn(Plan) -> Step fails 
   if step.hired is not none { replay.plan.check_headcount() }
   refuse_pins(replay.plan, step)
   prove takes_no_pinned(last, replay.plan)
-  proof drafts.one_more_step(start, draft.steps, last, step, replay.plan)
+  proof one_more_step(start, draft.steps, last, step, replay.plan)
   state.save_draft(key, draft.steps + [step])
   prove identical(state.plan(), start)
   prove if state.replay(key) returns again { identical(again.plan, replay.plan) }
@@ -163,7 +165,7 @@ fn move(plan: Plan, names: [Name], rep: Name) -> Step {
   wanted = Set.of(names.map(name => blocks[plan.find_district(name)]))
   owners =
     List.filled_by(blocks.size, id => if wanted.has(blocks[id]) { to } else { plan.owners[id] })
-  moves = drafts.moves_between(plan, :district, owners)
+  moves = moving.moves_between(plan, :district, owners)
   if moves.is_empty() { fail refusal(:conflict, "{rep} has that already") }
   Step { moves }
 }
@@ -172,7 +174,7 @@ fn assign(plan: Plan, chain: Name, rep: Name) -> Step {
   to = plan.find_staying_rep(rep)
   account = plan.find_account(chain)
   if plan.contacts[account] == to { fail refusal(:conflict, "{rep} has that already") }
-  Step { assignments: [drafts.move_to(plan, :account, account, to)] }
+  Step { assignments: [moving.move_to(plan, :account, account, to)] }
 }
 
 fn hire(plan: Plan, name: Name) -> Step {
@@ -216,8 +218,8 @@ fn retire(plan: Plan, name: Name, successor: Name?) -> Step {
   }
 
   Step {
-    moves: drafts.moves_between(plan, :district, owners),
-    assignments: drafts.moves_between(plan, :account, contacts),
+    moves: moving.moves_between(plan, :district, owners),
+    assignments: moving.moves_between(plan, :account, contacts),
     retired: name,
   }
 }

@@ -4,10 +4,11 @@ part map_rules, reading
 import server/saved_state
 import server/store
 import ./atlas { Account, AccountId, Atlas, Customer, District, DistrictId, Kind }
-import ./drafts { Draft, Replay, Step }
+import ./drafts { Draft, Step }
 import ./handovers { Handover }
 import ./plan { Plan }
 import ./problems
+import ./replay { Replay, steps_lead_to }
 import ./reply { refusal }
 import ./routes
 import ./values { Cents, Name, Workload }
@@ -334,10 +335,11 @@ pub fn State.remove_draft(edit self, key: DraftKey) { @drafts.remove(key) }
 pub fn State.replay(self, key: DraftKey) -> Replay {
   claim succeeds == (@drafts.row(key) is not none)
   claim if succeeds and @drafts.row(key) is some(draft) {
-    drafts.steps_lead_to(@plan(), draft.steps, result.plan)
+    steps_lead_to(@plan(), draft.steps, result.plan)
   }
 
-  @draft(key).replay(@plan())
+  draft = @draft(key)
+  Replay(@plan(), draft.steps)
 }
 
 // The versions of the map and of a draft. While a stamp stays the same, so does the draft's plan.

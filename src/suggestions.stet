@@ -2,8 +2,10 @@
 import ./atlas { RepId }
 import ./drafting
 import ./drafts { Move }
+import ./moving
 import ./plan { Plan }
 import ./problems
+import ./replay { moves_follow_on, moves_lead_to }
 import ./reply { Reply, ok, refusal }
 import ./state { DraftKey, Stamp, State }
 import ./totals
@@ -62,12 +64,7 @@ fn suggest(plan: Plan, limit: Int?, focus: RepId?) -> List<Suggestion> {
   claim if succeeds {
     every at, suggestion in result {
       every after: Plan {
-        if drafts.moves_lead_to(
-          plan,
-          :district,
-          result[..at + 1].flat_map(each => each.moves),
-          after,
-        ) {
+        if moves_lead_to(plan, :district, result[..at + 1].flat_map(each => each.moves), after) {
           is_as_shown(after, suggestion, focus)
         }
       }
@@ -86,23 +83,18 @@ fn suggest(plan: Plan, limit: Int?, focus: RepId?) -> List<Suggestion> {
     }
 
     invariant every i in 0..at {
-      drafts.moves_lead_to(plan, :district, found[..i].flat_map(each => each.moves), plans[i])
+      moves_lead_to(plan, :district, found[..i].flat_map(each => each.moves), plans[i])
     }
 
     (last, next) = (plans[at - 1], plans[at])
-    moves = drafts.moves_between(last, :district, next.owners)
-    proof drafts.moves_follow_on(plan, found.flat_map(each => each.moves), last, moves, next)
+    moves = moving.moves_between(last, :district, next.owners)
+    proof moves_follow_on(plan, found.flat_map(each => each.moves), last, moves, next)
     found.push(standing(next, moves, focus))
   }
 
   prove every at in 0..found.size {
     every after: Plan {
-      if drafts.moves_lead_to(
-        plan,
-        :district,
-        found[..at + 1].flat_map(each => each.moves),
-        after,
-      ) {
+      if moves_lead_to(plan, :district, found[..at + 1].flat_map(each => each.moves), after) {
         identical(after, plans[at + 1])
       }
     }
