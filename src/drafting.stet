@@ -70,7 +70,7 @@ pub fn accept(edit state: State, key: DraftKey, seen: Stamp, moves: [Move]) -> R
   }
 
   // A later trade may move a district on again, or back.
-  add_step(edit state, key, plan => Step { moves: moving.net_moves(plan, moves) })
+  add_step(edit state, key, plan => moving.net_step(plan, moves))
 }
 
 // **Pins.** A step leaves each pinned customer where they were in the draft, or else gives them
@@ -86,7 +86,8 @@ spec fn takes_no_pinned(before: Plan, after: Plan) -> Bool {
 
 fn add_step(edit state: State, key: DraftKey, make_step: fn(Plan) -> Step fails Refusal) -> Reply {
   claim if succeeds and (old state).replay(key) returns before and state.replay(key) returns after {
-    step_leads_to(before.plan, make_step(before.plan), after.plan)
+    make_step(before.plan) returns step
+      and step_leads_to(before.plan, step, after.plan)
       and takes_no_pinned(before.plan, after.plan)
   }
 

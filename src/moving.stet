@@ -2,7 +2,9 @@
 import ./atlas { Kind, RepId }
 import ./drafts { Move, Step }
 import ./plan { Plan }
-import ./replay { Replay, is_meant_for, owner_after, owner_after_move }
+import ./replay {
+  Replay, is_meant_for, moves_lead_to, owner_after, owner_after_move, step_leads_to,
+}
 
 // The move that would give this holding to `to`.
 pub fn move_to(plan: Plan, kind: Kind, id: Size, to: RepId) -> Move {
@@ -52,14 +54,13 @@ pub fn moves_between(plan: Plan, kind: Kind, owners: [RepId]) -> List<Move> {
   moves
 }
 
-// Moves that end the same way as these, with one for each district that ends up with a new owner.
-pub fn net_moves(plan: Plan, moves: [Move]) -> List<Move> {
-  claim every id, owner in plan.owners {
-    owner_after(plan.atlas, plan.team, :district, id, owner, result)
-      == owner_after(plan.atlas, plan.team, :district, id, owner, moves)
+// A step that ends the same way as these moves, with one for each district that has a new owner.
+pub fn net_step(plan: Plan, moves: [Move]) -> Step {
+  claim every end: Plan {
+    if step_leads_to(plan, result, end) { moves_lead_to(plan, :district, moves, end) }
   }
 
   var replay = Replay { plan }
   replay.apply(Step { moves })
-  moves_between(plan, :district, replay.plan.owners)
+  Step { moves: moves_between(plan, :district, replay.plan.owners) }
 }

@@ -6,26 +6,17 @@ import ./atlas { Atlas, Holding, Kind, RepId }
 import ./drafts { Move, Step }
 import ./plan { Member, Plan }
 
-// Only the last move of a district counts. It's skipped if the map has changed so that it no longer
-// fits, and the district then stays with its confirmed owner. One that another manager's redraw has
-// moved is therefore never taken from its new owner by accident.
+// A draft's plan. `skipped` has each holding's last move, if that no longer fits the map.
 pub data Replay { plan: Plan, skipped: Map<(Kind, Text), Move> = Map() }
 
 pub fn Replay.new(take confirmed: Plan, steps: [Step]) -> Replay {
   proved require is_confirmed(confirmed)
-  claim steps_lead_to(old confirmed, steps, result.plan)
 
+  // **The last move.** Each district and key account goes by the draft's last move of it alone.
   claim follows_last_moves(result.plan, steps)
 
-  // **Other redraws.** A district or a key account stays with its owner, unless the draft has a
-  // move of it that was made while they had it, and since the last redraw that moved it.
-  claim every kind: Kind {
-    every id, owner in result.plan.reps_of(kind) {
-      owner == (old confirmed).reps_of(kind)[id] or any step in steps {
-        any move in moves_for(kind, step) { is_meant_for(move, result.plan.atlas, kind, id) }
-      }
-    }
-  }
+  // This and the other claims in this file only help the prover.
+  claim steps_lead_to(old confirmed, steps, result.plan)
 
   var replay = Replay { plan: confirmed }
   for at, step in steps {
@@ -41,12 +32,6 @@ pub fn Replay.new(take confirmed: Plan, steps: [Step]) -> Replay {
 
 pub fn Replay.apply(edit self, step: Step) {
   claim step_leads_to(old @plan, step, @plan)
-  claim every kind: Kind {
-    every id, owner in @plan.reps_of(kind) {
-      owner == (old @plan).reps_of(kind)[id]
-        or any move in moves_for(kind, step) { is_of(move, @plan.atlas, kind, id) }
-    }
-  }
 
   if step.hired is some(name) { @plan.hire(name) }
   if step.retired is some(name) and @plan.rep_id(name) is some(rep) { @plan.retire(rep) }

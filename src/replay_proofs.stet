@@ -63,17 +63,8 @@ pub spec fn owner_after(
   owner: Int,
   moves: [Move],
 ) -> Int {
-  claim result == owner or any move in moves { is_of(move, atlas, kind, id) }
-  claim result
-    == if last_among(atlas, kind, id, moves) is some(move) {
-      owner_after_move(atlas, team, kind, id, owner, move)
-    } else {
-      owner
-    }
-
-  last = moves.last() else return owner
-  so_far = owner_after(atlas, team, kind, id, owner, moves[..moves.size - 1])
-  owner_after_move(atlas, team, kind, id, so_far, last)
+  move = last_among(atlas, kind, id, moves) else return owner
+  owner_after_move(atlas, team, kind, id, owner, move)
 }
 
 spec fn owner_after_steps(start: Plan, kind: Kind, id: Int, steps: [Step]) -> Int {

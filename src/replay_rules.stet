@@ -1,7 +1,10 @@
-// What a replay promises a manager. `Replay.new` claims it.
+// The one promise that a replay makes to a manager, which `Replay.new` claims.
+//
+// Only the last move of a district or a key account counts. It's skipped if the map has changed so
+// that it no longer fits, and the holding then stays with its confirmed owner. So one that another
+// manager's redraw has moved is never taken from its new owner by accident.
 part of replay
 
-// **The last move.** Each district and key account goes by the draft's last move of it alone.
 spec fn follows_last_moves(plan: Plan, steps: [Step]) -> Bool {
   every kind: Kind {
     every id, owner in plan.reps_of(kind) {
