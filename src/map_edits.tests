@@ -324,6 +324,50 @@ test "a customer's line is judged at the load's end, if any line is shaped like 
   })
 }
 
+test "of the refusals that fit an edit which gives something away, the same one always answers" {
+  k_is_anns = "conflict: k belongs to ann, and only a draft can give it to someone else"
+  (lines, answer) = each(
+    // What a line puts a customer in, or gives an account to, has to be there first.
+    ("customer k z 1 m", "missing: line 1: there's no district called z, so nothing is loaded"),
+    ("account m zed 1", "missing: line 1: there's no territory called zed, so nothing is loaded"),
+    // A district's neighbors don't, and nor do later lines.
+    (
+      "district a bo 1 z",
+      "conflict: line 1: a belongs to ann, and only a draft can move it, so nothing is loaded",
+    ),
+    (
+      "customer k b 1 n;account m bo 1;nonsense",
+      "conflict: line 1: k can't leave ann's territory without a draft, so nothing is loaded",
+    ),
+    // Any edit of an account has the whole outcome judged, before its problems are.
+    ("remove customer k;customer k b 1;account m bo 1", k_is_anns),
+    ("customer k x 1 n;account n bo 1;district island ann 1", k_is_anns),
+    (
+      "remove customer k;customer k b 1;district island ann 1",
+      "broken: 1 problem, so the map is unchanged",
+    ),
+    (
+      "remove customer k;customer k b 1",
+      "conflict: only a draft can give a district or a customer to another representative",
+    ),
+  )
+  with_small_map(() => {
+    run_all("max", ["account m bo 1"])
+    expect ask("max", load_of(lines.split(';').list())).lines().last() == "error {answer}"
+  })
+}
+
+test "a load's account line is known by its shape, wherever it is, and even if it isn't UTF-8" {
+  var state = State.new()
+  _ = load(edit state, "district a ann 1\ndistrict b bo 1 a\ncustomer k a 1")
+  rest: List<u8> =
+    each(concat(["account m ", [0xff], " 1"]), concat([[0xff], "\nremove account m"]))
+  expect load(edit state, concat(["customer k b 1 m\n", rest])) fails Refusal {
+    summary: "line 2: the line isn't UTF-8, so nothing is loaded",
+    ..,
+  }
+}
+
 // ## Lines that could be misread
 
 fn facts_of_k() -> Text {
