@@ -1,13 +1,13 @@
 // The commands that record the facts of the map. They run inside a change to the store, which is
 // discarded if they fail.
+import ./ownership { OwnerCheck }
 import ./problems
 import ./protocol { MapEdit }
-import ./reply { Refusal, Reply, ok, refusal }
+import ./reply { Reply, ok, refusal }
 import ./state {
-  AccountRow, CustomerRow, DistrictRow, State, find_handed_over, is_same_change, keeps_pin,
-  stores_sound_plan,
+  AccountRow, CustomerRow, DistrictRow, State, is_same_change, keeps_pin, stores_sound_plan,
 }
-import ./values { Name, Workload }
+import ./values { Cents, Name, Workload }
 
 pub fn run_one(edit state: State, map_edit: MapEdit) -> Reply {
   claim every name: Name {
@@ -15,8 +15,9 @@ pub fn run_one(edit state: State, map_edit: MapEdit) -> Reply {
   }
 
   before = copy state
-  apply(edit state, map_edit)
-  if map_edit is :put_account(_, _, _) | :remove_account(_) { refuse_handovers(before, state) }
+  var owners = OwnerCheck()
+  check_and_apply(edit state, edit owners, map_edit)
+  owners.check_outcome(before, state)
   check(state)
   ok("the map is updated")
 }
@@ -30,33 +31,20 @@ pub fn load(edit state: State, lines: [u8]) -> Reply {
       or any line in lines.split('\n').remaining() { unpins(line, name) }
   }
 
-  (before, unsettled) = (copy state, accounts_edited_by(lines))
-  var count = 0
+  before = copy state
+  var owners = OwnerCheck(lines), count = 0
   for index, line in lines.split('\n') {
     if protocol.is_ignored(line) { continue }
-    apply_line(edit state, line, unsettled) catch why {
+    apply_line(edit state, edit owners, line) catch why {
       fail refusal(why.reason, "line {index + 1}: {why.summary}, so nothing is loaded")
     }
 
     count += 1
   }
 
-  if not unsettled.is_empty() { refuse_handovers(before, state) }
+  owners.check_outcome(before, state)
   check(state)
   ok("loaded {count.with_noun("edit")}")
-}
-
-// An account's line may come before or after its customers', so whose they are isn't settled until
-// the load ends.
-fn accounts_edited_by(lines: [u8]) -> Set<Text> {
-  var chains = Set<Text>()
-  for line in lines.split('\n') {
-    if line.words().list() is ["account", chain, _, _] | ["remove", "account", chain] {
-      chains.add(chain.utf8_lossy())
-    }
-  }
-
-  chains
 }
 
 spec fn unpins(line: [u8], name: Name) -> Bool {
@@ -66,15 +54,26 @@ spec fn unpins(line: [u8], name: Name) -> Bool {
     and words[1] == name
 }
 
-fn apply_line(edit state: State, line: [u8], unsettled: Set<Text>) {
+fn apply_line(edit state: State, edit owners: OwnerCheck, line: [u8]) {
   claim every name: Name { keeps_pin(old state, state, name) or unpins(line, name) }
 
   map_edit = protocol.parse_edit(protocol.words_of(line))
     else fail refusal(:syntax, "that isn't an edit of the map")
-  apply(edit state, map_edit, unsettled)
+  check_and_apply(edit state, edit owners, map_edit)
 }
 
-fn apply(edit state: State, map_edit: MapEdit, unsettled: Set<Text> = Set()) {
+// A customer's district, or an account's contact, has to exist before its owner can be judged.
+fn check_and_apply(edit state: State, edit owners: OwnerCheck, map_edit: MapEdit) {
+  if map_edit is :put_customer(_, district, _, _) { _ = state.district(district) }
+  if map_edit is :put_account(_, rep, _) and state.districts.count_by(it => it.rep, rep) == 0 {
+    fail refusal(:missing, "there's no territory called {rep}")
+  }
+
+  owners.check_edit(state, map_edit)
+  apply(edit state, map_edit)
+}
+
+fn apply(edit state: State, map_edit: MapEdit) {
   claim is_same_change(old state, state)
 
   // **Pins.** A pinned customer stays on the map, and pinned, unless this edit unpins it.
@@ -90,10 +89,8 @@ fn apply(edit state: State, map_edit: MapEdit, unsettled: Set<Text> = Set()) {
     :remove_district(name) => remove_district(edit state, name)
     :border(a, b) => add_border(edit state, a, b)
     :remove_border(a, b) => remove_border(edit state, a, b)
-    :put_customer(name, district, revenue, chain) => {
-      is_pinned = state.customers.get(name)?.is_pinned else false
-      put_customer(edit state, name, CustomerRow { district, revenue, chain, is_pinned }, unsettled)
-    }
+    :put_customer(name, district, revenue, chain) =>
+      put_customer(edit state, name, district, revenue, chain)
     :remove_customer(name) => {
       if state.customer(name).is_pinned {
         fail refusal(:conflict, "{name} is pinned, and you have to unpin it first")
@@ -114,23 +111,6 @@ fn apply(edit state: State, map_edit: MapEdit, unsettled: Set<Text> = Set()) {
   }
 }
 
-// `State.rules` would refuse these too, but `check` comes first, and would call the chain broken.
-fn refuse_handovers(before: State, after: State) {
-  for (chain, was) in before.accounts.all().to_list() {
-    if after.accounts.get(chain) is some(now) and now.rep != was.rep {
-      fail held_by(was.rep, chain)
-    }
-  }
-
-  if find_handed_over(before, after) is some(name) {
-    fail held_by(before.contact(before.customer(name)), name)
-  }
-}
-
-fn held_by(rep: Name, name: Name) -> Refusal {
-  refusal(:conflict, "{name} belongs to {rep}, and only a draft can give it to someone else")
-}
-
 fn check(state: State) {
   claim if succeeds { state.is_sound() }
 
@@ -142,10 +122,6 @@ fn check(state: State) {
 
 fn put_district(edit state: State, name: Name, rep: Name, workload: Workload) {
   if state.districts.get(name) is some(district) {
-    if district.rep != rep {
-      fail refusal(:conflict, "{name} belongs to {district.rep}, and only a draft can move it")
-    }
-
     state.districts.put(name, DistrictRow { ..district, workload })
     return
   }
@@ -188,32 +164,22 @@ fn remove_border(edit state: State, a: Name, b: Name) {
   }
 }
 
-fn put_customer(edit state: State, name: Name, take customer: CustomerRow, unsettled: Set<Text>) {
-  _ = state.district(customer.district)
-  if state.customers.get(name) is some(known) {
-    is_settled =
-      [known.chain, customer.chain].all(chain => not (chain is some(each) and unsettled.has(each)))
-    if is_settled and state.contact(known) != state.contact(customer) {
-      fail refusal(
-        :conflict,
-        "{name} can't leave {state.contact(known)}'s territory without a draft",
-      )
-    }
-  } else if state.customers.size() >= values.max_customers {
+fn put_customer(edit state: State, name: Name, district: Name, revenue: Cents, chain: Name?) {
+  was_pinned = state.customers.get(name)?.is_pinned
+  if was_pinned is none and state.customers.size() >= values.max_customers {
     fail refusal(:full, "a map has at most {values.max_customers} customers")
   }
 
-  state.customers.put(name, customer)
+  state.customers.put(name, CustomerRow {
+    district,
+    revenue,
+    chain,
+    is_pinned: was_pinned else false,
+  })
 }
 
 fn put_account(edit state: State, chain: Name, rep: Name, workload: Workload) {
-  if state.districts.count_by(it => it.rep, rep) == 0 {
-    fail refusal(:missing, "there's no territory called {rep}")
-  }
-
-  if state.accounts.get(chain) is some(known) {
-    if known.rep != rep { fail held_by(known.rep, chain) }
-  } else if state.accounts.size() >= values.max_accounts {
+  if not state.accounts.has(chain) and state.accounts.size() >= values.max_accounts {
     fail refusal(:full, "a map has at most {values.max_accounts} accounts")
   }
 

@@ -1,6 +1,7 @@
 import server/scenarios { close, wait, write_bytes }
 import ./console { ask, contact_of, load_of, run_all, with_ring, with_server, with_small_map }
 import ./drafting
+import ./reply { Refusal }
 import ./views
 
 with scenarios
@@ -57,7 +58,7 @@ test "a district has at most 50 neighbors" {
   var state = State.new()
   apply(edit state, :put_district("hub", "ann", 1, []))
   for i in 0..50 { apply(edit state, :put_district("d{i}", "ann", 1, ["hub"])) }
-  expect apply(edit state, :put_district("more", "ann", 1, ["hub"])) fails reply.Refusal {
+  expect apply(edit state, :put_district("more", "ann", 1, ["hub"])) fails Refusal {
     reason: :full,
     ..,
   }

@@ -118,13 +118,39 @@ pub fn parse_edit(words: [Str]) -> MapEdit? {
       parse_chain(chain),
     )
     ["remove", "customer", name] => :remove_customer(parse_name(name))
-    ["account", chain, rep, workload] =>
-      :put_account(parse_account(chain), parse_visible_name(rep), parse_workload(workload))
-    ["remove", "account", chain] => :remove_account(parse_name(chain))
     ["pin", customer] => :set_pin(parse_name(customer), true)
     ["unpin", customer] => :set_pin(parse_name(customer), false)
+    else => parse_account_edit(try account_words(words))
+  }
+}
+
+// The words of a line that edits a key account. One that removes it has no rep and no workload.
+data AccountWords { chain: Str, rep_and_workload: (Str, Str)? }
+
+fn account_words(words: [Str]) -> AccountWords? {
+  match words {
+    ["account", chain, rep, workload] => AccountWords { chain, rep_and_workload: (rep, workload) }
+    ["remove", "account", chain] => AccountWords { chain, rep_and_workload: none }
     else => none
   }
+}
+
+fn parse_account_edit(words: AccountWords) -> MapEdit {
+  (rep, workload) = words.rep_and_workload else return :remove_account(parse_name(words.chain))
+  :put_account(parse_account(words.chain), parse_visible_name(rep), parse_workload(workload))
+}
+
+// The key accounts that a load's lines edit. A line counts even if a word of it can't be read, so
+// that the load is refused for that word, and not for a customer who relied on the line.
+pub fn accounts_named_in(lines: [u8]) -> Set<Text> {
+  var chains = Set<Text>()
+  for line in lines.split('\n') {
+    if not line.contains("account") { continue }  // Most lines needn't be split into words.
+    text = line.utf8_lossy()
+    if account_words(text.words().list()) is some(words) { chains.add(words.chain) }
+  }
+
+  chains
 }
 
 fn parse_name(word: Str) -> Name {
