@@ -123,17 +123,22 @@ fn Session.show(self, view: View) -> Reply {
   })
 }
 
+// A search ends the last list of suggestions, even if it fails. A wrong name leaves that list
+// standing, as any other mistyped command does.
 fn Session.suggest(edit self, limit: Int?, rep: Name?) -> Reply {
   key = @draft_to_edit()
-  last = @suggested.take()
-  (answer, suggested) = look(state => suggestions.for_draft(state, key, limit, rep)) catch refused {
-    // A wrong name leaves the last list standing, as any other mistyped command does.
-    if rep is not none and refused.reason is :missing | :conflict { @suggested = last }
-    fail refused
+  outcome = look(state => suggestions.for_draft(state, key, limit, rep)) catch why {
+    @suggested = none
+    fail why
   }
 
-  @suggested = suggested
-  answer
+  match take outcome {
+    :found(answer, suggested) => {
+      @suggested = suggested
+      answer
+    }
+    :not_on_team(why) => fail why
+  }
 }
 
 fn Session.accept(self, count: Int) -> Reply {

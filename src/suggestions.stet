@@ -6,7 +6,7 @@ import ./moving
 import ./plan { Plan }
 import ./problems
 import ./replay { moves_follow_on, moves_lead_to }
-import ./reply { Reply, ok, refusal }
+import ./reply { Refusal, Reply, ok, refusal }
 import ./state { DraftKey, Stamp, State }
 import ./totals
 import ./trades { Survey }
@@ -21,12 +21,28 @@ data Suggestion { moves: List<Move>, imbalance: Int, customers_changing: Int, ga
 // What a manager has been shown, and the versions of the map and the draft that it's for.
 pub type Suggested { seen: Stamp, list: List<Suggestion> }
 
+// How a request for suggestions ends.
+pub type Outcome =
+  | found(answer: Reply, suggested: Suggested)
+  | not_on_team(Refusal)  // The draft has no such person to help, so no search was begun.
+
 // `rep` is the representative to help, or none for the whole region.
-pub fn for_draft(state: State, key: DraftKey, limit: Int?, rep: Name?) -> (Reply, Suggested) {
+pub fn for_draft(state: State, key: DraftKey, limit: Int?, rep: Name?) -> Outcome {
+  name = rep else return search(state.replay(key).plan, state.stamp(key), limit, none)
+  (plan, focus) = find_on_team(state, key, name) catch why { return :not_on_team(why) }
+  search(plan, state.stamp(key), limit, focus)
+}
+
+// Fails if they're unknown or leaving, or if the draft has gone and so has no team.
+fn find_on_team(state: State, key: DraftKey, name: Name) -> (Plan, RepId) {
   plan = state.replay(key).plan
-  focus: RepId? = if rep is some(name) { plan.find_staying_rep(name) } else { none }
+  rep = plan.find_staying_rep(name)
+  (plan, rep)
+}
+
+fn search(plan: Plan, seen: Stamp, limit: Int?, focus: RepId?) -> Outcome {
   list = suggest(plan, limit, focus)
-  (describe(plan, list, focus), Suggested { seen: state.stamp(key), list })
+  :found(describe(plan, list, focus), Suggested { seen, list })
 }
 
 // Adds the first `count` suggestions to the draft, as one step.
@@ -223,7 +239,11 @@ pub fn accepting_gives_what_was_shown(
   claim if succeeds { result }
 
   before = state.replay(key).plan
-  (_, suggested) = for_draft(state, key, limit, rep)
+  suggested = match for_draft(state, key, limit, rep) {
+    :found(_, found) => found
+    :not_on_team(why) => fail why
+  }
+
   _ = suggested.accept(edit state, key, count)
   after = state.replay(key).plan
   prove every at in 0..suggested.list.size {
