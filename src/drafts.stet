@@ -5,9 +5,10 @@ import ./values { Name }
 // A move of a district, or an assignment of a key account. `home` and `times_redrawn` are its owner
 // and its count of redraws, on the confirmed map when the move was made. A move that was saved
 // before `home` was recorded never applies. One that was saved before redraws were counted has 0,
-// which is where every district's count began. `from` had it in the draft, and is only for showing.
+// which is where every count began. `from` had it in the draft, and is only for showing.
 pub data Move { name: Name, from: Name, to: Name, home: Name? = none, times_redrawn: Int = 0 }
 
+// `name` was called `district` when only districts moved, and saved drafts still have that label.
 pub Move is store.Row { name as "district" }
 
 pub fn Move.text(self) -> Text { "{@name} from {@from} to {@to}" }

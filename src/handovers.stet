@@ -17,6 +17,8 @@ pub data Handover {
   customers: List<ListedCustomer>,
 }
 
+// Before there were key accounts, a list's customers were called its accounts. Saved lists still
+// have that label, which has nothing to do with `key_accounts`.
 pub Handover is store.Row { customers as "accounts" }
 
 pub fn Handover.revenue(self) -> Int { @customers.sum(each => each.revenue) }

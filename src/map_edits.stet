@@ -5,13 +5,13 @@ import ./problems
 import ./protocol { MapEdit }
 import ./reply { Reply, ok, refusal }
 import ./state {
-  AccountRow, CustomerRow, DistrictRow, State, is_same_change, keeps_pin, stores_sound_plan,
+  AccountRow, CustomerRow, DistrictRow, State, is_same_change, stays_pinned, stores_sound_plan,
 }
 import ./values { Cents, Name, Workload }
 
 pub fn run_one(edit state: State, map_edit: MapEdit) -> Reply {
   claim every name: Name {
-    keeps_pin(old state, state, name) or map_edit == :set_pin(name, false)
+    stays_pinned(old state, state, name) or map_edit == :set_pin(name, false)
   }
 
   before = copy state
@@ -27,7 +27,7 @@ pub fn load(edit state: State, lines: [u8]) -> Reply {
   claim if succeeds { state.is_sound() }
   claim is_same_change(old state, state)
   claim every name: Name {
-    keeps_pin(old state, state, name)
+    stays_pinned(old state, state, name)
       or any line in lines.split('\n').remaining() { unpins(line, name) }
   }
 
@@ -55,7 +55,7 @@ spec fn unpins(line: [u8], name: Name) -> Bool {
 }
 
 fn apply_line(edit state: State, edit owners: OwnerCheck, line: [u8]) {
-  claim every name: Name { keeps_pin(old state, state, name) or unpins(line, name) }
+  claim every name: Name { stays_pinned(old state, state, name) or unpins(line, name) }
 
   map_edit = protocol.parse_edit(protocol.words_of(line))
     else fail refusal(:syntax, "that isn't an edit of the map")
@@ -78,7 +78,7 @@ fn apply(edit state: State, map_edit: MapEdit) {
 
   // **Pins.** A pinned customer stays on the map, and pinned, unless this edit unpins it.
   claim every name: Name {
-    keeps_pin(old state, state, name) or map_edit == :set_pin(name, false)
+    stays_pinned(old state, state, name) or map_edit == :set_pin(name, false)
   }
 
   match map_edit {

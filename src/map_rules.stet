@@ -88,7 +88,7 @@ pub spec fn pinned_keep_contacts(before: State, after: State) -> Bool {
 }
 
 // Whether this customer, if it was pinned, is still there and still pinned.
-pub spec fn keeps_pin(before: State, after: State, name: Name) -> Bool {
+pub spec fn stays_pinned(before: State, after: State, name: Name) -> Bool {
   if before.customers.row(name)?.is_pinned == true { after.customers.row(name)?.is_pinned == true }
 }
 

@@ -2,7 +2,7 @@
 import ./atlas { AccountId, CustomerId, RepId }
 import ./plan { Plan }
 import ./reply { refusal }
-import ./routes { Gap }
+import ./routes { Split }
 
 const max_listed = 20
 
@@ -10,7 +10,7 @@ pub type Problem =
   | no_districts(rep: RepId)
   | leaver_has_districts(rep: RepId)
   | leaver_has_account(account: AccountId)
-  | split_territory(rep: RepId, gap: Gap)
+  | split_territory(rep: RepId, split: Split)
   | split_chain(chain: Text, first: CustomerId, other: CustomerId)
   | pinned_customer_moved(customer: CustomerId)
 
@@ -88,7 +88,7 @@ fn split_territories(plan: Plan) -> List<Problem> {
 
   var found = List<Problem>()
   for rep in 0..plan.team.size {
-    if routes.find_gap(plan, rep) is some(gap) { found.push(:split_territory(rep, gap)) }
+    if routes.find_split(plan, rep) is some(split) { found.push(:split_territory(rep, split)) }
   }
 
   found
@@ -163,8 +163,8 @@ fn explain(plan: Plan, problem: Problem) -> Text {
       rep = plan.rep_name(plan.contacts[id])
       "{rep} is leaving, but still has the account {plan.atlas.accounts[id].name}"
     }
-    :split_territory(rep, gap) => {
-      (from, to) = (plan.district_name(gap.from), plan.district_name(gap.to))
+    :split_territory(rep, split) => {
+      (from, to) = (plan.district_name(split.from), plan.district_name(split.to))
       "{plan.rep_name(rep)}'s territory is split, with no way from {from} to {to}"
     }
     :split_chain(chain, first, other) => {

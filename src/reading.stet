@@ -3,7 +3,7 @@ part of state
 
 // The atlas has each stored district, key account and customer, and no others, with the same facts.
 pub spec fn State.has_facts_of(self, atlas: Atlas) -> Bool {
-  same_districts(@districts, atlas)
+  lists_districts(@districts, atlas)
     and lists_accounts(@accounts, atlas.accounts)
     and lists_customers(@customers, atlas)
     and links_accounts(atlas)
@@ -19,7 +19,7 @@ pub spec fn State.has_owners_of(self, plan: Plan) -> Bool {
     }
 }
 
-spec fn same_districts(table: Districts, atlas: Atlas) -> Bool {
+spec fn lists_districts(table: Districts, atlas: Atlas) -> Bool {
   every name: Name {
     table.row(name) is none or any district in atlas.districts { district.name == name }
   }
@@ -67,7 +67,7 @@ fn read_atlas(
   counts: RedrawCounts,
   account_counts: RedrawCounts,
 ) -> Atlas {
-  claim same_districts(district_table, result)
+  claim lists_districts(district_table, result)
   claim lists_accounts(account_table, result.accounts)
   claim every account in result.accounts {
     account_table.row(account.name)?.rep == result.reps[account.rep]

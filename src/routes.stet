@@ -33,16 +33,16 @@ pub spec fn is_connected(plan: Plan, rep: Int) -> Bool {
 }
 
 // Two districts of one territory, with no route between them.
-pub data Gap { from: DistrictId, to: DistrictId }
+pub data Split { from: DistrictId, to: DistrictId }
 
-pub fn find_gap(plan: Plan, rep: RepId) -> Gap? {
+pub fn find_split(plan: Plan, rep: RepId) -> Split? {
   claim (result is none) == is_connected(plan, rep)
-  claim if result is some(gap) { not can_travel(plan, gap.from, gap.to) }
+  claim if result is some(split) { not can_travel(plan, split.from, split.to) }
 
   from = try plan.owners.find(rep)
   is_reached = reached_from(plan, from)
   for to, owner in plan.owners {
-    if owner == rep and not is_reached[to] { return Gap { from, to } }
+    if owner == rep and not is_reached[to] { return Split { from, to } }
   }
 
   proof connected_through(plan, rep, from)

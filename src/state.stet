@@ -92,7 +92,7 @@ pub State is saved_state.Stored {
       kept_customers =
         tx.keeps_rule("a redraw leaves customers and revenue alone", same_customers(before, after))
       proved require kept_customers
-      tx.guard_rule("a redraw moves no pinned customer", keeps_pins(before, after))
+      tx.guard_rule("a redraw moves no pinned customer", moves_no_pinned(before, after))
     }
 
     kept_history =
@@ -163,8 +163,13 @@ fn moves_versions_on(before: State, after: State) -> Bool {
 fn changes_map(before: State, after: State) -> Bool {
   claim if not result and is_one_change(before, after) { same_map(before, after) }
 
-  same_districts = after.districts.all_changes(before.districts, (_, _, _) => false)
-  not (same_districts and same_accounts(before, after) and same_customers(before, after))
+  not (same_districts(before, after)
+    and same_accounts(before, after)
+    and same_customers(before, after))
+}
+
+fn same_districts(before: State, after: State) -> Bool {
+  after.districts.all_changes(before.districts, (_, _, _) => false)
 }
 
 fn same_accounts(before: State, after: State) -> Bool {
@@ -175,7 +180,7 @@ fn same_customers(before: State, after: State) -> Bool {
   after.customers.all_changes(before.customers, (_, _, _) => false)
 }
 
-fn keeps_pins(before: State, after: State) -> Bool {
+fn moves_no_pinned(before: State, after: State) -> Bool {
   for row in before.customers.all() {
     customer = row.value()
     if customer.is_pinned and before.contact(customer) != after.contact(customer) { return false }

@@ -176,7 +176,7 @@ fn Search.can_go_alone(edit self, offer: Size) -> Bool {
 fn Search.stays_connected(edit self, offers: [Size]) -> Bool {
   for at in offers { @place(at, @offers[at].to) }
   first = @offers[offers[0]]
-  verdict = [first.from, first.to].all(rep => routes.find_gap(@trial, rep) is none)
+  verdict = [first.from, first.to].all(rep => routes.find_split(@trial, rep) is none)
   for at in offers { @place(at, @offers[at].from) }
   verdict
 }
