@@ -1,5 +1,5 @@
 // Helpers for the tests that run the real main on a simulated network, disk and clock.
-import server/scenarios { write_bytes_until }
+import server/scenarios { power_loss, start, write_bytes_until }
 import ./main
 
 // Starts the server, and signs in on a connection called "max".
@@ -59,6 +59,20 @@ pub fn sign_in(connection: Str, manager: Str) {
   expect ask(connection, "login token-for-{manager}-0123") == "ok signed in as {manager}"
 }
 
+// Cuts the server's power, starts it again, and signs in on a new connection.
+pub fn restart_and_sign_in(connection: Str, manager: Str) {
+  power_loss()
+  start([])
+  sign_in(connection, manager)
+}
+
+// Makes these steps in a draft called e, and reviews and confirms it.
+pub fn confirm_steps(connection: Str, steps: [Str]) {
+  run_all(connection, ["draft e"])
+  run_all(connection, steps)
+  run_all(connection, ["review", "confirm"])
+}
+
 // Five districts in a ring, and a key account that has a shop in each of the three territories.
 pub const ring: List<Str> = [
   "district a ann 10",
@@ -85,6 +99,11 @@ pub fn with_ring(scenario: fn()) {
 }
 
 pub fn load_of(lines: [Str]) -> Text { "load\n{lines.join("\n")}\nend" }
+
+pub fn owner_of(district: Str) -> Text {
+  summary = ask("max", "show district {district}").lines().last() else ""
+  summary.words().list()[4].trim_suffix(",")
+}
 
 pub fn contact_of(customer: Str) -> Text {
   ask("max", "show customer {customer}").lines()[1].words().list()[2]

@@ -1,5 +1,7 @@
-import server/scenarios { power_loss, start }
-import ./console { ask, contact_of, run_all, sign_in, with_region, with_ring, with_small_map }
+import server/scenarios
+import ./console {
+  ask, contact_of, restart_and_sign_in, run_all, sign_in, with_region, with_ring, with_small_map,
+}
 import ./map_edits
 import ./redraws
 
@@ -99,9 +101,7 @@ test "a bad command for a draft is told why" {
 test "a draft is its manager's own, and is kept until it's discarded" {
   with_region(() => {
     run_all("max", ["draft d", "move bridge to cy"])
-    power_loss()
-    start([])
-    sign_in("sue", "sue")
+    restart_and_sign_in("sue", "sue")
     expect ask("sue", "drafts") == "ok 0 drafts"
     expect ask("sue", "draft d").starts_with("ok started")
     expect ask("sue", "discard") == "ok discarded the draft d"

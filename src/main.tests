@@ -1,6 +1,6 @@
 // Tests of the server as a whole: its connections, its disk and its shutdown.
-import server/scenarios { checkpoint, power_loss, send_sigterm, set_disk_fault, start, write_bytes }
-import ./console { ask, run_all, sign_in, with_server, with_small_map }
+import server/scenarios { checkpoint, send_sigterm, set_disk_fault, write_bytes }
+import ./console { ask, restart_and_sign_in, run_all, with_server, with_small_map }
 
 with scenarios
 
@@ -30,9 +30,7 @@ test "a manager's typo leaves the connection open, and quit closes it" {
 test "an acknowledged change survives a power failure" {
   with_server(() => {
     run_all("max", ["district a ann 5", "district b bo 7", "district a ann 6"])
-    power_loss()
-    start([])
-    sign_in("after", "sue")
+    restart_and_sign_in("after", "sue")
     expect ask("after", "territories") == """
         territory  districts  revenue  workload  gap
         ann                1     0.00         6    0

@@ -1,6 +1,9 @@
 import tasks
 import server/scenarios
-import ./console { ask, run_all, sign_in, with_region, with_ring, with_small_map }
+import ./console {
+  ask, confirm_steps, owner_of, restart_and_sign_in, run_all, sign_in, with_region, with_ring,
+  with_small_map,
+}
 
 with scenarios
 
@@ -12,11 +15,6 @@ const bridge_list = """
       customer  district   revenue  chain
       garage    bridge    7,250.25  -
   """
-
-fn owner_of(district: Str) -> Text {
-  summary = ask("max", "show district {district}").lines().last() else ""
-  summary.words().list()[4].trim_suffix(",")
-}
 
 test "confirming redraws the map, and its handover lists are kept as they were" {
   with_region(() => {
@@ -78,7 +76,7 @@ test "a draft doesn't take a district from the owner that another redraw gave it
   with_region(() => {
     run_all("max", ["draft d", "move bridge to cy", "move lakes to ann"])
     sign_in("sue", "sue")
-    run_all("sue", ["draft e", "move bridge to ann", "review", "confirm"])
+    confirm_steps("sue", ["move bridge to ann"])
     expect ask("max", "review").contains("skipped: bridge from bo to cy, since the map has changed")
     run_all("max", ["confirm"])
     expect owner_of("bridge") == "ann" and owner_of("lakes") == "ann"
@@ -90,7 +88,7 @@ test "nor does a draft that once passed the district through that owner's hands"
     last = each("bo", "cy")
     run_all("max", ["draft d", "move bridge to ann", "move bridge to {last}"])
     sign_in("sue", "sue")
-    run_all("sue", ["draft e", "move bridge to ann", "review", "confirm"])
+    confirm_steps("sue", ["move bridge to ann"])
     expect owner_of("bridge") == "ann"
     expect ask("max", "draft d").starts_with("  skipped: bridge from ann to {last}, since")
 
@@ -100,10 +98,6 @@ test "nor does a draft that once passed the district through that owner's hands"
   })
 }
 
-fn sue_gives_x_to(rep: Str) {
-  run_all("sue", ["draft e", "move x to {rep}", "review", "confirm"])
-}
-
 const skipped_x = "  skipped: x from ann to bo, since the map has changed"
 const opened_unchanged = "ok opened the draft d; imbalance 18, customers changing 0"
 const changes_nothing = "error conflict: the draft changes nothing"
@@ -111,9 +105,9 @@ const changes_nothing = "error conflict: the draft changes nothing"
 test "an old move doesn't come back when redraws return the district to its old owner" {
   with_small_map(() => {
     run_all("max", ["draft d", "move x to bo"])
-    sue_gives_x_to("bo")
+    confirm_steps("sue", ["move x to bo"])
     run_all("max", ["move x to ann"])
-    sue_gives_x_to("ann")
+    confirm_steps("sue", ["move x to ann"])
     expect ask("max", "draft d") == opened_unchanged
     expect ask("max", "review") == changes_nothing
     expect ask("max", "undo")
@@ -124,11 +118,9 @@ test "an old move doesn't come back when redraws return the district to its old 
 test "a move that a redraw has ended stays skipped after a restart, until it's made again" {
   with_small_map(() => {
     run_all("max", ["draft d", "move x to bo"])
-    sue_gives_x_to("cy")
-    sue_gives_x_to("ann")
-    scenarios.power_loss()
-    scenarios.start([])
-    sign_in("later", "max")
+    confirm_steps("sue", ["move x to cy"])
+    confirm_steps("sue", ["move x to ann"])
+    restart_and_sign_in("later", "max")
     expect ask("later", "draft d") == "{skipped_x}\n{opened_unchanged}"
     expect ask("later", "review") == "{skipped_x}\n{changes_nothing}"
     expect ask("later", "move x to bo")
@@ -148,7 +140,7 @@ test "a move that a redraw has ended stays skipped after a restart, until it's m
 test "a redraw that leaves a district alone leaves its moves alone" {
   with_small_map(() => {
     run_all("max", ["draft d", "move x to bo"])
-    run_all("sue", ["draft e", "hire dee", "retire cy to dee", "review", "confirm"])
+    confirm_steps("sue", ["hire dee", "retire cy to dee"])
     expect ask("max", "draft d") == "ok opened the draft d; imbalance 18, customers changing 1"
   })
 }
@@ -157,7 +149,7 @@ test "a move applies to a district that's removed and added again, unless a redr
   with_small_map(() => {
     run_all("max", ["draft d", "move x to bo"])
     was_redrawn = each(true, false)
-    if was_redrawn { sue_gives_x_to("cy") }
+    if was_redrawn { confirm_steps("sue", ["move x to cy"]) }
     run_all("sue", ["remove customer k", "remove district x", "district x cy 5 a b c"])
     expect ask("max", "draft d") == "{skipped_x}\n{opened_unchanged}"
 
@@ -240,16 +232,10 @@ test "a draft that only assigns is reviewed and confirmed, and its list is kept"
       ok revenue 450.00 changes hands with 3 customers; imbalance 36 -> 116; now confirm or resume
       """
     expect ask("max", "confirm") == "{list}\nok confirmed as redraw 1, with 1 handover list"
-    scenarios.power_loss()
-    scenarios.start([])
-    sign_in("later", "max")
+    restart_and_sign_in("later", "max")
     expect ask("later", "handovers 1") == "{list}\nok 1 handover list from redraw 1"
     expect ask("later", "accounts").contains("mart     ann ")
   })
-}
-
-fn sue_gives_mart_to(rep: Str) {
-  run_all("sue", ["draft e", "assign mart to {rep}", "review", "confirm"])
 }
 
 const skipped_mart = "  skipped: account mart from bo to ann, since the map has changed"
@@ -257,8 +243,8 @@ const skipped_mart = "  skipped: account mart from bo to ann, since the map has 
 test "an old assignment doesn't come back when redraws return the account to its old contact" {
   with_ring(() => {
     run_all("max", ["draft d", "assign mart to ann"])
-    sue_gives_mart_to("cy")
-    sue_gives_mart_to("bo")
+    confirm_steps("sue", ["assign mart to cy"])
+    confirm_steps("sue", ["assign mart to bo"])
     expect ask("max", "draft d")
       == "{skipped_mart}\nok opened the draft d; imbalance 36, customers changing 0"
     expect ask("max", "review") == "{skipped_mart}\n{changes_nothing}"
@@ -272,7 +258,7 @@ test "an assignment applies to an account that's removed and made again, unless 
   with_small_map(() => {
     run_all("max", ["account mart bo 0", "draft d", "assign mart to ann"])
     was_redrawn = each(true, false)
-    if was_redrawn { sue_gives_mart_to("cy") }
+    if was_redrawn { confirm_steps("sue", ["assign mart to cy"]) }
     for command in ["remove account mart", "account mart cy 0", "remove account mart"] {
       run_all("sue", [command])
       expect ask("max", "draft d") == "{skipped_mart}\n{opened_unchanged}"
@@ -288,7 +274,7 @@ test "a district and a key account of one name are moved, and skipped, each by i
   with_small_map(() => {
     run_all("max", ["account x ann 0", "draft d", "move x to bo", "assign x to bo"])
     (command, skipped) = each(("move x to cy", "x"), ("assign x to cy", "account x"))
-    run_all("sue", ["draft e", command, "review", "confirm"])
+    confirm_steps("sue", [command])
     expect ask("max", "draft d").lines().filter(line => line.contains("skipped"))
       == ["  skipped: {skipped} from ann to bo, since the map has changed"]
   })
@@ -307,18 +293,12 @@ test "of two drafts that pass one account at once, only one is confirmed" {
 
 // ## A draft's last move
 
-fn sue_confirms(steps: [Str]) {
-  run_all("sue", ["draft e"])
-  run_all("sue", steps)
-  run_all("sue", ["review", "confirm"])
-}
-
 test "an earlier move doesn't beat the last one when its owner is hired back" {
   with_small_map(() => {
     run_all("max", ["draft d", "move x to bo"])
-    sue_confirms(["retire bo to cy"])
+    confirm_steps("sue", ["retire bo to cy"])
     run_all("max", ["move x to cy"])
-    sue_confirms(["hire bo", "move b to bo"])
+    confirm_steps("sue", ["hire bo", "move b to bo"])
     expect not ask("max", "review").contains("skipped")
     expect ask("max", "confirm") == """
         ann to cy: 1 customer, revenue 100.00
@@ -333,10 +313,8 @@ test "an earlier move doesn't beat the last one when its owner is hired back" {
 test "the last move counts although an earlier one is skipped, until it's undone" {
   with_small_map(() => {
     run_all("max", ["draft d", "move x to bo", "move x to cy"])
-    sue_confirms(["retire bo to cy"])
-    scenarios.power_loss()
-    scenarios.start([])
-    sign_in("later", "max")
+    confirm_steps("sue", ["retire bo to cy"])
+    restart_and_sign_in("later", "max")
     expect ask("later", "draft d") == "ok opened the draft d; imbalance 113, customers changing 1"
     expect ask("later", "undo")
       == "{skipped_x}\nok undid one step; imbalance 13, customers changing 0"
@@ -347,7 +325,7 @@ test "if the last move is skipped, no earlier one applies instead" {
   (step, imbalance, owner) = each(("retire cy to bo", 13, "ann"), ("move x to bo", 18, "bo"))
   with_small_map(() => {
     run_all("max", ["draft d", "move x to bo", "move x to cy"])
-    sue_confirms([step])
+    confirm_steps("sue", [step])
     expect ask("max", "draft d") == """
         skipped: x from bo to cy, since the map has changed
       ok opened the draft d; imbalance {imbalance}, customers changing 0
@@ -360,7 +338,7 @@ test "the last assignment counts although an earlier one is skipped" {
   with_small_map(() => {
     run_all("max", ["account m ann 0", "customer s a 7 m"])
     run_all("max", ["draft d", "assign m to bo", "assign m to cy"])
-    sue_confirms(["retire bo to cy"])
+    confirm_steps("sue", ["retire bo to cy"])
     expect not ask("max", "review").contains("skipped")
     expect ask("max", "confirm") == """
         ann to cy: 1 customer, revenue 7.00
@@ -375,14 +353,14 @@ test "the last assignment counts although an earlier one is skipped" {
 test "naming the present owner doesn't end a skipped move, but a move away and back does" {
   with_small_map(() => {
     run_all("max", ["draft d", "move x to bo"])
-    sue_confirms(["retire bo to cy"])
+    confirm_steps("sue", ["retire bo to cy"])
     expect ask("max", "move x to ann") == "error conflict: ann has that already"
     expect ask("max", "draft d").starts_with(skipped_x)
 
     run_all("max", ["move x to cy"])
     expect ask("max", "move x to ann")
       == "  moved: x from cy to ann\nok moved 1 district; imbalance 13, customers changing 0"
-    sue_confirms(["hire bo", "move b to bo"])
+    confirm_steps("sue", ["hire bo", "move b to bo"])
     expect ask("max", "review") == changes_nothing
   })
 }
@@ -391,7 +369,7 @@ test "skipped moves are listed before skipped assignments, and each in order of 
   with_small_map(() => {
     run_all("max", ["account n bo 0", "account m ann 2", "draft d"])
     run_all("max", ["assign n to cy", "assign m to bo", "move x to bo"])
-    sue_confirms(["move x to cy", "assign m to cy", "assign n to ann"])
+    confirm_steps("sue", ["move x to cy", "assign m to cy", "assign n to ann"])
     expect ask("max", "draft d") == """
         skipped: x from ann to bo, since the map has changed
         skipped: account m from ann to bo, since the map has changed

@@ -1,5 +1,5 @@
 import server/scenarios
-import ./console { ask, run_all, with_region, with_small_map }
+import ./console { ask, confirm_steps, run_all, with_region, with_small_map }
 import ./drafting
 import ./map_edits
 
@@ -101,7 +101,7 @@ test "only the first 20 problems are listed" {
 test "a review that's refused lists the skipped moves, and then the problems" {
   with_small_map(() => {
     run_all("max", ["draft d", "hire dee", "move x to dee"])
-    run_all("sue", ["draft e", "move x to bo", "review", "confirm"])
+    confirm_steps("sue", ["move x to bo"])
     expect ask("max", "review") == """
         skipped: x from ann to dee, since the map has changed
         problem: dee has no districts, and needs one or has to retire

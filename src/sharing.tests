@@ -1,6 +1,6 @@
 // Tests of hiring and retiring.
 import server/scenarios
-import ./console { ask, run_all, with_region, with_ring, with_server }
+import ./console { ask, confirm_steps, run_all, with_region, with_ring, with_server }
 
 with scenarios
 
@@ -90,7 +90,8 @@ test "a district that a leaver gains later has to be shared out too" {
 
 test "a move to someone whom another redraw has retired is skipped" {
   with_region(() => {
-    run_all("max", ["draft d", "move bridge to cy", "draft e", "retire cy", "review", "confirm"])
+    run_all("max", ["draft d", "move bridge to cy"])
+    confirm_steps("max", ["retire cy"])
     expect ask("max", "draft d").starts_with("  skipped: bridge from bo to cy")
   })
 }

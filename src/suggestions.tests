@@ -1,6 +1,7 @@
 import server/scenarios
 import ./console {
-  ask, load_of, run_all, sign_in, with_region, with_ring, with_server, with_small_map,
+  ask, confirm_steps, load_of, run_all, sign_in, with_region, with_ring, with_server,
+  with_small_map,
 }
 
 with scenarios
@@ -37,7 +38,7 @@ test "a district that one trade moves and a later one returns isn't moved by acc
       """
 
     // So the draft has nothing to skip when another redraw moves that district.
-    run_all("max", ["draft e", "move airport to cy", "review", "confirm"])
+    confirm_steps("max", ["move airport to cy"])
     expect not ask("max", "draft d").contains("skipped")
   })
 }

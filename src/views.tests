@@ -1,6 +1,7 @@
 import server/scenarios
 import ./console {
-  ask, load_of, ring, run_all, sign_in, with_region, with_ring, with_server, with_small_map,
+  ask, load_of, restart_and_sign_in, ring, run_all, with_region, with_ring, with_server,
+  with_small_map,
 }
 
 with scenarios
@@ -94,9 +95,7 @@ test "a key account's customers are shown as its contact's, however it was loade
   with_server(() => {
     expect ask("max", load_of(lines)) == "ok loaded 12 edits"
     check_ring("max")
-    scenarios.power_loss()
-    scenarios.start([])
-    sign_in("later", "max")
+    restart_and_sign_in("later", "max")
     check_ring("later")
   })
 }
