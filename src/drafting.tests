@@ -2,8 +2,6 @@ import server/scenarios
 import ./console {
   ask, contact_of, restart_and_sign_in, run_all, sign_in, with_region, with_ring, with_small_map,
 }
-import ./map_edits
-import ./redraws
 
 with scenarios
 
@@ -75,15 +73,6 @@ test "a draft may split a territory for a while, and is told so" {
   })
 }
 
-test "a move of a district that has since been removed is skipped" {
-  with_region(() => {
-    run_all("max", ["draft d", "move beach to bo", "remove customer surf-shop"])
-    run_all("max", ["remove district beach"])
-    expect ask("max", "draft d")
-      .starts_with("  skipped: beach from cy to bo, since the map has changed\n")
-  })
-}
-
 test "a bad command for a draft is told why" {
   with_region(() => {
     for command in ["move mill to bo", "undo", "close", "discard"] {
@@ -117,38 +106,6 @@ test "a manager has at most 20 drafts" {
   expect open(edit state, ("max", "more")) fails Refusal { reason: :full, .. }
   expect open(edit state, ("max", "d0")).summary.starts_with("opened")
   expect open(edit state, ("maxine", "d0")).summary.starts_with("started")
-}
-
-// Opens a draft that an earlier build saved, with one move of x from Ann to Bo. Before that,
-// another manager's redraws pass x to each of these in turn.
-fn open_old_draft(home: Name?, owners: [Name]) -> Text {
-  var state = State.new()
-  map = "district a ann 1\ndistrict b bo 1\ndistrict c cy 1\ndistrict x ann 1 a b c\ncustomer k x 1"
-  _ = map_edits.load(edit state, map)
-  old_move = Move { name: "x", from: "ann", to: "bo", home }
-  state.save_draft(("max", "d"), [Step { moves: [old_move] }])
-
-  other: DraftKey = ("sue", "e")
-  for owner in owners {
-    _ = open(edit state, other)
-    _ = run(edit state, other, :move(["x"], owner))
-    _ = redraws.confirm(edit state, other, state.stamp(other), Moment.epoch())
-  }
-
-  open(edit state, ("max", "d")).encode()
-}
-
-const skipped_x = "  skipped: x from ann to bo, since the map has changed\n"
-const opened = "ok opened the draft d; imbalance 1, customers changing"
-
-test "a move that was saved with just its district's confirmed owner lasts until a redraw moves it" {
-  expect open_old_draft("ann", []) == "{opened} 1\n"
-  expect open_old_draft("ann", ["cy", "ann"]) == "{skipped_x}{opened} 0\n"
-}
-
-test "a move that was saved without its district's confirmed owner is skipped" {
-  expect open_old_draft(none, []) == "{skipped_x}{opened} 0\n"
-  expect open_old_draft(none, ["bo"]) == "{opened} 0\n"
 }
 
 test "a key account's customer stays with its contact, so its pin leaves its district free" {

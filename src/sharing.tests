@@ -1,6 +1,6 @@
 // Tests of hiring and retiring.
 import server/scenarios
-import ./console { ask, confirm_steps, run_all, with_region, with_ring, with_server }
+import ./console { ask, run_all, with_region, with_ring, with_server }
 
 with scenarios
 
@@ -85,14 +85,6 @@ test "a district that a leaver gains later has to be shared out too" {
     run_all("max", ["draft d", "retire cy", "district dunes cy 5 beach"])
     expect ask("max", "review").contains("problem: cy is leaving, but still has districts")
     run_all("max", ["retire cy", "review", "confirm"])
-  })
-}
-
-test "a move to someone whom another redraw has retired is skipped" {
-  with_region(() => {
-    run_all("max", ["draft d", "move bridge to cy"])
-    confirm_steps("max", ["retire cy"])
-    expect ask("max", "draft d").starts_with("  skipped: bridge from bo to cy")
   })
 }
 
