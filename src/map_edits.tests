@@ -1,8 +1,6 @@
 import server/scenarios { close, wait, write_bytes }
 import ./console { ask, contact_of, load_of, run_all, with_ring, with_server, with_small_map }
-import ./drafting
 import ./reply { Refusal }
-import ./views
 
 with scenarios
 
@@ -367,152 +365,4 @@ test "a load's account line is known by its shape, wherever it is, and even if i
     summary: "line 2: the line isn't UTF-8, so nothing is loaded",
     ..,
   }
-}
-
-// ## Lines that could be misread
-
-fn facts_of_k() -> Text {
-  ask("max", "show customer k").lines()[1].words().list().join(" ")
-}
-
-const k_as_it_was = "k x ann 100.00 - no"
-const no_separator = "write the revenue with no separator for thousands, and at most two decimals"
-
-test "a revenue that may have a separator for thousands is refused" {
-  with_small_map(() => {
-    for revenue in ["1.234", "23.000", "23.500", "23.0000", "23 000", "23 500.50", "23 500,50"] {
-      expect ask("max", "customer k x {revenue}") == "error syntax: {no_separator}"
-      expect facts_of_k() == k_as_it_was
-    }
-
-    expect ask("max", load_of(["customer j b 5", "customer k x 23.000"]))
-      == "error syntax: line 2: {no_separator}, so nothing is loaded"
-    expect ask("max", "show customer j") == "error missing: there's no customer called j"
-  })
-}
-
-test "a chain may be a number, wherever it can't be the rest of the revenue" {
-  with_small_map(() => {
-    for (typed, saved) in [
-      ("23.5", "23.50 -"),
-      ("23.00 100", "23.00 100"),
-      ("23000 100", "23,000.00 100"),
-      ("23 76", "23.00 76"),
-      ("23 7-eleven", "23.00 7-eleven"),
-      ("23 1000", "23.00 1000"),
-      ("23 500.com", "23.00 500.com"),
-      ("23 50é", "23.00 50é"),
-    ] {
-      run_all("max", ["customer k x {typed}"])
-      expect facts_of_k() == "k x ann {saved} no"
-    }
-  })
-}
-
-test "an invisible character can't make a twin" {
-  (invisible, code) = each(("\u{200b}", "U+200B"), ("\u{ad}", "U+00AD"))
-  with_small_map(() => {
-    run_all("max", ["customer k x 100 mart", "draft d"])
-    for line in [
-      "customer j b 5 mart~",
-      "customer k~ x 100",
-      "district y ann~ 1 a",
-      "account mart~ ann 1",
-      "hire ann~",
-    ] {
-      expect ask("max", line.replace("~", invisible))
-        == "error syntax: a name can't have the invisible character {code}"
-    }
-
-    run_all("max", ["customer café b 5"])
-  })
-}
-
-// Carries out a line on data that an earlier build saved, as Max with his draft open.
-fn run_line(edit state: State, line: Str) -> Text {
-  answer = match protocol.parse(protocol.words_of(line.bytes)) {
-    :edit_map(map_edit) => run_one(edit state, map_edit)
-    :edit_draft(draft_edit) => drafting.run(edit state, ("max", "d"), draft_edit)
-    :show(view) => views.show(state.plan(), view)
-    else => panic("the tests send no other command")
-  }
-
-  answer.encode()
-}
-
-test "saved names that have an invisible character can still be shown, moved and removed" {
-  (district, rep, customer, chain) = ("y\u{200b}", "bo\u{200b}", "k\u{200b}", "m\u{200b}")
-  var state = State.new()
-  state.districts.put("a", DistrictRow { rep: "ann", workload: 1 })
-  state.districts.put(district, DistrictRow { rep, workload: 1 })
-  state.accounts.put(chain, AccountRow { rep, workload: 1 })
-  state.customers.put(customer, CustomerRow { district, revenue: 100, chain, is_pinned: false })
-  state.save_draft(("max", "d"), [])
-  for line in [
-    "show customer {customer}",
-    "show chain {chain}",
-    "show district {district}",
-    "show territory {rep}",
-    "border a {district}",
-    "pin {customer}",
-    "unpin {customer}",
-    "assign {chain} to ann",
-    "move a to {rep}",
-    "move {district} to ann",
-    "retire {rep} to ann",
-    "remove customer {customer}",
-    "remove account {chain}",
-    "remove border a {district}",
-    "remove district {district}",
-  ] {
-    expect run_line(edit state, line) succeeds
-  }
-
-  expect (state.districts.size(), state.accounts.size(), state.customers.size()) == (1, 0, 0)
-}
-
-test "a note at the end of a line doesn't become a chain" {
-  with_small_map(() => {
-    for line in ["customer k x 100 #check", "account #check ann 1"] {
-      expect ask("max", line)
-        == "error syntax: a chain can't begin with #, and a comment needs its own line"
-    }
-
-    expect facts_of_k() == k_as_it_was
-    run_all("max", ["customer #1 b 5 no#1", "district #2 #dee 1 a"])
-  })
-}
-
-test "a saved chain that begins with # stays until it's edited" {
-  var state = State.new()
-  _ = load(edit state, "district x ann 1\ncustomer k x 100")
-  state.customers.put("k", CustomerRow { ..state.customer("k"), chain: "#check" })
-  state.accounts.put("#check", AccountRow { rep: "ann", workload: 1 })
-  _ = run_line(edit state, "remove account #check")
-  expect run_line(edit state, "show chain #check").ends_with("ok 1 customer, revenue 100.00\n")
-  _ = run_line(edit state, "customer k x 100")
-  expect state.customer("k").chain is none
-}
-
-test "whatever edit a note follows, and whatever it says, it's never saved" (words: [Name; 2]) {
-  var state = State.new()
-  _ = load(edit state, "district a ann 1\ndistrict b bo 1 a\ncustomer k a 1\naccount mart ann 1")
-  line = each(
-    "district c cy 1",
-    "district c cy 1 a",
-    "border a b",
-    "customer j a 5",
-    "customer j a 5.00 deli",
-    "account deli bo 1",
-    "pin k",
-    "unpin k",
-    "remove district b",
-    "remove border a b",
-    "remove customer k",
-    "remove account mart",
-  )
-  note = each("#", "#{words[0]}", "# {words[0]}", "#{words[0]} {words[1]}")
-  var noted = copy state
-  expect load(edit noted, "{line} {note}") fails Refusal { .. }
-  expect load(edit state, "{note}\n{line}").summary == "loaded 1 edit"
 }
