@@ -1,56 +1,25 @@
 #!/usr/bin/env python3
 # Runs each command of the built server on maps of the largest size, and checks how long it took.
-# The test runner sets PROGRAM and PORT.
-import os
 import random
-import socket
-import subprocess
 import time
 
+from client import Client, Server
+
 DISTRICTS, ACCOUNTS, CUSTOMERS = 10_000, 10_000, 100_000
-PORT = int(os.environ["PORT"])
-TOKEN = "a-token-for-this-test"
 
 # A change holds up every other manager. The slowest takes 1.5 s in the test runner's build, so this
 # leaves room for a slow machine or disk. A search has a limit of its own.
 MAX_SECONDS = 15
 
 
-class Server:
-    def __init__(self, folder):
-        self.command = [os.environ["PROGRAM"], "--listen", f"127.0.0.1:{PORT}", "--data", folder]
-
-    def __enter__(self):
-        settings = {**os.environ, "MANAGERS": f"max:{TOKEN}"}
-        self.process = subprocess.Popen(self.command, env=settings, stdout=subprocess.PIPE)
-        assert self.process.stdout.readline().startswith(b"listening on")
-        self.connect()
-        return self
-
-    def connect(self):
-        self.stream = socket.create_connection(("127.0.0.1", PORT), timeout=120).makefile("rw")
-        self.ask(f"login {TOKEN}")
-
-    def __exit__(self, *_):
-        self.process.kill()
-        self.process.wait()
-
+class TimedClient(Client):
     def ask(self, command, expected="ok"):
-        """Returns the lines of the answer, whose last has to begin with `expected`."""
         start = time.monotonic()
-        self.stream.write(command + "\n")
-        self.stream.flush()
-        lines = [self.stream.readline()]
-        while lines[-1].startswith(" "):
-            lines.append(self.stream.readline())
+        lines = super().ask(command, expected)
         seconds = time.monotonic() - start
         print(f"{seconds:6.2f}s {command.split()[0]:12} {lines[-1].strip()[:100]}")
-        assert lines[-1].startswith(expected), lines[-3:]
         assert seconds < MAX_SECONDS or "suggest" in command, f"that took {seconds:.0f} s"
         return lines
-
-    def load(self, edits, expected="ok"):
-        self.ask("\n".join(["load", *edits, "end"]), expected)
 
 
 def long(name):
@@ -73,33 +42,34 @@ def every_command():
         edits.append(f"customer {long(f'c{i}')} {district[home]} 10000000000 {long(f'k{home}')}")
 
     with Server("grid") as server:
-        server.load(edits)
-        server.load(["#" + "x" * 8_000] * 4_200 + ["territories"], "error full")
+        client = TimedClient(server)
+        client.load(edits)
+        client.load(["#" + "x" * 8_000] * 4_200 + ["territories"], "error full")
 
         # The answer arrives although most of the file is still being sent.
-        server.ask("\n".join(["LOAD", "remove customer " + long("c0"), *edits, "end"]), "error syntax")
-        assert server.stream.readline() == ""
-        server.connect()
+        client.ask("\n".join(["LOAD", "remove customer " + long("c0"), *edits, "end"]), "error syntax")
+        assert client.stream.readline() == ""
+        client = TimedClient(server)
 
-        server.ask(f"district extra {rep[0]} 1 {district[0]}", "error full")
-        server.ask(f"customer extra {district[0]} 1", "error full")
+        client.ask(f"district extra {rep[0]} 1 {district[0]}", "error full")
+        client.ask(f"customer extra {district[0]} 1", "error full")
         for command in [f"pin {long('c0')}", f"unpin {long('c0')}", "territories", "draft all"]:
-            server.ask(command)
-        server.ask("hire heir", "error full")
-        server.ask(f"retire {rep[500]}")
-        server.ask(f"suggest for {rep[500]}", "error conflict")
-        server.ask(f"suggest for {rep[501]}", "ok 6 suggestions")
-        server.ask("suggest", "ok 20 suggestions")
+            client.ask(command)
+        client.ask("hire heir", "error full")
+        client.ask(f"retire {rep[500]}")
+        client.ask(f"suggest for {rep[500]}", "error conflict")
+        client.ask(f"suggest for {rep[501]}", "ok 6 suggestions")
+        client.ask("suggest", "ok 20 suggestions")
         for command in ["accept 20", "review", "confirm", "draft all", "hire heir"]:
-            server.ask(command)
+            client.ask(command)
 
         # Every customer changes hands, with as many districts to a line as will fit.
         for at in range(0, DISTRICTS, 125):
-            server.ask(f"move {' '.join(district[at:at + 125])} to heir")
+            client.ask(f"move {' '.join(district[at:at + 125])} to heir")
         for kind, name in [("territory", "heir"), ("district", district[0]), ("chain", long("k0"))]:
-            server.ask(f"show {kind} {name}")
-        server.ask("review", "error broken: 999 problems")
-        server.ask("handovers", "ok 999 handover lists")
+            client.ask(f"show {kind} {name}")
+        client.ask("review", "error broken: 999 problems")
+        client.ask("handovers", "ok 999 handover lists")
 
 
 def one_handover_of_everything():
@@ -111,24 +81,26 @@ def one_handover_of_everything():
         for i in range(CUSTOMERS)
     ]
     with Server("row") as server:
-        server.load(edits)
+        client = TimedClient(server)
+        client.load(edits)
         for command in [f"show chain {long('k')}", "draft d", "hire bo", "retire ann to bo"]:
-            server.ask(command)
-        server.ask("review", "ok revenue 1,000,000,000,000,000.00 changes hands with 100,000")
-        lists = server.ask("confirm")[:-1]
+            client.ask(command)
+        client.ask("review", "ok revenue 1,000,000,000,000,000.00 changes hands with 100,000")
+        lists = client.ask("confirm")[:-1]
     with Server("row") as server:
-        assert server.ask("handovers 1")[:-1] == lists and len(lists) == 3 + CUSTOMERS
+        client = TimedClient(server)
+        assert client.ask("handovers 1")[:-1] == lists and len(lists) == 3 + CUSTOMERS
 
         # A draft has room for four such steps, and not for a fifth.
-        server.ask("draft e")
+        client.ask("draft e")
         for step, (leaver, heir) in enumerate([("bo", "ann"), ("ann", "bo")] * 2 + [("bo", "ann")]):
-            server.ask(f"hire {heir}")
-            server.ask(f"retire {leaver} to {heir}", "ok" if step < 4 else "error full")
+            client.ask(f"hire {heir}")
+            client.ask(f"retire {leaver} to {heir}", "ok" if step < 4 else "error full")
 
         # Another redraw overrules every move, and the refused review lists each district's last.
         for command in ["draft f", "hire cy", "retire bo to cy", "review", "confirm", "draft e"]:
-            server.ask(command)
-        lines = server.ask("review", "error broken")
+            client.ask(command)
+        lines = client.ask("review", "error broken")
         assert lines[:DISTRICTS] == sorted(
             f"  skipped: {long(f'd{i}')} from ann to bo, since the map has changed\n"
             for i in range(DISTRICTS)
@@ -144,25 +116,23 @@ def longest_border():
         edits.append(f"district a{i} ann {rng.randrange(100_001)} " + f"a{i - 1}" * (i > 0))
         edits.append(f"district b{i} bo {rng.randrange(90_001)} a{i} " + f"b{i - 1}" * (i > 0))
     with Server("ladder") as server:
-        server.load(edits)
-        server.ask("draft d")
+        client = TimedClient(server)
+        client.load(edits)
+        client.ask("draft d")
 
         # Another connection is served while the search runs.
-        searching = server.stream
-        searching.write("suggest\n")
-        searching.flush()
-        server.connect()
-        server.ask("draft d")
-        server.ask("territories")
-        server.ask("hire cy")
-        server.stream = searching
-        server.ask("# The answer to suggest is still to come.", "ok 20 suggestions")
-        server.ask("accept 1", "error stale")
-        server.ask("undo")
-        server.ask("suggest for bo", "ok 20 suggestions")
+        client.send("suggest")
+        other = TimedClient(server)
+        other.ask("draft d")
+        other.ask("territories")
+        other.ask("hire cy")
+        client.answer("ok 20 suggestions")
+        client.ask("accept 1", "error stale")
+        client.ask("undo")
+        client.ask("suggest for bo", "ok 20 suggestions")
 
-        server.load(f"customer c{i} b{i} 1 k{min(i, half - 1 - i)}" for i in range(half))
-        server.ask("retire bo")
+        client.load(f"customer c{i} b{i} 1 k{min(i, half - 1 - i)}" for i in range(half))
+        client.ask("retire bo")
 
 
 def most_neighbors():
@@ -174,11 +144,12 @@ def most_neighbors():
         for i in range(DISTRICTS)
     ]
     with Server("dense") as server:
-        server.load(edits)
-        server.ask("draft d")
-        server.ask("suggest", "ok 20 suggestions")
-        server.ask("suggest for r0", "ok 20 suggestions")
-        server.ask("retire r0")
+        client = TimedClient(server)
+        client.load(edits)
+        client.ask("draft d")
+        client.ask("suggest", "ok 20 suggestions")
+        client.ask("suggest for r0", "ok 20 suggestions")
+        client.ask("retire r0")
 
 
 def chain_in_every_district():
@@ -190,9 +161,10 @@ def chain_in_every_district():
     ]
     edits += [f"customer c{i} d{i:04} 1 mart" for i in range(DISTRICTS - 1)]
     with Server("chain") as server:
-        server.load(edits)
-        server.ask("draft d")
-        server.ask("retire ann", "ok retired ann and moved 9,999 districts")
+        client = TimedClient(server)
+        client.load(edits)
+        client.ask("draft d")
+        client.ask("retire ann", "ok retired ann and moved 9,999 districts")
 
 
 def most_accounts():
@@ -212,23 +184,25 @@ def most_accounts():
     edits += [f"account {name} {rep[999]} 100000" for name in chain]
 
     with Server("accounts") as server:
-        server.load(edits)
-        server.load(edits)
-        server.ask(f"account extra {rep[0]} 1", "error full")
-        server.ask(f"account {chain[0]} {rep[999]} 99999")
-        server.ask(f"remove account {chain[0]}", "error conflict")
-        assert len(server.ask("accounts")) == 2 + ACCOUNTS
+        client = TimedClient(server)
+        client.load(edits)
+        client.load(edits)
+        client.ask(f"account extra {rep[0]} 1", "error full")
+        client.ask(f"account {chain[0]} {rep[999]} 99999")
+        client.ask(f"remove account {chain[0]}", "error conflict")
+        assert len(client.ask("accounts")) == 2 + ACCOUNTS
         for command in [f"show territory {rep[999]}", "draft d", "suggest", "accept 1", "undo"]:
-            server.ask(command)
-        server.ask(f"suggest for {rep[999]}", "ok 9 suggestions")
-        server.ask(f"assign {chain[0]} to {rep[0]}", "ok assigned 1 account")
-        server.ask(f"retire {rep[999]} to {rep[998]}")
-        server.ask("undo")
-        server.ask(f"retire {rep[999]}")
-        server.ask("review", "ok revenue 1,000,000,000,000,000.00 changes hands with 100,000")
-        lists = server.ask("confirm")[:-1]
+            client.ask(command)
+        client.ask(f"suggest for {rep[999]}", "ok 9 suggestions")
+        client.ask(f"assign {chain[0]} to {rep[0]}", "ok assigned 1 account")
+        client.ask(f"retire {rep[999]} to {rep[998]}")
+        client.ask("undo")
+        client.ask(f"retire {rep[999]}")
+        client.ask("review", "ok revenue 1,000,000,000,000,000.00 changes hands with 100,000")
+        lists = client.ask("confirm")[:-1]
     with Server("accounts") as server:
-        assert server.ask("handovers 1")[:-1] == lists
+        client = TimedClient(server)
+        assert client.ask("handovers 1")[:-1] == lists
 
 
 def most_work():
@@ -237,15 +211,16 @@ def most_work():
     edits += [f"district d{i} ann 100000 d{i - 1}" for i in range(1, DISTRICTS)]
     edits += [f"account k{i} ann 100000" for i in range(ACCOUNTS)]
     with Server("work") as server:
-        server.load(edits)
-        server.ask("draft d")
-        server.ask("suggest", "ok 20 suggestions")
-        server.ask("suggest for bo", "ok 20 suggestions")
+        client = TimedClient(server)
+        client.load(edits)
+        client.ask("draft d")
+        client.ask("suggest", "ok 20 suggestions")
+        client.ask("suggest for bo", "ok 20 suggestions")
 
         # Assignments count toward a draft's size, so it has room for two such steps.
         for step, (leaver, heir) in enumerate([("ann", "cy"), ("cy", "dee"), ("dee", "eve")]):
-            server.ask(f"hire {heir}")
-            server.ask(f"retire {leaver} to {heir}", "ok" if step < 2 else "error full")
+            client.ask(f"hire {heir}")
+            client.ask(f"retire {leaver} to {heir}", "ok" if step < 2 else "error full")
 
 
 every_command()
