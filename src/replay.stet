@@ -43,6 +43,7 @@ fn Replay.make_moves(edit self, kind: Kind, moves: [Move]) {
   claim moves_lead_to(old @plan, kind, moves, @plan)
 
   for at, move in moves {
+    // Each holding has gone by the last of its moves so far.
     invariant moves_lead_to(old @plan, kind, moves[..at], @plan)
 
     if make_move(edit @plan, kind, move) {
